@@ -1,0 +1,57 @@
+// The grid of equilateral triangles that a floor is laid on.
+
+// A point where cells meet. `x` counts half sides to the right, and `y` counts rows down.
+pub data Corner { x: Int, y: Int }
+
+// The place for one tile. Along a row, cells point up and down by turns.
+pub data Cell { column: Int, row: Int }
+
+pub fn Cell.points_up(self) -> Bool { (@column + @row) % 2 == 0 }
+
+// The corners go clockwise in both kinds of cell, so moving a tile never flips it over.
+pub fn Cell.corners(self) -> [Corner; 3] {
+  (x, y) = (@column, @row)
+  if @points_up() {
+    [Corner { x, y }, Corner { x: x + 1, y: y + 1 }, Corner { x: x - 1, y: y + 1 }]
+  } else {
+    [Corner { x: x + 1, y }, Corner { x, y: y + 1 }, Corner { x: x - 1, y }]
+  }
+}
+
+// The cell on the other side of the edge that runs from corner `side` to the next one.
+pub fn Cell.across(self, side: Int) -> Cell {
+  steps = if @points_up() { [(1, 0), (0, 1), (-1, 0)] } else { [(1, 0), (-1, 0), (0, -1)] }
+  Cell { column: @column + steps[side].0, row: @row + steps[side].1 }
+}
+
+// The six cells that meet here.
+pub fn Corner.cells(self) -> List<Cell> {
+  List.filled_by(6, i => Cell { column: @x - 1 + i % 3, row: @y - 1 + i / 3 })
+}
+
+// The cells that have to be tiled, and the corner that they have to drain to.
+pub data Room { cells: List<Cell>, drain: Corner }
+
+pub fn Room.neighbors(self, corner: Corner) -> List<Corner> {
+  var found = List<Corner>()
+  for cell in corner.cells().filter(cell => @cells.has(cell)) {
+    for other in cell.corners() {
+      if other != corner and not found.has(other) { found.push(other) }
+    }
+  }
+
+  found
+}
+
+// How many edges lie between each corner and the drain, with the nearest corners first.
+pub fn Room.distances(self) -> Map<Corner, Int> {
+  var distances = Map<Corner, Int>(), waiting = Deque<(Corner, Int)>()
+  waiting.push_back((@drain, 0))
+  while waiting.pop_front() is some((corner, distance)) {
+    if distances.has(corner) { continue }
+    distances[corner] = distance
+    for next in @neighbors(corner) { waiting.push_back((next, distance + 1)) }
+  }
+
+  distances
+}
