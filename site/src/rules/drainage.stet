@@ -1,0 +1,99 @@
+// Decides whether a floor passes.
+//
+// A tile is a sloping plane, so dye can only come to rest at a corner or along a level edge. That
+// leaves six spots to look at on each tile: its corners, and the middles of its edges.
+import ./floor { Floor }
+import ./grid { Cell, Corner }
+import ./tile { Pose }
+
+// All three numbers are doubled, so that they're whole for the middle of an edge too.
+pub data Spot { x: Int, y: Int, height: Int }
+
+pub fn Spot.at(corner: Corner, height: Int) -> Spot {
+  Spot { x: 2 * corner.x, y: 2 * corner.y, height: 2 * height }
+}
+
+// A tile's spots, clockwise from its first corner.
+pub fn spots(cell: Cell, pose: Pose) -> List<Spot> {
+  claim result.size == 6 and every spot in result { spot.height >= 0 }
+
+  (corners, heights) = (cell.corners(), pose.heights())
+  List.filled_by(6, i => {
+    (a, b) = (i / 2, (i + 1) / 2 % 3)
+    Spot {
+      x: corners[a].x + corners[b].x,
+      y: corners[a].y + corners[b].y,
+      height: heights[a] + heights[b],
+    }
+  })
+}
+
+spec fn share_a_tile(floor: Floor, a: Spot, b: Spot) -> Bool {
+  any cell, pose in floor.tiles { spots(cell, pose).has(a) and spots(cell, pose).has(b) }
+}
+
+// Whether a route leads from here to the drain, in straight runs that each cross one tile and end
+// lower than they began.
+spec fn has_downhill_route(floor: Floor, from: Spot) -> Bool {
+  decreases max(from.height, 0)
+
+  from == Spot.at(floor.room.drain, 0) or any next: Spot {
+    0 <= next.height < from.height
+      and share_a_tile(floor, from, next)
+      and has_downhill_route(floor, next)
+  }
+}
+
+pub fn passes(floor: Floor) -> Bool {
+  spec is_covered = every cell in floor.room.cells { floor.tiles.has(cell) }
+  spec drains = every cell, pose in floor.tiles {
+    every spot in spots(cell, pose) { has_downhill_route(floor, spot) }
+  }
+
+  claim result == (is_covered and drains)
+
+  if not floor.is_covered() or has_dead_end(floor) { return false }
+  prove every spot: Spot {
+    if share_a_tile(floor, spot, spot) { has_downhill_route(floor, spot) }
+  } by {
+    descend(floor, spot)
+  }
+
+  true
+}
+
+// A lower spot on one of the tiles that meet here.
+fn way_down(floor: Floor, spot: Spot) -> Spot? {
+  claim match result {
+    some(next) => 0 <= next.height < spot.height and share_a_tile(floor, spot, next)
+    none => every next: Spot {
+      if share_a_tile(floor, spot, next) { next.height >= spot.height }
+    }
+  }
+
+  for cell, pose in floor.tiles {
+    around = spots(cell, pose)
+    if around.has(spot) and around.first_where(next => next.height < spot.height) is some(lower) {
+      return lower
+    }
+  }
+
+  none
+}
+
+pub fn is_dead_end(floor: Floor, spot: Spot) -> Bool {
+  spot != Spot.at(floor.room.drain, 0) and way_down(floor, spot) is none
+}
+
+fn has_dead_end(floor: Floor) -> Bool {
+  floor.tiles.any((cell, pose) => spots(cell, pose).any(spot => is_dead_end(floor, spot)))
+}
+
+// Dye can't go down forever, so where there's no dead end it has to reach the drain.
+proof fn descend(floor: Floor, from: Spot) {
+  require not has_dead_end(floor)
+  claim if share_a_tile(floor, from, from) { has_downhill_route(floor, from) }
+  decreases max(from.height, 0)
+
+  if way_down(floor, from) is some(next) { descend(floor, next) }
+}
