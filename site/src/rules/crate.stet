@@ -1,0 +1,23 @@
+// A crate is packed by taking a passing floor apart, so there's always a way to lay it.
+import ./drainage { passes }
+import ./floor { Floor }
+import ./tile { Tile }
+
+pub type Crate { pub readonly plan: Floor }
+  claim passes(@plan)
+
+pub fn Crate.pack(take plan: Floor) -> Crate? {
+  claim (result is not none) == passes(plan)
+
+  if passes(plan) { Crate { plan } } else { none }
+}
+
+pub fn Crate.count_of(self, tile: Tile) -> Int { @plan.count_of(tile) }
+pub fn Crate.spacers(self) -> Int { @plan.spacers() }
+
+// The different shapes in the crate, with the gentlest first.
+pub fn Crate.shapes(self) -> List<Tile> {
+  Set.of(@plan.tiles.map((_, pose) => pose.tile))
+    .keys()
+    .sorted_by(tile => (max(tile.second, tile.third), tile.second + tile.third, tile.second))
+}

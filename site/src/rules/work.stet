@@ -1,0 +1,57 @@
+// A floor that's being laid from a crate.
+import ./crate { Crate }
+import ./floor { Floor, Step }
+import ./grid { Cell }
+import ./tile { Pose, Tile }
+
+pub type Work { pub readonly crate: Crate, pub readonly floor: Floor }
+  claim @floor.room == @crate.plan.room
+  // The floor never has a tile or a spacer that didn't come out of the crate.
+  claim every tile: Tile { @floor.count_of(tile) <= @crate.count_of(tile) }
+  claim @floor.spacers() <= @crate.spacers()
+
+pub type Refusal = no_gap | step(Step) | out_of_tiles | out_of_spacers
+
+pub fn Work.new(take crate: Crate) -> Work {
+  floor = Floor(crate.plan.room)
+  Work { crate, floor }
+}
+
+pub fn Work.tiles_left(self, tile: Tile) -> Int { @crate.count_of(tile) - @floor.count_of(tile) }
+pub fn Work.spacers_left(self) -> Int { @crate.spacers() - @floor.spacers() }
+
+pub fn Work.refusal(self, cell: Cell, pose: Pose) -> Refusal? {
+  if not @floor.is_gap(cell) { return :no_gap }
+  if @floor.first_step(cell, pose) is some(step) { return :step(step) }
+  if @tiles_left(pose.tile) < 1 { return :out_of_tiles }
+  if @spacers_left() < pose.spacers { return :out_of_spacers }
+  none
+}
+
+// Returns false, and changes nothing, if there's a reason to refuse.
+pub fn Work.lay(edit self, cell: Cell, pose: Pose) -> Bool {
+  claim result == old (@refusal(cell, pose) is none)
+  claim if result { @floor.tiles.get(cell) == pose } else { identical(self, old self) }
+  claim if result { @spacers_left() == old @spacers_left() - pose.spacers }
+  claim if result { @tiles_left(pose.tile) == old @tiles_left(pose.tile) - 1 }
+
+  @refusal(cell, pose) is none and @floor.lay(cell, pose)
+}
+
+// The tile and its spacers go back in the crate.
+pub fn Work.lift(edit self, cell: Cell) -> Pose? {
+  claim if result is some(pose) { @spacers_left() == old @spacers_left() + pose.spacers }
+  claim if result is some(pose) {
+    @tiles_left(pose.tile) == (old self).tiles_left(pose.tile) + 1
+  }
+
+  @floor.lift(cell)
+}
+
+// Starts with these tiles laid, apart from any that the rules refuse.
+pub fn Work.resume(take crate: Crate, laid: [(Cell, Pose)]) -> Work {
+  var work = Work(crate)
+  for (cell, pose) in laid { _ = work.lay(cell, pose) }
+
+  work
+}
