@@ -1,0 +1,72 @@
+import ./drainage { passes }
+import ./grid { Corner }
+import ./samples { dented_floor }
+import ./sketch
+
+fn corner_spot(x: Int, y: Int, height: Int) -> Spot { Spot.at(Corner { x, y }, height) }
+
+test "a dip fills up to the lowest corner that leads to the drain" {
+  [puddle] = find(sketch.read("0 3 4\n 2 1 4\n  3 3")) else panic("expected one puddle")
+  expect (puddle.bottom(), puddle.level) == (1, 2)
+  expect puddle.lip == [corner_spot(1, 1, 2)]
+  expect puddle.cells.size == 6 and not puddle.cells.has(Cell { column: 1, row: 0 })
+}
+
+test "a corner that's as low as the lip, but leads nowhere, isn't part of it" {
+  [puddle] = find(sketch.read("0 3 4\n 2 1 2\n  3 3")) else panic("expected one puddle")
+  expect puddle.lip == [corner_spot(1, 1, 2)]
+}
+
+test "one puddle can spill into another" {
+  puddles = find(sketch.read("0 2 1 4 3\n 2 3 4 5"))
+  expect puddles.map(puddle => (puddle.bottom(), puddle.level)) == [(1, 2), (3, 4)]
+}
+
+test "a level gutter is held by the ends that drain" {
+  [puddle] = find(sketch.read(" 1 0 1\n2 3 3 2\n 3 5 3\n  4 4")) else panic("expected one puddle")
+  expect puddle.is_gutter() and puddle.cells == [Cell { column: 4, row: 2 }]
+  expect Set.of(puddle.lip) == Set.of([corner_spot(3, 3, 4), corner_spot(5, 3, 4)])
+}
+
+test "a dip beside a gap holds nothing" {
+  expect find(sketch.read("0 3 4\n 2 1 .\n  3 3")).is_empty()
+}
+
+test "a covered floor has a puddle to show exactly when it fails" (seed: u32) {
+  floor = dented_floor(seed)
+  expect find(floor).is_empty() == passes(floor)
+}
+
+test "every puddle has a lip, which is level with its surface" (seed: u32, lifted: u8) {
+  var floor = dented_floor(seed)
+  if floor.room.cells.get(lifted % 40) is some(cell) { _ = floor.lift(copy cell) }
+  for puddle in find(floor) {
+    expect not puddle.lip.is_empty()
+    expect puddle.lip.all(spot => spot.height == 2 * puddle.level and not puddle.bed.has(spot))
+  }
+}
+
+// Starts with the whole room under water, and lets it out along the edges until no more will go.
+fn levels_after_a_flood(floor: Floor) -> Map<Corner, Int> {
+  corners = floor.room.distances().keys()
+  var levels = Map.of(corners, corner => (corner, if corner == floor.room.drain { 0 } else { 99 }))
+  loop {
+    before = copy levels
+    for corner in corners[1..] {
+      lowest = floor.room.neighbors(corner).map(other => levels[other]).min() else never
+      levels[corner] = max(lowest, floor.height_at(corner) else never)
+    }
+
+    if levels == before { return levels }
+  }
+}
+
+test "the dye over each corner is as deep as a plain flood leaves it" (seed: u32) {
+  floor = dented_floor(seed)
+  puddles = find(floor)
+  for corner, level in levels_after_a_flood(floor) {
+    height = floor.height_at(corner) else never
+    puddle = puddles.first_where(puddle => puddle.bed.has(Spot.at(corner, height)))
+    expect (puddle?.level else height) == level
+  }
+}
