@@ -1,7 +1,15 @@
 // The grid of equilateral triangles that a floor is laid on.
+import vectors { Vec3, vec3 }
+
+// The distance from one row to the next, where a tile's side is 1.
+pub const row_depth = 0.75.sqrt()
 
 // A point where cells meet. `x` counts half sides to the right, and `y` counts rows down.
 pub data Corner { x: Int, y: Int }
+
+pub fn Corner.at_height(self, height: Int) -> Vec3<F64> {
+  vec3(F64(@x) / 2.0, F64(@y) * row_depth, F64(height))
+}
 
 // The place for one tile. Along a row, cells point up and down by turns.
 pub data Cell { column: Int, row: Int }
