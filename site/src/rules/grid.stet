@@ -26,6 +26,11 @@ pub fn Cell.corners(self) -> [Corner; 3] {
   }
 }
 
+pub fn Cell.center(self) -> Vec3<F64> {
+  [a, b, c] = @corners()
+  (a.at_height(0) + b.at_height(0) + c.at_height(0)) / 3.0
+}
+
 // The cell on the other side of the edge that runs from corner `side` to the next one.
 pub fn Cell.across(self, side: Int) -> Cell {
   steps = if @points_up() { [(1, 0), (0, 1), (-1, 0)] } else { [(1, 0), (-1, 0), (0, -1)] }

@@ -1,0 +1,125 @@
+// The rooms that there are to tile, and the floors that their first crates are packed from.
+
+// `id` names the job in saved games. `plan` and `opening` are sketches. The first crate starts with
+// the floor in `opening`, if there is one. Any other crate starts with `guides` of its tiles laid,
+// since a large floor is too hard to get right from nothing.
+pub data Job {
+  key id: Text,
+  title: Text,
+  brief: Text,
+  plan: Text,
+  opening: Text? = none,
+  guides: Int = 0,
+}
+
+pub const all: List<Job> = [
+  Job {
+    id: "last_three",
+    title: "The last three",
+    brief: "Three tiles to go. Turn each one and raise it on spacers until its corners match the floor.",
+    plan: """
+        3 3 5
+       2 1 2 3
+      2 1 0 1 2
+       2 3 1 2
+        4 3 2
+      """,
+    opening: """
+        3 3 5
+       2 1 2 3
+      2 1 0 1 2
+       2 3 1 2
+        4 . 2
+      """,
+    guides: 4,
+  },
+  Job {
+    id: "cloakroom",
+    title: "The cloakroom",
+    brief: "A bare floor. Start at the drain, which is at height 0, and work uphill.",
+    plan: """
+       1 2 2
+      1 0 1 3
+       2 2 3
+      """,
+  },
+  Job {
+    id: "callback",
+    title: "The callback",
+    brief: "The last fitter left no steps, and yet the owner has wet feet. Find out why, and put it right.",
+    plan: """
+        2 3 4
+       2 1 2 3
+      3 0 3 4 5
+       2 1 2 3
+      """,
+    opening: """
+        2 3 4
+       2 1 2 3
+      3 0 3 1 2
+       2 1 2 3
+      """,
+    guides: 3,
+  },
+  Job {
+    id: "corner",
+    title: "The corner drain",
+    brief: "Everything has to fall to one corner, and some of these tiles are steep.",
+    plan: """
+        0 1
+       1 2 3
+      3 2 5 4
+       4 4 6
+      """,
+  },
+  Job {
+    id: "long_run",
+    title: "The long run",
+    brief: "It's a long way to the drain. The taped tiles are right, so build between them.",
+    plan: """
+       6 4 4 3 1
+      6 5 3 2 1 0
+       6 5 3 3 2
+      """,
+    guides: 2,
+  },
+  Job {
+    id: "ring",
+    title: "The ring",
+    brief: "Dye has to go round one side or the other, so somewhere there must be a ridge.",
+    plan: """
+        5 5 6
+       4 3 5 5
+      4 2   4 5
+       2 1 2 4
+        0 2 4
+      """,
+    guides: 3,
+  },
+  Job {
+    id: "hotel",
+    title: "The hotel suite",
+    brief: "Ten different shapes, and a guest who notices everything.",
+    plan: """
+        5 3 3
+       2 3 2 4
+      2 1 0 2 5
+       3 2 1 2
+        4 3 3
+      """,
+    guides: 3,
+  },
+  Job {
+    id: "locker_room",
+    title: "The locker room",
+    brief: "Forty tiles, one drain, and the team is back at five.",
+    plan: """
+        3 2 3 4 4
+       3 1 1 2 3 4
+      4 2 0 1 2 3 5
+       2 1 1 3 4 4
+        3 3 2 4 5
+      """,
+    guides: 5,
+  },
+]

@@ -1,0 +1,27 @@
+import ./drainage { passes }
+import ./puddles
+
+test "every job has its own id, and starts with something to do" {
+  expect Set.of(jobs.all.map(job => job.id)).size == jobs.all.size
+  expect jobs.all.all(job => not passes(Puzzle(job).start.floor))
+}
+
+test "guide tiles come from the plan, and don't touch each other" {
+  job = jobs.all[each(4..8)]
+  puzzle = Puzzle(job)
+  expect puzzle.guides_on(puzzle.start.crate.plan).size == job.guides
+  expect Set.of(puzzle.guides.flat_map(cell => cell.corners())).size == 3 * job.guides
+}
+
+test "the first job has three tiles to go" {
+  expect Puzzle(jobs.all[0]).start.floor.gaps().size == 3
+}
+
+test "the callback is mended by laying the tiles under its puddle again" {
+  var work = Puzzle(jobs.all[2]).start
+  expect work.floor.is_covered()
+  [puddle] = puddles.find(work.floor) else panic("expected one puddle")
+  for cell in puddle.cells { _ = work.lift(cell) }
+  for cell in puddle.cells { expect work.lay(cell, copy work.crate.plan.tiles[cell]) }
+  expect passes(work.floor)
+}
