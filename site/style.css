@@ -9,11 +9,18 @@
   --dye: #7dff4f;
   --lip: #ff7a45;
   --spacer: #f1ae27;
+  --slot: 4.6rem;
   --radius: 10px;
   --font-heading: "Iowan Old Style", Palatino, Georgia, serif;
 }
 
 body { background: var(--night) }
+
+button:not(.primary, .ghost, .plain) {
+  background: #263752;
+
+  &:hover:enabled { background: var(--line) }
+}
 
 /* The frame */
 
@@ -60,3 +67,79 @@ main {
 }
 
 #floor { position: absolute; width: 100%; height: 100%; border-radius: var(--radius); touch-action: none }
+
+.report {
+  grid-area: report;
+  display: flex;
+  align-items: center;
+  justify-content: space-between;
+  gap: 1rem;
+  /* The height is fixed, so that the floor doesn't move under the pointer when the words change. */
+  height: 4.25rem;
+  padding: 0 1rem;
+  border-radius: var(--radius);
+  background: var(--panel);
+  font-size: 1rem;
+
+  p { max-height: 100%; overflow-y: auto }
+  button { flex: none }
+}
+
+/* The bench */
+
+.bench { grid-area: bench; display: flex; flex-direction: column; gap: 0.9rem; min-height: 0 }
+
+.crate {
+  display: flex;
+  flex-direction: column;
+  gap: 0.5rem;
+  min-height: 0;
+  padding: 0.7rem 0.8rem 0.8rem;
+  border-radius: var(--radius);
+  background: repeating-linear-gradient(#dcb684 0, #d0a56f 2.6rem, #a67c4a 2.6rem 2.7rem);
+  box-shadow: inset 0 0 0 2px #a67c4a, 0 4px 0 #6d4e2b;
+  color: #33210e;
+
+  h3 { display: flex; justify-content: space-between; font-size: 0.8rem; font-weight: 800; letter-spacing: 0.12em; text-transform: uppercase }
+  h3 span { letter-spacing: 0; text-transform: none; font-size: 0.875rem }
+}
+
+.slots, .spacers { border-radius: 6px; background: #3b2a19; box-shadow: inset 0 2px 6px rgb(0 0 0 / 55%) }
+.slots { display: grid; grid-template-columns: repeat(auto-fit, minmax(var(--slot), 1fr)); padding: 0.3rem; overflow-y: auto }
+
+.slot {
+  position: relative;
+  display: grid;
+  place-items: center;
+  padding: 0.4rem 0;
+  border-radius: 6px;
+  cursor: grab;
+
+  canvas { width: var(--slot); height: calc(var(--slot) * 0.93) }
+  .count { position: absolute; top: 0.25rem; right: 0.3rem; color: #f5dfbd; font-size: 0.8rem; font-weight: 700 }
+  &:hover:enabled { background: #54402a }
+  &[aria-pressed="true"]:enabled { background: #6b5234; box-shadow: inset 0 0 0 2px #ffd75e }
+  &:disabled { opacity: 0.25; cursor: default }
+}
+
+.spacers {
+  display: flex;
+  flex: none;
+  gap: 2px;
+  height: 2rem;
+  padding: 0.35rem;
+
+  i { flex: 0 1 9px; border-radius: 2px; background: var(--spacer); transition: translate 0.12s }
+  .wanted { background: #fff3cf; translate: 0 -0.5rem }
+}
+
+.handling {
+  display: grid;
+  grid-template-columns: repeat(3, 1fr);
+  gap: 0.6rem 0.5rem;
+
+  button { height: 2.75rem }
+  label { grid-column: 1 / -1 }
+}
+
+.history { display: flex; justify-content: space-between }

@@ -1,4 +1,6 @@
 import ./state/game
+import ./views/bench { CrateOfTiles, HandControls, HistoryControls }
+import ./views/report { Report }
 import ./views/stage { Stage }
 
 view Page() {
@@ -9,6 +11,12 @@ view Page() {
     <main>
       <hgroup class="brief"><h2>{game.job.title}</h2><p>{game.job.brief}</p></hgroup>
       <div class="stage"><Stage/></div>
+      <Report/>
+      <div class="bench">
+        <CrateOfTiles/>
+        <HandControls/>
+        <HistoryControls/>
+      </div>
     </main>
   </div>
 }

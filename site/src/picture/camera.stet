@@ -17,7 +17,7 @@ pub const wall_height = 12.0
 const spacer_rise = 0.068
 
 // `scale` is the length of a tile's side in pixels.
-pub data Camera { scale: F64, origin: Pixel }
+pub data Camera { scale: F64, origin: Pixel, is_overhead: Bool = false }
 
 pub fn Camera.fitting(room: Room, width: F64, height: F64) -> Camera {
   points = room.cells.flat_map(cell => level_face(cell, 0.0)).map(flatten)
@@ -38,7 +38,9 @@ fn flatten(point: Point) -> Pixel {
   vec2(point.x, point.y * foreshortening - point.z * spacer_rise)
 }
 
-pub fn Camera.project(self, point: Point) -> Pixel { @origin + flatten(point) * @scale }
+pub fn Camera.project(self, point: Point) -> Pixel {
+  @origin + (if @is_overhead { point.xy() } else { flatten(point) }) * @scale
+}
 
 pub fn top_face(cell: Cell, pose: Pose) -> List<Point> {
   List.filled_by(3, i => cell.corners()[i].at_height(pose.heights()[i]))

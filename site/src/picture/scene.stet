@@ -1,17 +1,28 @@
 // Puts the whole picture together, from the back to the front.
+import browser
+import vectors { vec2 }
 import ../rules/floor { Floor }
 import ../rules/grid { Cell }
+import ../rules/tile { Pose, Tile }
 import ./brush { Brush, chalk, ink }
+import ./camera { Camera, level_face, subfloor_height, top_face }
 import ./shower
 import ./tiles
 
-pub data Scene { floor: Floor, guides: List<Cell> }
+// `offer` is a tile that's being held over a gap, and `aim` is the cell that a press would act on.
+pub data Scene { floor: Floor, guides: List<Cell>, offer: (Cell, Pose)?, aim: Cell? }
 
 pub fn draw(brush: Brush, scene: Scene) {
   shower.draw_room(brush, scene.floor.room)
   draw_tiles(brush, scene)
   shower.draw_drain(brush, scene.floor.room)
+  if scene.aim is some(cell) and scene.floor.tiles.get(cell) is some(pose) {
+    brush.outline(top_face(cell, pose), chalk, 0.032)
+  }
+
+  if scene.offer is some((cell, pose)) { brush.outline(top_face(cell, pose), "#ffd75e", 0.03) }
   draw_heights(brush, scene.floor)
+  if scene.offer is some((cell, pose)) { label_offer(brush, scene.floor, cell, pose) }
 }
 
 fn draw_tiles(brush: Brush, scene: Scene) {
@@ -20,6 +31,10 @@ fn draw_tiles(brush: Brush, scene: Scene) {
     if scene.floor.tiles.get(cell) is some(pose) {
       tiles.draw_tile(brush, cell, pose)
       if scene.guides.has(cell) { tiles.draw_tape(brush, cell, pose) }
+    } else if scene.offer is some((gap, pose)) and gap == cell {
+      tiles.draw_tile(brush, cell, pose)
+    } else if scene.aim == cell {
+      brush.fill(level_face(cell, subfloor_height), "rgb(255 255 255 / 30%)")
     }
   }
 }
@@ -30,4 +45,30 @@ fn draw_heights(brush: Brush, floor: Floor) {
       brush.tag(corner.at_height(height), "{height}", ink, color: chalk)
     }
   }
+}
+
+// Each corner of a held tile says whether it matches the floor, by a sign as well as a color.
+fn label_offer(brush: Brush, floor: Floor, cell: Cell, pose: Pose) {
+  for i, point in tiles.shrunk(top_face(cell, pose), 0.52) {
+    height = pose.heights()[i]
+    match floor.height_at(cell.corners()[i]) {
+      none => brush.tag(point, "{height}", chalk)
+      some(needed) if needed == height => brush.tag(point, "{height}✓", "#b9f7a1")
+      some(_) => brush.tag(point, "{height}✗", "#c92a2a", color: chalk)
+    }
+  }
+}
+
+// Draws a tile from straight above, to fill a small canvas of this width.
+pub fn draw_loose_tile(pen: CanvasRenderingContext2D, width: F64, tile: Tile) {
+  camera = Camera {
+    scale: width * 0.76,
+    origin: vec2(width / 2.0, width * 0.13),
+    is_overhead: true,
+  }
+
+  brush = Brush { pen, camera }
+  face = top_face(Cell { column: 0, row: 0 }, Pose { tile })
+  tiles.draw_glaze(brush, face)
+  for point in face { brush.tag(point, point.z.to_fixed(0), chalk) }
 }

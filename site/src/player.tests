@@ -1,0 +1,57 @@
+// Steps and questions that the page tests share.
+import test_tabs { BrowserTab, css }
+import vectors { vec3 }
+import ./picture/camera { Camera, Pixel, Point }
+import ./rules/grid { Cell }
+import ./rules/jobs
+import ./rules/sketch
+
+pub fn floor() -> Text { css("#floor") }
+pub fn slot(name: Str) -> Text { css("[aria-label^='Tile {name}']") }
+pub fn report(tab: BrowserTab) -> Text { tab.texts(css(".report p")).join(" ") }
+pub fn stock(tab: BrowserTab) -> List<Text> { tab.texts(css("#tiles-left, #spacers-left")) }
+
+// The point over the middle of a cell, at the height `z`.
+pub fn over(column: Int, row: Int, z: F64 = 0.0) -> Point {
+  Cell { column, row }.center() + vec3(0.0, 0.0, z)
+}
+
+pub fn pixel_of(tab: BrowserTab, point: Point) -> Pixel {
+  title = tab.texts(css(".brief h2"))[0]
+  job = jobs.all.first_where(job => job.title == title) else never
+  box = tab.bounding_box(floor())
+  Camera.fitting(sketch.read(job.plan).room, box.width, box.height).project(point)
+}
+
+pub fn point_at(tab: BrowserTab, point: Point) {
+  pixel = pixel_of(tab, point)
+  tab.point_at(floor(), pixel.x, pixel.y)
+}
+
+pub fn click_at(tab: BrowserTab, point: Point) {
+  point_at(tab, point)
+  tab.pointer_down()
+  tab.pointer_up()
+}
+
+// The canvas's color at a point, as in "#1c4591".
+pub fn color_at(tab: BrowserTab, point: Point) -> Text {
+  pixel = pixel_of(tab, point)
+  color = tab.color_at(floor(), pixel.x, pixel.y)
+  "#{color.r.hex(2)}{color.g.hex(2)}{color.b.hex(2)}"
+}
+
+pub fn hold(tab: BrowserTab, name: Str, turns: Int = 0, spacers: Int = 0) {
+  tab.click(slot(name))
+  for _ in 0..turns { tab.click("Turn") }
+  for _ in 0..spacers { tab.click("Raise") }
+}
+
+pub fn lay_the_last_three(tab: BrowserTab) {
+  hold(tab, "0-0-1", spacers: 3)
+  click_at(tab, over(3, 3))
+  hold(tab, "0-2-2", spacers: 1)
+  click_at(tab, over(4, 3))
+  hold(tab, "0-1-2", spacers: 1)
+  click_at(tab, over(5, 3))
+}

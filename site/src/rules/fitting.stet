@@ -1,0 +1,41 @@
+// Works out what a tile would need in order to fit a gap.
+import ./floor { Floor, Step }
+import ./grid { Cell }
+import ./tile { Pose, Stack, tallest_stack }
+import ./work { Work }
+
+pub type Advice = lay | raise(Int) | lower(Int) | turn | wrong_shape(Step) | too_few_spacers(Int)
+
+// The cell has to be a gap, and the crate has to have one of the tile left.
+pub fn advise(work: Work, cell: Cell, pose: Pose) -> Advice {
+  if flush_stack(work.floor, cell, pose) is some(stack) {
+    if stack > work.spacers_left() { return :too_few_spacers(stack) }
+    if stack > pose.spacers { return :raise(stack - pose.spacers) }
+    if stack < pose.spacers { return :lower(pose.spacers - stack) }
+    return :lay
+  }
+
+  for turned in [pose.turned(), pose.turned().turned()] {
+    if flush_stack(work.floor, cell, turned) is not none { return :turn }
+  }
+
+  :wrong_shape(work.floor.first_step(cell, pose) else never)
+}
+
+// A number of spacers that leaves no step. It's the pose's own number, if that will do.
+pub fn flush_stack(floor: Floor, cell: Cell, pose: Pose) -> Stack? {
+  if floor.first_step(cell, pose) is none { return pose.spacers }
+  for spacers in 0..=tallest_stack {
+    if floor.first_step(cell, Pose { ..pose, spacers }) is none { return spacers }
+  }
+
+  none
+}
+
+// The gap that's best tried next is the one with the most corners settled, and then the nearest.
+pub fn next_gap(floor: Floor, from: Cell) -> Cell? {
+  floor.gaps().min_by(gap => {
+    unsettled = gap.corners().count(corner => floor.height_at(corner) is none)
+    (unsettled, (gap.column - from.column).abs() + 2 * (gap.row - from.row).abs())
+  })
+}

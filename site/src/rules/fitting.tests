@@ -1,0 +1,26 @@
+import ./jobs
+import ./puzzle { Puzzle }
+
+// This gap has a 3 at its top and a 4 at its left, and there are five spacers to spare.
+const left_gap = Cell { column: 3, row: 3 }
+
+fn advice_for(heights: [Int; 3]) -> Advice {
+  advise(Puzzle(jobs.all[0]).start, left_gap, Pose.reaching(heights) else never)
+}
+
+expect advice_for([3, 3, 4]) == :lay
+expect advice_for([1, 1, 2]) == :raise(2)
+expect advice_for([4, 4, 5]) == :lower(1)
+expect advice_for([1, 0, 0]) == :turn and advice_for([0, 1, 0]) == :turn
+expect advice_for([3, 3, 1]) is :wrong_shape(Step { offered: 1, needed: 4, .. })
+
+test "a stack that the crate can't supply is pointed out" {
+  work = Puzzle(jobs.all[1]).start
+  pose = Pose.reaching([5, 6, 6]) else never
+  expect advise(work, Cell { column: 6, row: 0 }, pose) == :too_few_spacers(5)
+}
+
+test "on a bare floor, the first gap to try is beside the drain" {
+  floor = Puzzle(jobs.all[1]).start.floor
+  expect next_gap(floor, Cell { column: 6, row: 0 }) == Cell { column: 4, row: 0 }
+}

@@ -1,0 +1,82 @@
+// The tile that the player is holding, and the cell that they're aiming at.
+import ../rules/fitting
+import ../rules/grid { Cell }
+import ../rules/tile { Pose, Stack, Tile }
+import ./game
+
+// A held tile and its spacers still count as being in the crate.
+pub var held: Pose? = none
+pub var matches_spacers = false
+
+// The cursor stays where it was last put, so a held tile waits there while the mouse is away.
+var cursor: Cell? = none
+var hovered: Cell? = none
+
+pub live aim = @hovered else @cursor
+
+// The held tile, and the gap that it's over.
+pub live offer = find_offer()
+
+fn find_offer() -> (Cell, Pose)? {
+  cells = [@hovered, @cursor].filter_map(cell => cell)
+  (try cells.first_where(cell => game.work.floor.is_gap(cell)), try @held)
+}
+
+pub fn pick(tile: Tile) {
+  if game.work.tiles_left(tile) == 0 or @held?.tile == tile { return }
+  @held = Pose { tile }
+  floor = game.work.floor
+  if not (@cursor is some(cell) and floor.is_gap(cell)) {
+    @cursor = fitting.next_gap(floor, @cursor else floor.room.cells[0])
+  }
+
+  match_spacers()
+}
+
+pub fn put_back() { @held = none }
+
+pub fn turn() {
+  @held = @held.map(pose => pose.turned())
+  match_spacers()
+}
+
+pub fn add_spacers(count: Int) {
+  pose = @held else return
+  spacers = Stack.of(pose.spacers + count) else return
+  @held = Pose { ..pose, spacers }
+}
+
+pub fn set_matches_spacers(is_on: Bool) {
+  @matches_spacers = is_on
+  match_spacers()
+}
+
+fn match_spacers() {
+  if not @matches_spacers { return }
+  (cell, pose) = @offer else return
+  spacers = fitting.flush_stack(game.work.floor, cell, pose) else return
+  @held = Pose { ..pose, spacers }
+}
+
+pub fn hover(cell: Cell?) {
+  if cell == @hovered { return }
+  @hovered = cell
+  match_spacers()
+}
+
+pub fn move_to(cell: Cell) {
+  @cursor = cell
+  @hovered = none
+  match_spacers()
+}
+
+// Picks up the tile that's in this cell, or lays the held one there if it fits.
+pub fn use_on(cell: Cell) {
+  move_to(cell)
+  if copy game.work.floor.tiles.get(cell) is some(laid) {
+    game.lift([cell])
+    @held = laid
+  } else if copy @held is some(pose) and game.work.refusal(cell, pose) is none {
+    game.lay(cell, pose)
+  }
+}

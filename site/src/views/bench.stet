@@ -1,0 +1,91 @@
+// The crate, the spacers, and the controls for the tile in hand.
+import browser
+import icons { Icon }
+import ../picture/brush { fresh_pen }
+import ../picture/scene
+import ../rules/tile { Tile, tallest_stack }
+import ../state/game
+import ../state/hand
+
+pub view CrateOfTiles() {
+  <section class="crate" aria-label="Crate">
+    <h3>
+      "Crate"
+      <span id="tiles-left">"{game.work.floor.gaps().size.with_noun("tile", "tiles")} left"</span>
+    </h3>
+    <div class="slots">
+      for tile in game.work.crate.shapes() key tile.name() { <Slot tile={tile}/> }
+    </div>
+    <Spacers/>
+  </section>
+}
+
+view Slot(tile: Tile) {
+  left = game.work.tiles_left(tile)
+
+  <button
+    class="plain slot"
+    aria-label="Tile {tile.name()}, {left} left"
+    aria-pressed={hand.held?.tile == tile}
+    disabled={left == 0}
+    on.click={hand.pick(tile)}
+  >
+    <canvas aria-hidden="true" on.mount={keep_painted(element, tile)}></canvas>
+    <span class="count">"×{left}"</span>
+  </button>
+}
+
+fn keep_painted(canvas: HTMLCanvasElement, tile: Tile) {
+  ResizeObserver(_ => {
+    if fresh_pen(canvas) is some(pen) { scene.draw_loose_tile(pen, F64(canvas.client_width), tile) }
+  }).observe(canvas)
+}
+
+view Spacers() {
+  left = game.work.spacers_left()
+  wanted = hand.held?.spacers else 0
+
+  <h3>"Spacers" <span id="spacers-left">"{left} left"</span></h3>
+  <div class="spacers" aria-hidden="true">
+    for i in 0..left { <i class.wanted={i >= left - wanted}></i> }
+  </div>
+}
+
+pub view HandControls() {
+  spacers = hand.held?.spacers
+
+  <section class="handling" aria-label="The tile in your hand">
+    <button disabled={spacers is none} on.click={hand.turn()}>
+      <Icon name={icons.rotate_cw}/>"Turn"
+    </button>
+    <button disabled={spacers is none or spacers == tallest_stack} on.click={hand.add_spacers(1)}>
+      <Icon name={icons.arrow_up_from_line}/>"Raise"
+    </button>
+    <button disabled={spacers is none or spacers == 0} on.click={hand.add_spacers(-1)}>
+      <Icon name={icons.arrow_down_to_line}/>"Lower"
+    </button>
+    <label>
+      <input
+        type="checkbox"
+        role="switch"
+        checked={hand.matches_spacers}
+        on.change={hand.set_matches_spacers(checked)}
+      />
+      "Count the spacers for me"
+    </label>
+  </section>
+}
+
+pub view HistoryControls() {
+  <div class="history">
+    <button class="ghost" disabled={not game.history.can_undo()} on.click={game.undo()}>
+      <Icon name={icons.undo_2}/>"Undo"
+    </button>
+    <button class="ghost" disabled={not game.history.can_redo()} on.click={game.redo()}>
+      <Icon name={icons.redo_2}/>"Redo"
+    </button>
+    <button class="ghost" disabled={game.work == game.puzzle.start} on.click={game.start_over()}>
+      "Start over"
+    </button>
+  </div>
+}
