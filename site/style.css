@@ -67,6 +67,7 @@ main {
 }
 
 #floor { position: absolute; width: 100%; height: 100%; border-radius: var(--radius); touch-action: none }
+#floor.pouring { cursor: crosshair }
 
 .report {
   grid-area: report;
@@ -83,6 +84,8 @@ main {
 
   p { max-height: 100%; overflow-y: auto }
   button { flex: none }
+  .passed { color: var(--dye) }
+  .failed { color: var(--lip) }
 }
 
 /* The bench */
@@ -140,6 +143,17 @@ main {
 
   button { height: 2.75rem }
   label { grid-column: 1 / -1 }
+}
+
+.testing {
+  display: grid;
+  grid-template-columns: 1fr 1.3fr;
+  gap: 0.5rem;
+  margin-top: auto;
+
+  button { height: 4.25rem; font-size: 1rem }
+  button:not(.primary) svg { color: var(--dye) }
+  [aria-pressed="true"] { box-shadow: inset 0 0 0 2px var(--dye) }
 }
 
 .history { display: flex; justify-content: space-between }

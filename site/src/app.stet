@@ -1,5 +1,5 @@
 import ./state/game
-import ./views/bench { CrateOfTiles, HandControls, HistoryControls }
+import ./views/bench { CrateOfTiles, DyeControls, HandControls, HistoryControls }
 import ./views/report { Report }
 import ./views/stage { Stage }
 
@@ -16,6 +16,7 @@ view Page() {
         <CrateOfTiles/>
         <HandControls/>
         <HistoryControls/>
+        <DyeControls/>
       </div>
     </main>
   </div>

@@ -1,5 +1,5 @@
 // Steps and questions that the page tests share.
-import test_tabs { BrowserTab, css }
+import test_tabs { BrowserTab, css, wait }
 import vectors { vec3 }
 import ./picture/camera { Camera, Pixel, Point }
 import ./rules/grid { Cell }
@@ -54,4 +54,16 @@ pub fn lay_the_last_three(tab: BrowserTab) {
   click_at(tab, over(4, 3))
   hold(tab, "0-1-2", spacers: 1)
   click_at(tab, over(5, 3))
+}
+
+pub fn is_dyed(tab: BrowserTab, point: Point) -> Bool {
+  pixel = pixel_of(tab, point)
+  color = tab.color_at(floor(), pixel.x, pixel.y)
+  color.g > color.b + 30 and color.g > color.r + 30
+}
+
+pub fn flood_floor(tab: BrowserTab) {
+  tab.set_frame_rate(4)
+  tab.click("Flood the floor")
+  wait(8s)
 }

@@ -1,6 +1,8 @@
 // Puts the whole picture together, from the back to the front.
 import browser
 import vectors { vec2 }
+import ../rules/drainage { Spot }
+import ../rules/dye { Dye }
 import ../rules/floor { Floor }
 import ../rules/grid { Cell }
 import ../rules/tile { Pose, Tile }
@@ -8,20 +10,22 @@ import ./brush { Brush, chalk, ink }
 import ./camera { Camera, level_face, subfloor_height, top_face }
 import ./shower
 import ./tiles
+import ./water
 
 // `offer` is a tile that's being held over a gap, and `aim` is the cell that a press would act on.
 pub data Scene { floor: Floor, guides: List<Cell>, offer: (Cell, Pose)?, aim: Cell? }
 
-pub fn draw(brush: Brush, scene: Scene) {
+pub fn draw(brush: Brush, scene: Scene, dye: Dye?) {
   shower.draw_room(brush, scene.floor.room)
   draw_tiles(brush, scene)
+  if dye is some(poured) { draw_dye(brush, scene.floor, poured) }
   shower.draw_drain(brush, scene.floor.room)
   if scene.aim is some(cell) and scene.floor.tiles.get(cell) is some(pose) {
     brush.outline(top_face(cell, pose), chalk, 0.032)
   }
 
   if scene.offer is some((cell, pose)) { brush.outline(top_face(cell, pose), "#ffd75e", 0.03) }
-  draw_heights(brush, scene.floor)
+  draw_heights(brush, scene.floor, (dye?.full_puddles() else []).flat_map(puddle => puddle.lip))
   if scene.offer is some((cell, pose)) { label_offer(brush, scene.floor, cell, pose) }
 }
 
@@ -39,9 +43,21 @@ fn draw_tiles(brush: Brush, scene: Scene) {
   }
 }
 
-fn draw_heights(brush: Brush, floor: Floor) {
+fn draw_dye(brush: Brush, floor: Floor, dye: Dye) {
+  water.draw_flow(brush, dye)
+  for pool in dye.pools { water.draw_pool(brush, floor, pool) }
+  for puddle in dye.full_puddles() {
+    water.mark_wet_tiles(brush, floor, puddle)
+    water.mark_lip(brush, floor, puddle)
+  }
+}
+
+fn draw_heights(brush: Brush, floor: Floor, lips: [Spot]) {
   for corner in Set.of(floor.room.cells.flat_map(cell => cell.corners())) {
-    if floor.height_at(corner) is some(height) {
+    height = floor.height_at(corner) else continue
+    if lips.has(Spot.at(corner, height)) {
+      brush.tag(corner.at_height(height), "lip {height}", water.lip_color)
+    } else {
       brush.tag(corner.at_height(height), "{height}", ink, color: chalk)
     }
   }

@@ -29,12 +29,17 @@ pub type Dye {
   pub readonly drops: List<Drop> = [],
   pub readonly pools: List<Pool> = [],
   pub readonly stains: List<Trail> = [],
+  // How the latest pour has ended. It has only found the drain if every drop of it has so far.
   pub readonly latest_ending: Ending? = none,
 }
 
 pub fn Dye.new(floor: Floor) -> Dye { Dye { floor, puddles: puddles.find(floor) } }
 
 pub fn Pool.fullness(self) -> F64 { (@age / seconds_to_fill).clamp(0.0, 1.0) }
+
+pub fn Dye.full_puddles(self) -> List<Puddle> {
+  @pools.filter(pool => pool.fullness() == 1.0).map(pool => pool.puddle)
+}
 
 pub fn Dye.is_moving(self) -> Bool {
   not @drops.is_empty() or @pools.any(pool => pool.fullness() < 1.0)
@@ -43,6 +48,7 @@ pub fn Dye.is_moving(self) -> Bool {
 // Lets one drop fall on a tile. It lands just at `place` if `scatter` is 0, and anywhere on the
 // tile if that's 1.
 pub fn Dye.drip(edit self, place: Place, scatter: F64, delay: F64 = 0.0) {
+  if @drops.is_empty() { @latest_ending = none }
   (a, b) = (@rng.float(), @rng.float())
   var landing = place
   for i, weight in [min(a, b), (a - b).abs(), 1.0 - max(a, b)] {
@@ -84,7 +90,7 @@ pub fn Dye.advance(edit self, seconds: F64) {
 }
 
 fn Dye.arrive(edit self, ending: Ending) {
-  @latest_ending = ending
+  if ending != :drain or @latest_ending is none { @latest_ending = ending }
   :rest(spot) = ending else return
   if @pools.any(pool => pool.puddle.bed.has(spot)) { return }
   puddle = @puddles.first_where(puddle => puddle.bed.has(spot))

@@ -6,6 +6,7 @@ import ../rules/puzzle { Puzzle }
 import ../rules/tile { Pose }
 import ../rules/work { Work }
 import ./hand
+import ./pouring
 
 pub var job = jobs.all[0]
 pub var puzzle = Puzzle(@job)
@@ -40,4 +41,5 @@ fn change(make_change: pure fn(edit Work)) {
 fn settle() {
   // The crate may no longer have the tile that was being held.
   hand.put_back()
+  pouring.mop_up()
 }

@@ -3,6 +3,7 @@ import ../rules/fitting
 import ../rules/grid { Cell }
 import ../rules/tile { Pose, Stack, Tile }
 import ./game
+import ./pouring
 
 // A held tile and its spacers still count as being in the crate.
 pub var held: Pose? = none
@@ -24,6 +25,7 @@ fn find_offer() -> (Cell, Pose)? {
 
 pub fn pick(tile: Tile) {
   if game.work.tiles_left(tile) == 0 or @held?.tile == tile { return }
+  pouring.put_jug_down()
   @held = Pose { tile }
   floor = game.work.floor
   if not (@cursor is some(cell) and floor.is_gap(cell)) {

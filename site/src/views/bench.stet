@@ -6,6 +6,7 @@ import ../picture/scene
 import ../rules/tile { Tile, tallest_stack }
 import ../state/game
 import ../state/hand
+import ../state/pouring
 
 pub view CrateOfTiles() {
   <section class="crate" aria-label="Crate">
@@ -73,6 +74,23 @@ pub view HandControls() {
       />
       "Count the spacers for me"
     </label>
+  </section>
+}
+
+pub view DyeControls() {
+  is_bare = game.work.floor.tiles.is_empty()
+
+  <section class="testing" aria-label="Dye">
+    <button aria-pressed={pouring.holds_jug} disabled={is_bare} on.click={pouring.toggle_jug()}>
+      <Icon name={icons.droplet}/>"Pour dye"
+    </button>
+    <button
+      class.primary={game.work.floor.is_covered() and pouring.flood == :untried}
+      disabled={is_bare}
+      on.click={pouring.start_flood()}
+    >
+      <Icon name={icons.shower_head}/>"Flood the floor"
+    </button>
   </section>
 }
 

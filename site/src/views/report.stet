@@ -1,14 +1,36 @@
 // The line under the floor, which says what's happening and what to do next.
 import ../rules/fitting { Advice, advise }
 import ../rules/grid { Cell }
+import ../rules/puddles { Puddle }
 import ../rules/tile { Pose }
 import ../state/game
 import ../state/hand
+import ../state/pouring
 
 pub view Report() {
+  live puddles = pouring.dye?.full_puddles() else []
+  live ending = pouring.dye?.latest_ending
+
   <div class="report" role="status" tabindex="-1">
     if hand.offer is some((cell, pose)) {
       <Fit cell={cell} pose={pose}/>
+    } else if pouring.flood == :running {
+      <p>"Flooding the floor…"</p>
+    } else if pouring.flood == :passed {
+      <p><strong class="passed">"Every drop found the drain."</strong> " This floor passes."</p>
+    } else if not @puddles.is_empty() {
+      <Puddles puddles={@puddles}/>
+    } else if pouring.flood == :failed {
+      gaps = game.work.floor.gaps().size
+      <p>
+        "No puddles so far, but dye falls through the gaps. {gaps.with_noun("tile", "tiles")} to go."
+      </p>
+    } else if @ending == :drain {
+      <p>"That dye found the drain. Flood the floor to test every tile at once."</p>
+    } else if @ending == :gap {
+      <p>"Dye ran off into a gap."</p>
+    } else if pouring.holds_jug {
+      <p>"Press on any tile to pour dye there. Hold and drag to pour more."</p>
     } else if game.work.floor.is_covered() {
       <p>
         <strong>"Not a step anywhere."</strong>
@@ -18,6 +40,21 @@ pub view Report() {
       <p>"Pick a tile from the crate, or lift one off the floor."</p>
     }
   </div>
+}
+
+view Puddles(puddles: [Puddle]) {
+  wet = Set.of(puddles.flat_map(puddle => puddle.cells)).keys()
+
+  <p>
+    <strong class="failed">"{puddles.size.with_noun("puddle", "puddles")}: "</strong>
+    "{puddles.map(describe_puddle).join("; ")}. Give the dashed tiles another try."
+  </p>
+  <button on.click={game.lift(wet)}>"Lift {wet.size.with_noun("wet tile", "wet tiles")}"</button>
+}
+
+fn describe_puddle(puddle: Puddle) -> Text {
+  if puddle.is_gutter() { return "a level gutter at {puddle.level}" }
+  "a dip to {puddle.bottom()}, held by a lip at {puddle.level}"
 }
 
 view Fit(cell: Cell, pose: Pose) {

@@ -1,0 +1,95 @@
+// The jug of dye, the flood test, and what they've shown about the floor as it is now.
+import ../rules/drainage
+import ../rules/dye { Dye }
+import ../rules/trickle { Place }
+import ./game
+import ./hand
+
+const seconds_between_drops = 0.02
+const jug_scatter = 0.16
+
+pub type Flood = untried | running | passed | failed
+
+pub var holds_jug = false
+pub var dye: Dye? = none
+pub var flood = Flood.untried
+
+// Where the jug is being emptied.
+var spout: Place? = none
+
+live is_flowing = @spout is not none or (@dye?.is_moving() else false)
+
+pub fn take_jug() {
+  hand.put_back()
+  @holds_jug = true
+}
+
+pub fn put_jug_down() {
+  @holds_jug = false
+  @spout = none
+}
+
+pub fn toggle_jug() {
+  if @holds_jug { put_jug_down() } else { take_jug() }
+}
+
+// The jug goes on pouring at this place until it's given another, or none.
+pub fn pour_at(place: Place?) {
+  is_starting = @spout is none
+  @spout = place
+
+  // Even the quickest click makes a splash that can be seen.
+  if is_starting {
+    for _ in 0..8 { drip() }
+  }
+}
+
+fn drip() {
+  place = @spout else return
+  if @dye is none { @dye = Dye(game.work.floor) }
+  if edit @dye is some(dye) { dye.drip(place, jug_scatter) }
+}
+
+pub fn start_flood() {
+  if @flood == :running { return }
+  hand.put_back()
+  put_jug_down()
+  var fresh = Dye(game.work.floor)
+  fresh.flood()
+  @dye = fresh
+  @flood = :running
+}
+
+// What the dye has shown stops being true as soon as a tile is moved.
+pub fn mop_up() {
+  put_jug_down()
+  @dye = none
+  @flood = :untried
+}
+
+task flow {
+  run while @is_flowing or @flood == :running
+
+  var last_frame = await Window.next_frame(), seconds_since_drop = 0.0
+  loop {
+    now = await Window.next_frame()
+
+    // A hidden tab gets no frames, so a long gap counts as a short one.
+    seconds = min(now - last_frame, 250.0) / 1000.0
+    last_frame = now
+    seconds_since_drop += seconds
+    while seconds_since_drop > seconds_between_drops {
+      seconds_since_drop -= seconds_between_drops
+      drip()
+    }
+
+    advance(if Window.matches_media("(prefers-reduced-motion: reduce)") { 60.0 } else { seconds })
+  }
+}
+
+fn advance(seconds: F64) {
+  if edit @dye is some(dye) { dye.advance(seconds) }
+  if @flood == :running and not @is_flowing {
+    @flood = if drainage.passes(game.work.floor) { :passed } else { :failed }
+  }
+}
