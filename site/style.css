@@ -16,7 +16,7 @@
 
 body { background: var(--night) }
 
-button:not(.primary, .ghost, .plain) {
+button:not(.primary, .ghost, .plain, .danger, [role="tab"]) {
   background: #263752;
 
   &:hover:enabled { background: var(--line) }
@@ -43,7 +43,24 @@ button:not(.primary, .ghost, .plain) {
   em { color: var(--dye) }
 }
 
-main {
+.masthead [role="tablist"] { gap: 0; border: 0; box-shadow: none }
+.masthead [role="tab"] { position: relative; padding: 0.2rem; border: 0; box-shadow: none }
+
+.job {
+  display: grid;
+  place-items: center;
+  width: 2rem;
+  height: 2rem;
+  border-radius: 50%;
+  background: var(--panel);
+  font-weight: 700;
+
+  &.passed { background: #24502c; color: var(--dye) }
+  [aria-selected="true"] & { background: #f4efe4; color: var(--night) }
+  [aria-selected="true"] &.passed { background: var(--dye) }
+}
+
+.site {
   display: grid;
   grid-template:
     "brief  bench" auto
@@ -68,6 +85,27 @@ main {
 
 #floor { position: absolute; width: 100%; height: 100%; border-radius: var(--radius); touch-action: none }
 #floor.pouring { cursor: crosshair }
+
+.stamp {
+  position: absolute;
+  top: 8%;
+  right: 3%;
+  padding: 0.1em 0.5em;
+  border: 0.16em double;
+  border-radius: 0.3em;
+  background: rgb(19 29 47 / 85%);
+  color: var(--dye);
+  font-size: clamp(1.25rem, 3vw, 2.5rem);
+  font-weight: 900;
+  letter-spacing: 0.12em;
+  text-transform: uppercase;
+  rotate: 9deg;
+  pointer-events: none;
+
+  @media (prefers-reduced-motion: no-preference) { animation: stamp 0.22s ease-in }
+}
+
+@keyframes stamp { from { scale: 1.6; opacity: 0 } }
 
 .report {
   grid-area: report;

@@ -1,16 +1,24 @@
+import widgets/tabs
+import widgets/tooltips
 import ./state/game
+import ./state/pouring
 import ./views/bench { CrateOfTiles, DyeControls, HandControls, HistoryControls }
+import ./views/job_tabs { JobTabs }
 import ./views/report { Report }
 import ./views/stage { Stage }
 
 view Page() {
-  <div class="game dark">
+  <main class="game dark">
     <header class="masthead">
       <h1>"Every " <em>"Drop"</em> " Finds the Drain"</h1>
+      <JobTabs/>
     </header>
-    <main>
+    <tabs.Panel id="jobs" class="site">
       <hgroup class="brief"><h2>{game.job.title}</h2><p>{game.job.brief}</p></hgroup>
-      <div class="stage"><Stage/></div>
+      <div class="stage">
+        <Stage/>
+        if pouring.flood == :passed { <div class="stamp" aria-hidden="true">"Passed"</div> }
+      </div>
       <Report/>
       <div class="bench">
         <CrateOfTiles/>
@@ -18,6 +26,7 @@ view Page() {
         <HistoryControls/>
         <DyeControls/>
       </div>
-    </main>
-  </div>
+    </tabs.Panel>
+    <tooltips.Tooltips/>
+  </main>
 }

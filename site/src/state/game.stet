@@ -1,17 +1,34 @@
 // The job in hand, and the floor as it stands.
 import extra/undo { History }
 import ../rules/grid { Cell }
-import ../rules/jobs
+import ../rules/jobs { Job }
 import ../rules/puzzle { Puzzle }
 import ../rules/tile { Pose }
 import ../rules/work { Work }
 import ./hand
 import ./pouring
+import ./progress
 
-pub var job = jobs.all[0]
+pub var job = progress.open_job()
 pub var puzzle = Puzzle(@job)
-pub var work = @puzzle.start
+pub var work = resume(@job, @puzzle)
 pub var history = History<Work>.new(max_steps: 200)
+
+fn resume(saved_job: Job, saved_puzzle: Puzzle) -> Work {
+  laid = progress.laid_tiles(saved_job) else return saved_puzzle.start
+  Work.resume(saved_puzzle.start.crate, laid)
+}
+
+pub fn open(chosen: Job) {
+  if chosen == @job { return }
+  @job = chosen
+  @puzzle = Puzzle(chosen)
+  @work = resume(chosen, @puzzle)
+  @history.clear()
+  progress.save_open_job(chosen)
+  hand.forget_aim()
+  settle()
+}
 
 pub fn lay(cell: Cell, pose: Pose) { change(it => _ = it.lay(cell, pose)) }
 
@@ -42,4 +59,5 @@ fn settle() {
   // The crate may no longer have the tile that was being held.
   hand.put_back()
   pouring.mop_up()
+  progress.save_floor(@job, @work.floor)
 }

@@ -66,6 +66,11 @@ pub fn hover(cell: Cell?) {
   match_spacers()
 }
 
+pub fn forget_aim() {
+  @cursor = none
+  @hovered = none
+}
+
 pub fn move_to(cell: Cell) {
   @cursor = cell
   @hovered = none

@@ -4,6 +4,7 @@ import ../rules/dye { Dye }
 import ../rules/trickle { Place }
 import ./game
 import ./hand
+import ./progress
 
 const seconds_between_drops = 0.02
 const jug_scatter = 0.16
@@ -91,5 +92,6 @@ fn advance(seconds: F64) {
   if edit @dye is some(dye) { dye.advance(seconds) }
   if @flood == :running and not @is_flowing {
     @flood = if drainage.passes(game.work.floor) { :passed } else { :failed }
+    if @flood == :passed { progress.save_pass(game.job) }
   }
 }

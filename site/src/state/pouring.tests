@@ -1,6 +1,6 @@
-import test_tabs { open_tab, wait }
+import test_tabs { css, open_tab, role, wait }
 import ../player {
-  click_at, flood_floor, hold, is_dyed, lay_the_last_three, over, point_at, report, stock,
+  click_at, color_at, flood_floor, hold, is_dyed, lay_the_last_three, over, point_at, report, stock,
 }
 import ../rules/grid { Corner }
 
@@ -61,4 +61,23 @@ test "picking a tile puts the jug down" {
   hold(tab, "0-0-1", spacers: 3)
   click_at(tab, over(3, 3))
   expect stock(tab)[0] == "2 tiles left"
+}
+
+test "the callback's puddle is drawn up to its lip, and its tiles can be lifted in one go" {
+  tab = open_tab("/")
+  tab.click(role(:tab, "The callback"))
+  flood_floor(tab)
+  expect report(tab).starts_with("1 puddle: a dip to 1, held by a lip at 2.")
+  expect tab.count(css(".job.passed")) == 0
+
+  // On the way from the dip at 1 to the 3 on its left, the shore is halfway.
+  (dip, hill) = (Corner { x: 6, y: 2 }.at_height(1), Corner { x: 4, y: 2 }.at_height(3))
+  (lip, dead_end) = (Corner { x: 5, y: 3 }.at_height(2), Corner { x: 8, y: 2 }.at_height(2))
+  expect is_dyed(tab, dip.mix(lip, 0.5))
+  expect color_at(tab, dip.mix(hill, 0.5)) == "#e4ffd0"
+  expect color_at(tab, lip.mix(hill, 0.35)) == "#ff7a45"
+  expect color_at(tab, dead_end.mix(Corner { x: 7, y: 3 }.at_height(3), 0.35)) != "#ff7a45"
+
+  tab.click("Lift 6 wet tiles")
+  expect stock(tab) == ["6 tiles left", "14 left"] and not is_dyed(tab, dip.mix(lip, 0.5))
 }

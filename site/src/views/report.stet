@@ -6,6 +6,7 @@ import ../rules/tile { Pose }
 import ../state/game
 import ../state/hand
 import ../state/pouring
+import ../state/progress
 
 pub view Report() {
   live puddles = pouring.dye?.full_puddles() else []
@@ -18,6 +19,9 @@ pub view Report() {
       <p>"Flooding the floor…"</p>
     } else if pouring.flood == :passed {
       <p><strong class="passed">"Every drop found the drain."</strong> " This floor passes."</p>
+      if progress.next_job(game.job) is some(next) {
+        <button class="primary" on.click={game.open(next)}>"Next job"</button>
+      }
     } else if not @puddles.is_empty() {
       <Puddles puddles={@puddles}/>
     } else if pouring.flood == :failed {
