@@ -9,7 +9,6 @@
   --dye: #7dff4f;
   --lip: #ff7a45;
   --spacer: #f1ae27;
-  --slot: 4.6rem;
   --radius: 10px;
   --font-heading: "Iowan Old Style", Palatino, Georgia, serif;
 }
@@ -120,7 +119,7 @@ button:not(.primary, .ghost, .plain, .danger, [role="tab"]) {
   background: var(--panel);
   font-size: 1rem;
 
-  p { max-height: 100%; overflow-y: auto }
+  p { margin: 0; max-height: 100%; overflow-y: auto }
   button { flex: none }
   .passed { color: var(--dye) }
   .failed { color: var(--lip) }
@@ -137,7 +136,7 @@ button:not(.primary, .ghost, .plain, .danger, [role="tab"]) {
   min-height: 0;
   padding: 0.7rem 0.8rem 0.8rem;
   border-radius: var(--radius);
-  background: repeating-linear-gradient(#dcb684 0, #d0a56f 2.6rem, #a67c4a 2.6rem 2.7rem);
+  background: repeating-linear-gradient(178deg, #d3a469 0, #cc9b5f 5px, #d6a96f 11px, #d3a469 19px);
   box-shadow: inset 0 0 0 2px #a67c4a, 0 4px 0 #6d4e2b;
   color: #33210e;
 
@@ -146,7 +145,17 @@ button:not(.primary, .ghost, .plain, .danger, [role="tab"]) {
 }
 
 .slots, .spacers { border-radius: 6px; background: #3b2a19; box-shadow: inset 0 2px 6px rgb(0 0 0 / 55%) }
-.slots { display: grid; grid-template-columns: repeat(auto-fit, minmax(var(--slot), 1fr)); padding: 0.3rem; overflow-y: auto }
+
+.slots {
+  --slot: 4.6rem;
+  display: grid;
+  grid-template-columns: repeat(auto-fit, minmax(var(--slot), 1fr));
+  padding: 0.3rem;
+  overflow-y: auto;
+  background: #ecdcbd;
+
+  @media (min-height: 49rem) and (min-width: 56rem) { &:not(:has(> :nth-child(10))) { --slot: 5.8rem } }
+}
 
 .slot {
   position: relative;
@@ -157,10 +166,10 @@ button:not(.primary, .ghost, .plain, .danger, [role="tab"]) {
   cursor: grab;
 
   canvas { width: var(--slot); height: calc(var(--slot) * 0.93) }
-  .count { position: absolute; top: 0.25rem; right: 0.3rem; color: #f5dfbd; font-size: 0.8rem; font-weight: 700 }
-  &:hover:enabled { background: #54402a }
-  &[aria-pressed="true"]:enabled { background: #6b5234; box-shadow: inset 0 0 0 2px #ffd75e }
-  &:disabled { opacity: 0.25; cursor: default }
+  .count { position: absolute; top: 0.25rem; right: 0.3rem; color: #33210e; font-size: 0.875rem; font-weight: 700 }
+  &:hover:enabled { background: #f7ecd6 }
+  &[aria-pressed="true"]:enabled { background: #ffd75e; box-shadow: inset 0 0 0 2px #8a5a12 }
+  &:disabled { opacity: 0.16; filter: grayscale(1); cursor: default }
 }
 
 .spacers {

@@ -44,12 +44,10 @@ fn draw_tiles(brush: Brush, scene: Scene) {
 }
 
 fn draw_dye(brush: Brush, floor: Floor, dye: Dye) {
+  for puddle in dye.full_puddles() { water.mark_wet_tiles(brush, floor, puddle) }
   water.draw_flow(brush, dye)
   for pool in dye.pools { water.draw_pool(brush, floor, pool) }
-  for puddle in dye.full_puddles() {
-    water.mark_wet_tiles(brush, floor, puddle)
-    water.mark_lip(brush, floor, puddle)
-  }
+  for puddle in dye.full_puddles() { water.mark_lip(brush, floor, puddle) }
 }
 
 fn draw_heights(brush: Brush, floor: Floor, lips: [Spot]) {
@@ -86,5 +84,5 @@ pub fn draw_loose_tile(pen: CanvasRenderingContext2D, width: F64, tile: Tile) {
   brush = Brush { pen, camera }
   face = top_face(Cell { column: 0, row: 0 }, Pose { tile })
   tiles.draw_glaze(brush, face)
-  for point in face { brush.tag(point, point.z.to_fixed(0), chalk) }
+  for point in face { brush.tag(point, point.z.to_fixed(0), ink, color: chalk) }
 }

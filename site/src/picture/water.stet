@@ -12,6 +12,8 @@ import ./tiles
 
 pub const lip_color = "#ff7a45"
 
+const stripes_per_tile = 9
+
 // A gutter has no depth, so it's drawn with this much.
 const film_depth = 0.3
 
@@ -50,7 +52,7 @@ pub fn draw_pool(brush: Brush, floor: Floor, pool: Pool) {
   z = F64(puddle.bottom()) + depth * pool.fullness().sqrt()
   for cell in puddle.cells {
     face = top_face(cell, floor.tiles[cell])
-    brush.fill(surface_over(face, z), "rgb(80 235 40 / 82%)")
+    brush.fill(surface_over(face, z), "rgb(50 215 30 / 86%)")
     brush.line(slicing.contour(face, z), "#e4ffd0", 0.024)
     for side in 0..3 {
       if puddle.cells.has(cell.across(side)) { continue }
@@ -63,14 +65,16 @@ fn surface_over(face: [Point], z: F64) -> List<Point> {
   slicing.below(face, z).map(point => Point { ..point, z })
 }
 
-// Dashes go around each tile that needs another try.
+// Each tile that needs another try is striped.
 pub fn mark_wet_tiles(brush: Brush, floor: Floor, puddle: Puddle) {
-  brush.pen.set_line_dash([0.04 * brush.camera.scale])
   for cell in puddle.cells {
-    brush.outline(tiles.shrunk(top_face(cell, floor.tiles[cell]), 0.78), "#ff5a1f", 0.017)
+    face = tiles.shrunk(top_face(cell, floor.tiles[cell]), 0.86)
+    brush.fill(face, "rgb(255 226 208 / 75%)")
+    for stripe in 1..=stripes_per_tile {
+      share = F64(stripe) / F64(stripes_per_tile)
+      brush.line([face[0].mix(face[1], share), face[0].mix(face[2], share)], "#ff9a70", 0.016)
+    }
   }
-
-  brush.pen.set_line_dash(List<F64>())
 }
 
 // A bar runs through each corner of the lip, halfway along the rim on either side.
@@ -89,6 +93,6 @@ pub fn mark_lip(brush: Brush, floor: Floor, puddle: Puddle) {
     }
   }
 
-  brush.stroke_path(ink, 0.085)
-  brush.stroke_path(lip_color, 0.06)
+  brush.stroke_path(ink, 0.075)
+  brush.stroke_path(lip_color, 0.05)
 }

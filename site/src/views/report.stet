@@ -51,7 +51,7 @@ view Puddles(puddles: [Puddle]) {
 
   <p>
     <strong class="failed">"{puddles.size.with_noun("puddle", "puddles")}: "</strong>
-    "{puddles.map(describe_puddle).join("; ")}. Give the dashed tiles another try."
+    "{puddles.map(describe_puddle).join("; ")}. Give the striped tiles another try."
   </p>
   <button on.click={game.lift(wet)}>"Lift {wet.size.with_noun("wet tile", "wet tiles")}"</button>
 }
