@@ -71,9 +71,12 @@ button:not(.primary, .ghost, .plain, .danger, [role="tab"]) {
 
 .brief {
   grid-area: brief;
+  display: flex;
+  flex-wrap: wrap;
+  align-items: center;
 
-  h2 { font: 700 1.75rem var(--font-heading) }
-  p { color: #b4c2d6 }
+  h2 { flex: 1; margin: 0; font: 700 1.75rem var(--font-heading) }
+  p { width: 100%; margin: 0.2rem 0 0; color: #b4c2d6; font-size: 0.95rem }
 }
 
 .stage {

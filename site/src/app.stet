@@ -1,8 +1,9 @@
+import widgets/dialog
 import widgets/tabs
 import widgets/tooltips
-import ./state/game
 import ./state/pouring
 import ./views/bench { CrateOfTiles, DyeControls, HandControls, HistoryControls }
+import ./views/brief { Brief }
 import ./views/job_tabs { JobTabs }
 import ./views/report { Report }
 import ./views/stage { Stage }
@@ -14,7 +15,7 @@ view Page() {
       <JobTabs/>
     </header>
     <tabs.Panel id="jobs" class="site">
-      <hgroup class="brief"><h2>{game.job.title}</h2><p>{game.job.brief}</p></hgroup>
+      <Brief/>
       <div class="stage">
         <Stage/>
         if pouring.flood == :passed { <div class="stamp" aria-hidden="true">"Passed"</div> }
@@ -27,6 +28,7 @@ view Page() {
         <DyeControls/>
       </div>
     </tabs.Panel>
+    <dialog.ConfirmDialog/>
     <tooltips.Tooltips/>
   </main>
 }

@@ -19,5 +19,5 @@ pub fn Crate.spacers(self) -> Int { @plan.spacers() }
 pub fn Crate.shapes(self) -> List<Tile> {
   Set.of(@plan.tiles.map((_, pose) => pose.tile))
     .keys()
-    .sorted_by(tile => (max(tile.second, tile.third), tile.second + tile.third, tile.second))
+    .sorted_by(tile => (tile.rise(), tile.second + tile.third, tile.second))
 }

@@ -3,21 +3,30 @@ import ./crate { Crate }
 import ./floor { Floor }
 import ./grid { Cell }
 import ./jobs { Job }
+import ./kiln
 import ./sketch
 import ./work { Work }
 
 // The `guides` are the cells whose tiles in `start` come from the crate's plan, and can be trusted.
-pub data Puzzle { start: Work, guides: List<Cell> = [] }
+pub data Puzzle { job: Job, crate_number: u32, start: Work, guides: List<Cell> = [] }
 
-pub fn Puzzle.new(job: Job) -> Puzzle {
-  crate = Crate.pack(sketch.read(job.plan)) else panic("the job's plan doesn't drain")
-  if job.opening is some(opening) {
+// Crate number 0 is the job's own, and any other number is the seed for a new one.
+pub fn Puzzle.new(job: Job, crate_number: u32 = 0) -> Puzzle {
+  original = Crate.pack(sketch.read(job.plan)) else panic("the job's plan doesn't drain")
+  crate = if crate_number == 0 { original } else { kiln.vary(original, crate_number) }
+  if crate_number == 0 and job.opening is some(opening) {
     laid = sketch.read(opening).tiles.map((cell, pose) => (cell, pose))
-    return Puzzle { start: Work.resume(crate, laid) }
+    return Puzzle { job, crate_number, start: Work.resume(crate, laid) }
   }
 
   start = lay_guides(crate, job.guides)
-  Puzzle { guides: start.floor.tiles.keys(), start }
+  Puzzle { job, crate_number, guides: start.floor.tiles.keys(), start }
+}
+
+pub fn Puzzle.brief(self) -> Text {
+  if @crate_number == 0 { return @job.brief }
+  about_guides = if @guides.is_empty() { "" } else { " The taped tiles are right." }
+  "A new crate for the same room, with just enough for one floor that drains.{about_guides}"
 }
 
 // The guide tiles that still lie just as they did at the start.

@@ -13,6 +13,7 @@ pub type Stack = Int where 0 <= it <= tallest_stack
 pub data Tile { second: Rise, third: Rise } where third > 0
 
 pub fn Tile.name(self) -> Text { "0-{@second}-{@third}" }
+pub fn Tile.rise(self) -> Int { max(@second, @third) }
 
 // A tile that has been turned clockwise by thirds of a circle, and raised by 1 for each spacer.
 pub data Pose { tile: Tile, turns: Turns = 0, spacers: Stack = 0 }

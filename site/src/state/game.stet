@@ -9,23 +9,28 @@ import ./hand
 import ./pouring
 import ./progress
 
-pub var job = progress.open_job()
-pub var puzzle = Puzzle(@job)
-pub var work = resume(@job, @puzzle)
+pub var puzzle = progress.saved_puzzle(progress.open_job())
+pub var work = progress.saved_work(@puzzle)
 pub var history = History<Work>.new(max_steps: 200)
 
-fn resume(saved_job: Job, saved_puzzle: Puzzle) -> Work {
-  laid = progress.laid_tiles(saved_job) else return saved_puzzle.start
-  Work.resume(saved_puzzle.start.crate, laid)
-}
+pub live job = @puzzle.job
 
 pub fn open(chosen: Job) {
   if chosen == @job { return }
-  @job = chosen
-  @puzzle = Puzzle(chosen)
-  @work = resume(chosen, @puzzle)
+  saved = progress.saved_puzzle(chosen)
+  begin(saved, progress.saved_work(saved))
+}
+
+pub fn open_crate(crate_number: u32) {
+  fresh = Puzzle(@job, crate_number: crate_number)
+  begin(fresh, fresh.start)
+}
+
+fn begin(new_puzzle: Puzzle, new_work: Work) {
+  @puzzle = new_puzzle
+  @work = new_work
   @history.clear()
-  progress.save_open_job(chosen)
+  progress.save_open_job(new_puzzle.job)
   hand.forget_aim()
   settle()
 }
@@ -59,5 +64,5 @@ fn settle() {
   // The crate may no longer have the tile that was being held.
   hand.put_back()
   pouring.mop_up()
-  progress.save_floor(@job, @work.floor)
+  progress.save_floor(@puzzle, @work.floor)
 }

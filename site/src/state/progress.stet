@@ -4,7 +4,9 @@ import storage
 import ../rules/floor { Floor }
 import ../rules/grid { Cell }
 import ../rules/jobs { Job }
+import ../rules/puzzle { Puzzle }
 import ../rules/tile { Pose }
+import ../rules/work { Work }
 
 data Progress {
   open_job: Text = "",
@@ -14,7 +16,7 @@ data Progress {
 
 Progress is Json
 
-data SavedFloor { tiles: List<SavedTile> }
+data SavedFloor { crate_number: u32 = 0, tiles: List<SavedTile> }
 SavedFloor is Json
 
 data SavedTile { column: Int, row: Int, heights: [u8; 3] }
@@ -40,20 +42,29 @@ pub fn next_job(after: Job) -> Job? {
   (jobs.all[at + 1..] + jobs.all[..at]).first_where(job => not has_passed(job))
 }
 
-// Anyone can edit what's saved, so these still have to be laid by the rules.
-pub fn laid_tiles(job: Job) -> List<(Cell, Pose)>? {
-  floor = try @saved.value.floors.get(job.id)
-  floor.tiles.filter_map(tile => {
+pub fn saved_puzzle(job: Job) -> Puzzle {
+  Puzzle(job, crate_number: @saved.value.floors.get(job.id)?.crate_number else 0)
+}
+
+// Anyone can edit what's saved, so the tiles are laid again by the rules.
+pub fn saved_work(puzzle: Puzzle) -> Work {
+  floor = @saved.value.floors.get(puzzle.job.id) else return puzzle.start
+  laid = floor.tiles.filter_map(tile => {
     [a, b, c] = tile.heights
     some((Cell { column: tile.column, row: tile.row }, try Pose.reaching([a, b, c])))
   })
+
+  Work.resume(puzzle.start.crate, laid)
 }
 
-pub fn save_floor(job: Job, floor: Floor) {
+pub fn save_floor(puzzle: Puzzle, floor: Floor) {
   tiles = floor.tiles.map((cell, pose) => {
     [a, b, c] = pose.heights()
     SavedTile { column: cell.column, row: cell.row, heights: [u8(a), u8(b), u8(c)] }
   })
 
-  @saved.change(it => it.floors[job.id] = SavedFloor { tiles })
+  @saved.change(it => it.floors[puzzle.job.id] = SavedFloor {
+    crate_number: puzzle.crate_number,
+    tiles,
+  })
 }
