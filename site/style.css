@@ -207,3 +207,4 @@ button:not(.primary, .ghost, .plain, .danger, [role="tab"]) {
 }
 
 .history { display: flex; justify-content: space-between }
+.history button { padding-inline: 0.6rem }

@@ -13,7 +13,13 @@ import ./tiles
 import ./water
 
 // `offer` is a tile that's being held over a gap, and `aim` is the cell that a press would act on.
-pub data Scene { floor: Floor, guides: List<Cell>, offer: (Cell, Pose)?, aim: Cell? }
+pub data Scene {
+  floor: Floor,
+  guides: List<Cell>,
+  striped: List<Cell>,
+  offer: (Cell, Pose)?,
+  aim: Cell?,
+}
 
 pub fn draw(brush: Brush, scene: Scene, dye: Dye?) {
   shower.draw_room(brush, scene.floor.room)
@@ -34,6 +40,7 @@ fn draw_tiles(brush: Brush, scene: Scene) {
   for cell in scene.floor.room.cells.sorted_by(cell => (cell.row, cell.points_up())) {
     if scene.floor.tiles.get(cell) is some(pose) {
       tiles.draw_tile(brush, cell, pose)
+      if scene.striped.has(cell) { tiles.draw_stripes(brush, cell, pose) }
       if scene.guides.has(cell) { tiles.draw_tape(brush, cell, pose) }
     } else if scene.offer is some((gap, pose)) and gap == cell {
       tiles.draw_tile(brush, cell, pose)
@@ -44,7 +51,6 @@ fn draw_tiles(brush: Brush, scene: Scene) {
 }
 
 fn draw_dye(brush: Brush, floor: Floor, dye: Dye) {
-  for puddle in dye.full_puddles() { water.mark_wet_tiles(brush, floor, puddle) }
   water.draw_flow(brush, dye)
   for pool in dye.pools { water.draw_pool(brush, floor, pool) }
   for puddle in dye.full_puddles() { water.mark_lip(brush, floor, puddle) }

@@ -6,6 +6,8 @@ import ./brush { Brush }
 import ./camera { Point, level_face, subfloor_height, top_face }
 import ./slicing
 
+const stripes_per_tile = 9
+
 // The glaze has a band of color for each unit of height, so a floor reads like a contour map.
 const glazes = [
   "#1c4591", "#2f68b8", "#5591d2", "#84b5e2", "#b2d3ec", "#d9e8f1", "#f3f0e6", "#f6e4cb", "#f3d3ae",
@@ -82,6 +84,16 @@ pub fn draw_tape(brush: Brush, cell: Cell, pose: Pose) {
   brush.outline(strip, "#b59a52", 0.006)
   tick = [vec3(-0.045, 0.005, 0.0), vec3(-0.01, 0.04, 0.0), vec3(0.05, -0.05, 0.0)]
   brush.line(tick.map(offset => center + offset), "#3a3013", 0.018)
+}
+
+// Stripes mark a tile that needs another try.
+pub fn draw_stripes(brush: Brush, cell: Cell, pose: Pose) {
+  face = shrunk(top_face(cell, pose), 0.86)
+  brush.fill(face, "rgb(255 226 208 / 75%)")
+  for stripe in 1..=stripes_per_tile {
+    share = F64(stripe) / F64(stripes_per_tile)
+    brush.line([face[0].mix(face[1], share), face[0].mix(face[2], share)], "#ff9a70", 0.016)
+  }
 }
 
 pub fn middle(face: [Point]) -> Point { (face[0] + face[1] + face[2]) / 3.0 }

@@ -8,11 +8,8 @@ import ../rules/puddles { Puddle }
 import ./brush { Brush, ink }
 import ./camera { Point, top_face }
 import ./slicing
-import ./tiles
 
 pub const lip_color = "#ff7a45"
-
-const stripes_per_tile = 9
 
 // A gutter has no depth, so it's drawn with this much.
 const film_depth = 0.3
@@ -63,18 +60,6 @@ pub fn draw_pool(brush: Brush, floor: Floor, pool: Pool) {
 
 fn surface_over(face: [Point], z: F64) -> List<Point> {
   slicing.below(face, z).map(point => Point { ..point, z })
-}
-
-// Each tile that needs another try is striped.
-pub fn mark_wet_tiles(brush: Brush, floor: Floor, puddle: Puddle) {
-  for cell in puddle.cells {
-    face = tiles.shrunk(top_face(cell, floor.tiles[cell]), 0.86)
-    brush.fill(face, "rgb(255 226 208 / 75%)")
-    for stripe in 1..=stripes_per_tile {
-      share = F64(stripe) / F64(stripes_per_tile)
-      brush.line([face[0].mix(face[1], share), face[0].mix(face[2], share)], "#ff9a70", 0.016)
-    }
-  }
 }
 
 // A bar runs through each corner of the lip, halfway along the rim on either side.

@@ -6,6 +6,7 @@ import ../rules/puzzle { Puzzle }
 import ../rules/tile { Pose }
 import ../rules/work { Work }
 import ./hand
+import ./hints
 import ./pouring
 import ./progress
 
@@ -32,6 +33,7 @@ fn begin(new_puzzle: Puzzle, new_work: Work) {
   @history.clear()
   progress.save_open_job(new_puzzle.job)
   hand.forget_aim()
+  hints.forget_crate()
   settle()
 }
 
@@ -63,6 +65,7 @@ fn change(make_change: pure fn(edit Work)) {
 fn settle() {
   // The crate may no longer have the tile that was being held.
   hand.put_back()
+  hints.dismiss()
   pouring.mop_up()
   progress.save_floor(@puzzle, @work.floor)
 }

@@ -35,6 +35,11 @@ pub fn pick(tile: Tile) {
   match_spacers()
 }
 
+pub fn hold_over(cell: Cell, pose: Pose) {
+  @held = pose
+  move_to(cell)
+}
+
 pub fn put_back() { @held = none }
 
 pub fn turn() {

@@ -4,6 +4,7 @@ import ../rules/dye { Dye }
 import ../rules/trickle { Place }
 import ./game
 import ./hand
+import ./hints
 import ./progress
 
 const seconds_between_drops = 0.02
@@ -18,10 +19,14 @@ pub var flood = Flood.untried
 // Where the jug is being emptied.
 var spout: Place? = none
 
+pub live puddles = @dye?.full_puddles() else []
+pub live wet_cells = Set.of(@puddles.flat_map(puddle => puddle.cells)).keys()
+
 live is_flowing = @spout is not none or (@dye?.is_moving() else false)
 
 pub fn take_jug() {
   hand.put_back()
+  hints.dismiss()
   @holds_jug = true
 }
 
@@ -55,6 +60,7 @@ pub fn start_flood() {
   if @flood == :running { return }
   hand.put_back()
   put_jug_down()
+  hints.dismiss()
   var fresh = Dye(game.work.floor)
   fresh.flood()
   @dye = fresh

@@ -6,6 +6,7 @@ import ../picture/scene
 import ../rules/tile { Tile, tallest_stack }
 import ../state/game
 import ../state/hand
+import ../state/hints
 import ../state/pouring
 
 pub view CrateOfTiles() {
@@ -96,6 +97,7 @@ pub view DyeControls() {
 
 pub view HistoryControls() {
   <div class="history">
+    <button class="ghost" on.click={hints.ask()}><Icon name={icons.lightbulb}/>"Hint"</button>
     <button class="ghost" disabled={not game.history.can_undo()} on.click={game.undo()}>
       <Icon name={icons.undo_2}/>"Undo"
     </button>

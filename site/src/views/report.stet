@@ -5,16 +5,21 @@ import ../rules/puddles { Puddle }
 import ../rules/tile { Pose }
 import ../state/game
 import ../state/hand
+import ../state/hints
 import ../state/pouring
 import ../state/progress
 
 pub view Report() {
-  live puddles = pouring.dye?.full_puddles() else []
   live ending = pouring.dye?.latest_ending
 
   <div class="report" role="status" tabindex="-1">
     if hand.offer is some((cell, pose)) {
       <Fit cell={cell} pose={pose}/>
+    } else if not hints.doubted.is_empty() {
+      <p>"Lift the striped tiles, and what's left can be built into a floor that drains."</p>
+      <button on.click={game.lift(hints.doubted)}>
+        "Lift {hints.doubted.size.with_noun("tile", "tiles")}"
+      </button>
     } else if pouring.flood == :running {
       <p>"Flooding the floor…"</p>
     } else if pouring.flood == :passed {
@@ -22,8 +27,8 @@ pub view Report() {
       if progress.next_job(game.job) is some(next) {
         <button class="primary" on.click={game.open(next)}>"Next job"</button>
       }
-    } else if not @puddles.is_empty() {
-      <Puddles puddles={@puddles}/>
+    } else if not pouring.puddles.is_empty() {
+      <Puddles/>
     } else if pouring.flood == :failed {
       gaps = game.work.floor.gaps().size
       <p>
@@ -46,8 +51,8 @@ pub view Report() {
   </div>
 }
 
-view Puddles(puddles: [Puddle]) {
-  wet = Set.of(puddles.flat_map(puddle => puddle.cells)).keys()
+view Puddles() {
+  (puddles, wet) = (pouring.puddles, pouring.wet_cells)
 
   <p>
     <strong class="failed">"{puddles.size.with_noun("puddle", "puddles")}: "</strong>

@@ -5,6 +5,7 @@ import ../picture/camera { Camera }
 import ../picture/scene { Scene, draw }
 import ../state/game
 import ../state/hand
+import ../state/hints
 import ../state/pouring
 import ./pointer
 
@@ -13,6 +14,7 @@ var resizes = 0
 live shown = Scene {
   floor: game.work.floor,
   guides: game.puzzle.guides_on(game.work.floor),
+  striped: pouring.wet_cells + hints.doubted,
   offer: hand.offer,
   aim: hand.aim,
 }

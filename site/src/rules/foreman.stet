@@ -1,0 +1,39 @@
+// Gives hints, which lead a step at a time to a floor that passes.
+import ./fitting
+import ./floor { Floor }
+import ./grid { Cell }
+import ./solver
+import ./tile { Pose }
+import ./work { Work }
+
+pub type Hint = lift(List<Cell>) | lay(Cell, Pose) | flood
+
+// Most crates can be laid in several ways. The foreman remembers which one the hints are leading
+// to, and only gives it up for one that takes less lifting, so they never go round in circles.
+pub type Foreman { goal: Floor? = none }
+
+pub fn Foreman.new() -> Foreman { Foreman {} }
+
+// A foreman serves for just one crate. No hint asks for one of the `guides` to be lifted.
+pub fn Foreman.hint(edit self, work: Work, guides: [Cell]) -> Hint {
+  goal = @choose_goal(work, guides)
+  @goal = goal
+  wrong = misplaced(work.floor, goal)
+  if not wrong.is_empty() { return :lift(wrong) }
+  gap = fitting.next_gap(work.floor, goal.room.drain.cells()[0]) else return :flood
+  :lay(gap, goal.tiles[gap])
+}
+
+fn Foreman.choose_goal(self, work: Work, guides: [Cell]) -> Floor {
+  if @goal is some(goal) and misplaced(work.floor, goal).is_empty() { return goal }
+  found = solver.finish(work, guides.flat_map(cell => cell.corners()))
+  [@goal, some(work.crate.plan), found]
+      .filter_map(goal => goal)
+      .filter(goal => not misplaced(work.floor, goal).any(cell => guides.has(cell)))
+      .min_by(goal => misplaced(work.floor, goal).size)
+    else panic("the guides aren't from the crate's plan")
+}
+
+fn misplaced(floor: Floor, goal: Floor) -> List<Cell> {
+  floor.tiles.keys().filter(cell => floor.tiles[cell] != goal.tiles[cell])
+}

@@ -1,0 +1,29 @@
+// Asks the foreman, and shows the answer.
+import ../rules/foreman { Foreman }
+import ../rules/grid { Cell }
+import ./game
+import ./hand
+import ./pouring
+
+var foreman = Foreman()
+
+// The tiles that the latest hint says to lift.
+pub var doubted: List<Cell> = []
+
+pub fn ask() {
+  match @foreman.hint(game.work, game.puzzle.guides_on(game.work.floor)) {
+    :lift(cells) => {
+      pouring.mop_up()
+      hand.put_back()
+      @doubted = cells
+    }
+    :lay(cell, pose) => {
+      pouring.mop_up()
+      hand.hold_over(cell, pose)
+    }
+    :flood => pouring.start_flood()
+  }
+}
+
+pub fn dismiss() { @doubted = [] }
+pub fn forget_crate() { @foreman = Foreman() }
