@@ -167,6 +167,7 @@ button:not(.primary, .ghost, .plain, .danger, [role="tab"]) {
   padding: 0.4rem 0;
   border-radius: 6px;
   cursor: grab;
+  touch-action: none;
 
   canvas { width: var(--slot); height: calc(var(--slot) * 0.93) }
   .count { position: absolute; top: 0.25rem; right: 0.3rem; color: #33210e; font-size: 0.875rem; font-weight: 700 }

@@ -8,6 +8,7 @@ import ../state/game
 import ../state/hand
 import ../state/hints
 import ../state/pouring
+import ./pointer
 
 pub view CrateOfTiles() {
   <section class="crate" aria-label="Crate">
@@ -30,7 +31,12 @@ view Slot(tile: Tile) {
     aria-label="Tile {tile.name()}, {left} left"
     aria-pressed={hand.held?.tile == tile}
     disabled={left == 0}
-    on.click={hand.pick(tile)}
+    on.pointerdown={pointer.press_in_crate(event, tile)}
+    on.pointermove={pointer.move(event)}
+    on.pointerup={pointer.release(event)}
+    on.pointercancel={pointer.cancel()}
+    // A pointer has picked the tile already, so this is for a keyboard or a screen reader.
+    on.click={if event.click_count == 0 { hand.pick(tile) }}
   >
     <canvas aria-hidden="true" on.mount={keep_painted(element, tile)}></canvas>
     <span class="count">"×{left}"</span>

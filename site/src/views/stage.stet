@@ -46,6 +46,8 @@ pub view Stage() {
     on.pointermove={pointer.move(event)}
     on.pointerup={pointer.release(event)}
     on.pointercancel={pointer.cancel()}
+    on.contextmenu.prevent={hand.turn()}
+    on.wheel={pointer.turn_wheel(event)}
     on.pointerleave={hand.hover(none)}
   ></canvas>
 }
