@@ -192,7 +192,8 @@ button:not(.primary, .ghost, .plain, .danger, [role="tab"]) {
   grid-template-columns: repeat(3, 1fr);
   gap: 0.6rem 0.5rem;
 
-  button { height: 2.75rem }
+  button { height: 2.75rem; padding-inline: 0.4rem }
+  kbd { border: 0; background: var(--night); color: #b4c2d6 }
   label { grid-column: 1 / -1 }
 }
 
@@ -209,3 +210,16 @@ button:not(.primary, .ghost, .plain, .danger, [role="tab"]) {
 
 .history { display: flex; justify-content: space-between }
 .history button { padding-inline: 0.6rem }
+
+/* The help */
+
+dialog { background: var(--panel) }
+
+.help {
+  --column-width: 15rem;
+  width: min(52rem, 100vw - 2rem);
+  max-width: none;
+
+  h2 { font: 700 1.5rem var(--font-heading); outline: none }
+  strong { color: var(--dye) }
+}

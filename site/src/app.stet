@@ -4,15 +4,18 @@ import widgets/tooltips
 import ./state/pouring
 import ./views/bench { CrateOfTiles, DyeControls, HandControls, HistoryControls }
 import ./views/brief { Brief }
+import ./views/help { Help }
 import ./views/job_tabs { JobTabs }
+import ./views/keyboard
 import ./views/report { Report }
 import ./views/stage { Stage }
 
 view Page() {
-  <main class="game dark">
+  <main class="game dark" on.keydown={keyboard.press(event)}>
     <header class="masthead">
       <h1>"Every " <em>"Drop"</em> " Finds the Drain"</h1>
       <JobTabs/>
+      <Help/>
     </header>
     <tabs.Panel id="jobs" class="site">
       <Brief/>

@@ -12,8 +12,9 @@ pub var matches_spacers = false
 // The cursor stays where it was last put, so a held tile waits there while the mouse is away.
 var cursor: Cell? = none
 var hovered: Cell? = none
+var is_using_keys = false
 
-pub live aim = @hovered else @cursor
+pub live aim = if @is_using_keys { @cursor } else { @hovered }
 
 // The held tile, and the gap that it's over.
 pub live offer = find_offer()
@@ -33,6 +34,13 @@ pub fn pick(tile: Tile) {
   }
 
   match_spacers()
+}
+
+pub fn pick_next() {
+  shapes = game.work.crate.shapes().filter(tile => game.work.tiles_left(tile) > 0)
+  if shapes.is_empty() { return }
+  after = shapes.find_where(tile => @held?.tile == tile) else (shapes.size - 1)
+  pick(shapes[(after + 1) % shapes.size])
 }
 
 pub fn hold_over(cell: Cell, pose: Pose) {
@@ -68,6 +76,7 @@ fn match_spacers() {
 pub fn hover(cell: Cell?) {
   if cell == @hovered { return }
   @hovered = cell
+  @is_using_keys = false
   match_spacers()
 }
 
@@ -80,6 +89,18 @@ pub fn move_to(cell: Cell) {
   @cursor = cell
   @hovered = none
   match_spacers()
+}
+
+// Moves the cursor to the next cell along its row, or to the nearest in the next row.
+pub fn step(columns: Int, rows: Int) {
+  cells = game.work.floor.room.cells
+  @is_using_keys = true
+  from = copy (@hovered else @cursor) else return move_to(cells[0])
+  ahead = cells.filter(cell => {
+    cell.row == from.row + rows and (columns == 0 or (cell.column - from.column) * columns > 0)
+  })
+
+  move_to(ahead.min_by(cell => (cell.column - from.column).abs()) else from)
 }
 
 // Picks up the tile that's in this cell, or lays the held one there if it fits.

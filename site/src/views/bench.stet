@@ -36,7 +36,12 @@ view Slot(tile: Tile) {
     on.pointerup={pointer.release(event)}
     on.pointercancel={pointer.cancel()}
     // A pointer has picked the tile already, so this is for a keyboard or a screen reader.
-    on.click={if event.click_count == 0 { hand.pick(tile) }}
+    on.click={
+      if event.click_count == 0 {
+        hand.pick(tile)
+        Window.focus("floor")
+      }
+    }
   >
     <canvas aria-hidden="true" on.mount={keep_painted(element, tile)}></canvas>
     <span class="count">"×{left}"</span>
@@ -64,13 +69,13 @@ pub view HandControls() {
 
   <section class="handling" aria-label="The tile in your hand">
     <button disabled={spacers is none} on.click={hand.turn()}>
-      <Icon name={icons.rotate_cw}/>"Turn"
+      <Icon name={icons.rotate_cw}/>"Turn"<kbd aria-hidden="true">"R"</kbd>
     </button>
     <button disabled={spacers is none or spacers == tallest_stack} on.click={hand.add_spacers(1)}>
-      <Icon name={icons.arrow_up_from_line}/>"Raise"
+      <Icon name={icons.arrow_up_from_line}/>"Raise"<kbd aria-hidden="true">"W"</kbd>
     </button>
     <button disabled={spacers is none or spacers == 0} on.click={hand.add_spacers(-1)}>
-      <Icon name={icons.arrow_down_to_line}/>"Lower"
+      <Icon name={icons.arrow_down_to_line}/>"Lower"<kbd aria-hidden="true">"S"</kbd>
     </button>
     <label>
       <input

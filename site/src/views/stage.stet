@@ -3,10 +3,13 @@ import browser
 import ../picture/brush { Brush, fresh_pen }
 import ../picture/camera { Camera }
 import ../picture/scene { Scene, draw }
+import ../rules/floor { Floor }
+import ../rules/grid { Cell }
 import ../state/game
 import ../state/hand
 import ../state/hints
 import ../state/pouring
+import ./keyboard
 import ./pointer
 
 var resizes = 0
@@ -38,7 +41,8 @@ pub view Stage() {
 
   <canvas
     id="floor"
-    role="img"
+    role="application"
+    tabindex="0"
     aria-label="The shower floor, with {floor.tiles.size} of {floor.room.cells.size} tiles laid"
     on.mount={ResizeObserver(_ => @resizes += 1).observe(element)}
     class.pouring={pouring.holds_jug}
@@ -49,5 +53,17 @@ pub view Stage() {
     on.contextmenu.prevent={hand.turn()}
     on.wheel={pointer.turn_wheel(event)}
     on.pointerleave={hand.hover(none)}
+    on.keydown={keyboard.press_on_floor(event)}
   ></canvas>
+  <p id="cursor" class="sr-only" aria-live="polite">
+    if (hand.offer?.0 else hand.aim) is some(cell) { {describe(floor, cell)} }
+  </p>
+}
+
+fn describe(floor: Floor, cell: Cell) -> Text {
+  place = floor.room.cells.count(other => other.row == cell.row and other.column <= cell.column)
+  kind = if floor.is_gap(cell) { "a gap" } else { "a tile" }
+  heights =
+    cell.corners().map(corner => floor.height_at(corner).map(height => "{height}") else "open")
+  "Row {cell.row + 1}, place {place}: {kind}. Its corners are {heights.join(", ")}."
 }

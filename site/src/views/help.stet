@@ -1,0 +1,51 @@
+// The rules and the controls.
+import icons { Icon }
+import widgets/dialog
+import widgets/shortcuts
+import ../rules/tile { tallest_stack }
+import ./keyboard
+
+var is_open = false
+
+pub fn open() { @is_open = true }
+
+pub view Help() {
+  <button class="ghost icon" aria-label="How to play" data-tip="How to play" on.click={open()}>
+    <Icon name={icons.circle_question_mark}/>
+  </button>
+  if @is_open {
+    <dialog.Dialog class="help" aria-labelledby="help-title" on.close={@is_open = false}>
+      <h2 id="help-title" tabindex="-1" autofocus>"How to lay a floor"</h2>
+      <div class="columns">
+        <Rules/>
+        <shortcuts.Sheet commands={keyboard.commands}/>
+      </div>
+      <footer><button class="primary" on.click={@is_open = false}>"Back to work"</button></footer>
+    </dialog.Dialog>
+  }
+}
+
+view Rules() {
+  <div class="stack wide">
+    <p>
+      <strong>"No steps. "</strong>
+      "The numbers are heights. A tile goes down only if it matches every corner that it shares, and the drain is at 0."
+    </p>
+    <p>
+      <strong>"Spacers. "</strong>
+      "Each one raises a whole tile by 1, and they stack up to {tallest_stack} high. A crate has just enough tiles and spacers for one good floor."
+    </p>
+    <p>
+      <strong>"Downhill all the way. "</strong>
+      "Dye stands in a dip, and in a level gutter too. Flood the floor, and it passes if every drop finds the drain."
+    </p>
+    <p>
+      <strong>"Puddles. "</strong>
+      "An orange bar marks the lip that holds a puddle back, and the tiles under the puddle are striped."
+    </p>
+    <p class="muted">
+      "Click or drag to lay a tile, or to lift one. A right click turns it, and the wheel raises it. "
+      "On the floor, the arrow keys move, and Enter lays, lifts or pours."
+    </p>
+  </div>
+}
