@@ -25,7 +25,7 @@ button:not(.primary, .ghost, .plain, .danger, [role="tab"]) {
 
 .game {
   display: grid;
-  grid-template-rows: auto minmax(0, 1fr);
+  grid-template: auto minmax(0, 1fr) / minmax(0, 1fr);
   height: 100dvh;
   min-height: 36rem;
   background: var(--night);
@@ -143,7 +143,7 @@ button:not(.primary, .ghost, .plain, .danger, [role="tab"]) {
   box-shadow: inset 0 0 0 2px #a67c4a, 0 4px 0 #6d4e2b;
   color: #33210e;
 
-  h3 { display: flex; justify-content: space-between; font-size: 0.8rem; font-weight: 800; letter-spacing: 0.12em; text-transform: uppercase }
+  h3 { margin: 0; display: flex; justify-content: space-between; font-size: 0.8rem; font-weight: 800; letter-spacing: 0.12em; text-transform: uppercase }
   h3 span { letter-spacing: 0; text-transform: none; font-size: 0.875rem }
 }
 
@@ -222,4 +222,51 @@ dialog { background: var(--panel) }
 
   h2 { font: 700 1.5rem var(--font-heading); outline: none }
   strong { color: var(--dye) }
+}
+
+/* Small screens */
+
+@media (hover: none) { .handling kbd { display: none } }
+
+@media (max-width: 55.99rem) {
+  .masthead {
+    flex-wrap: wrap;
+    padding: 0.3rem 0.75rem;
+
+    h1 { font-size: 1.15rem }
+  }
+
+  .site { grid-template-columns: minmax(0, 1fr) 20rem; gap: 0.4rem 0.75rem; padding: 0.4rem 0.75rem 0.75rem }
+  .job { width: 1.8rem; height: 1.8rem }
+  .brief h2 { font-size: 1.2rem }
+  .brief p, .report { font-size: 0.85rem; line-height: 1.3 }
+  .report { height: 3.75rem; gap: 0.5rem; padding: 0 0.7rem }
+  .bench { gap: 0.5rem }
+  .crate { gap: 0.25rem; padding: 0.4rem 0.5rem 0.5rem }
+  .slots { --slot: 3.8rem }
+  .slot { padding: 0.15rem 0 }
+  .slot .count { top: 0; right: 0; font-size: 0.7rem }
+  .spacers { height: 1.25rem; gap: 1px; padding: 0.25rem }
+  .history button { padding-inline: 0.3rem }
+  .testing button { height: 2.75rem; font-size: 0.9rem }
+}
+
+@media (max-width: 55.99rem) and (orientation: portrait) {
+  .game { height: auto; min-height: 100dvh }
+  .masthead [role="tablist"] { order: 1; width: 100%; justify-content: space-between }
+
+  .site {
+    grid-template: "brief" auto "stage" minmax(min(78vw, 50vh), 1fr) "report" auto "bench" auto / minmax(0, 1fr);
+  }
+
+  .handling { order: -1 }
+}
+
+/* A phone on its side keeps the floor in view, and scrolls the bench. */
+@media (max-height: 36rem) and (orientation: landscape) {
+  .game { min-height: 0 }
+  .brief p { display: none }
+  .report { height: 2.75rem }
+  .bench { overflow-y: auto }
+  .crate { flex: none }
 }

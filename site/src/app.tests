@@ -1,4 +1,4 @@
-import test_tabs { css, open_tab }
+import test_tabs { css, open_tab, role }
 import ./player { click_at, floor, hold, lay_the_last_three, over, point_at, report, slot, stock }
 
 with test_tabs
@@ -56,4 +56,14 @@ test "undoing a lift takes the tile out of the hand, so that it can't be laid tw
   expect stock(tab) == ["3 tiles left", "5 left"]
   tab.click("Undo")
   expect stock(tab) == ["4 tiles left", "7 left"]
+}
+
+test "the largest jobs fit across a phone" {
+  tab = open_tab("/")
+  tab.resize(340, 700)
+  for title in ["The hotel suite", "The locker room"] {
+    tab.click(role(:tab, title))
+    expect not tab.overflows_horizontally(css("html"))
+      and not tab.overflows_horizontally(css(".spacers"))
+  }
 }

@@ -67,25 +67,23 @@ fn draw_heights(brush: Brush, floor: Floor, lips: [Spot]) {
   }
 }
 
-// Each corner of a held tile says whether it matches the floor, by a sign as well as a color.
+// Each corner of a held tile says whether it matches the floor, by its color and, if there's room,
+// by a sign.
 fn label_offer(brush: Brush, floor: Floor, cell: Cell, pose: Pose) {
+  (tick, cross) = if brush.camera.scale > 95.0 { ("✓", "✗") } else { ("", "") }
   for i, point in tiles.shrunk(top_face(cell, pose), 0.52) {
     height = pose.heights()[i]
     match floor.height_at(cell.corners()[i]) {
       none => brush.tag(point, "{height}", chalk)
-      some(needed) if needed == height => brush.tag(point, "{height}✓", "#b9f7a1")
-      some(_) => brush.tag(point, "{height}✗", "#c92a2a", color: chalk)
+      some(needed) if needed == height => brush.tag(point, "{height}{tick}", "#b9f7a1")
+      some(_) => brush.tag(point, "{height}{cross}", "#c92a2a", color: chalk)
     }
   }
 }
 
 // Draws a tile from straight above, to fill a small canvas of this width.
 pub fn draw_loose_tile(pen: CanvasRenderingContext2D, width: F64, tile: Tile) {
-  camera = Camera {
-    scale: width * 0.76,
-    origin: vec2(width / 2.0, width * 0.13),
-    is_overhead: true,
-  }
+  camera = Camera { scale: width - 20.0, origin: vec2(width / 2.0, 10.0), is_overhead: true }
 
   brush = Brush { pen, camera }
   face = top_face(Cell { column: 0, row: 0 }, Pose { tile })

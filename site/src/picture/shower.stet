@@ -66,11 +66,14 @@ fn draw_wall(brush: Brush, from: Point, to: Point) {
 
 pub fn draw_drain(brush: Brush, room: Room) {
   center = room.drain.at_height(0)
-  brush.disc(center, 0.185, ink)
-  brush.disc(center, 0.17, "#f0d9a0")
-  brush.disc(center, 0.145, "#b98f42")
+
+  // On a small screen it has to be larger, or the tag with its height would hide it.
+  radius = max(0.185, 16.0 / brush.camera.scale)
+  brush.disc(center, radius, ink)
+  brush.disc(center, radius * 0.92, "#f0d9a0")
+  brush.disc(center, radius * 0.78, "#b98f42")
   for hole in 0..12 {
     angle = F64(hole) * tau / 12.0
-    brush.disc(center + vec3(angle.cos(), angle.sin(), 0.0) * 0.116, 0.017, ink)
+    brush.disc(center + vec3(angle.cos(), angle.sin(), 0.0) * (radius * 0.63), radius * 0.09, ink)
   }
 }
