@@ -1,7 +1,9 @@
+import icons { Icon }
 import widgets/dialog
 import widgets/tabs
 import widgets/tooltips
 import ./state/pouring
+import ./state/sound
 import ./views/bench { CrateOfTiles, DyeControls, HandControls, HistoryControls }
 import ./views/brief { Brief }
 import ./views/help { Help }
@@ -15,6 +17,15 @@ view Page() {
     <header class="masthead">
       <h1>"Every " <em>"Drop"</em> " Finds the Drain"</h1>
       <JobTabs/>
+      <button
+        class="ghost icon"
+        aria-label="Sound"
+        aria-pressed={not sound.is_muted}
+        data-tip="Sound"
+        on.click={sound.toggle()}
+      >
+        <Icon name={if sound.is_muted { icons.volume_x } else { icons.volume_2 }}/>
+      </button>
       <Help/>
     </header>
     <tabs.Panel id="jobs" class="site">

@@ -67,3 +67,12 @@ test "the largest jobs fit across a phone" {
       and not tab.overflows_horizontally(css(".spacers"))
   }
 }
+
+test "the choices of sound and of counting spacers are remembered" {
+  tab = open_tab("/")
+  tab.click("Sound")
+  tab.click("Count the spacers for me")
+  tab.reload()
+  expect tab.attribute("Sound", "aria-pressed") == "false"
+  expect tab.is_checked("Count the spacers for me")
+}

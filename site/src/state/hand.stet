@@ -1,13 +1,17 @@
 // The tile that the player is holding, and the cell that they're aiming at.
+import storage
 import ../rules/fitting
 import ../rules/grid { Cell }
 import ../rules/tile { Pose, Stack, Tile }
 import ./game
 import ./pouring
+import ./sound
 
 // A held tile and its spacers still count as being in the crate.
 pub var held: Pose? = none
-pub var matches_spacers = false
+
+live spacer_choice = storage.slot("matches_spacers", false)
+pub live matches_spacers = @spacer_choice.value
 
 // The cursor stays where it was last put, so a held tile waits there while the mouse is away.
 var cursor: Cell? = none
@@ -62,7 +66,7 @@ pub fn add_spacers(count: Int) {
 }
 
 pub fn set_matches_spacers(is_on: Bool) {
-  @matches_spacers = is_on
+  @spacer_choice.set(is_on)
   match_spacers()
 }
 
@@ -109,7 +113,9 @@ pub fn use_on(cell: Cell) {
   if copy game.work.floor.tiles.get(cell) is some(laid) {
     game.lift([cell])
     @held = laid
-  } else if copy @held is some(pose) and game.work.refusal(cell, pose) is none {
+  } else if copy @held is some(pose) {
+    if game.work.refusal(cell, pose) is not none { return sound.thud() }
     game.lay(cell, pose)
+    sound.clink()
   }
 }

@@ -6,6 +6,7 @@ import ./game
 import ./hand
 import ./hints
 import ./progress
+import ./sound
 
 const seconds_between_drops = 0.02
 const jug_scatter = 0.16
@@ -96,8 +97,26 @@ task flow {
 
 fn advance(seconds: F64) {
   if edit @dye is some(dye) { dye.advance(seconds) }
-  if @flood == :running and not @is_flowing {
-    @flood = if drainage.passes(game.work.floor) { :passed } else { :failed }
-    if @flood == :passed { progress.save_pass(game.job) }
+  if @flood == :running and not @is_flowing { give_verdict() }
+}
+
+fn give_verdict() {
+  if drainage.passes(game.work.floor) {
+    @flood = :passed
+    progress.save_pass(game.job)
+    sound.chime()
+  } else {
+    @flood = :failed
+  }
+}
+
+task patter {
+  run while @is_flowing
+
+  loop {
+    // Waiting for a frame keeps a hidden tab quiet.
+    _ = await Window.next_frame()
+    sound.drip()
+    await sleep(Duration.from_ms(60 + Random.below(120)))
   }
 }
