@@ -76,3 +76,10 @@ test "the choices of sound and of counting spacers are remembered" {
   expect tab.attribute("Sound", "aria-pressed") == "false"
   expect tab.is_checked("Count the spacers for me")
 }
+
+test "clicking and typing at random breaks nothing" {
+  set_time_limit(3m)
+  tab = open_tab("/")
+  tab.set_frame_rate(4)
+  tab.run_random_steps(80)
+}

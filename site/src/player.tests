@@ -1,10 +1,12 @@
 // Steps and questions that the page tests share.
-import test_tabs { BrowserTab, css, wait }
+import json
+import test_tabs { BrowserTab, css, open_blank_tab, wait }
 import vectors { vec3 }
 import ./picture/camera { Camera, Pixel, Point }
 import ./rules/grid { Cell }
 import ./rules/jobs
 import ./rules/sketch
+import ./state/progress { Progress, SavedFloor }
 
 pub fn floor() -> Text { css("#floor") }
 pub fn slot(name: Str) -> Text { css("[aria-label^='Tile {name}']") }
@@ -66,4 +68,14 @@ pub fn flood_floor(tab: BrowserTab) {
   tab.set_frame_rate(4)
   tab.click("Flood the floor")
   wait(8s)
+}
+
+// Opens the page on a job, as if the floor in this sketch had been laid on an earlier visit.
+pub fn open_saved(job_id: Str, laid: Str, passed: List<Text> = []) -> BrowserTab {
+  var saved = Progress { open_job: job_id, passed }
+  saved.floors[job_id] = SavedFloor(sketch.read(laid), 0)
+  tab = open_blank_tab()
+  tab.store(:local, "progress", json.encode(saved))
+  tab.visit("/")
+  tab
 }

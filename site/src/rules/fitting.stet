@@ -39,3 +39,16 @@ pub fn next_gap(floor: Floor, from: Cell) -> Cell? {
     (unsettled, (gap.column - from.column).abs() + 2 * (gap.row - from.row).abs())
   })
 }
+
+pub fn is_stuck(work: Work) -> Bool {
+  for tile in work.crate.shapes().filter(tile => work.tiles_left(tile) > 0) {
+    for gap in work.floor.gaps() {
+      for turns in 0..3 {
+        stack = flush_stack(work.floor, gap, Pose { tile, turns }) else continue
+        if stack <= work.spacers_left() { return false }
+      }
+    }
+  }
+
+  true
+}

@@ -16,7 +16,7 @@ pub const all: List<Job> = [
   Job {
     id: "last_three",
     title: "The last three",
-    brief: "Three tiles to go. Turn each one and raise it on spacers until its corners match the floor.",
+    brief: "Three tiles to go. Find each one's gap, and raise it on spacers until its corners match the floor.",
     plan: """
         3 3 5
        2 1 2 3
@@ -36,7 +36,7 @@ pub const all: List<Job> = [
   Job {
     id: "cloakroom",
     title: "The cloakroom",
-    brief: "A bare floor. Start at the drain, which is at height 0, and work uphill.",
+    brief: "A bare floor. Turn the first tiles so that a 0 meets the drain, and work uphill from there.",
     plan: """
        1 2 2
       1 0 1 3

@@ -11,7 +11,7 @@ var foreman = Foreman()
 pub var doubted: List<Cell> = []
 
 pub fn ask() {
-  match @foreman.hint(game.work, game.puzzle.guides_on(game.work.floor)) {
+  match @foreman.hint(game.work, game.guides) {
     :lift(cells) => {
       pouring.mop_up()
       hand.put_back()

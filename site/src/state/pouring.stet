@@ -21,7 +21,10 @@ pub var flood = Flood.untried
 var spout: Place? = none
 
 pub live puddles = @dye?.full_puddles() else []
-pub live wet_cells = Set.of(@puddles.flat_map(puddle => puddle.cells)).keys()
+
+// The tiles that need another try. A guide tile is never to blame, even if it's wet.
+pub live wet_cells =
+  Set.of(@puddles.flat_map(puddle => puddle.cells)).keys().filter(cell => not game.guides.has(cell))
 
 live is_flowing = @spout is not none or (@dye?.is_moving() else false)
 

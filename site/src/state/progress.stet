@@ -8,7 +8,7 @@ import ../rules/puzzle { Puzzle }
 import ../rules/tile { Pose }
 import ../rules/work { Work }
 
-data Progress {
+pub data Progress {
   open_job: Text = "",
   passed: List<Text> = [],
   floors: Map<Text, SavedFloor> = Map(),
@@ -16,10 +16,10 @@ data Progress {
 
 Progress is Json
 
-data SavedFloor { crate_number: u32 = 0, tiles: List<SavedTile> }
+pub data SavedFloor { crate_number: u32 = 0, tiles: List<SavedTile> }
 SavedFloor is Json
 
-data SavedTile { column: Int, row: Int, heights: [u8; 3] }
+pub data SavedTile { column: Int, row: Int, heights: [u8; 3] }
 SavedTile is Json
 
 live saved = storage.slot("progress", Progress {})
@@ -58,13 +58,15 @@ pub fn saved_work(puzzle: Puzzle) -> Work {
 }
 
 pub fn save_floor(puzzle: Puzzle, floor: Floor) {
+  record = SavedFloor(floor, puzzle.crate_number)
+  @saved.change(it => it.floors[puzzle.job.id] = record)
+}
+
+pub fn SavedFloor.new(floor: Floor, crate_number: u32) -> SavedFloor {
   tiles = floor.tiles.map((cell, pose) => {
     [a, b, c] = pose.heights()
     SavedTile { column: cell.column, row: cell.row, heights: [u8(a), u8(b), u8(c)] }
   })
 
-  @saved.change(it => it.floors[puzzle.job.id] = SavedFloor {
-    crate_number: puzzle.crate_number,
-    tiles,
-  })
+  SavedFloor { crate_number, tiles }
 }

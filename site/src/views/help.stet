@@ -33,7 +33,7 @@ view Rules() {
     </p>
     <p>
       <strong>"Spacers. "</strong>
-      "Each one raises a whole tile by 1, and they stack up to {tallest_stack} high. A crate has just enough tiles and spacers for one good floor."
+      "Each one raises a whole tile by 1, and they stack up to {tallest_stack} high. A crate has just enough tiles and spacers for one good floor, and any taped tile is part of it."
     </p>
     <p>
       <strong>"Downhill all the way. "</strong>

@@ -1,5 +1,5 @@
 // The line under the floor, which says what's happening and what to do next.
-import ../rules/fitting { Advice, advise }
+import ../rules/fitting { Advice, advise, is_stuck }
 import ../rules/grid { Cell }
 import ../rules/puddles { Puddle }
 import ../rules/tile { Pose }
@@ -10,40 +10,23 @@ import ../state/pouring
 import ../state/progress
 
 pub view Report() {
-  live ending = pouring.dye?.latest_ending
-
   <div class="report" role="status" tabindex="-1">
     if hand.offer is some((cell, pose)) {
       <Fit cell={cell} pose={pose}/>
+    } else if hand.held is not none {
+      <p>"Move the tile over a gap."</p>
     } else if not hints.doubted.is_empty() {
-      <p>"Lift the striped tiles, and what's left can be built into a floor that drains."</p>
-      <button on.click={game.lift(hints.doubted)}>
-        "Lift {hints.doubted.size.with_noun("tile", "tiles")}"
-      </button>
-    } else if pouring.flood == :running {
-      <p>"Flooding the floor…"</p>
-    } else if pouring.flood == :passed {
-      <p><strong class="passed">"Every drop found the drain."</strong> " This floor passes."</p>
-      if progress.next_job(game.job) is some(next) {
-        <button class="primary" on.click={game.open(next)}>"Next job"</button>
-      }
-    } else if not pouring.puddles.is_empty() {
-      <Puddles/>
-    } else if pouring.flood == :failed {
-      gaps = game.work.floor.gaps().size
-      <p>
-        "No puddles so far, but dye falls through the gaps. {gaps.with_noun("tile", "tiles")} to go."
-      </p>
-    } else if @ending == :drain {
-      <p>"That dye found the drain. Flood the floor to test every tile at once."</p>
-    } else if @ending == :gap {
-      <p>"Dye ran off into a gap."</p>
-    } else if pouring.holds_jug {
-      <p>"Press on any tile to pour dye there. Hold and drag to pour more."</p>
+      <Doubts/>
+    } else if pouring.dye is not none or pouring.holds_jug {
+      <Findings/>
     } else if game.work.floor.is_covered() {
       <p>
         <strong>"Not a step anywhere."</strong>
         " But does it drain? Pour some dye, or flood the floor."
+      </p>
+    } else if is_stuck(game.work) {
+      <p>
+        "Nothing in the crate fits any gap. Lift some tiles and try another way, or ask for a hint."
       </p>
     } else {
       <p>"Pick a tile from the crate, or lift one off the floor."</p>
@@ -51,14 +34,66 @@ pub view Report() {
   </div>
 }
 
+view Doubts() {
+  <p>"Lift the striped tiles, and what's left can be built into a floor that drains."</p>
+  <button on.click={game.lift(hints.doubted)}>
+    "Lift {hints.doubted.size.with_noun("tile", "tiles")}"
+  </button>
+}
+
+view Findings() {
+  ending = pouring.dye?.latest_ending
+  to_go = game.work.floor.gaps().size.with_noun("tile", "tiles")
+
+  if pouring.flood == :running {
+    <p>"Flooding the floor…"</p>
+  } else if pouring.flood == :passed {
+    <Pass/>
+  } else if not pouring.puddles.is_empty() {
+    <Puddles/>
+  } else if pouring.flood == :failed {
+    <p>"No puddles so far, but dye falls through the gaps. {to_go} to go."</p>
+  } else if ending == :drain {
+    <p>"That dye found the drain. Flood the floor to test every tile at once."</p>
+  } else if ending == :gap {
+    <p>"Dye ran off into a gap."</p>
+  } else if pouring.holds_jug {
+    <p>"Press on any tile to pour dye there. Hold and drag to pour more."</p>
+  } else {
+    <p>"The dye is on its way…"</p>
+  }
+}
+
+view Pass() {
+  next_job = progress.next_job(game.job)
+
+  <p>
+    <strong class="passed">"Every drop found the drain. "</strong>
+    if next_job is none {
+      "That's every job done! There's always a new crate."
+    } else {
+      "This floor passes."
+    }
+  </p>
+  if next_job is some(job) {
+    <button class="primary" on.click={game.open(job)}>"Next job"</button>
+  }
+}
+
 view Puddles() {
   (puddles, wet) = (pouring.puddles, pouring.wet_cells)
 
   <p>
     <strong class="failed">"{puddles.size.with_noun("puddle", "puddles")}: "</strong>
-    "{puddles.map(describe_puddle).join("; ")}. Give the striped tiles another try."
+    "{describe_puddles(puddles)}. Give the striped tiles another try."
   </p>
   <button on.click={game.lift(wet)}>"Lift {wet.size.with_noun("wet tile", "wet tiles")}"</button>
+}
+
+// There's only room to describe two.
+fn describe_puddles(puddles: [Puddle]) -> Text {
+  if puddles.size > 2 { return "their lips are marked in orange" }
+  puddles.map(describe_puddle).join("; ")
 }
 
 fn describe_puddle(puddle: Puddle) -> Text {

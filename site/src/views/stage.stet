@@ -16,7 +16,7 @@ var resizes = 0
 
 live shown = Scene {
   floor: game.work.floor,
-  guides: game.puzzle.guides_on(game.work.floor),
+  guides: game.guides,
   striped: pouring.wet_cells + hints.doubted,
   offer: hand.offer,
   aim: hand.aim,
