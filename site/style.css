@@ -40,6 +40,7 @@ button:not(.primary, .ghost, .plain, .danger, [role="tab"]) {
 
   h1 { margin: 0 auto 0 0; font-size: 1.35rem }
   em { color: var(--dye) }
+  > .icon:not(:hover) { background: none }
 }
 
 .masthead [role="tablist"] { gap: 0; border: 0; box-shadow: none }

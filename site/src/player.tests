@@ -58,6 +58,12 @@ pub fn lay_the_last_three(tab: BrowserTab) {
   click_at(tab, over(5, 3))
 }
 
+pub fn brightness_at(tab: BrowserTab, point: Point) -> Int {
+  pixel = pixel_of(tab, point)
+  color = tab.color_at(floor(), pixel.x, pixel.y)
+  color.r + color.g + color.b
+}
+
 pub fn is_dyed(tab: BrowserTab, point: Point) -> Bool {
   pixel = pixel_of(tab, point)
   color = tab.color_at(floor(), pixel.x, pixel.y)

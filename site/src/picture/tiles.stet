@@ -92,7 +92,7 @@ pub fn draw_stripes(brush: Brush, cell: Cell, pose: Pose) {
   brush.fill(face, "rgb(255 226 208 / 75%)")
   for stripe in 1..=stripes_per_tile {
     share = F64(stripe) / F64(stripes_per_tile)
-    brush.line([face[0].mix(face[1], share), face[0].mix(face[2], share)], "#ff9a70", 0.016)
+    brush.line([face[0].mix(face[1], share), face[0].mix(face[2], share)], "#f2703f", 0.016)
   }
 }
 

@@ -49,7 +49,7 @@ pub fn draw_pool(brush: Brush, floor: Floor, pool: Pool) {
   z = F64(puddle.bottom()) + depth * pool.fullness().sqrt()
   for cell in puddle.cells {
     face = top_face(cell, floor.tiles[cell])
-    brush.fill(surface_over(face, z), "rgb(50 215 30 / 86%)")
+    brush.fill(surface_over(face, z), "rgb(30 220 10 / 70%)")
     brush.line(slicing.contour(face, z), "#e4ffd0", 0.024)
     for side in 0..3 {
       if puddle.cells.has(cell.across(side)) { continue }
