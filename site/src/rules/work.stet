@@ -30,7 +30,9 @@ pub fn Work.refusal(self, cell: Cell, pose: Pose) -> Refusal? {
 
 // Returns false, and changes nothing, if there's a reason to refuse.
 pub fn Work.lay(edit self, cell: Cell, pose: Pose) -> Bool {
-  claim result == old (@refusal(cell, pose) is none)
+  spec fits = old (@floor.is_gap(cell) and @floor.first_step(cell, pose) is none)
+  spec is_in_stock = old (@tiles_left(pose.tile) > 0 and @spacers_left() >= pose.spacers)
+  claim result == (fits and is_in_stock)
   claim if result { @floor.tiles.get(cell) == pose } else { identical(self, old self) }
   claim if result { @spacers_left() == old @spacers_left() - pose.spacers }
   claim if result { @tiles_left(pose.tile) == old @tiles_left(pose.tile) - 1 }
