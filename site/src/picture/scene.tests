@@ -1,6 +1,6 @@
 import test_tabs { open_tab, role }
 import vectors { vec3 }
-import ../player { brightness_at, color_at, flood_floor, hold }
+import ../player { brightness_at, click_at, color_at, flood_floor, hold, over }
 import ../rules/grid { Corner }
 
 with test_tabs
@@ -57,4 +57,16 @@ test "a flood stripes the tiles under the puddle, and not those beside them" {
   )
   expect color_at(tab, wet[2].mix(wet[1], 0.06)) == "#f2703f"
   expect color_at(tab, dry[2].mix(dry[1], 0.06)) != "#f2703f"
+}
+
+test "a guide tile loses its tape if it's put back another way" {
+  tab = open_tab("/")
+  tab.click(role(:tab, "The ring"))
+  center = over(6, 0, z: 16.0 / 3.0)
+  on_the_tape = center + vec3(0.1, 0.0, 0.0)
+  expect color_at(tab, on_the_tape) == "#f3dc9c"
+  click_at(tab, center)
+  tab.click("Turn")
+  tab.click("Lay it")
+  expect color_at(tab, on_the_tape) != "#f3dc9c"
 }

@@ -10,6 +10,7 @@ test "hints mend the callback, and change nothing until they're taken" {
   tab.click("Hint")
   expect report(tab).starts_with("Lift the striped tiles") and stock(tab)[0] == "0 tiles left"
   tab.click("Lift 6 tiles")
+  expect report(tab).starts_with("Pick a tile")
   for _ in 0..6 {
     tab.click("Hint")
     tab.click("Lay it")
