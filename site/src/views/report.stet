@@ -24,6 +24,8 @@ pub view Report() {
         <strong>"Not a step anywhere."</strong>
         " But does it drain? Pour some dye, or flood the floor."
       </p>
+      // On a phone, the usual button is below the crate and out of sight.
+      <button class="primary narrow-only" on.click={pouring.start_flood()}>"Flood it"</button>
     } else if is_stuck(game.work) {
       <p>
         "Nothing in the crate fits any gap. Lift some tiles and try another way, or ask for a hint."

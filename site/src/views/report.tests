@@ -40,3 +40,13 @@ test "passing the last job that's open ends the game" {
   flood_floor(tab)
   expect report(tab).contains("That's every job done!") and not tab.is_visible("Next job")
 }
+
+test "on a phone, a finished floor can be flooded without scrolling" {
+  tab = open_saved("cloakroom", jobs.all[1].plan)
+  expect not tab.is_visible("Flood it")
+  tab.resize(360, 640)
+  button = tab.bounding_box("Flood it")
+  expect button.y + button.height < 640.0
+  tab.click("Flood it")
+  expect report(tab) == "Flooding the floor…"
+}
