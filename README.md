@@ -46,11 +46,11 @@ SPEC.md leaves these open, and they're decided as follows.
 - **A floor passes exactly when** it's complete, and there's a strictly downhill route to the drain from each corner and the middle of each edge of every tile.
 - **Every crate is packed from a floor that passes.** That's checked each time that one is packed. That the eight jobs and the maker of new crates always get past the check is only tested. Each floor that the search for hints finds is checked in the same way.
 
-The proofs take the grid's geometry as given: which corners a cell has, and where and how high the middles of its edges are.
+The proofs take the grid's geometry as given: which corners a cell has, and where and how high the middles of its edges are. They also share with the code the one-line functions that say what a gap is, and that count tiles and spacers.
 
 ## What's only tested
 
-- That geometry. On generated floors, drops that follow the steepest slope all reach the drain exactly when the floor passes.
+- That geometry, and those counts. On generated floors, drops that follow the steepest slope all reach the drain exactly when the floor passes.
 - Puddles. Their depths are compared with a plain model of a flood, and their lips with examples that were worked by hand.
 - Hints. Following them leads from a generated mess to a pass. Their search is limited, so they may lift more tiles than they need to.
 - The page itself: its counts and messages, when it shows a pass, saving, the mouse, touch and the keyboard. Tests read pixels back for the glaze, spacers, dye, shores, lips, stripes and tape.
