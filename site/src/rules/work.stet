@@ -13,6 +13,8 @@ pub type Work { pub readonly crate: Crate, pub readonly floor: Floor }
 pub type Refusal = no_gap | step(Step) | out_of_tiles | out_of_spacers
 
 pub fn Work.new(take crate: Crate) -> Work {
+  claim identical(result.crate, crate) and result.floor.tiles.is_empty()
+
   floor = Floor(crate.plan.room)
   Work { crate, floor }
 }
@@ -36,22 +38,45 @@ pub fn Work.lay(edit self, cell: Cell, pose: Pose) -> Bool {
   claim if result { @floor.tiles.get(cell) == pose } else { identical(self, old self) }
   claim if result { @spacers_left() == old @spacers_left() - pose.spacers }
   claim if result { @tiles_left(pose.tile) == old @tiles_left(pose.tile) - 1 }
+  claim every other: Tile {
+    other == pose.tile or @tiles_left(other) == (old self).tiles_left(other)
+  }
+
+  claim differ_only_at(cell, old self, self)
 
   @refusal(cell, pose) is none and @floor.lay(cell, pose)
 }
 
 // The tile and its spacers go back in the crate.
 pub fn Work.lift(edit self, cell: Cell) -> Pose? {
+  claim result == old @floor.tiles.get(cell) and not @floor.tiles.has(cell)
+  claim if result is none { identical(self, old self) }
   claim if result is some(pose) { @spacers_left() == old @spacers_left() + pose.spacers }
   claim if result is some(pose) {
     @tiles_left(pose.tile) == (old self).tiles_left(pose.tile) + 1
   }
 
+  claim every other: Tile {
+    result?.tile == other or @tiles_left(other) == (old self).tiles_left(other)
+  }
+
+  claim differ_only_at(cell, old self, self)
+
   @floor.lift(cell)
+}
+
+// The crate is the same one, and every other cell holds just what it did.
+spec fn differ_only_at(cell: Cell, was: Work, now: Work) -> Bool {
+  identical(now.crate, was.crate) and every other: Cell {
+    other == cell or now.floor.tiles.get(other) == was.floor.tiles.get(other)
+  }
 }
 
 // Starts with these tiles laid, apart from any that the rules refuse.
 pub fn Work.resume(take crate: Crate, laid: [(Cell, Pose)]) -> Work {
+  claim identical(result.crate, crate)
+  claim every cell, pose in result.floor.tiles { laid.has((cell, pose)) }
+
   var work = Work(crate)
   for (cell, pose) in laid { _ = work.lay(cell, pose) }
 

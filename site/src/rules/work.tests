@@ -42,3 +42,12 @@ test "a tile can take every spacer that's left, but no more" {
   expect work.lay(far_cell, Pose { tile: gentle, spacers: 2 })
   expect work.spacers_left() == 0
 }
+
+test "lifting takes up the one tile, and lifting a gap does nothing" {
+  crate = small_crate()
+  var work = Work.resume(crate, crate.plan.tiles.map((cell, pose) => (cell, pose)))
+  expect work.lift(far_cell)?.heights() == [3, 2, 1]
+  expect work.lift(far_cell) is none
+  expect work.floor == sketch.read("0 1 .\n 1 2") and work.crate == crate
+  expect crate.shapes().map(tile => work.tiles_left(tile)) == [0, 0, 1] and work.spacers_left() == 1
+}
