@@ -8,6 +8,7 @@ pub type Crate { pub readonly plan: Floor }
 
 pub fn Crate.pack(take plan: Floor) -> Crate? {
   claim (result is not none) == passes(plan)
+  claim if result is some(crate) { identical(crate.plan, plan) }
 
   if passes(plan) { Crate { plan } } else { none }
 }
@@ -17,6 +18,8 @@ pub fn Crate.spacers(self) -> Int { @plan.spacers() }
 
 // The different shapes in the crate, with the gentlest first.
 pub fn Crate.shapes(self) -> List<Tile> {
+  claim every tile: Tile { result.has(tile) == (@count_of(tile) > 0) }
+
   Set.of(@plan.tiles.map((_, pose) => pose.tile))
     .keys()
     .sorted_by(tile => (tile.rise(), tile.second + tile.third, tile.second))

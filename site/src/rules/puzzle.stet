@@ -7,11 +7,23 @@ import ./kiln
 import ./sketch
 import ./work { Work }
 
-// The `guides` are the cells whose tiles in `start` come from the crate's plan, and can be trusted.
-pub data Puzzle { job: Job, crate_number: u32, start: Work, guides: List<Cell> = [] }
+pub type Puzzle {
+  pub readonly job: Job,
+  pub readonly crate_number: u32,
+  pub readonly start: Work,
+  pub readonly guides: List<Cell> = [],
+}
+  // The guides are the taped tiles. Each lies just as it does in the crate's plan, which passes.
+  claim every cell in @guides { follows_plan(@start.crate, @start.floor, cell) }
+
+spec fn follows_plan(crate: Crate, floor: Floor, cell: Cell) -> Bool {
+  floor.tiles.get(cell) is some(pose) and crate.plan.tiles.get(cell) == pose
+}
 
 // Crate number 0 is the job's own, and any other number is the seed for a new one.
 pub fn Puzzle.new(job: Job, crate_number: u32 = 0) -> Puzzle {
+  claim result.job == job and result.crate_number == crate_number
+
   original = Crate.pack(sketch.read(job.plan)) else panic("the job's plan doesn't drain")
   crate = if crate_number == 0 { original } else { kiln.vary(original, crate_number) }
   if crate_number == 0 and job.opening is some(opening) {
@@ -31,11 +43,18 @@ pub fn Puzzle.brief(self) -> Text {
 
 // The guide tiles that still lie just as they did at the start.
 pub fn Puzzle.guides_on(self, floor: Floor) -> List<Cell> {
+  claim every cell: Cell {
+    result.has(cell) == (@guides.has(cell) and follows_plan(@start.crate, floor, cell))
+  }
+
   @guides.filter(cell => floor.tiles.get(cell) == @start.floor.tiles.get(cell))
 }
 
 // Each guide goes as far as it can from the drain and from the other guides.
 fn lay_guides(crate: Crate, count: Int) -> Work {
+  claim identical(result.crate, crate)
+  claim every cell, pose in result.floor.tiles { crate.plan.tiles.get(cell) == pose }
+
   var work = Work(crate), taken = [crate.plan.room.drain.at_height(0)].list()
   for _ in 0..count {
     cell = work.floor.gaps().max_by(gap => {

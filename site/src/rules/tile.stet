@@ -23,6 +23,10 @@ pub fn Pose.heights(self) -> [Int; 3] {
   claim every height in result { 0 <= height <= greatest_height }
   claim result[0] != result[1] or result[1] != result[2]
 
+  // The tile keeps its own three heights in clockwise order, and each spacer adds 1 to all of them.
+  spec own_heights = [0, @tile.second, @tile.third]
+  claim every i in 0..3 { result[(i + @turns) % 3] == own_heights[i] + @spacers }
+
   first: Int = @spacers
   (second, third) = (first + @tile.second, first + @tile.third)
   match @turns {
@@ -43,6 +47,11 @@ pub fn Pose.turned(self) -> Pose {
 pub fn Pose.reaching(heights: [Int; 3]) -> Pose? {
   claim if result is some(pose) {
     every i in 0..3 { pose.heights()[i] == heights[i] }
+  }
+
+  // No pose is missed, and no two have the same heights. A saved tile is only its heights.
+  claim every pose: Pose {
+    if pose.heights() == heights { result == pose }
   }
 
   lowest = min(heights[0], min(heights[1], heights[2]))
