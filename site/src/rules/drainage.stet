@@ -97,3 +97,31 @@ proof fn descend(floor: Floor, from: Spot) {
 
   if way_down(floor, from) is some(next) { descend(floor, next) }
 }
+
+// A floor passes whatever order its tiles were laid in.
+pub proof fn order_is_ignored(floor: Floor, relaid: Floor) {
+  require passes(floor) and relaid.room == floor.room
+  require every cell: Cell { relaid.tiles.get(cell) == floor.tiles.get(cell) }
+  claim passes(relaid)
+
+  prove every spot: Spot {
+    if has_downhill_route(floor, spot) { has_downhill_route(relaid, spot) }
+  } by {
+    route_is_kept(floor, relaid, spot)
+  }
+}
+
+proof fn route_is_kept(floor: Floor, relaid: Floor, from: Spot) {
+  require has_downhill_route(floor, from) and relaid.room == floor.room
+  require every cell: Cell { relaid.tiles.get(cell) == floor.tiles.get(cell) }
+  claim has_downhill_route(relaid, from)
+  decreases max(from.height, 0)
+
+  prove every next: Spot {
+    if 0 <= next.height < from.height and has_downhill_route(floor, next) {
+      has_downhill_route(relaid, next)
+    }
+  } by {
+    route_is_kept(floor, relaid, next)
+  }
+}

@@ -1,8 +1,11 @@
 // A floor that's being laid from a crate.
 import ./crate { Crate }
+import ./drainage { passes }
 import ./floor { Floor, Step }
 import ./grid { Cell }
 import ./tile { Pose, Tile }
+
+part proofs/work
 
 pub type Work { pub readonly crate: Crate, pub readonly floor: Floor }
   claim @floor.room == @crate.plan.room
@@ -35,6 +38,7 @@ pub fn Work.lay(edit self, cell: Cell, pose: Pose) -> Bool {
   spec fits = old (@floor.is_gap(cell) and @floor.first_step(cell, pose) is none)
   spec is_in_stock = old (@tiles_left(pose.tile) > 0 and @spacers_left() >= pose.spacers)
   claim result == (fits and is_in_stock)
+  claim result == (old @refusal(cell, pose) is none)
   claim if result { @floor.tiles.get(cell) == pose } else { identical(self, old self) }
   claim if result { @spacers_left() == old @spacers_left() - pose.spacers }
   claim if result { @tiles_left(pose.tile) == old @tiles_left(pose.tile) - 1 }
@@ -81,4 +85,26 @@ pub fn Work.resume(take crate: Crate, laid: [(Cell, Pose)]) -> Work {
   for (cell, pose) in laid { _ = work.lay(cell, pose) }
 
   work
+}
+
+// No crate is impossible. Someone who lays its plan, in any order, is never refused, and passes.
+pub proof fn plan_can_be_laid(work: Work, next: Cell) {
+  require every cell, pose in work.floor.tiles { work.crate.plan.tiles.get(cell) == pose }
+  claim if work.floor.is_gap(next) {
+    work.crate.plan.tiles.get(next) is some(pose) and work.refusal(next, pose) is none
+  }
+
+  claim if work.floor.is_covered() { passes(work.floor) }
+
+  (floor, plan) = (work.floor, work.crate.plan)
+  if floor.is_covered() { drainage.order_is_ignored(plan, floor) }
+  if floor.is_gap(next) and plan.tiles.get(next) is some(pose) {
+    laid = SpecMap.of(floor.tiles).with_entry(next, pose)
+    part_uses_less(laid, SpecMap.of(plan.tiles), pose.tile)
+    prove floor.first_step(next, pose) is none
+    prove spacers_in(laid) == floor.spacers() + pose.spacers
+    prove count_in(laid, pose.tile) == floor.count_of(pose.tile) + 1
+    prove work.spacers_left() >= pose.spacers
+    prove work.tiles_left(pose.tile) > 0
+  }
 }
