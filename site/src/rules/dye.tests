@@ -1,5 +1,5 @@
 import ./grid { Cell }
-import ./samples { dented_floor }
+import ./samples { any_floor }
 import ./sketch
 
 const two_dips = "0 2 1 4 3\n 2 3 4 5"
@@ -25,7 +25,7 @@ test "dye that's poured straight down the drain has found it" {
 }
 
 test "a flood ends with every puddle full" (seed: u32) {
-  floor = dented_floor(seed)
+  floor = any_floor(seed)
   var dye = Dye(floor)
   dye.flood()
   run_out(edit dye)

@@ -1,6 +1,6 @@
 import ./drainage { passes }
 import ./grid { Corner }
-import ./samples { dented_floor }
+import ./samples { any_floor, dented_floor }
 import ./sketch
 
 fn corner_spot(x: Int, y: Int, height: Int) -> Spot { Spot.at(Corner { x, y }, height) }
@@ -37,9 +37,8 @@ test "a covered floor has a puddle to show exactly when it fails" (seed: u32) {
   expect find(floor).is_empty() == passes(floor)
 }
 
-test "every puddle has a lip, which is level with its surface" (seed: u32, lifted: u8) {
-  var floor = dented_floor(seed)
-  if floor.room.cells.get(lifted % 40) is some(cell) { _ = floor.lift(copy cell) }
+test "every puddle has a lip, which is level with its surface" (seed: u32) {
+  floor = any_floor(seed)
   for puddle in find(floor) {
     expect not puddle.lip.is_empty()
     expect puddle.lip.all(spot => spot.height == 2 * puddle.level and not puddle.bed.has(spot))

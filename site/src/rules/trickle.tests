@@ -1,6 +1,6 @@
 import ./drainage { passes }
 import ./puddles
-import ./samples { dented_floor }
+import ./samples { any_floor, dented_floor }
 import ./sketch
 
 const far_cell = Cell { column: 3, row: 0 }
@@ -36,9 +36,8 @@ test "a floor passes exactly when every drop finds the drain" (seed: u32) {
   expect starts.all(start => follow(floor, start).ending == :drain) == passes(floor)
 }
 
-test "a drop only ever goes down, and only rests in a puddle" (seed: u32, lifted: u8) {
-  var floor = dented_floor(seed)
-  if floor.room.cells.get(lifted % 40) is some(cell) { _ = floor.lift(copy cell) }
+test "a drop only ever goes down, and only rests in a puddle" (seed: u32) {
+  floor = any_floor(seed)
   beds = puddles.find(floor).flat_map(puddle => puddle.bed)
   for start in floor.tiles.keys().flat_map(places_in) {
     trail = follow(floor, start)
