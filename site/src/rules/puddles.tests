@@ -1,5 +1,6 @@
 import ./drainage { passes }
 import ./grid { Corner }
+import ./plain_puddles { PlainPuddle }
 import ./samples { any_floor, dented_floor }
 import ./sketch
 
@@ -26,6 +27,17 @@ test "a level gutter is held by the ends that drain" {
   [puddle] = find(sketch.read(" 1 0 1\n2 3 3 2\n 3 5 3\n  4 4")) else panic("expected one puddle")
   expect puddle.is_gutter() and puddle.cells == [Cell { column: 4, row: 2 }]
   expect Set.of(puddle.lip) == Set.of([corner_spot(3, 3, 4), corner_spot(5, 3, 4)])
+}
+
+test "a puddle behind the ring's hole spills on both sides, or else on the lower one" {
+  (right, lip) = each(
+    (3, [corner_spot(3, 1, 3), corner_spot(5, 1, 3)].list()),
+    (4, [corner_spot(3, 1, 3)].list()),
+  )
+  ring = sketch.read("  5 2 5\n 4 3 {right} 5\n4 2   2 4\n 2 0 1 3\n  1 2 3")
+  [puddle] = find(ring) else panic("expected one puddle")
+  expect Set.of(puddle.lip) == Set.of(lip)
+  expect puddle.cells == [3, 4, 5].map(column => Cell { column, row: 0 })
 }
 
 test "a dip beside a gap holds nothing" {
@@ -68,4 +80,20 @@ test "the dye over each corner is as deep as a plain flood leaves it" (seed: u32
     puddle = puddles.first_where(puddle => puddle.bed.has(Spot.at(corner, height)))
     expect (puddle?.level else height) == level
   }
+}
+
+// The page only marks a lip at corners, so this leaves out the middles of edges.
+fn as_shown(puddle: Puddle) -> PlainPuddle {
+  at_corners = puddle.lip.filter(spot => spot.y % 2 == 0 and (spot.x + spot.y) % 4 == 0)
+  PlainPuddle {
+    bottom: puddle.bottom(),
+    level: puddle.level,
+    cells: Set.of(puddle.cells),
+    lip: Set.of(at_corners.map(spot => Corner { x: spot.x / 2, y: spot.y / 2 })),
+  }
+}
+
+test "each puddle has the depth, the wet tiles and the lip that a plain model finds" (seed: u32) {
+  floor = any_floor(seed)
+  expect find(floor).map(as_shown) == plain_puddles.find(floor)
 }
