@@ -16,6 +16,10 @@ pub fn Spot.at(corner: Corner, height: Int) -> Spot {
 // A tile's spots, clockwise from its first corner.
 pub fn spots(cell: Cell, pose: Pose) -> List<Spot> {
   claim result.size == 6 and every spot in result { spot.height >= 0 }
+  claim every i in 0..3 {
+    is_halfway(result[2 * i], cell, pose, i, i)
+      and is_halfway(result[2 * i + 1], cell, pose, i, (i + 1) % 3)
+  }
 
   (corners, heights) = (cell.corners(), pose.heights())
   List.filled_by(6, i => {
@@ -28,7 +32,28 @@ pub fn spots(cell: Cell, pose: Pose) -> List<Spot> {
   })
 }
 
-spec fn share_a_tile(floor: Floor, a: Spot, b: Spot) -> Bool {
+// Whether the spot is on top of the tile, halfway between its corners `i` and `j`.
+pub spec fn is_halfway(spot: Spot, cell: Cell, pose: Pose, i: Int, j: Int) -> Bool {
+  require 0 <= i < 3 and 0 <= j < 3
+
+  is_between(spot, cell.corners()[i], cell.corners()[j])
+    and spot.height == pose.heights()[i] + pose.heights()[j]
+}
+
+pub spec fn is_between(spot: Spot, a: Corner, b: Corner) -> Bool {
+  spot.x == a.x + b.x and spot.y == a.y + b.y
+}
+
+// The floor is continuous: it has just one height in the middle of an edge, as it has at a corner.
+pub proof fn is_continuous(floor: Floor, a: Cell, b: Cell, i: Int, j: Int) {
+  require floor.tiles.has(a) and floor.tiles.has(b) and 0 <= i < 6 and 0 <= j < 6
+
+  spec ours = spots(a, floor.tiles[a])[i]
+  spec theirs = spots(b, floor.tiles[b])[j]
+  claim if ours.x == theirs.x and ours.y == theirs.y { ours == theirs }
+}
+
+pub spec fn share_a_tile(floor: Floor, a: Spot, b: Spot) -> Bool {
   any cell, pose in floor.tiles { spots(cell, pose).has(a) and spots(cell, pose).has(b) }
 }
 

@@ -18,12 +18,23 @@ pub fn Cell.points_up(self) -> Bool { (@column + @row) % 2 == 0 }
 
 // The corners go clockwise in both kinds of cell, so moving a tile never flips it over.
 pub fn Cell.corners(self) -> [Corner; 3] {
+  claim every i in 0..3 { are_one_side_apart(result[i], result[(i + 1) % 3]) }
+  claim go_clockwise(result[0], result[1], result[2])
+
   (x, y) = (@column, @row)
   if @points_up() {
     [Corner { x, y }, Corner { x: x + 1, y: y + 1 }, Corner { x: x - 1, y: y + 1 }]
   } else {
     [Corner { x: x + 1, y }, Corner { x, y: y + 1 }, Corner { x: x - 1, y }]
   }
+}
+
+spec fn are_one_side_apart(a: Corner, b: Corner) -> Bool {
+  (b.x - a.x) * (b.x - a.x) + 3 * (b.y - a.y) * (b.y - a.y) == 4
+}
+
+spec fn go_clockwise(a: Corner, b: Corner, c: Corner) -> Bool {
+  (b.x - a.x) * (c.y - a.y) > (b.y - a.y) * (c.x - a.x)
 }
 
 pub fn Cell.center(self) -> Vec3<F64> {

@@ -55,7 +55,8 @@ fn Terrain.dips(self) -> List<PlainPuddle> {
   patches
 }
 
-// The level edges that have no gap and no lower corner on either side, and aren't under a dip's dye.
+// The level edges that have no gap and no lower corner on either side, and aren't under a dip's
+// dye.
 fn Terrain.gutters(self, gaps: [Cell]) -> List<PlainPuddle> {
   var patches = List<PlainPuddle>()
   for cell in @cells {
