@@ -54,6 +54,8 @@ pub proof fn is_continuous(floor: Floor, a: Cell, b: Cell, i: Int, j: Int) {
 }
 
 pub spec fn share_a_tile(floor: Floor, a: Spot, b: Spot) -> Bool {
+  opaque
+
   any cell, pose in floor.tiles { spots(cell, pose).has(a) and spots(cell, pose).has(b) }
 }
 
