@@ -4,7 +4,7 @@
 // leaves six spots to look at on each tile: its corners, and the middles of its edges.
 import ./floor { Floor }
 import ./grid { Cell, Corner }
-import ./tile { Pose }
+import ./tile { Pose, greatest_height }
 
 // All three numbers are doubled, so that they're whole for the middle of an edge too.
 pub data Spot { x: Int, y: Int, height: Int }
@@ -15,7 +15,7 @@ pub fn Spot.at(corner: Corner, height: Int) -> Spot {
 
 // A tile's spots, clockwise from its first corner.
 pub fn spots(cell: Cell, pose: Pose) -> List<Spot> {
-  claim result.size == 6 and every spot in result { spot.height >= 0 }
+  claim result.size == 6 and every spot in result { 0 <= spot.height <= 2 * greatest_height }
   claim every i in 0..3 {
     is_halfway(result[2 * i], cell, pose, i, i)
       and is_halfway(result[2 * i + 1], cell, pose, i, (i + 1) % 3)

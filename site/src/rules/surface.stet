@@ -41,8 +41,11 @@ pub spec fn is_beside(floor: Floor, bed: [Spot], spot: Spot) -> Bool {
 // Whether dye can get from here to an exit, in straight runs that each cross one tile, without
 // going above `level` or coming to a tile under `bed`.
 pub spec fn spills(floor: Floor, from: Spot, level: Int, bed: [Spot]) -> Bool {
-  any runs: Int { spills_within(floor, from, level, bed, runs) }
+  any runs: Runs { spills_within(floor, from, level, bed, runs.count) }
 }
+
+// Unlike an Int, this has no limit.
+spec data Runs { count: Int }
 
 spec fn spills_within(floor: Floor, from: Spot, level: Int, bed: [Spot], runs: Int) -> Bool {
   decreases max(runs, 0)
@@ -54,6 +57,17 @@ spec fn spills_within(floor: Floor, from: Spot, level: Int, bed: [Spot], runs: I
         and not is_beside(floor, bed, next)
         and spills_within(floor, next, level, bed, runs - 1)
     }
+}
+
+// Dye stands where it has to rise before it can spill, or where nothing around it is lower.
+// This leaves out a part of a room that's cut off from every exit.
+pub spec fn holds_dye(floor: Floor, spot: Spot) -> Bool {
+  is_lowest = every next: Spot {
+    if share_a_tile(floor, spot, next) { next.height >= spot.height }
+  }
+
+  spills(floor, spot, brim, [])
+    and (not spills(floor, spot, spot.height, []) or (is_lowest and not is_exit(floor, spot)))
 }
 
 pub type Surface {

@@ -62,19 +62,19 @@ proof fn spilling_spot_is_found(
 
 proof fn search_is_exact(floor: Floor, found: [Spot], level: Int, bed: [Spot]) {
   require leads_back(floor, found, level, bed) and is_finished(floor, found, level, bed)
-  require found.size <= Int.max_value()
   claim every spot: Spot { found.has(spot) == spills(floor, spot, level, bed) }
 
-  prove every at in 0..found.size { spills_within(floor, found[at], level, bed, at) } by {
+  prove every at in 0..found.size { spills(floor, found[at], level, bed) } by {
     found_spot_spills(floor, found, level, bed, at, at)
+    spills_in(floor, found[at], level, bed, Runs { count: at })
   }
 
   prove every spot: Spot {
-    every runs: Int {
-      if spills_within(floor, spot, level, bed, runs) { found.has(spot) }
+    every runs: Runs {
+      if spills_within(floor, spot, level, bed, runs.count) { found.has(spot) }
     }
   } by {
-    spilling_spot_is_found(floor, found, level, bed, spot, runs)
+    spilling_spot_is_found(floor, found, level, bed, spot, runs.count)
   }
 }
 
@@ -99,11 +99,13 @@ proof fn deeper_dye_spills(floor: Floor, level: Int, other: Int) {
   }
 
   prove every spot: Spot {
-    every runs: Int {
-      if spills_within(floor, spot, level, [], runs) { spills_within(floor, spot, other, [], runs) }
+    every runs: Runs {
+      if spills_within(floor, spot, level, [], runs.count) {
+        spills_within(floor, spot, other, [], runs.count)
+      }
     }
   } by {
-    same_runs_serve(floor, level, other, spot, runs)
+    same_runs_serve(floor, level, other, spot, runs.count)
   }
 }
 
@@ -152,5 +154,169 @@ pub spec fn grew_from(
     starts.has(to) or any earlier in 0..at {
       share_a_tile(floor, found[earlier], to) and may_step(found[earlier], to)
     }
+  }
+}
+
+proof fn spills_in(floor: Floor, from: Spot, level: Int, bed: [Spot], runs: Runs) {
+  require spills_within(floor, from, level, bed, runs.count)
+  claim spills(floor, from, level, bed)
+}
+
+// Dye spills from an exit that it covers, or from a spot that shares a tile with one that spills.
+pub proof fn spilling_spreads(floor: Floor, from: Spot, next: Spot, level: Int) {
+  require from.height <= level
+  require is_exit(floor, from)
+    or (share_a_tile(floor, from, next) and spills(floor, next, level, []))
+  claim spills(floor, from, level, [])
+
+  if is_exit(floor, from) {
+    spills_in(floor, from, level, [], Runs { count: 0 })
+  } else {
+    prove every runs: Runs {
+      if spills_within(floor, next, level, [], runs.count) { spills(floor, from, level, []) }
+    } by {
+      spills_in(floor, from, level, [], Runs { count: max(runs.count, 0) + 1 })
+    }
+  }
+}
+
+// A spot on one tile is also on any other that reaches to it.
+proof fn tile_has_spot(floor: Floor, cell: Cell, spot: Spot) {
+  require floor.tiles.has(cell) and is_on(floor, spot)
+  claim spots(cell, floor.tiles[cell]).has(spot) == is_on_rim(cell, spot.x, spot.y)
+
+  around = spots(cell, floor.tiles[cell])
+  rim_has_the_spots(cell, floor.tiles[cell], spot.x, spot.y)
+  prove every other, pose in floor.tiles {
+    every i in 0..6 {
+      every j in 0..6 {
+        if spots(other, pose)[j] == spot and around[i].x == spot.x and around[i].y == spot.y {
+          around[i] == spot
+        }
+      }
+    }
+  } by {
+    drainage.is_continuous(floor, cell, other, i, j)
+  }
+}
+
+// Wherever dye could go from `middle`, it could go from `end`, which is lower.
+spec fn is_lower_end(floor: Floor, middle: Spot, end: Spot) -> Bool {
+  end.height < middle.height
+    and (is_exit(floor, end) or not is_exit(floor, middle))
+    and every other: Spot {
+      if share_a_tile(floor, other, middle) { share_a_tile(floor, other, end) }
+    }
+}
+
+proof fn edge_is_shared_whole(cell: Cell, pose: Pose, middle: Int, other: Cell) {
+  require middle == 1 or middle == 3 or middle == 5
+  claim if spots(cell, pose) returns around {
+    (a, b) = (around[middle - 1], around[(middle + 1) % 6])
+    if is_on_rim(other, around[middle].x, around[middle].y) {
+      is_on_rim(other, a.x, a.y) and is_on_rim(other, b.x, b.y)
+    }
+  } by {
+    cases middle
+  }
+}
+
+// A spot at half a height is the middle of a sloping edge.
+proof fn edge_has_lower_end(floor: Floor, cell: Cell, i: Int) {
+  require floor.tiles.has(cell) and 0 <= i < 6 and spots(cell, floor.tiles[cell])[i].height % 2 == 1
+  claim any end: Spot { is_lower_end(floor, spots(cell, floor.tiles[cell])[i], end) }
+
+  around = spots(cell, floor.tiles[cell])
+  middle = around[i]
+  prove i == 1 or i == 3 or i == 5
+  end = if around[i - 1].height < middle.height { around[i - 1] } else { around[(i + 1) % 6] }
+  prove end.height < middle.height
+  prove is_on(floor, middle) and is_on(floor, end)
+  prove every other: Cell {
+    if is_on_rim(other, middle.x, middle.y) { is_on_rim(other, end.x, end.y) }
+  } by {
+    edge_is_shared_whole(cell, floor.tiles[cell], i, other)
+  }
+
+  prove every other, pose in floor.tiles {
+    if spots(other, pose).has(middle) { spots(other, pose).has(end) }
+  } by {
+    tile_has_spot(floor, other, middle)
+    tile_has_spot(floor, other, end)
+  }
+
+  prove is_lower_end(floor, middle, end)
+}
+
+proof fn spot_has_lower_end(floor: Floor, middle: Spot) {
+  require is_on(floor, middle) and middle.height % 2 == 1
+  claim any end: Spot { is_lower_end(floor, middle, end) }
+
+  prove every cell, pose in floor.tiles {
+    every i in 0..6 {
+      if spots(cell, pose)[i] == middle {
+        any end: Spot { is_lower_end(floor, middle, end) }
+      }
+    }
+  } by {
+    edge_has_lower_end(floor, cell, i)
+  }
+}
+
+// Dye never has to rise to half a height, since it can go round by the edge's lower end.
+proof fn half_is_not_needed(floor: Floor, near: Spot, from: Spot, level: Int, runs: Int) {
+  require level % 2 == 1 and spills_within(floor, from, level, [], runs)
+  require share_a_tile(floor, near, from) and near.height < level
+  claim spills(floor, near, level - 1, [])
+  decreases max(runs, 0)
+
+  if from.height == level { spot_has_lower_end(floor, from) }
+  prove every end: Spot {
+    if end.height < level and (end == from or is_lower_end(floor, from, end)) {
+      spills(floor, near, level - 1, [])
+    }
+  } by {
+    if is_exit(floor, from) {
+      spilling_spreads(floor, end, end, level - 1)
+    } else {
+      prove every next: Spot {
+        if share_a_tile(floor, from, next) and spills_within(floor, next, level, [], runs - 1) {
+          spills(floor, end, level - 1, [])
+        }
+      } by {
+        prove share_a_tile(floor, next, from)
+        prove share_a_tile(floor, end, next)
+        half_is_not_needed(floor, end, next, level, runs - 1)
+      }
+    }
+
+    spilling_spreads(floor, near, end, level - 1)
+  }
+}
+
+// So a puddle's level is a whole height.
+pub proof fn level_is_whole(floor: Floor, spot: Spot, level: Int) {
+  require holds_dye(floor, spot) and spills(floor, spot, level, []) and level % 2 == 1
+  claim spills(floor, spot, level - 1, [])
+
+  prove is_on(floor, spot)
+
+  if spot.height == level { spot_has_lower_end(floor, spot) }
+  prove every runs: Runs {
+    if spills_within(floor, spot, level, [], runs.count) { spills(floor, spot, level - 1, []) }
+  } by {
+    half_is_not_needed(floor, spot, spot, level, runs.count)
+  }
+}
+
+// Dye that stands on a tile spills as soon as any spot on that tile does.
+pub proof fn dye_finds_its_level(floor: Floor, spot: Spot, next: Spot, level: Int) {
+  require holds_dye(floor, spot) and share_a_tile(floor, spot, next)
+  claim if spills(floor, next, level, []) { spills(floor, spot, level, []) }
+
+  if spills(floor, next, level, []) {
+    prove next.height <= level
+    deeper_dye_spills(floor, level, max(level, spot.height))
+    spilling_spreads(floor, spot, next, max(level, spot.height))
   }
 }
