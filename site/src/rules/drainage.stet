@@ -61,7 +61,7 @@ pub spec fn share_a_tile(floor: Floor, a: Spot, b: Spot) -> Bool {
 
 // Whether a route leads from here to the drain, in straight runs that each cross one tile and end
 // lower than they began.
-spec fn has_downhill_route(floor: Floor, from: Spot) -> Bool {
+pub spec fn has_downhill_route(floor: Floor, from: Spot) -> Bool {
   decreases max(from.height, 0)
 
   from == Spot.at(floor.room.drain, 0) or any next: Spot {
@@ -78,6 +78,17 @@ pub fn passes(floor: Floor) -> Bool {
   }
 
   claim result == (is_covered and drains)
+  claim if is_covered and not result {
+    any spot: Spot {
+      share_a_tile(floor, spot, spot)
+        and spot != Spot.at(floor.room.drain, 0)
+        and is_lowest(floor, spot)
+    }
+  }
+
+  prove every cell, pose in floor.tiles {
+    every spot in spots(cell, pose) { share_a_tile(floor, spot, spot) }
+  }
 
   if not floor.is_covered() or has_dead_end(floor) { return false }
   prove every spot: Spot {
@@ -89,13 +100,17 @@ pub fn passes(floor: Floor) -> Bool {
   true
 }
 
+pub spec fn is_lowest(floor: Floor, spot: Spot) -> Bool {
+  every next: Spot {
+    if share_a_tile(floor, spot, next) { next.height >= spot.height }
+  }
+}
+
 // A lower spot on one of the tiles that meet here.
 fn way_down(floor: Floor, spot: Spot) -> Spot? {
   claim match result {
     some(next) => 0 <= next.height < spot.height and share_a_tile(floor, spot, next)
-    none => every next: Spot {
-      if share_a_tile(floor, spot, next) { next.height >= spot.height }
-    }
+    none => is_lowest(floor, spot)
   }
 
   for cell, pose in floor.tiles {
@@ -109,6 +124,8 @@ fn way_down(floor: Floor, spot: Spot) -> Spot? {
 }
 
 pub fn is_dead_end(floor: Floor, spot: Spot) -> Bool {
+  claim result == (spot != Spot.at(floor.room.drain, 0) and is_lowest(floor, spot))
+
   spot != Spot.at(floor.room.drain, 0) and way_down(floor, spot) is none
 }
 

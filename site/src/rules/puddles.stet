@@ -1,10 +1,12 @@
 // Finds where dye would stand on a floor, how high it would rise, and what holds it there.
-import ./drainage { Spot, is_dead_end, share_a_tile, spots }
+import ./drainage { Spot, is_dead_end, passes, share_a_tile, spots }
 import ./floor { Floor }
 import ./grid { Cell }
 import ./surface {
-  Surface, brim, dye_finds_its_level, holds_dye, is_beside, level_is_whole, spills,
+  Surface, brim, dye_finds_its_level, holds_dye, is_beside, is_in_range, is_on, level_is_whole,
+  room_is_in_one_piece, route_leaves_no_dye, spills,
 }
+import ./work { Work }
 
 part proofs/puddles
 
@@ -72,6 +74,35 @@ pub fn find(floor: Floor) -> List<Puddle> {
   }
 
   puddles.sorted_by(puddle => (puddle.cells[0].row, puddle.cells[0].column))
+}
+
+// A complete floor never fails without a puddle to show for it, and never passes with one.
+pub proof fn has_a_puddle_exactly_when_it_fails(work: Work) {
+  require work.floor.is_covered() and is_in_range(work.floor)
+  claim if find(work.floor) returns puddles and passes(work.floor) returns is_passed {
+    puddles.is_empty() == is_passed
+  }
+
+  floor = work.floor
+  prove every spot: Spot {
+    if holds_dye(floor, spot) { is_on(floor, spot) }
+  }
+
+  if passes(floor) {
+    prove every spot: Spot {
+      if is_on(floor, spot) { not holds_dye(floor, spot) }
+    } by {
+      route_leaves_no_dye(floor, spot)
+    }
+
+    prove every puddle in find(floor) { holds_dye(floor, puddle.bed[0]) }
+  } else {
+    prove every spot: Spot {
+      if is_on(floor, spot) { spills(floor, spot, brim, []) }
+    } by {
+      room_is_in_one_piece(work.crate.plan, floor, spot)
+    }
+  }
 }
 
 spec fn has_the_levels(floor: Floor, wet: Map<Spot, Int>) -> Bool {

@@ -1,5 +1,5 @@
 // Works out where dye that's standing on a floor can spill to.
-import ./drainage { Spot, is_between, share_a_tile, spots }
+import ./drainage { Spot, has_downhill_route, is_between, is_lowest, passes, share_a_tile, spots }
 import ./floor { Floor }
 import ./grid { Cell }
 import ./tile { Pose, greatest_height }
@@ -60,14 +60,11 @@ spec fn spills_within(floor: Floor, from: Spot, level: Int, bed: [Spot], runs: I
 }
 
 // Dye stands where it has to rise before it can spill, or where nothing around it is lower.
-// This leaves out a part of a room that's cut off from every exit.
+// This leaves out a part of a room that's cut off from every exit, which no crate's room has.
 pub spec fn holds_dye(floor: Floor, spot: Spot) -> Bool {
-  is_lowest = every next: Spot {
-    if share_a_tile(floor, spot, next) { next.height >= spot.height }
-  }
-
   spills(floor, spot, brim, [])
-    and (not spills(floor, spot, spot.height, []) or (is_lowest and not is_exit(floor, spot)))
+    and (not spills(floor, spot, spot.height, [])
+      or (is_lowest(floor, spot) and not is_exit(floor, spot)))
 }
 
 pub type Surface {
