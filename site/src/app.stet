@@ -2,7 +2,11 @@ import icons { Icon }
 import widgets/dialog
 import widgets/tabs
 import widgets/tooltips
+import ./rules/drainage { passes }
+import ./state/game
+import ./state/hand
 import ./state/pouring
+import ./state/progress
 import ./state/sound
 import ./views/bench { CrateOfTiles, DyeControls, HandControls, HistoryControls }
 import ./views/brief { Brief }
@@ -11,6 +15,13 @@ import ./views/job_tabs { JobTabs }
 import ./views/keyboard
 import ./views/report { Report }
 import ./views/stage { Stage }
+
+// A pass is only saved for the job that's open, and while its floor passes.
+claim before progress.save(news) {
+  if news is :passed(job_id) { job_id == game.job.id and passes(game.floor) }
+}
+
+claim never uses Storage.set except [progress.save, sound.toggle, hand.set_matches_spacers]
 
 view Page() {
   <main class="game dark" on.keydown={keyboard.press(event)}>

@@ -15,6 +15,7 @@ pub var work = progress.saved_work(@puzzle)
 pub var history = History<Work>.new(max_steps: 200)
 
 pub live job = @puzzle.job
+pub live floor = @work.floor
 pub live guides = @puzzle.guides_on(@work.floor)
 
 pub fn open(chosen: Job) {

@@ -2,6 +2,7 @@
 import ../rules/drainage
 import ../rules/dye { Dye }
 import ../rules/trickle { Place }
+import ../rules/verdict { Stage, judge }
 import ./game
 import ./hand
 import ./hints
@@ -11,11 +12,12 @@ import ./sound
 const seconds_between_drops = 0.02
 const jug_scatter = 0.16
 
-pub type Flood = untried | running | passed | failed
-
 pub var holds_jug = false
 pub var dye: Dye? = none
-pub var flood = Flood.untried
+var stage = Stage.untried
+
+// This is worked out from the floor as it stands, so a pass can't outlast the floor that earned it.
+pub live flood = judge(game.floor, @stage)
 
 // Where the jug is being emptied.
 var spout: Place? = none
@@ -68,14 +70,14 @@ pub fn start_flood() {
   var fresh = Dye(game.work.floor)
   fresh.flood()
   @dye = fresh
-  @flood = :running
+  @stage = :running
 }
 
 // What the dye has shown stops being true as soon as a tile is moved.
 pub fn mop_up() {
   put_jug_down()
   @dye = none
-  @flood = :untried
+  @stage = :untried
 }
 
 task flow {
@@ -104,12 +106,10 @@ fn advance(seconds: F64) {
 }
 
 fn give_verdict() {
-  if drainage.passes(game.work.floor) {
-    @flood = :passed
+  @stage = :over
+  if drainage.passes(game.floor) {
     progress.save_pass(game.job)
     sound.chime()
-  } else {
-    @flood = :failed
   }
 }
 

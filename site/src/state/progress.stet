@@ -22,19 +22,35 @@ SavedFloor is Json
 pub data SavedTile { column: Int, row: Int, heights: [u8; 3] }
 SavedTile is Json
 
+type News = opened(job_id: Text) | laid(job_id: Text, floor: SavedFloor) | passed(job_id: Text)
+
+fn Progress.note(edit self, news: News) {
+  // Only a pass ticks a job off, and nothing takes a tick away.
+  claim every id: Text {
+    @passed.has(id) == ((old @passed).has(id) or news == :passed(id))
+  }
+
+  match news {
+    :opened(id) => @open_job = id
+    :laid(id, floor) => @floors[id] = floor
+    :passed(id) => if not @passed.has(id) { @passed.push(id) }
+  }
+}
+
 live saved = storage.slot("progress", Progress {})
+
+// Everything that's saved comes through here, which the claims in app.stet rely on.
+fn save(news: News) { @saved.change(it => it.note(news)) }
 
 pub fn open_job() -> Job {
   jobs.all.first_where(job => job.id == @saved.value.open_job) else jobs.all[0]
 }
 
-pub fn save_open_job(job: Job) { @saved.change(it => it.open_job = job.id) }
+pub fn save_open_job(job: Job) { save(:opened(job.id)) }
 
 pub fn has_passed(job: Job) -> Bool { @saved.value.passed.has(job.id) }
 
-pub fn save_pass(job: Job) {
-  @saved.change(it => if not it.passed.has(job.id) { it.passed.push(job.id) })
-}
+pub fn save_pass(job: Job) { save(:passed(job.id)) }
 
 // The first job after this one that hasn't been passed, going round to the start if need be.
 pub fn next_job(after: Job) -> Job? {
@@ -58,8 +74,7 @@ pub fn saved_work(puzzle: Puzzle) -> Work {
 }
 
 pub fn save_floor(puzzle: Puzzle, floor: Floor) {
-  record = SavedFloor(floor, puzzle.crate_number)
-  @saved.change(it => it.floors[puzzle.job.id] = record)
+  save(:laid(puzzle.job.id, SavedFloor(floor, puzzle.crate_number)))
 }
 
 pub fn SavedFloor.new(floor: Floor, crate_number: u32) -> SavedFloor {

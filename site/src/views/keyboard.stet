@@ -20,7 +20,8 @@ pub type Shortcut =
   | redo
   | help
 
-pub const commands: List<Command<Shortcut>> = [
+// As a constant, this would hold up the proofs in app.stet, which can't check its keys.
+pub live commands: List<Command<Shortcut>> = [
   Command { id: :next_tile, label: "Next tile in the crate", keys: "n" },
   Command { id: :turn, label: "Turn", keys: "r" },
   Command { id: :raise, label: "Raise", keys: "w" },
@@ -37,7 +38,7 @@ pub const commands: List<Command<Shortcut>> = [
 var listener = shortcuts.Listener()
 
 pub fn press(event: KeyEvent) {
-  shortcut = @listener.press(event, commands) else return
+  shortcut = @listener.press(event, @commands) else return
   match shortcut {
     :next_tile => {
       hand.pick_next()

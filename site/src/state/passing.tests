@@ -1,0 +1,85 @@
+// When the page shows a pass, and when it saves one.
+import json
+import test_tabs { BrowserTab, css, open_tab, role, wait }
+import ../player { click_at, flood_floor, lay_the_last_three, open_saved, over, report }
+import ../rules/jobs
+import ./progress { Progress }
+
+with test_tabs
+
+fn stamps(tab: BrowserTab) -> List<Text> {
+  tab.texts(css(".stamp")).map(text => text.lower_ascii())
+}
+
+fn saved_passes(tab: BrowserTab) -> List<Text> {
+  json.decode<Progress>(tab.stored(:local, "progress") else return []).passed
+}
+
+fn open_a_good_cloakroom() -> BrowserTab { open_saved("cloakroom", jobs.all[1].plan) }
+
+test "a good floor is stamped and saved as passed once its flood is over, and not before" {
+  tab = open_a_good_cloakroom()
+  tab.set_frame_rate(4)
+  tab.click("Pour dye")
+  click_at(tab, over(3, 0, z: 1.0))
+  wait(3s)
+  expect report(tab).starts_with("That dye found the drain.") and stamps(tab) == []
+  tab.click("Flood the floor")
+  wait(1s)
+  expect stamps(tab) == [] and saved_passes(tab) == []
+  wait(7s)
+  expect stamps(tab) == ["passed"] and saved_passes(tab) == ["cloakroom"]
+}
+
+test "a floor with gaps or a puddle is neither stamped nor saved as passed" {
+  set_time_limit(3m)
+  (title, finding) = each(("The last three", "No puddles so far"), ("The callback", "1 puddle"))
+  tab = open_tab("/")
+  tab.click(role(:tab, title))
+  flood_floor(tab)
+  expect report(tab).starts_with(finding)
+  expect stamps(tab) == [] and saved_passes(tab) == []
+}
+
+test "the stamp goes with the floor that earned it, and the tick stays" {
+  set_time_limit(3m)
+  tab = open_a_good_cloakroom()
+  flood_floor(tab)
+  expect stamps(tab) == ["passed"]
+  tab.click(each("Start over", "New crate", "Next job"))
+  expect stamps(tab) == [] and saved_passes(tab) == ["cloakroom"]
+}
+
+test "a job that passed before gets no stamp for a floor that fails" {
+  tab = open_saved("cloakroom", " 2 2 0\n1 0 1 1\n 2 2 0", passed: ["cloakroom"])
+  flood_floor(tab)
+  expect stamps(tab) == [] and saved_passes(tab) == ["cloakroom"]
+}
+
+test "changing jobs in the middle of a flood passes neither" {
+  (from, to) = each(("The cloakroom", "The callback"), ("The callback", "The cloakroom"))
+  tab = open_a_good_cloakroom()
+  tab.set_frame_rate(4)
+  tab.click(role(:tab, from))
+  tab.click("Flood the floor")
+  tab.click(role(:tab, to))
+  wait(8s)
+  expect stamps(tab) == [] and saved_passes(tab) == []
+}
+
+test "tabs that flood at the same time each get their own verdict, and no pass is lost" {
+  set_time_limit(3m)
+  (cloakroom, last_three, callback) = (open_a_good_cloakroom(), open_tab("/"), open_tab("/"))
+  last_three.click(role(:tab, "The last three"))
+  lay_the_last_three(last_three)
+  callback.click(role(:tab, "The callback"))
+  tabs = [cloakroom, last_three, callback]
+  for tab in tabs {
+    tab.set_frame_rate(4)
+    tab.click("Flood the floor")
+  }
+
+  wait(8s)
+  expect tabs.map(tab => stamps(tab).size) == [1, 1, 0]
+  expect saved_passes(callback).sorted() == ["cloakroom", "last_three"]
+}
