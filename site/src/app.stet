@@ -2,6 +2,7 @@ import icons { Icon }
 import widgets/dialog
 import widgets/tabs
 import widgets/tooltips
+import ./picture/brush { CanvasLettering, Lettering }
 import ./rules/drainage { passes }
 import ./state/game
 import ./state/hand
@@ -15,6 +16,8 @@ import ./views/job_tabs { JobTabs }
 import ./views/keyboard
 import ./views/report { Report }
 import ./views/stage { Stage }
+
+with Lettering = CanvasLettering {}
 
 // A pass is only saved for the job that's open, and while its floor passes.
 claim before progress.save(news) {

@@ -18,12 +18,14 @@ pub fn over(column: Int, row: Int, z: F64 = 0.0) -> Point {
   Cell { column, row }.center() + vec3(0.0, 0.0, z)
 }
 
-pub fn pixel_of(tab: BrowserTab, point: Point) -> Pixel {
+pub fn camera_of(tab: BrowserTab) -> Camera {
   title = tab.texts(css(".brief h2"))[0]
   job = jobs.all.first_where(job => job.title == title) else never
   box = tab.bounding_box(floor())
-  Camera.fitting(sketch.read(job.plan).room, box.width, box.height).project(point)
+  Camera.fitting(sketch.read(job.plan).room, box.width, box.height)
 }
+
+pub fn pixel_of(tab: BrowserTab, point: Point) -> Pixel { camera_of(tab).project(point) }
 
 pub fn point_at(tab: BrowserTab, point: Point) {
   pixel = pixel_of(tab, point)

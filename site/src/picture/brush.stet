@@ -6,6 +6,19 @@ import ./camera { Camera, Point, foreshortening }
 pub const ink = "#101a2b"
 pub const chalk = "#fffdf7"
 
+// All text goes through this, so that a test can read what's written on a canvas.
+pub port Lettering {
+  write(pen: CanvasRenderingContext2D, text: Str, x: F64, y: F64)
+}
+
+pub data CanvasLettering {}
+
+pub CanvasLettering is Lettering {
+  fn write(self, pen: CanvasRenderingContext2D, text: Str, x: F64, y: F64) {
+    pen.fill_text(text, x, y)
+  }
+}
+
 pub data Brush { pen: CanvasRenderingContext2D, camera: Camera }
 
 // Adds a line through these points to the current path.
@@ -68,7 +81,7 @@ pub fn Brush.tag(self, at: Point, text: Str, background: Str, color: Str = ink) 
   @pen.fill()
   @pen.fill_style = color
   @pen.text_align = :center
-  @pen.fill_text(text, pixel.x, pixel.y + size * 0.36)
+  Lettering.write(@pen, text, pixel.x, pixel.y + size * 0.36)
 }
 
 // Wipes a canvas and matches it to the screen's pixels. The pen then draws in CSS pixels.
