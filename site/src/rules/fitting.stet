@@ -6,8 +6,22 @@ import ./work { Work }
 
 pub type Advice = lay | raise(Int) | lower(Int) | turn | wrong_shape(Step) | too_few_spacers(Int)
 
+spec fn can_lay(work: Work, cell: Cell, pose: Pose, spacers: Int) -> Bool {
+  0 <= spacers <= tallest_stack and work.refusal(cell, Pose { ..pose, spacers }) is none
+}
+
 // The cell has to be a gap, and the crate has to have one of the tile left.
 pub fn advise(work: Work, cell: Cell, pose: Pose) -> Advice {
+  // The page never says that a tile fits, or will once it's raised or lowered, and then refuses it.
+  claim if work.floor.is_gap(cell) and work.tiles_left(pose.tile) > 0 {
+    match result {
+      :lay => can_lay(work, cell, pose, pose.spacers)
+      :raise(count) => count > 0 and can_lay(work, cell, pose, pose.spacers + count)
+      :lower(count) => count > 0 and can_lay(work, cell, pose, pose.spacers - count)
+      else => not can_lay(work, cell, pose, pose.spacers)
+    }
+  }
+
   if flush_stack(work.floor, cell, pose) is some(stack) {
     if stack > work.spacers_left() { return :too_few_spacers(stack) }
     if stack > pose.spacers { return :raise(stack - pose.spacers) }
@@ -24,6 +38,9 @@ pub fn advise(work: Work, cell: Cell, pose: Pose) -> Advice {
 
 // A number of spacers that leaves no step. It's the pose's own number, if that will do.
 pub fn flush_stack(floor: Floor, cell: Cell, pose: Pose) -> Stack? {
+  claim if floor.first_step(cell, pose) is none { result == pose.spacers }
+  claim if result is some(spacers) { floor.first_step(cell, Pose { ..pose, spacers }) is none }
+
   if floor.first_step(cell, pose) is none { return pose.spacers }
   for spacers in 0..=tallest_stack {
     if floor.first_step(cell, Pose { ..pose, spacers }) is none { return spacers }

@@ -1,5 +1,6 @@
 import ./jobs
 import ./puzzle { Puzzle }
+import ./samples { bungle }
 
 // This gap has a 3 at its top and a 4 at its left, and there are five spacers to spare.
 const left_gap = Cell { column: 3, row: 3 }
@@ -23,4 +24,23 @@ test "a stack that the crate can't supply is pointed out" {
 test "on a bare floor, the first gap to try is beside the drain" {
   floor = Puzzle(jobs.all[1]).start.floor
   expect next_gap(floor, Cell { column: 6, row: 0 }) == Cell { column: 4, row: 0 }
+}
+
+fn accepts_any_tile(take work: Work) -> Bool {
+  for cell in work.floor.gaps() {
+    for tile in work.crate.shapes() {
+      for turns in 0..3 {
+        for spacers in 0..=tallest_stack {
+          if work.lay(cell, Pose { tile, turns, spacers }) { return true }
+        }
+      }
+    }
+  }
+
+  false
+}
+
+test "a player is stuck exactly when nothing can be laid" (job: u8, seed: u32) {
+  work = bungle(Puzzle(jobs.all[job % jobs.all.size], crate_number: seed % 3), seed)
+  expect is_stuck(work) != accepts_any_tile(work)
 }

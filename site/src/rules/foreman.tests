@@ -1,21 +1,8 @@
-import random
 import ./drainage { passes }
 import ./jobs
 import ./puzzle { Puzzle }
+import ./samples { bungle }
 import ./sketch
-
-// Lays whatever fits, with no thought for where the dye will go.
-fn bungle(puzzle: Puzzle, seed: u32) -> Work {
-  var work = puzzle.start, rng = random.new(seed)
-  for _ in 0..rng.below(200) {
-    gap = fitting.next_gap(work.floor, rng.choice(work.floor.room.cells) else never) else break
-    pose = Pose { tile: rng.choice(work.crate.shapes()) else never, turns: rng.below(3) }
-    spacers = fitting.flush_stack(work.floor, gap, pose) else continue
-    _ = work.lay(gap, Pose { ..pose, spacers })
-  }
-
-  work
-}
 
 test "hints lead from any mess to a pass, with one round of lifting" (job: u8, seed: u32) {
   set_time_limit(5m)

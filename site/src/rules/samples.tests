@@ -1,11 +1,15 @@
 // Makes floors for the tests of other modules.
 import random { Rng }
 import ./drainage { passes }
+import ./fitting
 import ./floor { Floor }
 import ./grid { Room }
 import ./jobs
 import ./puddles
+import ./puzzle { Puzzle }
 import ./sketch
+import ./tile { Pose }
+import ./work { Work }
 
 const bowl = "  2 2 2\n 2 1 1 2\n2 1 0 1 2\n 2 1 1 2\n  2 2"
 
@@ -50,6 +54,19 @@ pub fn any_floor(seed: u32) -> Floor {
   for _ in 0..rng.between(-5, 6) { _ = floor.lift(copy rng.choice(floor.room.cells) else never) }
 
   floor
+}
+
+// Lays whatever fits, with no thought for where the dye will go.
+pub fn bungle(puzzle: Puzzle, seed: u32) -> Work {
+  var work = puzzle.start, rng = random.new(seed)
+  for _ in 0..rng.below(200) {
+    gap = fitting.next_gap(work.floor, rng.choice(work.floor.room.cells) else never) else break
+    pose = Pose { tile: rng.choice(work.crate.shapes()) else never, turns: rng.below(3) }
+    spacers = fitting.flush_stack(work.floor, gap, pose) else continue
+    _ = work.lay(gap, Pose { ..pose, spacers })
+  }
+
+  work
 }
 
 // Euler's formula counts the holes from the corners, the edges and the cells.
