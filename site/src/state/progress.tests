@@ -1,5 +1,5 @@
 import test_tabs { css, open_blank_tab, open_tab, role }
-import ../player { flood_floor, hold, lay_the_last_three, stock }
+import ../player { click_at, flood_floor, hold, lay_the_last_three, over, stock }
 
 with test_tabs
 
@@ -38,6 +38,16 @@ test "two tabs can work on different jobs at once" {
   expect stock(first)[0] == "9 tiles left"
   first.click(role(:tab, "The last three"))
   expect stock(first)[0] == "2 tiles left"
+}
+
+test "when two tabs work on the same job, the floor that's saved last is remembered" {
+  (first, second) = (open_tab("/"), open_tab("/"))
+  hold(first, "0-0-1", spacers: 3)
+  click_at(second, over(5, 0, z: 3.3))
+  expect stock(second) == ["4 tiles left", "7 left"]
+  first.click("Lay it")
+  second.reload()
+  expect stock(second) == ["2 tiles left", "2 left"]
 }
 
 test "a saved floor that has been tampered with keeps only the tiles that the rules allow" {
