@@ -94,8 +94,6 @@ pub proof fn has_a_puddle_exactly_when_it_fails(work: Work) {
     } by {
       route_leaves_no_dye(floor, spot)
     }
-
-    prove every puddle in find(floor) { holds_dye(floor, puddle.bed[0]) }
   } else {
     prove every spot: Spot {
       if is_on(floor, spot) { spills(floor, spot, brim, []) }
@@ -152,7 +150,6 @@ fn puddle_at(floor: Floor, surface: Surface, wet: Map<Spot, Int>, start: Spot) -
     if level % 2 == 1 { level_is_whole(floor, start, level) }
   }
 
-  prove is_bed(floor, bed, level)
   Puddle { level: level / 2, lip: surface.lip_of(bed, level), cells: cells_under(floor, bed), bed }
 }
 

@@ -100,10 +100,6 @@ fn find_links(floor: Floor) -> Map<Spot, List<Spot>> {
 
   var links = Map<Spot, List<Spot>>()
   for cell, pose in floor.tiles {
-    invariant every spot: Spot {
-      if links.has(spot) { is_linked(links, spot, spot) }
-    }
-
     invariant every from: Spot {
       every to: Spot {
         if is_linked(links, from, to) { share_a_tile(floor, from, to) }

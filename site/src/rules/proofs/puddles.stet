@@ -18,6 +18,8 @@ proof fn bed_is_level(floor: Floor, bed: [Spot], level: Int, at: Int) {
   } by {
     bed_is_level(floor, bed, level, earlier)
     dye_finds_its_level(floor, bed[at], bed[earlier], level)
+
+    // If it spilled any sooner here, it would at the earlier spot too.
     dye_finds_its_level(floor, bed[earlier], bed[at], level - 1)
   }
 }

@@ -66,7 +66,6 @@ proof fn search_is_exact(floor: Floor, found: [Spot], level: Int, bed: [Spot]) {
 
   prove every at in 0..found.size { spills(floor, found[at], level, bed) } by {
     found_spot_spills(floor, found, level, bed, at, at)
-    spills_in(floor, found[at], level, bed, Runs { count: at })
   }
 
   prove every spot: Spot {
@@ -216,8 +215,6 @@ proof fn edge_is_shared_whole(cell: Cell, pose: Pose, middle: Int, other: Cell) 
     if is_on_rim(other, around[middle].x, around[middle].y) {
       is_on_rim(other, a.x, a.y) and is_on_rim(other, b.x, b.y)
     }
-  } by {
-    cases middle
   }
 }
 
@@ -242,7 +239,6 @@ proof fn edge_has_lower_end(floor: Floor, cell: Cell, i: Int) {
     if spots(other, pose).has(middle) { spots(other, pose).has(end) }
   } by {
     tile_has_spot(floor, other, middle)
-    tile_has_spot(floor, other, end)
   }
 
   prove is_lower_end(floor, middle, end)
@@ -284,12 +280,11 @@ proof fn half_is_not_needed(floor: Floor, near: Spot, from: Spot, level: Int, ru
           spills(floor, end, level - 1, [])
         }
       } by {
-        prove share_a_tile(floor, next, from)
-        prove share_a_tile(floor, end, next)
         half_is_not_needed(floor, end, next, level, runs - 1)
       }
     }
 
+    // The lower end spills, and it's on a tile with `near`.
     spilling_spreads(floor, near, end, level - 1)
   }
 }
@@ -298,8 +293,6 @@ proof fn half_is_not_needed(floor: Floor, near: Spot, from: Spot, level: Int, ru
 pub proof fn level_is_whole(floor: Floor, spot: Spot, level: Int) {
   require holds_dye(floor, spot) and spills(floor, spot, level, []) and level % 2 == 1
   claim spills(floor, spot, level - 1, [])
-
-  prove is_on(floor, spot)
 
   if spot.height == level { spot_has_lower_end(floor, spot) }
   prove every runs: Runs {
@@ -315,7 +308,6 @@ pub proof fn dye_finds_its_level(floor: Floor, spot: Spot, next: Spot, level: In
   claim if spills(floor, next, level, []) { spills(floor, spot, level, []) }
 
   if spills(floor, next, level, []) {
-    prove next.height <= level
     deeper_dye_spills(floor, level, max(level, spot.height))
     spilling_spreads(floor, spot, next, max(level, spot.height))
   }
@@ -338,6 +330,8 @@ pub proof fn route_leaves_no_dye(floor: Floor, from: Spot) {
   } by {
     route_leaves_no_dye(floor, next)
     deeper_dye_spills(floor, next.height, from.height)
+
+    // The route's first run leads to a spot that spills.
     spilling_spreads(floor, from, next, from.height)
   }
 }
@@ -346,9 +340,7 @@ spec fn is_at_a_corner(spot: Spot) -> Bool { spot.y % 2 == 0 and (spot.x + spot.
 
 proof fn every_other_spot_is_a_corner(cell: Cell, pose: Pose, i: Int) {
   require 0 <= i < 6
-  claim if spots(cell, pose) returns around { is_at_a_corner(around[i]) == (i % 2 == 0) } by {
-    cases i
-  }
+  claim if spots(cell, pose) returns around { is_at_a_corner(around[i]) == (i % 2 == 0) }
 }
 
 // Were the drain in the middle of an edge, the ends of that edge would be dead ends at 0.
@@ -384,7 +376,6 @@ proof fn floor_meets_drain(floor: Floor, spot: Spot) {
     }
   } by {
     every_other_spot_is_a_corner(cell, pose, i)
-    prove cell.corners()[i / 2] == floor.room.drain
   }
 }
 
@@ -430,8 +421,6 @@ proof fn plan_shows_a_way_out(plan: Floor, floor: Floor, planned: Spot, from: Sp
     floor_meets_drain(floor, from)
   }
 
-  prove planned != Spot.at(plan.room.drain, 0)
-  prove has_downhill_route(plan, planned)
   prove every next: Spot {
     if 0 <= next.height < planned.height and share_a_tile(plan, planned, next) {
       spills(floor, from, brim, [])
@@ -444,7 +433,8 @@ proof fn plan_shows_a_way_out(plan: Floor, floor: Floor, planned: Spot, from: Sp
       }
     } by {
       tile_has_spot(plan, cell, planned)
-      tile_has_spot(plan, cell, next)
+
+      // Were this cell a gap, the dye would be at an exit already.
       prove floor.tiles.has(cell)
       tile_spans_cell(floor, cell, from, next)
       prove every onward: Spot {
@@ -452,8 +442,9 @@ proof fn plan_shows_a_way_out(plan: Floor, floor: Floor, planned: Spot, from: Sp
           spills(floor, from, brim, [])
         }
       } by {
-        prove is_on(floor, onward)
         plan_shows_a_way_out(plan, floor, next, onward)
+
+        // The dye crosses this floor's tile, to where the plan's route goes next.
         spilling_spreads(floor, from, onward, brim)
       }
     }
