@@ -4,10 +4,16 @@ import ./floor { Floor }
 import ./grid { Cell }
 import ./tile { Pose, greatest_height }
 
-part proofs/surface
+part proofs/spilling, proofs/searching, proofs/whole_levels, proofs/routes
 
 // No spot is higher than this. Every level here is doubled, as a spot's height is.
 pub const brim = 2 * greatest_height
+
+// The room isn't so far from the origin that its coordinates overflow.
+pub spec fn is_in_range(floor: Floor) -> Bool {
+  Spot.at(floor.room.drain, 0) returns _
+    and every cell, pose in floor.tiles { spots(cell, pose) returns _ }
+}
 
 pub spec fn is_on(floor: Floor, spot: Spot) -> Bool { share_a_tile(floor, spot, spot) }
 
@@ -67,6 +73,7 @@ pub spec fn holds_dye(floor: Floor, spot: Spot) -> Bool {
       or (is_lowest(floor, spot) and not is_exit(floor, spot)))
 }
 
+// For each spot, `links` has those that share a tile with it.
 pub type Surface {
   pub readonly floor: ProofOnly<Floor>,
   links: Map<Spot, List<Spot>>,
@@ -223,6 +230,10 @@ fn Surface.shore_of(self, bed: [Spot]) -> Set<Spot> {
   claim every spot: Spot { result.has(spot) == is_beside(@floor, bed, spot) }
 
   Set.of(bed.flat_map(spot => @links[spot]))
+}
+
+pub spec fn spills_by(levels: Map<Spot, Int>, spot: Spot, level: Int) -> Bool {
+  levels.get(spot) is some(lowest) and lowest <= level
 }
 
 // How high dye has to rise at each spot before it can get to an exit. This floods the floor a
