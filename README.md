@@ -34,34 +34,54 @@ SPEC.md leaves these open, and they're decided as follows.
 - The drain is a corner at height 0. Tiles that touch only at a point have to agree there too.
 - Downhill means strictly downhill, from every part of a tile. So a level gutter fails a floor, as a dip does, and its lip is the end or ends that drain.
 - The room's edges hold dye in, even where no wall is drawn. On an unfinished floor, dye falls into the gaps.
+- A puddle's lip is where it would spill. A corner that's just as low, but leads nowhere, isn't part of it.
 - A tile rises by 1 to 3, and spacers stack up to 6 high.
 - Larger jobs start with a few of the crate's tiles already laid. The taped ones are part of a floor that passes, and they can still be lifted.
 - If two tabs work on the same job, the one that saves last is remembered.
 
 ## What's proved
 
-- **No floor has a step.** Tiles that share a corner have it at the same height, every tile is in the room, and a tile that touches the drain meets it at 0.
-- **A tile is laid exactly when** its cell is a gap, it makes no step, and the crate still has that tile and its spacers. A floor never holds more than came out of its crate, and lifting a tile gives back the tile and its spacers.
-- **Turning a tile** moves each of its heights on by one corner, and no tile is flat.
+- **No floor has a step.** Tiles that share a corner, or the middle of an edge, have it at the same height. Every tile is in the room, and a tile that touches the drain meets it at 0.
+- **A tile is laid exactly when** its cell is a gap, it makes no step, and the crate still has that tile and its spacers. A floor never holds more than came out of its crate.
+- **Lifting** takes up the tile in the chosen cell, and gives it back with its spacers. Neither laying nor lifting changes another tile, or what the crate was packed with.
+- **Turning a tile** moves each of its heights on by one corner, **each spacer** raises all three by 1, and no tile is flat.
+- **Advice** that a tile fits, or will once it's raised or lowered by so much, is right, as long as the tile is in stock and over a gap.
 - **A floor passes exactly when** it's complete, and there's a strictly downhill route to the drain from each corner and the middle of each edge of every tile.
-- **Every crate is packed from a floor that passes.** That's checked each time that one is packed. That the eight jobs and the maker of new crates always get past the check is only tested. Each floor that the search for hints finds is checked in the same way.
+- **Every crate can be finished.** It holds just the tiles and spacers of the floor that it was packed from, which is its plan. Someone who lays the plan, in any order, is never refused, and passes. **The taped tiles** lie as they do in the plan.
+- **Puddles** cover just the places where dye has to rise before it can get away, or has nowhere lower to go. Each fills to the lowest height at which it spills. Its **wet tiles** are just those that it lies on, and its **lip** is just the places on them from which dye at that height gets away without coming back.
+- **A complete floor has a puddle exactly when it fails,** in any room that has a crate, whatever its shape and wherever its drain is.
+- **The flood's verdict is a pass exactly when** the flood is over and the floor passes.
+- **A pass is only saved** for the job that's open, while its floor passes. That covers every handler and task on the page. No other kind of save adds a pass or takes one away.
 
-The proofs take the grid's geometry as given: which corners a cell has, and where and how high the middles of its edges are. They also share with the code the one-line functions that say what a gap is, and that count tiles and spacers.
+### Where the proofs stop
+
+- They look at a tile's corners and the middles of its edges. That these stand for the whole tile is only tested: on generated floors, drops that follow the steepest slope all reach the drain exactly when the floor passes.
+- They share with the code the one-line functions that say what a gap is, that give a corner's spot, and that count tiles and spacers. Each cell is proved to be an equilateral triangle whose corners go clockwise, but that the cells fit together is only tested.
+- They say nothing of a call that panics or never ends, or of a room so large that its coordinates overflow.
+- They don't say what the page draws, or which tile and cell a click passes to the rules. So that the stamp follows the verdict is only tested, and so is the line that hands each save to the browser.
+- The proof about saving assumes Stet's experimental model of a page. Saved ticks are believed when they're read back, so editing the browser's storage can add a tick, though not a stamp.
+
+## What's checked as it runs
+
+A plan is checked to pass each time that a crate is packed, and so is each floor that the search for hints finds. That the eight jobs, the maker of new crates and that search always get past the check is only tested.
 
 ## What's only tested
 
-- That geometry, and those counts. On generated floors, drops that follow the steepest slope all reach the drain exactly when the floor passes.
-- Puddles. Their depths are compared with a plain model of a flood, and their lips with examples that were worked by hand.
-- Hints. Following them leads from a generated mess to a pass. Their search is limited, so they may lift more tiles than they need to.
-- The page itself: its counts and messages, when it shows a pass, saving, the mouse, touch and the keyboard. Tests read pixels back for the glaze, spacers, dye, shores, lips, stripes and tape.
+- That no puddle is listed twice, separate puddles aren't joined, and each has a lip. Generated floors are compared with a plain model, in rooms with and without holes and gaps, and with drains in the open and on walls.
+- How drops run, and that a flood goes on to show every puddle.
+- Hints. Following them leads from a generated mess to a pass. Their search is limited, so they may lift more tiles than they need to. The rest of the advice, and saying when a player is stuck.
+- The heights that are written on the floor, on a held tile, in the crate and on a lip. Tests read back their text and where it goes. That the canvas then paints text is only checked on a few pixels.
+- The rest of the page: its counts and messages, the "Passed" stamp, saving from several tabs, the mouse, touch and the keyboard. Tests read pixels back for the glaze, spacers, dye, shores, lips, stripes and tape.
 
-The digits that are drawn on the canvas have only been checked by eye, and the sounds haven't been checked by ear.
+The sounds haven't been checked by ear.
 
 ## The code
 
 | In site/src | What it has |
 |-|-|
-| rules/ | Plain types and functions, and all the claims. Start with floor.stet, drainage.stet and work.stet |
+| rules/ | Plain types and functions, and their claims. Start with floor.stet, drainage.stet and work.stet |
+| rules/proofs/ | The lemmas that the longer proofs need |
+| app.stet | The page, and the claims about what it saves |
 | state/ | The page's vars, and the functions that change them |
 | picture/ | Drawing on the canvas, and finding what's under the pointer |
 | views/ | Markup, and the handlers for the pointer and the keys |
