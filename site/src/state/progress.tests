@@ -40,14 +40,12 @@ test "two tabs can work on different jobs at once" {
   expect stock(first)[0] == "2 tiles left"
 }
 
-test "when two tabs work on the same job, the floor that's saved last is remembered" {
-  (first, second) = (open_tab("/"), open_tab("/"))
-  hold(first, "0-0-1", spacers: 3)
-  click_at(second, over(5, 0, z: 3.3))
-  expect stock(second) == ["4 tiles left", "7 left"]
-  first.click("Lay it")
-  second.reload()
-  expect stock(second) == ["2 tiles left", "2 left"]
+test "a move in a tab that was left open doesn't wipe out the floor that was laid in another" {
+  (left_open, in_use) = (open_tab("/"), open_tab("/"))
+  lay_the_last_three(in_use)
+  click_at(left_open, over(5, 0, z: 3.3))
+  in_use.reload()
+  expect stock(in_use) == ["1 tile left", "2 left"]
 }
 
 test "a saved floor that has been tampered with keeps only the tiles that the rules allow" {
