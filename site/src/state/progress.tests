@@ -1,5 +1,6 @@
-import test_tabs { css, open_blank_tab, open_tab, role }
+import test_tabs { BrowserTab, css, open_blank_tab, open_tab, role }
 import ../player { click_at, flood_floor, hold, lay_the_last_three, over, stock }
+import ../rules/sketch
 
 with test_tabs
 
@@ -46,6 +47,59 @@ test "a move in a tab that was left open doesn't wipe out the floor that was lai
   click_at(left_open, over(5, 0, z: 3.3))
   in_use.reload()
   expect stock(in_use) == ["1 tile left", "2 left"]
+}
+
+// This tab has a move to undo and one to redo, and a tile in hand that fits.
+fn open_half_done() -> BrowserTab {
+  tab = open_tab("/")
+  hold(tab, "0-0-1", spacers: 3)
+  tab.click("Lay it")
+  hold(tab, "0-2-2", spacers: 1)
+  tab.click("Lay it")
+  tab.click("Undo")
+  hold(tab, "0-2-2", spacers: 1)
+  tab
+}
+
+fn with_first_job_finished() -> Text {
+  var finished = Progress {}
+  finished.floors["last_three"] = SavedFloor(sketch.read(jobs.all[0].plan), 0)
+  json.encode(finished)
+}
+
+test "a tab shows the floor that another has saved, and can't undo it" {
+  tab = open_half_done()
+  tab.store(:local, "progress", with_first_job_finished())
+  expect stock(tab) == ["0 tiles left", "0 left"]
+  expect ["Undo", "Redo", "Turn"].all(button => tab.is_disabled(button))
+}
+
+// A tab that's frozen in the background doesn't hear what the others save.
+test "nothing that's done in a tab replaces a floor that it hasn't shown" {
+  set_time_limit(5m)
+  tab = open_half_done()
+  tab.store(:local, "progress", with_first_job_finished(), is_heard: false)
+  match each("lift", "swap", "leave", "Lay it", "Undo", "Redo", "Start over") {
+    "lift" => click_at(tab, over(5, 0, z: 3.3))
+    "swap" => for button in ["New crate", "Swap"] { tab.click(button) }
+    "leave" => for title in ["The ring", "The last three"] { tab.click(role(:tab, title)) }
+    button => tab.click(button)
+  }
+
+  kept = json.decode<Progress>(tab.stored(:local, "progress") else never)
+  expect kept.floors["last_three"] == SavedFloor(sketch.read(jobs.all[0].plan), 0)
+  expect stock(tab) == ["0 tiles left", "0 left"] and tab.is_disabled("Turn")
+}
+
+test "a tab keeps its floor and its Undo when another only opens the job, or storage is cleared" {
+  tab = open_half_done()
+  other = open_tab("/")
+  for title in ["The ring", "The last three"] { other.click(role(:tab, title)) }
+  tab.store(:local, "progress", none)
+  expect stock(tab) == ["2 tiles left", "2 left"] and tab.is_enabled("Undo")
+  tab.click("Lay it")
+  tab.reload()
+  expect stock(tab) == ["1 tile left", "1 left"]
 }
 
 test "a saved floor that has been tampered with keeps only the tiles that the rules allow" {
