@@ -37,7 +37,7 @@ SPEC.md leaves these open, and they're decided as follows.
 - A puddle's lip is where it would spill. A corner that's just as low, but leads nowhere, isn't part of it.
 - A tile rises by 1 to 3, and spacers stack up to 6 high.
 - Larger jobs start with a few of the crate's tiles already laid. The taped ones are part of a floor that passes, and they can still be lifted.
-- If two tabs work on the same job, the one that saves last is remembered.
+- Tabs that have the same job open share its floor, and a move in one clears Undo in the others. If a tab has missed a save, as a frozen one can, its next move is dropped and it shows the newer floor.
 
 ## What's proved
 
@@ -52,6 +52,7 @@ SPEC.md leaves these open, and they're decided as follows.
 - **A complete floor has a puddle exactly when it fails,** in any room that has a crate, whatever its shape and wherever its drain is.
 - **The flood's verdict is a pass exactly when** the flood is over and the floor passes.
 - **A pass is only saved** for the job that's open, while its floor passes. That covers every handler and task on the page. No other kind of save adds a pass or takes one away.
+- **A saved floor is replaced exactly when** a save for its job names it as the floor that the tab was showing. That each tab names the right one, and follows the others, is only tested.
 
 ### Where the proofs stop
 

@@ -8,11 +8,14 @@ import ../rules/work { Work }
 import ./hand
 import ./hints
 import ./pouring
-import ./progress
+import ./progress { SavedFloor }
 
 pub var puzzle = progress.saved_puzzle(progress.open_job())
 pub var work = progress.saved_work(@puzzle)
 pub var history = History<Work>.new(max_steps: 200)
+
+// The job's floor as this tab last loaded or saved it.
+var seen = progress.saved_floor(@puzzle.job)
 
 pub live job = @puzzle.job
 pub live floor = @work.floor
@@ -20,6 +23,18 @@ pub live guides = @puzzle.guides_on(@work.floor)
 
 pub fn open(chosen: Job) {
   if chosen == @job { return }
+  progress.save_open_job(chosen)
+  load(chosen)
+}
+
+task follow_other_tabs {
+  restart on progress.saved_floor(@job)
+
+  if progress.saved_floor(@job) is some(latest) and latest != @seen { load(copy @job) }
+}
+
+fn load(chosen: Job) {
+  @seen = progress.saved_floor(chosen)
   saved = progress.saved_puzzle(chosen)
   begin(saved, progress.saved_work(saved))
 }
@@ -27,16 +42,16 @@ pub fn open(chosen: Job) {
 pub fn open_crate(crate_number: u32) {
   fresh = Puzzle(@job, crate_number: crate_number)
   begin(fresh, fresh.start)
+  save()
 }
 
 fn begin(new_puzzle: Puzzle, new_work: Work) {
   @puzzle = new_puzzle
   @work = new_work
   @history.clear()
-  progress.save_open_job(new_puzzle.job)
   hand.forget_aim()
   hints.forget_crate()
-  settle()
+  tidy_up()
 }
 
 pub fn lay(cell: Cell, pose: Pose) { change(it => _ = it.lay(cell, pose)) }
@@ -63,11 +78,21 @@ fn change(make_change: pure fn(edit Work)) {
   settle()
 }
 
-// This follows every change to the floor.
+// This follows every move that the player makes.
 fn settle() {
+  tidy_up()
+  save()
+}
+
+fn tidy_up() {
   // The crate may no longer have the tile that was being held.
   hand.put_back()
   hints.dismiss()
   pouring.mop_up()
-  progress.save_floor(@puzzle, @work.floor)
+}
+
+fn save() {
+  laid = SavedFloor(@work.floor, @puzzle.crate_number)
+  progress.save_floor(@job, @seen, laid)
+  @seen = laid
 }

@@ -22,7 +22,11 @@ SavedFloor is Json
 pub data SavedTile { column: Int, row: Int, heights: [u8; 3] }
 SavedTile is Json
 
-type News = opened(job_id: Text) | laid(job_id: Text, floor: SavedFloor) | passed(job_id: Text)
+// `seen` is the saved floor that the tab was showing when the player made the change.
+type News =
+  | opened(job_id: Text)
+  | laid(job_id: Text, seen: SavedFloor?, floor: SavedFloor)
+  | passed(job_id: Text)
 
 fn Progress.note(edit self, news: News) {
   // Only a pass ticks a job off, and nothing takes a tick away.
@@ -30,9 +34,20 @@ fn Progress.note(edit self, news: News) {
     @passed.has(id) == ((old @passed).has(id) or news == :passed(id))
   }
 
+  // A saved floor is only replaced by a tab that has seen it, and such a tab is never refused.
+  claim every id, kept in old @floors {
+    @floors.get(id) == kept or (news is :laid(job_id, seen, _) and job_id == id and seen == kept)
+  }
+
+  claim if news is :laid(id, seen, floor) {
+    if not (old @floors).has(id) or (old @floors).get(id) == seen { @floors.get(id) == floor }
+  }
+
   match news {
     :opened(id) => @open_job = id
-    :laid(id, floor) => @floors[id] = floor
+    :laid(id, seen, floor) => if not @floors.has(id) or @floors.get(id) == seen {
+      @floors[id] = floor
+    }
     :passed(id) => if not @passed.has(id) { @passed.push(id) }
   }
 }
@@ -58,13 +73,15 @@ pub fn next_job(after: Job) -> Job? {
   (jobs.all[at + 1..] + jobs.all[..at]).first_where(job => not has_passed(job))
 }
 
+pub fn saved_floor(job: Job) -> SavedFloor? { @saved.value.floors.get(job.id) }
+
 pub fn saved_puzzle(job: Job) -> Puzzle {
-  Puzzle(job, crate_number: @saved.value.floors.get(job.id)?.crate_number else 0)
+  Puzzle(job, crate_number: saved_floor(job)?.crate_number else 0)
 }
 
 // Anyone can edit what's saved, so the tiles are laid again by the rules.
 pub fn saved_work(puzzle: Puzzle) -> Work {
-  floor = @saved.value.floors.get(puzzle.job.id) else return puzzle.start
+  floor = saved_floor(puzzle.job) else return puzzle.start
   laid = floor.tiles.filter_map(tile => {
     [a, b, c] = tile.heights
     some((Cell { column: tile.column, row: tile.row }, try Pose.reaching([a, b, c])))
@@ -73,8 +90,9 @@ pub fn saved_work(puzzle: Puzzle) -> Work {
   Work.resume(puzzle.start.crate, laid)
 }
 
-pub fn save_floor(puzzle: Puzzle, floor: Floor) {
-  save(:laid(puzzle.job.id, SavedFloor(floor, puzzle.crate_number)))
+// This does nothing if another tab has saved a different floor since `seen`.
+pub fn save_floor(job: Job, seen: SavedFloor?, floor: SavedFloor) {
+  save(:laid(job.id, seen, floor))
 }
 
 pub fn SavedFloor.new(floor: Floor, crate_number: u32) -> SavedFloor {

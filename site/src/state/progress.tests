@@ -102,6 +102,20 @@ test "a tab keeps its floor and its Undo when another only opens the job, or sto
   expect stock(tab) == ["1 tile left", "1 left"]
 }
 
+test "moves that couldn't be saved stay on the floor, and are saved with the next one" {
+  tab = open_half_done()
+  tab.set_storage_full(true)
+  tab.click("Lay it")
+  hold(tab, "0-1-2", spacers: 1)
+  tab.click("Lay it")
+  expect stock(tab) == ["0 tiles left", "0 left"]
+  expect tab.is_visible("Your changes couldn't be saved on this device.")
+  tab.set_storage_full(false)
+  tab.click("Undo")
+  tab.reload()
+  expect stock(tab) == ["1 tile left", "1 left"]
+}
+
 test "a saved floor that has been tampered with keeps only the tiles that the rules allow" {
   tiles = [
     SavedTile { column: 2, row: 0, heights: [1, 0, 1] },
