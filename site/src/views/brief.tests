@@ -1,5 +1,5 @@
 import test_tabs { open_tab }
-import ../player { hold, stock }
+import ../player { flood_floor, hold, lay_the_last_three, stock }
 
 with test_tabs
 
@@ -18,4 +18,14 @@ test "a new crate asks before it takes up any work, and is still there after a r
   expect tab.screen() == before
   tab.click("First crate")
   expect stock(tab) == ["3 tiles left", "5 left"]
+}
+
+test "a new crate asks before it takes up a floor that has just passed" {
+  tab = open_tab("/")
+  lay_the_last_three(tab)
+  flood_floor(tab)
+  tab.click("New crate")
+  expect stock(tab)[0] == "0 tiles left"
+  tab.click("Cancel")
+  expect stock(tab)[0] == "0 tiles left"
 }
