@@ -1,5 +1,9 @@
-import test_tabs { open_tab }
+import json
+import test_tabs { open_blank_tab, open_tab, wait }
 import ../player { flood_floor, hold, lay_the_last_three, stock }
+import ../rules/jobs
+import ../rules/puzzle { Puzzle }
+import ../state/progress { Progress, SavedFloor }
 
 with test_tabs
 
@@ -28,4 +32,28 @@ test "a new crate asks before it takes up a floor that has just passed" {
   expect stock(tab)[0] == "0 tiles left"
   tab.click("Cancel")
   expect stock(tab)[0] == "0 tiles left"
+}
+
+test "either swap asks first, however far the floor and its flood have got" {
+  set_time_limit(3m)
+  var laid = Puzzle(jobs.all[1], crate_number: 1).start.crate.plan
+  if each(true, false) { _ = laid.lift(copy laid.room.cells[0]) }
+  var saved = Progress { open_job: "cloakroom" }
+  saved.floors["cloakroom"] = SavedFloor(laid, 1)
+  tab = open_blank_tab()
+  tab.store(:local, "progress", json.encode(saved))
+  tab.visit("/")
+  tab.set_frame_rate(4)
+  before = stock(tab)
+  for flood in ["untried", "running", "over"] {
+    if flood == "running" { tab.click("Flood the floor") }
+    if flood == "over" { wait(8s) }
+    for button in ["New crate", "First crate"] {
+      tab.click(button)
+      expect stock(tab) == before
+      tab.click("Cancel")
+    }
+  }
+
+  expect stock(tab) == before
 }
