@@ -37,6 +37,7 @@ SPEC.md leaves these open, and they're decided as follows.
 - A puddle's lip is where it would spill. A corner that's just as low, but leads nowhere, isn't part of it.
 - A tile rises by 1 to 3, and spacers stack up to 6 high.
 - Larger jobs start with a few of the crate's tiles already laid. The taped ones are part of a floor that passes, and they can still be lifted.
+- Swapping a crate can't be undone, so it asks first if any tile has been moved. Start over doesn't ask, since Undo takes it back until the job is left or the page is reloaded.
 - Tabs that have the same job open share its floor, and a move in one clears Undo in the others. If a tab has missed a save, as a frozen one can, its next move is dropped and it shows the newer floor.
 
 ## What's proved

@@ -46,7 +46,9 @@ test "the stamp goes with the floor that earned it, and the tick stays" {
   tab = open_a_good_cloakroom()
   flood_floor(tab)
   expect stamps(tab) == ["passed"]
-  tab.click(each("Start over", "New crate", "Next job"))
+  button = each("Start over", "New crate", "Next job")
+  tab.click(button)
+  if button == "New crate" { tab.click("Swap") }
   expect stamps(tab) == [] and saved_passes(tab) == ["cloakroom"]
 }
 

@@ -2,7 +2,6 @@
 import icons { Icon }
 import widgets/dialog
 import ../state/game
-import ../state/pouring
 
 pub view Brief() {
   <header class="brief">
@@ -20,8 +19,7 @@ pub view Brief() {
 action swap_crate(crate_number: u32) {
   skip if running
 
-  has_work_to_lose = game.work != game.puzzle.start and pouring.flood != :passed
-  if has_work_to_lose {
+  if game.work != game.puzzle.start {
     detail = "The tiles that you've laid in this room will be taken up."
     if not await dialog.confirm("Swap this crate?", detail: detail, accept: "Swap") { return }
   }
