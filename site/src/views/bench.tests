@@ -1,4 +1,6 @@
-import test_tabs { css, open_tab, role }
+import json
+import test_tabs { BoundingBox, css, open_blank_tab, open_tab, role }
+import ../state/progress { Progress, SavedFloor }
 
 with test_tabs
 
@@ -8,4 +10,31 @@ test "the crate's rows don't run into each other in a short window" {
   tab.click(role(:tab, "The hotel suite"))
   pictures = tab.bounding_boxes(css(".slot canvas"))
   expect pictures.count(picture => picture.overlaps(pictures[0])) == 1
+}
+
+fn are_apart(boxes: [BoundingBox]) -> Bool {
+  boxes.all(box => boxes.count(other => other.overlaps(box)) == 1)
+}
+
+fn bottom(box: BoundingBox) -> F64 { box.y + box.height }
+
+// The sizes are those of common screens, and each side of the style sheet's breakpoints.
+test "every tile in the crate shows whole, and nothing on the bench overlaps, at any size" {
+  set_time_limit(5m)
+  (job_id, crate_number, shapes) = each(("hotel", u32(22), 12), ("corner", u32(0), 7))
+  var saved = Progress { open_job: job_id }
+  saved.floors[job_id] = SavedFloor { crate_number, tiles: [] }
+  tab = open_blank_tab()
+  if each(false, true) { tab.add_touch_screen() }
+  tab.store(:local, "progress", json.encode(saved))
+  tab.visit("/")
+  for width in [360, 800, 900, 1366] {
+    for height in [360, 576, 580, 650, 736, 740, 784] {
+      tab.resize(width, height)
+      (pictures, tray) = (tab.bounding_boxes(css(".slot canvas")), tab.bounding_box(css(".slots")))
+      expect pictures.size == shapes and are_apart(pictures)
+      expect pictures.all(picture => bottom(picture) <= bottom(tray))
+      expect are_apart(tab.bounding_boxes(css(".bench > *")))
+    }
+  }
 }
