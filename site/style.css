@@ -137,7 +137,6 @@ button:not(.primary, .ghost, .plain, .danger, [role="tab"]) {
   display: flex;
   flex-direction: column;
   gap: 0.5rem;
-  min-height: 0;
   padding: 0.7rem 0.8rem 0.8rem;
   border-radius: var(--radius);
   background: repeating-linear-gradient(178deg, #d3a469 0, #cc9b5f 5px, #d6a96f 11px, #d3a469 19px);
@@ -155,7 +154,6 @@ button:not(.primary, .ghost, .plain, .danger, [role="tab"]) {
   display: grid;
   grid-template-columns: repeat(auto-fit, minmax(var(--slot), 1fr));
   padding: 0.3rem;
-  overflow-y: auto;
   background: #ecdcbd;
 
   @media (min-height: 49rem) and (min-width: 56rem) { &:not(:has(> :nth-child(10))) { --slot: 5.8rem } }
@@ -242,6 +240,9 @@ dialog { background: var(--panel) }
   .brief h2 { font-size: 1.2rem }
   .brief p, .report { font-size: 0.85rem; line-height: 1.3 }
   .report { height: 3.75rem; gap: 0.5rem; padding: 0 0.7rem }
+}
+
+@media (max-width: 55.99rem), (max-height: 46rem) {
   .bench { gap: 0.5rem }
   .crate { gap: 0.25rem; padding: 0.4rem 0.5rem 0.5rem }
   .slots { --slot: 3.8rem }
@@ -263,11 +264,14 @@ dialog { background: var(--panel) }
   .handling { order: -1 }
 }
 
-/* A phone on its side keeps the floor in view, and scrolls the bench. */
+/* A short window keeps the floor in view, and scrolls the bench. The padding is for focus rings. */
+@media (max-height: 46rem) and (orientation: landscape) {
+  .bench { overflow-y: auto; margin: -4px; padding: 4px }
+}
+
+/* A phone on its side */
 @media (max-height: 36rem) and (orientation: landscape) {
   .game { min-height: 0 }
   .brief p { display: none }
   .report { height: 2.75rem }
-  .bench { overflow-y: auto }
-  .crate { flex: none }
 }
