@@ -54,6 +54,28 @@ test "dye from the jug runs downhill from where it's poured, and lifts no tile" 
   expect report(tab).starts_with("Dye ran off into a gap.")
 }
 
+test "a pour that partly runs into a gap never says that it found the drain, with reduced motion" {
+  tab = open_tab("/")
+  tab.set_reduced_motion(true)
+  tab.click("Pour dye")
+  point_at(tab, over(6, 3, z: 1.7))
+  tab.pointer_down()
+  for _ in 0..8 {
+    wait(40ms)
+    expect report(tab) == "Dye ran off into a gap."
+  }
+}
+
+test "a pour that finds the drain says so, though the one before is still running into a gap" {
+  tab = open_tab("/")
+  tab.set_frame_rate(10)
+  tab.click("Pour dye")
+  click_at(tab, over(6, 3, z: 1.7))
+  click_at(tab, over(3, 0, z: 2.3))
+  wait(3s)
+  expect report(tab).starts_with("That dye found the drain.")
+}
+
 test "picking a tile puts the jug down" {
   tab = open_tab("/")
   tab.click("Pour dye")
