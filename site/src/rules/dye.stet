@@ -17,7 +17,7 @@ const streak_length = 0.45
 const speed = 1.9
 
 // A drop lands when its age reaches 0. `length` is that of its whole trail.
-pub data Drop { trail: Trail, length: F64, age: F64 }
+pub data Drop { trail: Trail, length: F64, age: F64, pour: Int }
 
 // A pool starts to fill when its age reaches 0.
 pub data Pool { puddle: Puddle, age: F64 }
@@ -46,8 +46,8 @@ pub fn Dye.is_moving(self) -> Bool {
 }
 
 // Lets one drop fall on a tile. It lands just at `place` if `scatter` is 0, and anywhere on the
-// tile if that's 1.
-pub fn Dye.drip(edit self, place: Place, scatter: F64, delay: F64 = 0.0) {
+// tile if that's 1. All the drops of one `pour` have the same number.
+pub fn Dye.drip(edit self, place: Place, scatter: F64, delay: F64 = 0.0, pour: Int = 0) {
   if @drops.is_empty() { @latest_ending = none }
   (a, b) = (@rng.float(), @rng.float())
   var landing = place
@@ -59,7 +59,7 @@ pub fn Dye.drip(edit self, place: Place, scatter: F64, delay: F64 = 0.0) {
   var length = 0.0
   for i in 1..trail.points.size { length += leg_length(trail, i) }
 
-  @drops.push(Drop { trail, length, age: -seconds_to_fall - delay })
+  @drops.push(Drop { trail, length, age: -seconds_to_fall - delay, pour })
 }
 
 // A flood fills every puddle, even one so small that the drops happen to miss it.
