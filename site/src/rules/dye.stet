@@ -26,6 +26,7 @@ pub type Dye {
   floor: Floor,
   puddles: List<Puddle>,
   rng: Rng = random.new(0),
+  latest_pour: Int = 0,
   pub readonly drops: List<Drop> = [],
   pub readonly pools: List<Pool> = [],
   pub readonly stains: List<Trail> = [],
@@ -48,7 +49,8 @@ pub fn Dye.is_moving(self) -> Bool {
 // Lets one drop fall on a tile. It lands just at `place` if `scatter` is 0, and anywhere on the
 // tile if that's 1. All the drops of one `pour` have the same number.
 pub fn Dye.drip(edit self, place: Place, scatter: F64, delay: F64 = 0.0, pour: Int = 0) {
-  if @drops.is_empty() { @latest_ending = none }
+  if pour != @latest_pour { @latest_ending = none }
+  @latest_pour = pour
   (a, b) = (@rng.float(), @rng.float())
   var landing = place
   for i, weight in [min(a, b), (a - b).abs(), 1.0 - max(a, b)] {
@@ -78,7 +80,7 @@ pub fn Dye.advance(edit self, seconds: F64) {
   for edit pool in @pools { pool.age += seconds }
   for drop in replace(edit @drops, []) {
     age = drop.age + seconds
-    if drop.age * speed < drop.length <= age * speed { @arrive(drop.trail.ending) }
+    if drop.age * speed < drop.length <= age * speed { @arrive(drop.trail.ending, drop.pour) }
     if age * speed < drop.length + streak_length {
       @drops.push(Drop { ..drop, age })
     } else {
@@ -89,8 +91,11 @@ pub fn Dye.advance(edit self, seconds: F64) {
   @stains.remove_range(0, max(0, @stains.size - most_stains))
 }
 
-fn Dye.arrive(edit self, ending: Ending) {
-  if ending != :drain or @latest_ending is none { @latest_ending = ending }
+fn Dye.arrive(edit self, ending: Ending, pour: Int) {
+  if pour == @latest_pour and (ending != :drain or @latest_ending is none) {
+    @latest_ending = ending
+  }
+
   :rest(spot) = ending else return
   if @pools.any(pool => pool.puddle.bed.has(spot)) { return }
   puddle = @puddles.first_where(puddle => puddle.bed.has(spot))

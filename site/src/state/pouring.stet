@@ -22,6 +22,9 @@ pub live flood = judge(game.floor, @stage)
 // Where the jug is being emptied.
 var spout: Place? = none
 
+// Each press of the jug is one pour, however far it's dragged.
+var pours = 0
+
 pub live puddles = @dye?.full_puddles() else []
 
 // The tiles that need another try. A guide tile is never to blame, even if it's wet.
@@ -45,6 +48,8 @@ pub fn toggle_jug() {
   if @holds_jug { put_jug_down() } else { take_jug() }
 }
 
+pub fn start_pour() { @pours += 1 }
+
 // The jug goes on pouring at this place until it's given another, or none.
 pub fn pour_at(place: Place?) {
   is_starting = @spout is none
@@ -59,7 +64,7 @@ pub fn pour_at(place: Place?) {
 fn drip() {
   place = @spout else return
   if @dye is none { @dye = Dye(game.work.floor) }
-  if edit @dye is some(dye) { dye.drip(place, jug_scatter) }
+  if edit @dye is some(dye) { dye.drip(place, jug_scatter, pour: @pours) }
 }
 
 pub fn start_flood() {

@@ -25,6 +25,7 @@ pub fn press(event: PointerEvent) {
   if not can_begin(event) { return }
   if pouring.holds_jug {
     begin(event, :pour)
+    pouring.start_pour()
   } else if cell_under(event) is some(cell) and game.work.floor.tiles.has(cell) {
     begin(event, :carry_from_floor)
     hand.use_on(cell)
