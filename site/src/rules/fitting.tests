@@ -1,6 +1,7 @@
 import ./jobs
 import ./puzzle { Puzzle }
 import ./samples { bungle }
+import ./tile { Tile }
 
 // This gap has a 3 at its top and a 4 at its left, and there are five spacers to spare.
 const left_gap = Cell { column: 3, row: 3 }
@@ -19,6 +20,21 @@ test "a stack that the crate can't supply is pointed out" {
   work = Puzzle(jobs.all[1]).start
   pose = Pose.reaching([5, 6, 6]) else never
   expect advise(work, Cell { column: 6, row: 0 }, pose) == :too_few_spacers(5)
+}
+
+// The tile at the back right has a 4 and a 3 along its front, and leaves two spacers.
+fn advice_when_short(gap: Cell) -> Advice {
+  var work = Puzzle(jobs.all[1]).start
+  expect work.lay(Cell { column: 6, row: 0 }, Pose.reaching([2, 4, 3]) else never)
+  advise(work, gap, Pose { tile: Tile { second: 1, third: 1 } })
+}
+
+test "a tile that would take fewer spacers another way round is to be turned" {
+  expect advice_when_short(Cell { column: 5, row: 1 }) == :turn
+}
+
+test "a tile isn't to be turned if there aren't the spacers for any way round" {
+  expect advice_when_short(Cell { column: 6, row: 1 }) == :too_few_spacers(3)
 }
 
 test "on a bare floor, the first gap to try is beside the drain" {
