@@ -1,13 +1,27 @@
 // Works out what a tile would need in order to fit a gap.
 import ./floor { Floor, Step }
 import ./grid { Cell }
-import ./tile { Pose, Stack, tallest_stack }
+import ./tile { Pose, Stack, Tile, tallest_stack }
 import ./work { Work }
 
 pub type Advice = lay | raise(Int) | lower(Int) | turn | wrong_shape(Step) | too_few_spacers(Int)
 
 spec fn can_lay(work: Work, cell: Cell, pose: Pose, spacers: Int) -> Bool {
   0 <= spacers <= tallest_stack and work.refusal(cell, Pose { ..pose, spacers }) is none
+}
+
+spec fn fits_this_way(work: Work, cell: Cell, pose: Pose) -> Bool {
+  any spacers in 0..=tallest_stack { can_lay(work, cell, pose, spacers) }
+}
+
+spec fn fits_some_way(work: Work, cell: Cell, pose: Pose) -> Bool {
+  any turns in 0..3 { fits_this_way(work, cell, Pose { ..pose, turns }) }
+}
+
+spec fn is_flush_some_way(floor: Floor, cell: Cell, tile: Tile, spacers: Stack) -> Bool {
+  any turns in 0..3 {
+    floor.first_step(cell, Pose { tile, turns, spacers }) is none
+  }
 }
 
 // The cell has to be a gap, and the crate has to have one of the tile left.
@@ -19,6 +33,21 @@ pub fn advise(work: Work, cell: Cell, pose: Pose) -> Advice {
       :raise(count) => count > 0 and can_lay(work, cell, pose, pose.spacers + count)
       :lower(count) => count > 0 and can_lay(work, cell, pose, pose.spacers - count)
       else => not can_lay(work, cell, pose, pose.spacers)
+    }
+  }
+
+  // Nor does it send the player round in circles, or away from a gap where the tile would go.
+  claim if work.floor.is_gap(cell) and work.tiles_left(pose.tile) > 0 {
+    match result {
+      :turn => fits_some_way(work, cell, pose) and not fits_this_way(work, cell, pose)
+      :wrong_shape(_) => every spacers in 0..=tallest_stack {
+        not is_flush_some_way(work.floor, cell, pose.tile, spacers)
+      }
+      :too_few_spacers(count) => work.spacers_left() < count <= tallest_stack
+        and is_flush_some_way(work.floor, cell, pose.tile, count)
+        and (not fits_some_way(work, cell, pose)
+          or (count == pose.spacers and fits_this_way(work, cell, pose)))
+      else => true
     }
   }
 

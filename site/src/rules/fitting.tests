@@ -1,7 +1,6 @@
 import ./jobs
 import ./puzzle { Puzzle }
 import ./samples { bungle }
-import ./tile { Tile }
 
 // This gap has a 3 at its top and a 4 at its left, and there are five spacers to spare.
 const left_gap = Cell { column: 3, row: 3 }
