@@ -46,7 +46,7 @@ SPEC.md leaves these open, and they're decided as follows.
 - **A tile is laid exactly when** its cell is a gap, it makes no step, and the crate still has that tile and its spacers. A floor never holds more than came out of its crate.
 - **Lifting** takes up the tile in the chosen cell, and gives it back with its spacers. Neither laying nor lifting changes another tile, or what the crate was packed with.
 - **Turning a tile** moves each of its heights on by one corner, **each spacer** raises all three by 1, and no tile is flat.
-- **Advice** that a tile fits, or will once it's raised or lowered by so much, is right, as long as the tile is in stock and over a gap.
+- **Advice** that a tile fits, or will once it's raised or lowered by so much, is right, as long as the tile is in stock and over a gap. It's only to be turned if that's the one way to lay it there. It's only said to be the wrong shape if every turn and stack makes a step, and only to need more spacers if no turn can do with fewer, or the player has stacked too many where any height would do.
 - **A floor passes exactly when** it's complete, and there's a strictly downhill route to the drain from each corner and the middle of each edge of every tile.
 - **Every crate can be finished.** It holds just the tiles and spacers of the floor that it was packed from, which is its plan. Someone who lays the plan, in any order, is never refused, and passes. **The taped tiles** lie as they do in the plan.
 - **Puddles** cover just the places where dye has to rise before it can get away, or has nowhere lower to go. Each fills to the lowest height at which it spills. Its **wet tiles** are just those that it lies on, and its **lip** is just the places on them from which dye at that height gets away without coming back.
@@ -71,7 +71,7 @@ A plan is checked to pass each time that a crate is packed, and so is each floor
 
 - That no puddle is listed twice, separate puddles aren't joined, and each has a lip. Generated floors are compared with a plain model, in rooms with and without holes and gaps, and with drains in the open and on walls.
 - How drops run, and that a flood goes on to show every puddle.
-- Hints. Following them leads from a generated mess to a pass. Their search is limited, so they may lift more tiles than they need to. The rest of the advice, and saying when a player is stuck.
+- Hints. Following them leads from a generated mess to a pass. Their search is limited, so they may lift more tiles than they need to. Which step the advice points out, and saying when a player is stuck.
 - The heights that are written on the floor, on a held tile, in the crate and on a lip. Tests read back their text and where it goes. That the canvas then paints text is only checked on a few pixels.
 - The rest of the page: its counts and messages, the "Passed" stamp, saving from several tabs, the mouse, touch and the keyboard. Tests read pixels back for the glaze, spacers, dye, shores, lips, stripes and tape.
 

@@ -18,7 +18,7 @@ test "a tile that makes a step isn't laid, and the page says what it needs" {
   hold(tab, "0-2-2")
   expect report(tab).starts_with("Its 0 meets a 3, and no turn will fit it here.")
   hold(tab, "0-0-1", turns: 2, spacers: 4)
-  expect report(tab) == "It makes a step this way round. Turn it."
+  expect report(tab) == "It can't be laid this way round. Turn it."
   tab.click("Turn")
   click_at(tab, over(3, 3))
   expect report(tab).ends_with("Lower it by 1.") and stock(tab) == ["3 tiles left", "5 left"]

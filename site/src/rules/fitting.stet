@@ -11,7 +11,9 @@ spec fn can_lay(work: Work, cell: Cell, pose: Pose, spacers: Int) -> Bool {
 }
 
 spec fn fits_this_way(work: Work, cell: Cell, pose: Pose) -> Bool {
-  any spacers in 0..=tallest_stack { can_lay(work, cell, pose, spacers) }
+  any spacers in 0..=tallest_stack {
+    work.floor.first_step(cell, Pose { ..pose, spacers }) is none and spacers <= work.spacers_left()
+  }
 }
 
 spec fn fits_some_way(work: Work, cell: Cell, pose: Pose) -> Bool {
@@ -51,24 +53,56 @@ pub fn advise(work: Work, cell: Cell, pose: Pose) -> Advice {
     }
   }
 
-  if flush_stack(work.floor, cell, pose) is some(stack) {
-    if stack > work.spacers_left() { return :too_few_spacers(stack) }
+  left = work.spacers_left()
+  if flush_stack(work.floor, cell, pose) is some(stack) and stack <= left {
     if stack > pose.spacers { return :raise(stack - pose.spacers) }
     if stack < pose.spacers { return :lower(pose.spacers - stack) }
     return :lay
   }
 
-  for turned in [pose.turned(), pose.turned().turned()] {
-    if flush_stack(work.floor, cell, turned) is not none { return :turn }
+  // Where no corner is settled, any stack is flush, so the player has just made this one too tall.
+  if is_open(work.floor, cell) { return :too_few_spacers(pose.spacers) }
+
+  match fewest_spacers(work.floor, cell, pose.tile) {
+    some(needed) => if needed <= left { :turn } else { :too_few_spacers(needed) }
+    none => :wrong_shape(work.floor.first_step(cell, pose) else never)
+  }
+}
+
+fn is_open(floor: Floor, cell: Cell) -> Bool {
+  [a, b, c] = cell.corners()
+  floor.height_at(a) is none and floor.height_at(b) is none and floor.height_at(c) is none
+}
+
+// The lowest stack that leaves no step, with the tile turned whichever way suits it best.
+fn fewest_spacers(floor: Floor, cell: Cell, tile: Tile) -> Stack? {
+  claim if result is some(fewest) { is_flush_some_way(floor, cell, tile, fewest) }
+  claim every spacers in 0..=tallest_stack {
+    if is_flush_some_way(floor, cell, tile, spacers) {
+      result is some(fewest) and fewest <= spacers
+    }
   }
 
-  :wrong_shape(work.floor.first_step(cell, pose) else never)
+  for spacers in 0..=tallest_stack {
+    for turns in 0..3 {
+      if floor.first_step(cell, Pose { tile, turns, spacers }) is none { return spacers }
+    }
+  }
+
+  none
 }
 
 // A number of spacers that leaves no step. It's the pose's own number, if that will do.
 pub fn flush_stack(floor: Floor, cell: Cell, pose: Pose) -> Stack? {
   claim if floor.first_step(cell, pose) is none { result == pose.spacers }
   claim if result is some(spacers) { floor.first_step(cell, Pose { ..pose, spacers }) is none }
+
+  // No stack is missed, and once a corner is settled, there's only one.
+  claim every spacers in 0..=tallest_stack {
+    if floor.first_step(cell, Pose { ..pose, spacers }) is none {
+      result is some(found) and (found == spacers or is_open(floor, cell))
+    }
+  }
 
   if floor.first_step(cell, pose) is none { return pose.spacers }
   for spacers in 0..=tallest_stack {

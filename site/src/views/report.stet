@@ -117,7 +117,7 @@ fn describe(advice: Advice) -> Text {
     :lay => "It fits here without a step."
     :raise(count) => "The slope is right, but it sits too low. Raise it by {count}."
     :lower(count) => "The slope is right, but it sits too high. Lower it by {count}."
-    :turn => "It makes a step this way round. Turn it."
+    :turn => "It can't be laid this way round. Turn it."
     :wrong_shape(step) => "Its {step.offered} meets a {step.needed}, and no turn will fit it here. Try another tile or another gap."
     :too_few_spacers(count) =>
       "That takes {count.with_noun("spacer", "spacers")}, and you have {game.work.spacers_left()}."
