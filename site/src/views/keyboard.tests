@@ -1,5 +1,5 @@
 import test_tabs { css, open_tab, role, wait }
-import ../player { floor, report, stock }
+import ../player { floor, over, point_at, report, stock }
 
 with test_tabs
 
@@ -31,6 +31,21 @@ test "Enter pours dye on the tile at the cursor" {
   for key in "d right enter".words() { tab.press(key) }
   wait(3s)
   expect report(tab).starts_with("That dye found the drain.")
+}
+
+test "D and Enter pour dye, with no arrow key between them" {
+  tab = open_tab("/")
+  tab.set_frame_rate(4)
+  for key in "d enter".words() { tab.press(key) }
+  wait(3s)
+  expect report(tab).starts_with("That dye found the drain.")
+}
+
+test "an arrow moves the held tile from where it is, and not from where the mouse rests" {
+  tab = open_tab("/")
+  point_at(tab, over(3, 0, z: 2.3))
+  for key in "n right".words() { tab.press(key) }
+  expect tab.texts(css("#cursor")) == ["Row 4, place 3: a gap. Its corners are 1, open, 3."]
 }
 
 test "shortcuts do nothing while the help is open" {
