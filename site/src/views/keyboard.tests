@@ -1,4 +1,4 @@
-import test_tabs { css, open_tab, role, wait }
+import test_tabs { BrowserTab, css, open_tab, role, wait }
 import ../player { floor, over, point_at, report, stock }
 
 with test_tabs
@@ -46,6 +46,23 @@ test "an arrow moves the held tile from where it is, and not from where the mous
   point_at(tab, over(3, 0, z: 2.3))
   for key in "n right".words() { tab.press(key) }
   expect tab.texts(css("#cursor")) == ["Row 4, place 3: a gap. Its corners are 1, open, 3."]
+}
+
+fn row_read_out(tab: BrowserTab) -> Int? {
+  (row, _) = (try tab.texts(css("#cursor")).join("").strip_prefix("Row ")).cut(',')
+  row.to_int()
+}
+
+test "after any key that works on the floor, a cell is read out, and the arrows go on from it" {
+  set_time_limit(5m)
+  tab = open_tab("/")
+  if each(false, true) { point_at(tab, over(3, 1, z: 1.0)) }
+  tab.focus(floor())
+  for key in each("n", "h", "d", "enter", "h enter").words() { tab.press(key) }
+  row = row_read_out(tab)
+  expect row is not none
+  tab.press("up")
+  expect row_read_out(tab) == row.map(before => max(before - 1, 1))
 }
 
 test "shortcuts do nothing while the help is open" {
