@@ -23,6 +23,9 @@ pub live aim = if @is_using_keys { @cursor } else { @hovered }
 // The held tile, and the gap that it's over.
 pub live offer = find_offer()
 
+// The cell that's read out, and that the keys act on or move from.
+pub live target = @offer?.0 else @aim
+
 fn find_offer() -> (Cell, Pose)? {
   cells = [@hovered, @cursor].filter_map(cell => cell)
   (try cells.first_where(cell => game.work.floor.is_gap(cell)), try @held)
@@ -95,12 +98,26 @@ pub fn move_to(cell: Cell) {
   match_spacers()
 }
 
+// Shows the cursor at the target, or else where it was last put.
+pub fn show_cursor() -> Cell {
+  cell = copy (@target else @cursor else game.work.floor.room.cells[0])
+  @is_using_keys = true
+  move_to(cell)
+  cell
+}
+
+// Dye can only be poured on a tile, so the cursor goes to the nearest one.
+pub fn aim_jug() {
+  from = show_cursor().center()
+  move_to(game.work.floor.tiles.keys().min_by(cell => (cell.center() - from).length()) else return)
+}
+
 // Moves the cursor to the next cell along its row, or to the nearest in the next row.
 pub fn step(columns: Int, rows: Int) {
-  cells = game.work.floor.room.cells
-  @is_using_keys = true
-  from = copy (@hovered else @cursor) else return move_to(cells[0])
-  ahead = cells.filter(cell => {
+  is_first_step = @target is none and @cursor is none
+  from = show_cursor()
+  if is_first_step { return }
+  ahead = game.work.floor.room.cells.filter(cell => {
     cell.row == from.row + rows and (columns == 0 or (cell.column - from.column) * columns > 0)
   })
 

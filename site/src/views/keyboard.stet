@@ -53,6 +53,7 @@ pub fn press(event: KeyEvent) {
     }
     :jug => {
       pouring.toggle_jug()
+      if pouring.holds_jug { hand.aim_jug() }
       Window.focus("floor")
     }
     :flood => pouring.start_flood()
@@ -81,7 +82,10 @@ pub fn press_on_floor(event: KeyEvent) {
 }
 
 fn act(is_repeat: Bool) {
-  cell = copy (hand.offer?.0 else hand.aim) else return
+  // If no cell is marked, this press only marks one.
+  is_aimed = hand.target is not none
+  cell = hand.show_cursor()
+  if not is_aimed { return }
   if not pouring.holds_jug {
     if not is_repeat { hand.use_on(cell) }
   } else if game.work.floor.tiles.has(cell) {

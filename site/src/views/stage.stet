@@ -56,7 +56,7 @@ pub view Stage() {
     on.keydown={keyboard.press_on_floor(event)}
   ></canvas>
   <p id="cursor" class="sr-only" aria-live="polite">
-    if (hand.offer?.0 else hand.aim) is some(cell) { {describe(floor, cell)} }
+    if hand.target is some(cell) { {describe(floor, cell)} }
   </p>
 }
 
