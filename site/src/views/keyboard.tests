@@ -65,6 +65,13 @@ test "after any key that works on the floor, a cell is read out, and the arrows 
   expect row_read_out(tab) == row.map(before => max(before - 1, 1))
 }
 
+test "D doesn't take the jug on a bare floor" {
+  tab = open_tab("/")
+  tab.click(role(:tab, "The cloakroom"))
+  tab.press("d")
+  expect tab.attribute("Pour dye", "aria-pressed") == "false"
+}
+
 test "shortcuts do nothing while the help is open" {
   tab = open_tab("/")
   for key in "? n".words() { tab.press(key) }
