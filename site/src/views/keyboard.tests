@@ -72,6 +72,20 @@ test "D doesn't take the jug on a bare floor" {
   expect tab.attribute("Pour dye", "aria-pressed") == "false"
 }
 
+test "a key does nothing while its button is disabled" {
+  tab = open_tab("/")
+  tab.click(role(:tab, "The cloakroom"))
+  before = tab.screen()
+  for (button, key) in [
+    ("Turn", "r"), ("Raise", "w"), ("Lower", "s"), ("Undo", "ctrl+z"), ("Redo", "ctrl+shift+z"),
+    ("Flood the floor", "f"), ("Pour dye", "d"),
+  ] {
+    expect tab.is_disabled(button)
+    tab.press(key)
+    expect tab.screen() == before
+  }
+}
+
 test "shortcuts do nothing while the help is open" {
   tab = open_tab("/")
   for key in "? n".words() { tab.press(key) }
