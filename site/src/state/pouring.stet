@@ -25,6 +25,7 @@ var spout: Place? = none
 // Each press of the jug is one pour, however far it's dragged.
 var pours = 0
 
+pub live can_pour = not game.floor.tiles.is_empty()
 pub live puddles = @dye?.full_puddles() else []
 
 // The tiles that need another try. A guide tile is never to blame, even if it's wet.
@@ -34,6 +35,7 @@ pub live wet_cells =
 live is_flowing = @spout is not none or (@dye?.is_moving() else false)
 
 pub fn take_jug() {
+  if not @can_pour { return }
   hand.put_back()
   hints.dismiss()
   @holds_jug = true
@@ -68,7 +70,7 @@ fn drip() {
 }
 
 pub fn start_flood() {
-  if @flood == :running { return }
+  if @flood == :running or not @can_pour { return }
   hand.put_back()
   put_jug_down()
   hints.dismiss()

@@ -90,15 +90,13 @@ pub view HandControls() {
 }
 
 pub view DyeControls() {
-  is_bare = game.work.floor.tiles.is_empty()
-
   <section class="testing" aria-label="Dye">
-    <button aria-pressed={pouring.holds_jug} disabled={is_bare} on.click={pouring.toggle_jug()}>
+    <button aria-pressed={pouring.holds_jug} disabled={not pouring.can_pour} on.click={pouring.toggle_jug()}>
       <Icon name={icons.droplet}/>"Pour dye"
     </button>
     <button
       class.primary={game.work.floor.is_covered() and pouring.flood == :untried}
-      disabled={is_bare}
+      disabled={not pouring.can_pour}
       on.click={pouring.start_flood()}
     >
       <Icon name={icons.shower_head}/>"Flood the floor"
