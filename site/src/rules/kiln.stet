@@ -13,9 +13,9 @@ pub fn vary(original: Crate, seed: Int) -> Crate {
   var rng = random.new(seed), relief = Relief(plan.room, plan.room.distances().keys())
   relief.heights = relief.corners.map(corner => plan.height_at(corner) else never)
   for _ in 0..nudges_per_corner * relief.corners.size {
-    // Corner 0 is the drain.
-    corner = rng.between(1, relief.corners.size - 1)
-    nudge = rng.between(-2, 2)
+    // Corner 0 is the drain. `below` is promised to give the same numbers in every release of Stet.
+    corner = 1 + rng.below(relief.corners.size - 1)
+    nudge = rng.below(5) - 2
     relief.heights[corner] += nudge
     can_be_tiled = relief.triangles_at[corner].all(triangle => {
       relief.pose_of(triangle) is some(pose) and pose.tile.rise() <= steepest
