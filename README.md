@@ -49,6 +49,7 @@ SPEC.md leaves these open, and they're decided as follows.
 - **Advice** that a tile fits, or will once it's raised or lowered by so much, is right, as long as the tile is in stock and over a gap. It's only to be turned if that's the one way to lay it there. It's only said to be the wrong shape if every turn and stack makes a step, and only to need more spacers if no turn can do with fewer, or the player has stacked too many where any height would do.
 - **A floor passes exactly when** it's complete, and there's a strictly downhill route to the drain from each corner and the middle of each edge of every tile.
 - **Every crate can be finished.** It holds just the tiles and spacers of the floor that it was packed from, which is its plan. Someone who lays the plan, in any order, is never refused, and passes. **The taped tiles** lie as they do in the plan.
+- **Laying a saved floor again loses no tile,** and adds none, if it was laid from the same crate. That the crate is the same, and that the tiles are written and read back unchanged, is only tested.
 - **Puddles** cover just the places where dye has to rise before it can get away, or has nowhere lower to go. Each fills to the lowest height at which it spills. Its **wet tiles** are just those that it lies on, and its **lip** is just the places on them from which dye at that height gets away without coming back.
 - **A complete floor has a puddle exactly when it fails,** in any room that has a crate, whatever its shape and wherever its drain is.
 - **The flood's verdict is a pass exactly when** the flood is over and the floor passes.

@@ -76,13 +76,47 @@ spec fn differ_only_at(cell: Cell, was: Work, now: Work) -> Bool {
   }
 }
 
+spec fn comes_from(crate: Crate, floor: Floor) -> Bool {
+  floor.room == crate.plan.room
+    and floor.spacers() <= crate.spacers()
+    and every tile: Tile { floor.count_of(tile) <= crate.count_of(tile) }
+}
+
+spec fn lie_in(floor: Floor, tiles: [(Cell, Pose)]) -> Bool {
+  every tile in tiles { floor.tiles.get(tile.0) == tile.1 }
+}
+
 // Starts with these tiles laid, apart from any that the rules refuse.
 pub fn Work.resume(take crate: Crate, laid: [(Cell, Pose)]) -> Work {
   claim identical(result.crate, crate)
   claim every cell, pose in result.floor.tiles { laid.has((cell, pose)) }
 
+  // No tile is lost from a floor that was laid from this crate, whatever order they come in.
+  claim every whole: Floor {
+    if comes_from(crate, whole) and lie_in(whole, laid) { lie_in(result.floor, laid) }
+  }
+
+  spec packed = crate
   var work = Work(crate)
-  for (cell, pose) in laid { _ = work.lay(cell, pose) }
+  for at, (cell, pose) in laid {
+    invariant identical(work.crate, packed)
+    invariant every done, lying in work.floor.tiles { laid.has((done, lying)) }
+    invariant every whole: Floor {
+      if comes_from(packed, whole) and lie_in(whole, laid) { lie_in(work.floor, laid[..at]) }
+    }
+
+    prove every whole: Floor {
+      if comes_from(packed, whole) and lie_in(whole, laid) {
+        work.floor.tiles.get(cell) == pose or work.refusal(cell, pose) is none
+      }
+    } by {
+      if comes_from(packed, whole) and lie_in(whole, laid) and not work.floor.tiles.has(cell) {
+        rest_can_be_laid(work, whole, cell)
+      }
+    }
+
+    _ = work.lay(cell, pose)
+  }
 
   work
 }
@@ -98,13 +132,5 @@ pub proof fn plan_can_be_laid(work: Work, next: Cell) {
 
   (floor, plan) = (work.floor, work.crate.plan)
   if floor.is_covered() { drainage.order_is_ignored(plan, floor) }
-  if floor.is_gap(next) and plan.tiles.get(next) is some(pose) {
-    laid = SpecMap.of(floor.tiles).with_entry(next, pose)
-    part_uses_less(laid, SpecMap.of(plan.tiles), pose.tile)
-    prove floor.first_step(next, pose) is none
-    prove spacers_in(laid) == floor.spacers() + pose.spacers
-    prove count_in(laid, pose.tile) == floor.count_of(pose.tile) + 1
-    prove work.spacers_left() >= pose.spacers
-    prove work.tiles_left(pose.tile) > 0
-  }
+  if floor.is_gap(next) and plan.tiles.has(next) { rest_can_be_laid(work, plan, next) }
 }

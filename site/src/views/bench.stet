@@ -91,7 +91,11 @@ pub view HandControls() {
 
 pub view DyeControls() {
   <section class="testing" aria-label="Dye">
-    <button aria-pressed={pouring.holds_jug} disabled={not pouring.can_pour} on.click={pouring.toggle_jug()}>
+    <button
+      aria-pressed={pouring.holds_jug}
+      disabled={not pouring.can_pour}
+      on.click={pouring.toggle_jug()}
+    >
       <Icon name={icons.droplet}/>"Pour dye"
     </button>
     <button

@@ -1,6 +1,22 @@
 // The lemmas for work.stet.
 part of work
 
+// Someone who has laid part of a floor from its crate isn't refused any of the rest.
+proof fn rest_can_be_laid(work: Work, whole: Floor, next: Cell) {
+  require comes_from(work.crate, whole) and whole.tiles.has(next) and not work.floor.tiles.has(next)
+  require every cell, pose in work.floor.tiles { whole.tiles.get(cell) == pose }
+  claim whole.tiles.get(next) is some(pose) and work.refusal(next, pose) is none
+
+  (floor, pose) = (work.floor, whole.tiles[next])
+  laid = SpecMap.of(floor.tiles).with_entry(next, pose)
+  part_uses_less(laid, SpecMap.of(whole.tiles), pose.tile)
+  prove floor.first_step(next, pose) is none
+  prove spacers_in(laid) == floor.spacers() + pose.spacers
+  prove count_in(laid, pose.tile) == floor.count_of(pose.tile) + 1
+  prove work.spacers_left() >= pose.spacers
+  prove work.tiles_left(pose.tile) > 0
+}
+
 // Some of a floor's tiles have no more spacers, and no more of any shape, than all of them.
 proof fn part_uses_less(part: SpecMap<Cell, Pose>, whole: SpecMap<Cell, Pose>, tile: Tile) {
   require every cell: Cell {
