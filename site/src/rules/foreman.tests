@@ -1,7 +1,8 @@
+import random
 import ./drainage { passes }
 import ./jobs
 import ./puzzle { Puzzle }
-import ./samples { bungle }
+import ./samples { bungle, bungle_on }
 import ./sketch
 
 test "hints lead from any mess to a pass, with one round of lifting" (job: u8, seed: u32) {
@@ -23,4 +24,34 @@ test "a good floor is left alone, though it isn't the one that the crate was pac
   work = Work.resume(crate, mirrored.tiles.map((cell, pose) => (cell, pose)))
   var foreman = Foreman()
   expect work.floor != crate.plan and foreman.hint(work, []) == :flood
+}
+
+test "hints still lead to a pass when the player ignores some, and lifts taped tiles" (
+  job: u8,
+  seed: u32,
+) {
+  set_time_limit(5m)
+  puzzle = Puzzle(jobs.all[job % jobs.all.size], crate_number: seed % 3)
+  var work = copy puzzle.start, foreman = Foreman(), rng = random.new(seed)
+  for _ in 0..2 {
+    _ = foreman.hint(work, puzzle.guides_on(work.floor))
+    for cell in work.floor.tiles.keys() {
+      if rng.below(2) == 0 { _ = work.lift(cell) }
+    }
+
+    work = bungle_on(work, edit rng)
+  }
+
+  for _ in 0..work.floor.room.cells.size + 1 {
+    taped = puzzle.guides_on(work.floor)
+    match foreman.hint(work, taped) {
+      :lift(cells) => for cell in cells {
+        expect work.lift(cell) is not none and not taped.has(cell)
+      }
+      :lay(cell, pose) => expect work.lay(cell, pose)
+      :flood => break
+    }
+  }
+
+  expect passes(work.floor)
 }

@@ -58,7 +58,11 @@ pub fn any_floor(seed: u32) -> Floor {
 
 // Lays whatever fits, with no thought for where the dye will go.
 pub fn bungle(puzzle: Puzzle, seed: u32) -> Work {
-  var work = puzzle.start, rng = random.new(seed)
+  var rng = random.new(seed)
+  bungle_on(puzzle.start, edit rng)
+}
+
+pub fn bungle_on(take work: Work, edit rng: Rng) -> Work {
   for _ in 0..rng.below(200) {
     gap = fitting.next_gap(work.floor, rng.choice(work.floor.room.cells) else never) else break
     pose = Pose { tile: rng.choice(work.crate.shapes()) else never, turns: rng.below(3) }

@@ -10,6 +10,9 @@ import ./sound
 // A held tile and its spacers still count as being in the crate.
 pub var held: Pose? = none
 
+// The advice about a held tile is only proved right if the crate has one.
+tested claim if @held is some(pose) { game.work.tiles_left(pose.tile) > 0 }
+
 live spacer_choice = storage.slot("matches_spacers", false)
 pub live matches_spacers = @spacer_choice.value
 

@@ -82,12 +82,7 @@ pub fn saved_puzzle(job: Job) -> Puzzle {
 // Anyone can edit what's saved, so the tiles are laid again by the rules.
 pub fn saved_work(puzzle: Puzzle) -> Work {
   floor = saved_floor(puzzle.job) else return puzzle.start
-  laid = floor.tiles.filter_map(tile => {
-    [a, b, c] = tile.heights
-    some((Cell { column: tile.column, row: tile.row }, try Pose.reaching([a, b, c])))
-  })
-
-  Work.resume(puzzle.start.crate, laid)
+  Work.resume(puzzle.start.crate, floor.poses())
 }
 
 // This does nothing if another tab has saved a different floor since `seen`.
@@ -102,4 +97,11 @@ pub fn SavedFloor.new(floor: Floor, crate_number: u32) -> SavedFloor {
   })
 
   SavedFloor { crate_number, tiles }
+}
+
+fn SavedFloor.poses(self) -> List<(Cell, Pose)> {
+  @tiles.filter_map(tile => {
+    [a, b, c] = tile.heights
+    some((Cell { column: tile.column, row: tile.row }, try Pose.reaching([a, b, c])))
+  })
 }

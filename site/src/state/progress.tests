@@ -1,5 +1,6 @@
 import test_tabs { BrowserTab, css, open_blank_tab, open_tab, role }
 import ../player { click_at, flood_floor, hold, lay_the_last_three, over, stock }
+import ../rules/samples { bungle }
 import ../rules/sketch
 
 with test_tabs
@@ -131,4 +132,12 @@ test "a saved floor that has been tampered with keeps only the tiles that the ru
   tab.store(:local, "progress", json.encode(forged))
   tab.visit("/")
   expect stock(tab) == ["9 tiles left", "4 left"]
+}
+
+test "any floor comes back from its saved text just as it was" (job: u8, number: u32, seed: u32) {
+  chosen = jobs.all[job % jobs.all.size]
+  work = bungle(Puzzle(chosen, crate_number: number), seed)
+  read_back = json.decode<SavedFloor>(json.encode(SavedFloor(work.floor, number)))
+  crate = Puzzle(chosen, crate_number: read_back.crate_number).start.crate
+  expect Work.resume(crate, read_back.poses()) == work
 }
