@@ -1,4 +1,4 @@
-import test_tabs { open_tab, role, wait }
+import test_tabs { css, open_tab, role, wait }
 import ../player { click_at, floor, hold, over, pixel_of, point_at, report, slot, stock }
 
 with test_tabs
@@ -71,4 +71,14 @@ test "an interrupted touch stops the pouring" {
   click_at(tab, over(3, 0, z: 2.3))
   wait(3s)
   expect report(tab).starts_with("That dye found the drain.")
+}
+
+test "the mouse still works after the job is changed in the middle of a finger's drag" {
+  tab = open_tab("/")
+  tab.finger_down(slot("0-0-1"), 20.0, 20.0)
+  tab.finger_move(css("h2"), 5.0, 5.0)
+  tab.press_in(role(:tab, "The last three"), "right")
+  tab.finger_up()
+  tab.click(slot("0-1-1"))
+  expect tab.is_enabled("Turn")
 }
