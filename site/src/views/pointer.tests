@@ -1,5 +1,7 @@
+import json
 import test_tabs { css, open_tab, role, wait }
 import ../player { click_at, floor, hold, over, pixel_of, point_at, report, slot, stock }
+import ../state/progress { Progress, SavedFloor }
 
 with test_tabs
 
@@ -80,5 +82,24 @@ test "the mouse still works after the job is changed in the middle of a finger's
   tab.press_in(role(:tab, "The last three"), "right")
   tab.finger_up()
   tab.click(slot("0-1-1"))
+  expect tab.is_enabled("Turn")
+}
+
+test "wherever and however a drag ends, the next finger is followed, even if the slot has gone" {
+  set_time_limit(5m)
+  tab = open_tab("/")
+  tab.click(role(:tab, "The hotel suite"))
+  (place, is_lifted) =
+    each(("h2", true), ("h2", false), ("#floor", true), (".handling button:first-child", true))
+  tab.finger_down(slot("0-0-3"), 20.0, 20.0)
+  tab.finger_move(css(place), 5.0, 5.0)
+
+  // Another tab swaps the crate for one without that shape.
+  var swapped = Progress {}
+  swapped.floors["hotel"] = SavedFloor { crate_number: 1, tiles: [] }
+  tab.store(:local, "progress", json.encode(swapped))
+  expect tab.count(slot("0-0-3")) == 0 and tab.is_disabled("Turn")
+  if is_lifted { tab.finger_up() } else { tab.cancel_touch() }
+  tab.tap(css(".slot:first-child"))
   expect tab.is_enabled("Turn")
 }
