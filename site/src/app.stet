@@ -14,6 +14,7 @@ import ./views/brief { Brief }
 import ./views/help { Help }
 import ./views/job_tabs { JobTabs }
 import ./views/keyboard
+import ./views/pointer
 import ./views/report { Report }
 import ./views/stage { Stage }
 
@@ -27,7 +28,13 @@ claim before progress.save(news) {
 claim never uses Storage.set except [progress.save, sound.toggle, hand.set_matches_spacers]
 
 view Page() {
-  <main class="game dark" on.keydown={keyboard.press(event)}>
+  <main
+    class="game dark"
+    on.keydown={keyboard.press(event)}
+    // A drag ends here, since the slot that it began in may have gone.
+    on.pointerup={pointer.release(event)}
+    on.pointercancel={pointer.interrupt(event)}
+  >
     <header class="masthead">
       <h1>"Every " <em>"Drop"</em> " Finds the Drain"</h1>
       <JobTabs/>

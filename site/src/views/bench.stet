@@ -33,8 +33,6 @@ view Slot(tile: Tile) {
     disabled={left == 0}
     on.pointerdown={pointer.press_in_crate(event, tile)}
     on.pointermove={pointer.move(event)}
-    on.pointerup={pointer.release(event)}
-    on.pointercancel={pointer.cancel()}
     // A pointer has picked the tile already, so this is for a keyboard or a screen reader.
     on.click={
       if event.click_count == 0 {

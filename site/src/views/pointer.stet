@@ -86,7 +86,11 @@ fn drop_on(cell: Cell) {
   if game.work.floor.is_gap(cell) { hand.use_on(cell) }
 }
 
-pub fn cancel() {
+pub fn interrupt(event: PointerEvent) {
+  if is_followed(event) { cancel() }
+}
+
+fn cancel() {
   @gesture = none
   pouring.pour_at(none)
   hand.hover(none)

@@ -48,8 +48,6 @@ pub view Stage() {
     class.pouring={pouring.holds_jug}
     on.pointerdown={pointer.press(event)}
     on.pointermove={pointer.move(event)}
-    on.pointerup={pointer.release(event)}
-    on.pointercancel={pointer.cancel()}
     on.contextmenu.prevent={hand.turn()}
     on.wheel={pointer.turn_wheel(event)}
     on.pointerleave={hand.hover(none)}
