@@ -11,6 +11,11 @@ It's written in Stet, whose pages are experimental, and it has only been tried i
     stet prove          # proves the claims
     stet release        # writes the site to site/dist
 
+## Open questions
+
+- **Should the stripes mark all that has to move?** They mark the tiles under a puddle, and at least one of those has to change. But laying only those again often can't mend the floor, since the dry tiles around them fix most of their corners: it did for 38 of 172 generated floors that failed. A hint marks tiles that are enough to lift. The flood could do so too, but would give more of the puzzle away.
+- **Does a tick have to be earned?** One that's edited into the browser's storage is believed. Saving the floor that passed would let it be checked, but older ticks have no floor to show.
+
 ## How to play
 
 | To | Mouse or finger | Key |
@@ -46,7 +51,7 @@ SPEC.md leaves these open, and they're decided as follows.
 - **A tile is laid exactly when** its cell is a gap, it makes no step, and the crate still has that tile and its spacers. A floor never holds more than came out of its crate.
 - **Lifting** takes up the tile in the chosen cell, and gives it back with its spacers. Neither laying nor lifting changes another tile, or what the crate was packed with.
 - **Turning a tile** moves each of its heights on by one corner, **each spacer** raises all three by 1, and no tile is flat.
-- **Advice** that a tile fits, or will once it's raised or lowered by so much, is right, as long as the tile is in stock and over a gap. It's only to be turned if that's the one way to lay it there. It's only said to be the wrong shape if every turn and stack makes a step, and only to need more spacers if no turn can do with fewer, or the player has stacked too many where any height would do.
+- **Advice** that a tile fits, or will once it's raised or lowered by so much, is right, as long as the tile is in stock and over a gap. The player is told to turn it only if it can be laid another way round and not this way, and that it's the wrong shape only if every turn and stack makes a step. They're told that spacers are short only if no turn can be laid with what's left, or they're holding more than that.
 - **A floor passes exactly when** it's complete, and there's a strictly downhill route to the drain from each corner and the middle of each edge of every tile.
 - **Every crate can be finished.** It holds just the tiles and spacers of the floor that it was packed from, which is its plan. Someone who lays the plan, in any order, is never refused, and passes. **The taped tiles** lie as they do in the plan.
 - **Laying a saved floor again loses no tile,** and adds none, if it was laid from the same crate. That the crate is the same, and that the tiles are written and read back unchanged, is only tested.
@@ -62,7 +67,8 @@ SPEC.md leaves these open, and they're decided as follows.
 - They share with the code the one-line functions that say what a gap is, that give a corner's spot, and that count tiles and spacers. Each cell is proved to be an equilateral triangle whose corners go clockwise, but that the cells fit together is only tested.
 - They say nothing of a call that panics or never ends, or of a room so large that its coordinates overflow.
 - They don't say what the page draws, or which tile and cell a click passes to the rules. So that the stamp follows the verdict is only tested, and so is the line that hands each save to the browser.
-- The proof about saving assumes Stet's experimental model of a page. Saved ticks are believed when they're read back, so editing the browser's storage can add a tick, though not a stamp.
+- The proof about saving a pass assumes Stet's experimental model of a page, and leaves out the two functions that save the settings. Saved ticks are believed when they're read back, so editing the browser's storage can add a tick, though not a stamp.
+- A browser has no lock on its storage, so two tabs that save within a few milliseconds can lose one move, and a browser that's killed can lose the last minute.
 
 ## What's checked as it runs
 
@@ -71,10 +77,11 @@ A plan is checked to pass each time that a crate is packed, and so is each floor
 ## What's only tested
 
 - That no puddle is listed twice, separate puddles aren't joined, and each has a lip. Generated floors are compared with a plain model, in rooms with and without holes and gaps, and with drains in the open and on walls.
-- How drops run, and that a flood goes on to show every puddle.
+- How drops run, how a pour is said to have ended, and that a flood goes on to show every puddle.
 - Hints. Following them leads from a generated mess to a pass. Their search is limited, so they may lift more tiles than they need to. Which step the advice points out, and saying when a player is stuck.
+- That a crate's number always means the same crate. Saved floors rely on it, so a test pins one crate for each job.
 - The heights that are written on the floor, on a held tile, in the crate and on a lip. Tests read back their text and where it goes. That the canvas then paints text is only checked on a few pixels.
-- The rest of the page: its counts and messages, the "Passed" stamp, saving from several tabs, the mouse, touch and the keyboard. Tests read pixels back for the glaze, spacers, dye, shores, lips, stripes and tape.
+- The rest of the page: its counts and messages, the "Passed" stamp, saving from several tabs, asking before a swap, the crate's layout, the mouse, touch and the keyboard. Tests read pixels back for the glaze, spacers, dye, shores, lips, stripes and tape.
 
 The sounds haven't been checked by ear.
 
