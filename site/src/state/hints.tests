@@ -1,5 +1,5 @@
-import test_tabs { open_tab, role }
-import ../player { flood_floor, report, stock }
+import test_tabs { css, open_tab, role }
+import ../player { flood_floor, open_saved, report, stock }
 
 with test_tabs
 
@@ -18,4 +18,12 @@ test "hints mend the callback, and change nothing until they're taken" {
 
   flood_floor(tab)
   expect report(tab).starts_with("Every drop found the drain.")
+}
+
+test "lifting what the flood marks on the long run isn't a dead end" {
+  tab = open_saved("long_run", " 6 4 4 3 1\n6 5 3 2 1 0\n 4 5 4 2 1")
+  flood_floor(tab)
+  tab.click(css(".report button"))
+  tab.click("Hint")
+  expect report(tab) == "It fits here without a step."
 }
