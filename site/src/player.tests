@@ -78,10 +78,23 @@ pub fn flood_floor(tab: BrowserTab) {
   wait(8s)
 }
 
+// Takes hints until the crate is empty, and expects each of them to lay a tile.
+pub fn lay_by_hints(tab: BrowserTab) {
+  while stock(tab)[0] != "0 tiles left" {
+    tab.click("Hint")
+    expect report(tab) == "It fits here without a step."
+    tab.click("Lay it")
+  }
+}
+
 // Opens the page on a job, as if the floor in this sketch had been laid on an earlier visit.
 pub fn open_saved(job_id: Str, laid: Str, passed: List<Text> = []) -> BrowserTab {
+  open_floor(job_id, SavedFloor(sketch.read(laid), 0), passed: passed)
+}
+
+pub fn open_floor(job_id: Str, laid: SavedFloor, passed: List<Text> = []) -> BrowserTab {
   var saved = Progress { open_job: job_id, passed }
-  saved.floors[job_id] = SavedFloor(sketch.read(laid), 0)
+  saved.floors[job_id] = laid
   tab = open_blank_tab()
   tab.store(:local, "progress", json.encode(saved))
   tab.visit("/")

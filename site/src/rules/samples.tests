@@ -5,6 +5,7 @@ import ./fitting
 import ./floor { Floor }
 import ./grid { Room }
 import ./jobs
+import ./plain_floors
 import ./puddles
 import ./puzzle { Puzzle }
 import ./sketch
@@ -71,6 +72,26 @@ pub fn bungle_on(take work: Work, edit rng: Rng) -> Work {
   }
 
   work
+}
+
+// A complete floor from one of the jobs' crates, which fails. It's made by laying parts of the plan
+// again in other ways.
+pub fn botch(seed: u32, keeps_tape: Bool) -> (Puzzle, Work) {
+  var rng = random.new(seed)
+  loop {
+    puzzle = Puzzle(rng.choice(jobs.all) else never, crate_number: u32(rng.below(20)))
+    crate = puzzle.start.crate
+    loose = plain_floors.loose_corners(crate.plan, if keeps_tape { puzzle.guides } else { [] })
+    var floor = crate.plan
+    for _ in 0..=rng.below(8) {
+      ways = plain_floors.find(crate, floor, rng.sample(loose, min(loose.size, 8)))
+      floor = Floor.from_heights(floor.room, rng.choice(ways) else never) else never
+    }
+
+    if not passes(floor) {
+      return (puzzle, Work.resume(crate, floor.tiles.map((cell, pose) => (cell, pose))))
+    }
+  }
 }
 
 // Euler's formula counts the holes from the corners, the edges and the cells.

@@ -1,5 +1,7 @@
 import test_tabs { css, open_tab, role }
-import ../player { flood_floor, open_saved, report, stock }
+import ../player { flood_floor, lay_by_hints, open_floor, open_saved, report, stock }
+import ../rules/samples { botch }
+import ./progress { SavedFloor }
 
 with test_tabs
 
@@ -26,4 +28,19 @@ test "lifting what the flood marks on the long run isn't a dead end" {
   tab.click(css(".report button"))
   tab.click("Hint")
   expect report(tab) == "It fits here without a step."
+}
+
+test "whatever complete floor fails, lifting what the flood marks leads to a pass" (
+  seed: u32,
+  keeps_tape: Bool,
+) {
+  set_time_limit(5m)
+  (puzzle, work) = botch(seed, keeps_tape)
+  tab = open_floor(puzzle.job.id, SavedFloor(work.floor, puzzle.crate_number))
+  tab.set_reduced_motion(true)
+  flood_floor(tab)
+  tab.click(css(".report button"))
+  lay_by_hints(tab)
+  flood_floor(tab)
+  expect report(tab).starts_with("Every drop found the drain.")
 }
