@@ -1,0 +1,83 @@
+// A floor that a search is laying from a crate, by settling its corners one at a time, in order.
+import ./crate { Crate }
+import ./grid { Corner, Room }
+import ./relief { Relief, Triangle, unsettled }
+import ./tile { Pose, Tile, steepest_rise }
+
+// `closed_by` has the triangles that each corner is the last of.
+pub type Draft {
+  pub readonly relief: Relief,
+  closed_by: List<List<Triangle>>,
+  stock: List<Int>,
+  spacers: Int,
+}
+
+// The order begins with the corners in `first`.
+pub fn Draft.new(crate: Crate, first: [Corner]) -> Draft {
+  corners = search_order(crate.plan.room, first)
+  relief = Relief(crate.plan.room, corners)
+  var stock = List.filled((steepest_rise + 1).pow(2), 0)
+  for tile in crate.shapes() { stock[stock_index(tile)] = crate.count_of(tile) }
+
+  Draft {
+    closed_by: List.filled_by(
+      corners.size,
+      i => relief.triangles_at[i].filter(triangle => triangle.max() == i),
+    ),
+    relief,
+    stock,
+    spacers: crate.spacers(),
+  }
+}
+
+fn stock_index(tile: Tile) -> Int { tile.second * (steepest_rise + 1) + tile.third }
+
+// The corners with the fewest choices go first. After those that are given, they're the ones that
+// have the most neighbors before them.
+fn search_order(room: Room, first: [Corner]) -> List<Corner> {
+  var order = List<Corner>(), waiting = room.distances().keys()
+  while not waiting.is_empty() {
+    waiting.sort_by(corner => {
+      (not first.has(corner), -room.neighbors(corner).count(other => order.has(other)))
+    })
+
+    order.push(waiting.remove(0))
+  }
+
+  order
+}
+
+pub fn Draft.tiles_left(self, tile: Tile) -> Int { @stock[stock_index(tile)] }
+
+// Settles the next corner, and lays the tiles that it closes. This returns false, and changes
+// nothing, if the crate can't supply them or they'd trap dye.
+pub fn Draft.settle(edit self, corner: Int, height: Int) -> Bool {
+  @relief.heights[corner] = height
+  poses = @poses_closed_by(corner)
+  if poses.size == @closed_by[corner].size {
+    @add_to_stock(poses, -1)
+    is_in_stock = @spacers >= 0 and poses.all(pose => @tiles_left(pose.tile) >= 0)
+    if is_in_stock and not @relief.traps_dye_near(corner) { return true }
+    @add_to_stock(poses, 1)
+  }
+
+  @relief.heights[corner] = unsettled
+  false
+}
+
+// Takes back the latest corner that was settled.
+pub fn Draft.unsettle(edit self, corner: Int) {
+  @add_to_stock(@poses_closed_by(corner), 1)
+  @relief.heights[corner] = unsettled
+}
+
+fn Draft.poses_closed_by(self, corner: Int) -> List<Pose> {
+  @closed_by[corner].filter_map(triangle => @relief.pose_of(triangle))
+}
+
+fn Draft.add_to_stock(edit self, poses: [Pose], count: Int) {
+  for pose in poses {
+    @stock[stock_index(pose.tile)] += count
+    @spacers += count * pose.spacers
+  }
+}
