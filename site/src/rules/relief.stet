@@ -1,7 +1,7 @@
 // A floor seen only as the heights of its corners, which is quick to change while searching.
 // Nothing here is trusted: what a search finds still has to be laid as a Floor, and to pass.
 import ./floor { Floor }
-import ./grid { Corner, Room }
+import ./grid { Cell, Corner, Room }
 import ./tile { Pose }
 
 // This is lower than any real height, so dye is assumed to get away through an unsettled corner.
@@ -9,6 +9,11 @@ pub const unsettled = -1
 
 // A corner is named by its position in `corners`, and a triangle by its three corners.
 pub type Triangle = [Int; 3]
+
+pub fn triangle_of(cell: Cell, corners: [Corner]) -> Triangle {
+  [a, b, c] = cell.corners()
+  [corners.find(a) else never, corners.find(b) else never, corners.find(c) else never]
+}
 
 pub type Relief {
   room: Room,
@@ -21,12 +26,7 @@ pub type Relief {
 // `corners` has all of the room's corners, in any order.
 pub fn Relief.new(room: Room, corners: List<Corner>) -> Relief {
   numbers = Map.of(corners, corner => (corner, corners.find(corner) else never))
-  triangles = room.cells.map(cell => {
-    [a, b, c] = cell.corners()
-    triangle: Triangle = [numbers[a], numbers[b], numbers[c]]
-    triangle
-  })
-
+  triangles = room.cells.map(cell => triangle_of(cell, corners))
   Relief {
     room,
     corners,

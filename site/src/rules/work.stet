@@ -76,7 +76,7 @@ spec fn differ_only_at(cell: Cell, was: Work, now: Work) -> Bool {
   }
 }
 
-spec fn comes_from(crate: Crate, floor: Floor) -> Bool {
+pub spec fn comes_from(crate: Crate, floor: Floor) -> Bool {
   floor.room == crate.plan.room
     and floor.spacers() <= crate.spacers()
     and every tile: Tile { floor.count_of(tile) <= crate.count_of(tile) }
@@ -130,7 +130,20 @@ pub proof fn plan_can_be_laid(work: Work, next: Cell) {
 
   claim if work.floor.is_covered() { passes(work.floor) }
 
-  (floor, plan) = (work.floor, work.crate.plan)
-  if floor.is_covered() { drainage.order_is_ignored(plan, floor) }
-  if floor.is_gap(next) and plan.tiles.has(next) { rest_can_be_laid(work, plan, next) }
+  goal_can_be_laid(work, work.crate.plan, next)
+}
+
+// The same goes for any other floor from the crate that passes.
+pub proof fn goal_can_be_laid(work: Work, goal: Floor, next: Cell) {
+  require passes(goal) and comes_from(work.crate, goal)
+  require every cell, pose in work.floor.tiles { goal.tiles.get(cell) == pose }
+  claim if work.floor.is_gap(next) {
+    goal.tiles.get(next) is some(pose) and work.refusal(next, pose) is none
+  }
+
+  claim if work.floor.is_covered() { passes(work.floor) }
+
+  floor = work.floor
+  if floor.is_covered() { drainage.order_is_ignored(goal, floor) }
+  if floor.is_gap(next) and goal.tiles.has(next) { rest_can_be_laid(work, goal, next) }
 }

@@ -1,0 +1,76 @@
+import ./grid { Corner }
+import ./jobs
+import ./plain_floors
+import ./puddles
+import ./puzzle { Puzzle }
+import ./samples { botch }
+import ./sketch
+
+fn wet_cells(floor: Floor, taped: [Cell]) -> List<Cell> {
+  puddles.find(floor).flat_map(puddle => puddle.cells).filter(cell => not taped.has(cell))
+}
+
+// The dry tiles that are marked on a floor from the job's own crate, as a column and a row each.
+fn marked_on(job_id: Str, laid: Str) -> List<(Int, Int)> {
+  puzzle = Puzzle(jobs.all.first_where(job => job.id == job_id) else never)
+  work = Work.resume(puzzle.start.crate, sketch.read(laid).tiles.map((cell, pose) => (cell, pose)))
+  taped = puzzle.guides_on(work.floor)
+  find(work, wet_cells(work.floor, taped), taped).dry.map(cell => (cell.column, cell.row))
+}
+
+test marked_on {
+  "long_run", " 6 4 4 3 1\n6 5 3 2 1 0\n 4 5 4 2 1"                                    => [(9, 1), (10, 1)]
+  "callback", "  2 3 4\n 2 1 2 3\n3 0 3 1 2\n 2 1 2 3"                                 => []
+  "hotel", "  3 1 2\n 2 3 2 4\n2 1 0 2 5\n 3 2 1 2\n  4 3 0"                           => [(2, 0), (6, 0)]
+  "locker_room", "  3 2 3 4 3\n 3 1 2 2 3 4\n4 2 0 1 2 3 5\n 2 1 1 3 4 4\n  3 3 2 4 3" => [
+    (8, 2), (9, 2), (10, 2), (8, 3),
+  ]
+}
+
+// How many dry tiles the plain model has to move, if it may only change the `loose` corners.
+fn fewest_dry(work: Work, wet: [Cell], loose: [Corner]) -> Int? {
+  dry = work.floor.tiles.keys().filter(cell => not wet.has(cell))
+  plain_floors.find(work.crate, work.floor, loose)
+    .map(heights => Floor.from_heights(work.floor.room, heights) else never)
+    .filter(floor => passes(floor))
+    .map(floor => dry.count(cell => floor.tiles[cell] != work.floor.tiles[cell]))
+    .min()
+}
+
+test "with the tape in place, no fewer dry tiles would do" (seed: u32) {
+  set_time_limit(5m)
+  (puzzle, work) = botch(seed, true)
+  loose = plain_floors.loose_corners(work.floor, puzzle.guides)
+
+  // The model is too slow for the two large floors that have no tape.
+  if loose.size > 13 { return }
+  wet = wet_cells(work.floor, puzzle.guides)
+  expect find(work, wet, puzzle.guides).dry.size == fewest_dry(work, wet, loose)
+}
+
+test "no dry tile is marked exactly when the wet ones are enough" (seed: u32, keeps_tape: Bool) {
+  set_time_limit(5m)
+  (puzzle, work) = botch(seed, keeps_tape)
+  taped = puzzle.guides_on(work.floor)
+  wet = wet_cells(work.floor, taped)
+  dry = work.floor.tiles.keys().filter(cell => not wet.has(cell))
+  fewest = fewest_dry(work, wet, plain_floors.loose_corners(work.floor, dry))
+  expect find(work, wet, taped).dry.is_empty() == (fewest == 0)
+}
+
+test "however soon the search gives up, it marks enough, and no taped tile" (
+  seed: u32,
+  keeps_tape: Bool,
+  tries: u8,
+) {
+  set_time_limit(5m)
+  (puzzle, failed) = botch(seed, keeps_tape)
+  taped = puzzle.guides_on(failed.floor)
+  wet = wet_cells(failed.floor, taped)
+  mend = find(failed, wet, taped, tries: tries)
+  var work = failed
+  for cell in wet + mend.dry { _ = work.lift(cell) }
+  expect puzzle.guides_on(work.floor) == taped
+  for cell in work.floor.gaps() { expect work.lay(cell, mend.goal.tiles[cell]) }
+  expect passes(work.floor)
+}
