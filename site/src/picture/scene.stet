@@ -17,6 +17,7 @@ pub data Scene {
   floor: Floor,
   guides: List<Cell>,
   striped: List<Cell>,
+  dotted: List<Cell>,
   offer: (Cell, Pose)?,
   aim: Cell?,
 }
@@ -41,6 +42,7 @@ fn draw_tiles(brush: Brush, scene: Scene) {
     if scene.floor.tiles.get(cell) is some(pose) {
       tiles.draw_tile(brush, cell, pose)
       if scene.striped.has(cell) { tiles.draw_stripes(brush, cell, pose) }
+      if scene.dotted.has(cell) { tiles.draw_dots(brush, cell, pose) }
       if scene.guides.has(cell) { tiles.draw_tape(brush, cell, pose) }
     } else if scene.offer is some((gap, pose)) and gap == cell {
       tiles.draw_tile(brush, cell, pose)

@@ -7,6 +7,7 @@ import ./camera { Point, level_face, subfloor_height, top_face }
 import ./slicing
 
 const stripes_per_tile = 9
+const rows_of_dots = 4
 
 // The glaze has a band of color for each unit of height, so a floor reads like a contour map.
 const glazes = [
@@ -93,6 +94,18 @@ pub fn draw_stripes(brush: Brush, cell: Cell, pose: Pose) {
   for stripe in 1..=stripes_per_tile {
     share = F64(stripe) / F64(stripes_per_tile)
     brush.line([face[0].mix(face[1], share), face[0].mix(face[2], share)], "#f2703f", 0.016)
+  }
+}
+
+// Dots mark a dry tile that has to come up with the wet ones.
+pub fn draw_dots(brush: Brush, cell: Cell, pose: Pose) {
+  brush.fill(shrunk(top_face(cell, pose), 0.86), "rgb(240 226 255 / 75%)")
+  [a, b, c] = shrunk(top_face(cell, pose), 0.58) else never
+  gaps = F64(rows_of_dots - 1)
+  for row in 0..rows_of_dots {
+    for dot in 0..=row {
+      brush.disc(a + (b - a) * (F64(row) / gaps) + (c - b) * (F64(dot) / gaps), 0.04, "#6b2fb3")
+    }
   }
 }
 

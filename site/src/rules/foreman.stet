@@ -9,13 +9,30 @@ import ./work { Work }
 pub type Hint = lift(List<Cell>) | lay(Cell, Pose) | flood
 
 // Most crates can be laid in several ways. The foreman remembers which one the hints are leading
-// to, and only gives it up for one that takes less lifting, so they never go round in circles.
+// to, and only gives it up for one that takes less lifting or that a flood has marked the way to,
+// so they never go round in circles.
 pub type Foreman { goal: Floor? = none }
 
 pub fn Foreman.new() -> Foreman { Foreman {} }
 
+// The hints lead to this floor from now on. It has to pass, and to come from the foreman's crate.
+pub fn Foreman.aim_for(edit self, goal: Floor) {
+  claim identical(@goal, some(goal))
+
+  @goal = goal
+}
+
 // A foreman serves for just one crate. No hint asks for one of the `guides` to be lifted.
 pub fn Foreman.hint(edit self, work: Work, guides: [Cell]) -> Hint {
+  // While the floor is part of the goal, a hint lifts nothing, and lays only what the goal has.
+  claim if old @goal is some(kept) and is_part_of(work.floor, kept) {
+    identical(@goal, some(kept)) and match result {
+      :lift(_) => false
+      :lay(cell, pose) => work.floor.is_gap(cell) and kept.tiles.get(cell) == pose
+      :flood => work.floor.is_covered()
+    }
+  }
+
   goal = @choose_goal(work, guides)
   @goal = goal
   wrong = misplaced(work.floor, goal)
@@ -24,7 +41,13 @@ pub fn Foreman.hint(edit self, work: Work, guides: [Cell]) -> Hint {
   :lay(gap, goal.tiles[gap])
 }
 
+spec fn is_part_of(floor: Floor, goal: Floor) -> Bool {
+  every cell, pose in floor.tiles { goal.tiles.get(cell) == pose }
+}
+
 fn Foreman.choose_goal(self, work: Work, guides: [Cell]) -> Floor {
+  claim if @goal is some(kept) and is_part_of(work.floor, kept) { identical(result, kept) }
+
   if @goal is some(goal) and misplaced(work.floor, goal).is_empty() { return goal }
   found = solver.finish(work, guides.flat_map(cell => cell.corners()))
   [@goal, some(work.crate.plan), found]
@@ -35,5 +58,7 @@ fn Foreman.choose_goal(self, work: Work, guides: [Cell]) -> Floor {
 }
 
 fn misplaced(floor: Floor, goal: Floor) -> List<Cell> {
+  claim if is_part_of(floor, goal) { result.is_empty() }
+
   floor.tiles.keys().filter(cell => floor.tiles[cell] != goal.tiles[cell])
 }

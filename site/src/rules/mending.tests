@@ -1,3 +1,4 @@
+import ./foreman { Foreman }
 import ./grid { Corner }
 import ./jobs
 import ./plain_floors
@@ -72,5 +73,25 @@ test "however soon the search gives up, it marks enough, and no taped tile" (
   for cell in wet + mend.dry { _ = work.lift(cell) }
   expect puzzle.guides_on(work.floor) == taped
   for cell in work.floor.gaps() { expect work.lay(cell, mend.goal.tiles[cell]) }
+  expect passes(work.floor)
+}
+
+test "hints lift nothing after a mend, even from a foreman who has forgotten it in a reload" (
+  seed: u32,
+  keeps_tape: Bool,
+  is_reloaded: Bool,
+) {
+  set_time_limit(5m)
+  (puzzle, failed) = botch(seed, keeps_tape)
+  taped = puzzle.guides_on(failed.floor)
+  wet = wet_cells(failed.floor, taped)
+  mend = find(failed, wet, taped)
+  var work = failed, foreman = Foreman()
+  if not is_reloaded { foreman.aim_for(mend.goal) }
+  for cell in wet + mend.dry { _ = work.lift(cell) }
+  while foreman.hint(work, puzzle.guides_on(work.floor)) is :lay(cell, pose) {
+    expect work.lay(cell, pose)
+  }
+
   expect passes(work.floor)
 }

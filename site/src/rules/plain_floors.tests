@@ -42,5 +42,7 @@ fn can_supply(crate: Crate, heights: Heights) -> Bool {
   }
 
   poses.sum(pose => Int(pose.spacers)) <= crate.spacers()
-    and poses.all(pose => poses.count(other => other.tile == pose.tile) <= crate.count_of(pose.tile))
+    and poses.all(
+      pose => poses.count(other => other.tile == pose.tile) <= crate.count_of(pose.tile)
+    )
 }

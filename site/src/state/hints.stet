@@ -1,4 +1,5 @@
 // Asks the foreman, and shows the answer.
+import ../rules/floor { Floor }
 import ../rules/foreman { Foreman }
 import ../rules/grid { Cell }
 import ./game
@@ -25,5 +26,6 @@ pub fn ask() {
   }
 }
 
+pub fn aim_for(goal: Floor) { @foreman.aim_for(goal) }
 pub fn dismiss() { @doubted = [] }
 pub fn forget_crate() { @foreman = Foreman() }

@@ -30,12 +30,9 @@ test "lifting what the flood marks on the long run isn't a dead end" {
   expect report(tab) == "It fits here without a step."
 }
 
-test "whatever complete floor fails, lifting what the flood marks leads to a pass" (
-  seed: u32,
-  keeps_tape: Bool,
-) {
+test "whatever complete floor fails, lifting what the flood marks leads to a pass" {
   set_time_limit(5m)
-  (puzzle, work) = botch(seed, keeps_tape)
+  (puzzle, work) = botch(u32(each(0..6)), each(false, true))
   tab = open_floor(puzzle.job.id, SavedFloor(work.floor, puzzle.crate_number))
   tab.set_reduced_motion(true)
   flood_floor(tab)

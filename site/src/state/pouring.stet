@@ -1,6 +1,8 @@
 // The jug of dye, the flood test, and what they've shown about the floor as it is now.
 import ../rules/drainage
 import ../rules/dye { Dye }
+import ../rules/grid { Cell }
+import ../rules/mending
 import ../rules/trickle { Place }
 import ../rules/verdict { Stage, judge }
 import ./game
@@ -31,6 +33,9 @@ pub live puddles = @dye?.full_puddles() else []
 // The tiles that need another try. A guide tile is never to blame, even if it's wet.
 pub live wet_cells =
   Set.of(@puddles.flat_map(puddle => puddle.cells)).keys().filter(cell => not game.guides.has(cell))
+
+// The dry tiles that have to come up too, once a flood has failed a complete floor.
+pub var dry_cells: List<Cell> = []
 
 live is_flowing = @spout is not none or (@dye?.is_moving() else false)
 
@@ -72,8 +77,8 @@ fn drip() {
 pub fn start_flood() {
   if @flood == :running or not @can_pour { return }
   hand.put_back()
-  put_jug_down()
   hints.dismiss()
+  mop_up()
   var fresh = Dye(game.work.floor)
   fresh.flood()
   @dye = fresh
@@ -84,6 +89,7 @@ pub fn start_flood() {
 pub fn mop_up() {
   put_jug_down()
   @dye = none
+  @dry_cells = []
   @stage = :untried
 }
 
@@ -117,6 +123,10 @@ fn give_verdict() {
   if drainage.passes(game.floor) {
     progress.save_pass(game.job)
     sound.chime()
+  } else if game.floor.is_covered() {
+    mend = mending.find(game.work, @wet_cells, game.guides)
+    @dry_cells = mend.dry
+    hints.aim_for(mend.goal)
   }
 }
 

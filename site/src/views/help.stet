@@ -43,6 +43,10 @@ view Rules() {
       <strong>"Puddles. "</strong>
       "An orange bar marks the lip that holds a puddle back, and the tiles under the puddle are striped."
     </p>
+    <p>
+      <strong>"Stripes and dots. "</strong>
+      "Striped tiles are wet. If a finished floor can't be mended with those alone, the flood also puts dots on dry tiles that need to come up. Lift both kinds, and what's left can be built into a floor that passes."
+    </p>
     <p class="muted">
       "Click or drag to lay a tile, or to lift one. A right click turns it, and the wheel raises it. "
       "On the floor, the arrow keys move, and Enter lays, lifts or pours."

@@ -83,13 +83,25 @@ view Pass() {
 }
 
 view Puddles() {
-  (puddles, wet) = (pouring.puddles, pouring.wet_cells)
+  (puddles, wet, dry) = (pouring.puddles, pouring.wet_cells, pouring.dry_cells)
+  noun = if dry.is_empty() { "wet tile" } else { "tile" }
 
   <p>
     <strong class="failed">"{puddles.size.with_noun("puddle", "puddles")}: "</strong>
-    "{describe_puddles(puddles)}. Give the striped tiles another try."
+    "{describe_puddles(puddles)}. "
+    if pouring.flood != :failed or not game.floor.is_covered() {
+      "At least one striped tile has to change."
+    } else {
+      match dry.size {
+        0 => "Give the striped tiles another try."
+        1 => "Lift the striped tiles. The dotted dry tile needs to come up too."
+        else => "Lift the striped tiles. The dotted dry tiles need to come up too."
+      }
+    }
   </p>
-  <button on.click={game.lift(wet)}>"Lift {wet.size.with_noun("wet tile", "wet tiles")}"</button>
+  <button on.click={game.lift(wet + dry)}>
+    "Lift {(wet.size + dry.size).with_noun(noun, "{noun}s")}"
+  </button>
 }
 
 // There's only room to describe two.

@@ -18,6 +18,7 @@ live shown = Scene {
   floor: game.work.floor,
   guides: game.guides,
   striped: pouring.wet_cells + hints.doubted,
+  dotted: pouring.dry_cells,
   offer: hand.offer,
   aim: hand.aim,
 }
@@ -60,8 +61,14 @@ pub view Stage() {
 
 fn describe(floor: Floor, cell: Cell) -> Text {
   place = floor.room.cells.count(other => other.row == cell.row and other.column <= cell.column)
-  kind = if floor.is_gap(cell) { "a gap" } else { "a tile" }
   heights =
     cell.corners().map(corner => floor.height_at(corner).map(height => "{height}") else "open")
-  "Row {cell.row + 1}, place {place}: {kind}. Its corners are {heights.join(", ")}."
+  "Row {cell.row + 1}, place {place}: {kind_of(floor, cell)}. Its corners are {heights.join(", ")}."
+}
+
+fn kind_of(floor: Floor, cell: Cell) -> Str {
+  if floor.is_gap(cell) { return "a gap" }
+  if pouring.wet_cells.has(cell) { return "a wet tile, striped" }
+  if pouring.dry_cells.has(cell) { return "a dry tile, dotted, which needs to come up too" }
+  "a tile"
 }
