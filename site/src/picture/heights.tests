@@ -2,7 +2,7 @@
 import browser
 import test_tabs { BrowserTab, css, open_tab, role }
 import vectors { vec2 }
-import ../player { camera_of, flood_floor, floor, hold, open_saved, pixel_of }
+import ../player { camera_of, color_at, flood_floor, floor, hold, open_saved, pixel_of }
 import ../rules/grid { Corner }
 import ./brush { Lettering }
 import ./camera { Pixel, Point }
@@ -77,6 +77,19 @@ test "a lip shows its height, and a corner that's just as low doesn't say lip"
   flood_floor(tab)
   lips = [Corner { x: 5, y: 1 }, Corner { x: 5, y: 3 }]
   expect_tags(tab, tags_in("  2 3 4\n 2 1 2 3\n3 0 3 1 2\n 2 1 2 3", lips: lips))
+}
+
+test "a gutter that reaches the drain doesn't make a lip of it"
+    with test_tabs, Lettering = NoLettering {} {
+  laid = "  0 0\n 2 3 1\n2 1 2 3\n 3 3 4"
+  tab = open_saved("corner", laid)
+  flood_floor(tab)
+  expect_tags(tab, tags_in(laid, lips: [Corner { x: 1, y: 1 }, Corner { x: 4, y: 2 }]))
+  (drain, hill) = (Corner { x: 2, y: 0 }.at_height(0), Corner { x: 3, y: 1 }.at_height(3))
+  expect color_at(tab, drain.mix(hill, 0.4)) != "#ff7a45"
+
+  // The gutter is still outlined, a little way up the tile beside it.
+  expect color_at(tab, Corner { x: 3, y: 0 }.at_height(0).mix(hill, 0.1)) == "#e4ffd0"
 }
 
 test "each tile in the crate shows its heights clockwise from the top"

@@ -166,3 +166,12 @@ test "How to play explains the dots" {
   tab.click("How to play")
   expect tab.has_text(css(".help"), "puts dots on dry tiles that need to come up")
 }
+
+test "a gutter that reaches the drain fails the floor, and its tiles are striped" {
+  set_time_limit(3m)
+  laid = "  0 0\n 2 3 1\n2 1 2 3\n 3 3 4"
+  tab = open_saved("corner", laid)
+  flood_floor(tab)
+  expect report(tab).starts_with("2 puddles: a level gutter at 0; a dip to 1, held by a lip at 2.")
+  expect marks(tab, laid).0.size == 8
+}
