@@ -2,8 +2,11 @@
 import browser
 import test_tabs { BrowserTab, css, open_tab, role }
 import vectors { vec2 }
-import ../player { camera_of, color_at, flood_floor, floor, hold, open_saved, pixel_of }
+import ../player { camera_of, color_at, flood_floor, floor, hold, open_floor, open_saved, pixel_of }
 import ../rules/grid { Corner }
+import ../rules/plain_puddles
+import ../rules/samples { botch }
+import ../state/progress { SavedFloor }
 import ./brush { Lettering }
 import ./camera { Pixel, Point }
 import ./tiles
@@ -90,6 +93,30 @@ test "a gutter that reaches the drain doesn't make a lip of it"
 
   // The gutter is still outlined, a little way up the tile beside it.
   expect color_at(tab, Corner { x: 3, y: 0 }.at_height(0).mix(hill, 0.1)) == "#e4ffd0"
+}
+
+test "in any room, the drain shows its 0 and has no bar, and every other lip is labeled"
+    with test_tabs, Lettering = NoLettering {} {
+  set_time_limit(3m)
+
+  // These have a gutter at the drain in the ring, the corner drain, the cloakroom and the long run.
+  (puzzle, work) = botch(u32(each(1, 20, 32, 40, 62)), false)
+  (room, lips) =
+    (work.floor.room, plain_puddles.find(work.floor).flat_map(puddle => puddle.lip.keys()))
+  expect lips.has(room.drain)
+  tab = open_floor(puzzle.job.id, SavedFloor(work.floor, puzzle.crate_number))
+  flood_floor(tab)
+  tags = room.distances().keys().map(corner => {
+    height = work.floor.height_at(corner) else never
+    prefix = if lips.has(corner) and corner != room.drain { "lip " } else { "" }
+    (corner.at_height(height), "{prefix}{height}")
+  })
+
+  expect_tags(tab, tags)
+  for corner in room.neighbors(room.drain) {
+    far_end = corner.at_height(work.floor.height_at(corner) else never)
+    expect color_at(tab, room.drain.at_height(0).mix(far_end, 0.33)) != "#ff7a45"
+  }
 }
 
 test "each tile in the crate shows its heights clockwise from the top"
