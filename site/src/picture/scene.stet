@@ -32,7 +32,8 @@ pub fn draw(brush: Brush, scene: Scene, dye: Dye?) {
   }
 
   if scene.offer is some((cell, pose)) { brush.outline(top_face(cell, pose), "#ffd75e", 0.03) }
-  draw_heights(brush, scene.floor, (dye?.full_puddles() else []).flat_map(puddle => puddle.lip))
+  lips = (dye?.full_puddles() else []).flat_map(puddle => water.shown_lip(scene.floor, puddle))
+  draw_heights(brush, scene.floor, lips)
   if scene.offer is some((cell, pose)) { label_offer(brush, scene.floor, cell, pose) }
 }
 

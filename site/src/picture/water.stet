@@ -1,7 +1,7 @@
 // Draws the dye, and marks the puddles that it finds.
 import browser
 import vectors { vec3 }
-import ../rules/drainage
+import ../rules/drainage { Spot }
 import ../rules/dye { Dye, Pool, seconds_to_fall }
 import ../rules/floor { Floor }
 import ../rules/puddles { Puddle }
@@ -62,8 +62,14 @@ fn surface_over(face: [Point], z: F64) -> List<Point> {
   slicing.below(face, z).map(point => Point { ..point, z })
 }
 
+// A level gutter can spill at the drain, but the drain holds nothing back, so it isn't shown as a lip.
+pub fn shown_lip(floor: Floor, puddle: Puddle) -> List<Spot> {
+  puddle.lip.filter(spot => spot != Spot.at(floor.room.drain, 0))
+}
+
 // A bar runs through each corner of the lip, halfway along the rim on either side.
 pub fn mark_lip(brush: Brush, floor: Floor, puddle: Puddle) {
+  lip = shown_lip(floor, puddle)
   brush.pen.begin_path()
   for cell in puddle.cells {
     pose = floor.tiles[cell]
@@ -72,7 +78,7 @@ pub fn mark_lip(brush: Brush, floor: Floor, puddle: Puddle) {
       ends = [side, (side + 1) % 3]
       is_wet =
         puddle.bed.has(around[2 * side + 1]) or ends.any(end => puddle.bed.has(around[2 * end]))
-      for end in ends.filter(end => not is_wet and puddle.lip.has(around[2 * end])) {
+      for end in ends.filter(end => not is_wet and lip.has(around[2 * end])) {
         brush.add_line([face[end], face[ends[0]].mix(face[ends[1]], 0.5)])
       }
     }
