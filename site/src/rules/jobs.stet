@@ -86,7 +86,7 @@ pub const all: List<Job> = [
   Job {
     id: "ring",
     title: "The ring",
-    brief: "Dye has to go round one side or the other, so somewhere there must be a ridge.",
+    brief: "Dye has to go round one side or the other, so somewhere there must be a ridge. The taped tiles are right.",
     plan: """
         5 5 6
        4 3 5 5
@@ -99,7 +99,7 @@ pub const all: List<Job> = [
   Job {
     id: "hotel",
     title: "The hotel suite",
-    brief: "Ten different shapes, and a guest who notices everything.",
+    brief: "Ten different shapes, and a guest who notices everything. The taped tiles are right.",
     plan: """
         5 3 3
        2 3 2 4
@@ -112,7 +112,7 @@ pub const all: List<Job> = [
   Job {
     id: "locker_room",
     title: "The locker room",
-    brief: "Forty tiles, one drain, and the team is back at five.",
+    brief: "Forty tiles, one drain, and the team is back at five. The taped tiles are right.",
     plan: """
         3 2 3 4 4
        3 1 1 2 3 4

@@ -13,6 +13,11 @@ test "guide tiles come from the plan, and don't touch each other" {
   expect Set.of(puzzle.guides.flat_map(cell => cell.corners())).size == 3 * job.guides
 }
 
+test "a brief says that the taped tiles are right exactly when there are some" {
+  puzzle = Puzzle(jobs.all[each(0..jobs.all.size)], crate_number: u32(each(0, 1)))
+  expect puzzle.brief().contains("The taped tiles are right") == not puzzle.guides.is_empty()
+}
+
 test "the first job has three tiles to go" {
   expect Puzzle(jobs.all[0]).start.floor.gaps().size == 3
 }
