@@ -122,6 +122,7 @@ button:not(.primary, .ghost, .plain, .danger, [role="tab"]) {
   border-radius: var(--radius);
   background: var(--panel);
   font-size: 1rem;
+  line-height: 1.3;
 
   p { margin: 0; max-height: 100%; overflow-y: auto }
   button { flex: none }
@@ -264,6 +265,11 @@ dialog { background: var(--panel) }
   .handling { order: -1 }
 }
 
+/* An upright phone has room for four lines. On a small one the report can grow, which only moves the bench. */
+@media (max-width: 34rem) and (orientation: portrait) {
+  .report { height: auto; min-height: 5rem; padding-block: 0.2rem }
+}
+
 /* A short window keeps the floor in view, and scrolls the bench. The padding is for focus rings. */
 @media (max-height: 46rem) and (orientation: landscape) {
   .bench { overflow-y: auto; margin: -4px; padding: 4px }
@@ -273,5 +279,10 @@ dialog { background: var(--panel) }
 @media (max-height: 36rem) and (orientation: landscape) {
   .game { min-height: 0 }
   .brief p { display: none }
-  .report { height: 2.75rem }
+  .report { height: 3.75rem; font-size: 0.85rem }
+
+  /* Beside the bench, the report would need more than its three lines. */
+  @media (max-width: 49.99rem) {
+    .site { grid-template-areas: "brief bench" "stage bench" "report report" }
+  }
 }

@@ -1,5 +1,5 @@
-import test_tabs
-import ../player { flood_floor, hold, open_saved, report, stock }
+import test_tabs { BoundingBox, BrowserTab, css, wait }
+import ../player { flood_floor, floor, hold, open_saved, report, stock }
 import ../rules/jobs
 
 with test_tabs
@@ -49,4 +49,61 @@ test "on a phone, a finished floor can be flooded without scrolling" {
   expect button.y + button.height < 640.0
   tab.click("Flood it")
   expect report(tab) == "Flooding the floor…"
+}
+
+fn is_inside(inner: BoundingBox, outer: BoundingBox) -> Bool {
+  outer.x <= inner.x
+    and outer.y < inner.y
+    and inner.x + inner.width <= outer.x + outer.width
+    and inner.y + inner.height < outer.y + outer.height
+}
+
+// Text that had to be scrolled would fill the report from its top to its bottom.
+fn expect_whole_report(tab: BrowserTab, width: Int, height: Int) {
+  [box, text, button] =
+    [".report", ".report p", ".report button"].map(part => tab.bounding_box(css(part))) else never
+  expect is_inside(text, box) and is_inside(button, box) and not text.overlaps(button)
+  expect is_inside(box, BoundingBox { x: 0.0, y: 0.0, width: F64(width), height: F64(height) })
+}
+
+test "the locker room's report and brief show whole on a phone" {
+  laid = "  3 2 3 4 3\n 3 1 2 2 3 4\n4 2 0 1 2 3 5\n 2 1 1 3 4 4\n  3 3 2 4 3"
+  tab = open_saved("locker_room", laid)
+  tab.resize(390, 800)
+  tab.set_frame_rate(4)
+  tab.click("Flood it")
+  wait(8s)
+  expect tab.is_visible("Lift 8 tiles")
+    and tab.has_text(css(".brief"), "The taped tiles are right.")
+  expect_whole_report(tab, 390, 800)
+}
+
+test "the longest reports show whole on a phone, either way up, and don't move the floor" {
+  set_time_limit(5m)
+  (job_id, laid, ending) = each(
+    ("hotel", "  3 1 2\n 2 3 2 4\n2 1 0 2 5\n 3 2 1 2\n  4 3 0", "need to come up too."),
+    ("hotel", "  3 1 2\n 2 3 2 4\n. 1 0 2 5\n 3 2 1 2\n  4 3 0", "has to change."),
+    ("cloakroom", " 2 2 0\n1 0 1 1\n 2 2 0", "another try."),
+  )
+
+  sizes = [
+    (320, 568), (360, 640), (360, 800), (390, 800), (430, 932),
+    (568, 320), (667, 375), (780, 360), (800, 360), (844, 390), (932, 430),
+  ]
+  tab = open_saved(job_id, laid)
+  var floors = List<BoundingBox>()
+  for (width, height) in sizes {
+    tab.resize(width, height)
+    floors.push(tab.bounding_box(floor()))
+  }
+
+  tab.set_frame_rate(4)
+  tab.press("f")
+  wait(8s)
+  expect report(tab).starts_with("2 puddles: a dip") and report(tab).ends_with(ending)
+  for i, (width, height) in sizes {
+    tab.resize(width, height)
+    expect_whole_report(tab, width, height)
+    expect tab.bounding_box(floor()) == floors[i]
+  }
 }
