@@ -44,8 +44,8 @@ view Rules() {
       "An orange bar marks the lip that holds a puddle back, and the tiles under the puddle are striped."
     </p>
     <p>
-      <strong>"Stripes and dots. "</strong>
-      "Striped tiles are wet. If a finished floor can't be mended with those alone, the flood also puts dots on dry tiles that need to come up. Lift both kinds, and what's left can be built into a floor that passes."
+      <strong>"Dots. "</strong>
+      "If laying the wet, striped tiles again can't mend a finished floor, the flood also puts dots on dry tiles that need to come up. Lift both kinds, and what's left can be built into a floor that passes."
     </p>
     <p class="muted">
       "Click or drag to lay a tile, or to lift one. A right click turns it, and the wheel raises it. "
