@@ -1,6 +1,6 @@
 # Every Drop Finds the Drain
 
-A puzzle about tiling a shower. Turn wedge-shaped tiles and raise them on spacers until their corners meet without a step, and then pour green dye to see whether the floor drains. Where it doesn't, the page outlines each puddle, marks the lip that holds it, and stripes the tiles that need another try.
+A puzzle about tiling a shower. Turn wedge-shaped tiles and raise them on spacers until their corners meet without a step, and then pour green dye to see whether the floor drains. Where it doesn't, the page outlines each puddle, marks the lip that holds it, and stripes the wet tiles. If a finished floor needs more than those laid again, the flood also puts dots on the dry tiles that have to come up.
 
 There are eight jobs, and you can order a new crate for any of them. Hints build on the tiles that you've laid. The browser remembers your floors.
 
@@ -10,11 +10,6 @@ It's written in Stet, whose pages are experimental, and it has only been tried i
     stet test           # runs the tests, which need Node 22.15 or later, and Chromium
     stet prove          # proves the claims
     stet release        # writes the site to site/dist
-
-## Open questions
-
-- **Should the stripes mark all that has to move?** They mark the tiles under a puddle, and at least one of those has to change. But laying only those again often can't mend the floor, since the dry tiles around them fix most of their corners: it did for 38 of 172 generated floors that failed. A hint marks tiles that are enough to lift. The flood could do so too, but would give more of the puzzle away.
-- **Does a tick have to be earned?** One that's edited into the browser's storage is believed. Saving the floor that passed would let it be checked, but older ticks have no floor to show.
 
 ## How to play
 
@@ -34,10 +29,19 @@ It's written in Stet, whose pages are experimental, and it has only been tried i
 - A floor passes only if it's complete, and every tile has a downhill route to the drain.
 - Every crate has the tiles and spacers for one such floor. Any floor that passes will do, even with spacers left over.
 
+When a flood fails a complete floor:
+
+- The wet tiles are striped. If laying only those again can't give a pass, dry tiles are dotted that are enough with them, and as few as can be found. No taped tile is marked, and nothing shows where a tile should go back.
+- The report's button lifts both kinds as one move. What's left can be built into a floor that passes, and the hints lead there without another lift.
+- The dots stay for as long as the stripes do, even if more dye is poured. The keyboard's read-out says whether a marked tile is wet or dry.
+- **The search has a limit** of 20,000 tries with the wet tiles alone, and 20,000 more with dry ones too, where a try is a visit to one corner. If it runs out, it marks the fewest that it has found, which can be more than are needed, but never too few. That has only been seen on larger floors that have no tape, or whose taped tiles were moved.
+
+A puddle from the jug, or on an unfinished floor, only has its wet tiles striped. At least one of them has to change.
+
 SPEC.md leaves these open, and they're decided as follows.
 
 - The drain is a corner at height 0. Tiles that touch only at a point have to agree there too.
-- Downhill means strictly downhill, from every part of a tile. So a level gutter fails a floor, as a dip does, and its lip is the end or ends that drain.
+- Downhill means strictly downhill, from every part of a tile. So a level gutter fails a floor, as a dip does, and its lip is the end or ends that drain. The drain itself is never drawn as a lip.
 - The room's edges hold dye in, even where no wall is drawn. On an unfinished floor, dye falls into the gaps.
 - A puddle's lip is where it would spill. A corner that's just as low, but leads nowhere, isn't part of it.
 - A tile rises by 1 to 3, and spacers stack up to 6 high.
@@ -58,6 +62,8 @@ SPEC.md leaves these open, and they're decided as follows.
 - **Puddles** cover just the places where dye has to rise before it can get away, or has nowhere lower to go. Each fills to the lowest height at which it spills. Its **wet tiles** are just those that it lies on, and its **lip** is just the places on them from which dye at that height gets away without coming back.
 - **A complete floor has a puddle exactly when it fails,** in any room that has a crate, whatever its shape and wherever its drain is.
 - **The flood's verdict is a pass exactly when** the flood is over and the floor passes.
+- **The dotted tiles are enough.** Every tile that's neither wet nor dotted is part of one floor that passes, from the same crate. Someone who lays the rest of that floor, in any order, is never refused, and passes. No dotted tile is wet or taped. That the page hands over the right wet and taped tiles, and lifts just the marked ones, is only tested.
+- **A hint lifts nothing** while every laid tile is part of the floor that the hints are leading to. It gives that floor's tile for a gap, until there are none. That a flood points the hints at the floor behind its marks is only tested.
 - **A pass is only saved** for the job that's open, while its floor passes. That covers every handler and task on the page. No other kind of save adds a pass or takes one away.
 - **A saved floor is replaced exactly when** a save for its job names it as the floor that the tab was showing. That each tab names the right one, and follows the others, is only tested.
 
@@ -74,14 +80,18 @@ SPEC.md leaves these open, and they're decided as follows.
 
 A plan is checked to pass each time that a crate is packed, and so is each floor that the search for hints finds. That the eight jobs, the maker of new crates and that search always get past the check is only tested.
 
+The search for dry tiles isn't trusted either. A floor that it finds is laid again by the rules, and is only used if it passes and leaves the tape alone. Otherwise the marks lead back to the plan.
+
 ## What's only tested
 
 - That no puddle is listed twice, separate puddles aren't joined, and each has a lip. Generated floors are compared with a plain model, in rooms with and without holes and gaps, and with drains in the open and on walls.
 - How drops run, how a pour is said to have ended, and that a flood goes on to show every puddle.
+- That the dotted tiles are the fewest that will do. On generated floors, a plain model that tries every way to lay the crate agrees on whether any are needed. It also agrees on how many, where the tape is in place, leaving out the first crates of the last three and the callback, which are too slow for it.
+- That hints still lift nothing if the page is reloaded after the marked tiles are up. The floor that they were leading to isn't saved, so their own search has to find one.
 - Hints. Following them leads from a generated mess to a pass. Their search is limited, so they may lift more tiles than they need to. Which step the advice points out, and saying when a player is stuck.
 - That a crate's number always means the same crate. Saved floors rely on it, so a test pins one crate for each job.
 - The heights that are written on the floor, on a held tile, in the crate and on a lip. Tests read back their text and where it goes. That the canvas then paints text is only checked on a few pixels.
-- The rest of the page: its counts and messages, the "Passed" stamp, saving from several tabs, asking before a swap, the crate's layout, the mouse, touch and the keyboard. Tests read pixels back for the glaze, spacers, dye, shores, lips, stripes and tape.
+- The rest of the page: its counts and messages, the "Passed" stamp, saving from several tabs, asking before a swap, the layout of the crate and the report, the mouse, touch and the keyboard. Tests read pixels back for the glaze, spacers, dye, shores, lips, stripes, dots and tape.
 
 The sounds haven't been checked by ear.
 
