@@ -62,7 +62,7 @@ fn surface_over(face: [Point], z: F64) -> List<Point> {
   slicing.below(face, z).map(point => Point { ..point, z })
 }
 
-// A level gutter can spill at the drain, but the drain holds nothing back, so it isn't shown as a lip.
+// A level gutter can spill at the drain, which holds nothing back and so isn't shown as a lip.
 pub fn shown_lip(floor: Floor, puddle: Puddle) -> List<Spot> {
   puddle.lip.filter(spot => spot != Spot.at(floor.room.drain, 0))
 }

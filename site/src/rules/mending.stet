@@ -14,6 +14,7 @@ const most_tries = 20_000
 pub data Mend { goal: Floor, dry: List<Cell> }
 
 pub fn find(work: Work, wet: [Cell], taped: [Cell], tries: Int = most_tries) -> Mend {
+  require work.floor.is_covered()
   require taped.all(cell => work.floor.tiles.get(cell) == work.crate.plan.tiles.get(cell))
 
   // The tiles that aren't marked are all part of one floor that passes, from the same crate.
@@ -78,7 +79,7 @@ fn search(work: Work, wet: [Cell], kept: [Cell], to_beat: Int, tries: Int) -> Fl
 
   var state = Search {
     draft,
-    laid: corners.map(corner => work.floor.height_at(corner) else panic("the floor has gaps")),
+    laid: corners.map(corner => work.floor.height_at(corner) else never),
     is_fixed: corners.map(corner => fixed.has(corner)),
     dry_at: List.filled_by(corners.size, i => dry.filter(tile => tile.triangle.has(i))),
     lying: List.filled_by(shapes.size, i => dry.count(tile => tile.shape == i)),
