@@ -21,6 +21,8 @@ It's written in Stet, whose pages are experimental, and it has only been tried i
 | Lay or lift it | Click the floor | The arrows, and Enter |
 | Pour dye in one place | Pour dye, and then press on a tile | D, and Enter |
 | Test the whole floor | Flood the floor | F |
+| See which tiles can go in a gap | Point at it or tap it, with an empty hand | The arrows |
+| Ask whether the floor can be finished | Check my work | C |
 
 ## The rules
 
@@ -38,7 +40,29 @@ When a flood fails a complete floor:
 
 A puddle from the jug, or on an unfinished floor, only has its wet tiles striped. At least one of them has to change.
 
-SPEC.md leaves these open, and they're decided as follows.
+### Chalk marks
+
+A tile *can go* in a gap if the crate has one, and some turn of it can be laid there with the spacers that are left. A held tile and its spacers count as in the crate.
+
+- A gap where no tile can go has a chalk cross, and the report counts those gaps.
+- With an empty hand, the gap that's pointed at, tapped or reached by the keys dims the tiles that can't go there, and the read-out names those that can. A tapped gap stays chosen until a tile is picked or moved, or the next tap. A hand that holds the jug isn't empty.
+- With a tile in hand, each gap where it can go has a dashed outline.
+
+### Check my work
+
+A floor *can be finished* if it can be built into any floor that passes, from this crate, without lifting a tile. The check puts away a held tile and mops up any dye, and its answer stays until the next move. It's disabled on a complete floor.
+
+- After "This can still be finished", the hints lead to a pass and lift nothing.
+- After "This can't be finished", a button goes back to the latest floor that Undo can reach and that the check finds can be finished, as that many presses of Undo would. If there's none, there's no button.
+- It says "Too early to tell" if its search runs out, which it never does while a job's tape is all in place.
+
+### Stars
+
+- A pass earns the job a star, in place of its tick, unless Hint or Check my work has been used on that crate. A star is never taken away.
+- Help stays with the crate for good, in every tab. A new crate is always one that has had no help.
+- A floor that was saved before there were stars counts as helped.
+
+### What SPEC.md leaves open
 
 - The drain is a corner at height 0. Tiles that touch only at a point have to agree there too.
 - Downhill means strictly downhill, from every part of a tile. So a level gutter fails a floor, as a dip does, and its lip is the end or ends that drain. The drain itself is never drawn as a lip.
