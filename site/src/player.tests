@@ -3,9 +3,15 @@ import json
 import test_tabs { BrowserTab, css, open_blank_tab, wait }
 import vectors { vec3 }
 import ./picture/camera { Camera, Pixel, Point }
+import ./picture/chalk_marks
+import ./picture/tiles
+import ./rules/floor { Floor }
 import ./rules/grid { Cell }
-import ./rules/jobs
+import ./rules/jobs { Job }
+import ./rules/puzzle { Puzzle }
 import ./rules/sketch
+import ./rules/tile { Pose }
+import ./rules/work { Work }
 import ./state/progress { Progress, SavedFloor }
 
 pub fn floor() -> Text { css("#floor") }
@@ -18,11 +24,48 @@ pub fn over(column: Int, row: Int, z: F64 = 0.0) -> Point {
   Cell { column, row }.center() + vec3(0.0, 0.0, z)
 }
 
-pub fn camera_of(tab: BrowserTab) -> Camera {
+fn job_of(tab: BrowserTab) -> Job {
   title = tab.texts(css(".brief h2"))[0]
-  job = jobs.all.first_where(job => job.title == title) else never
+  jobs.all.first_where(job => job.title == title) else never
+}
+
+pub fn camera_of(tab: BrowserTab) -> Camera {
   box = tab.bounding_box(floor())
-  Camera.fitting(sketch.read(job.plan).room, box.width, box.height)
+  Camera.fitting(sketch.read(job_of(tab).plan).room, box.width, box.height)
+}
+
+// The open job's floor, as it was last saved.
+pub fn saved_work(tab: BrowserTab) -> Work {
+  job = job_of(tab)
+  saved = json.decode<Progress>(tab.stored(:local, "progress") else "\{}")
+  laid = saved.floors.get(job.id) else return Puzzle(job).start
+  Work.resume(Puzzle(job, crate_number: laid.crate_number).start.crate, laid.poses())
+}
+
+// Rows and places are counted from 1, as the read-out gives them.
+pub fn cell_at(laid: Floor, row: Int, place: Int) -> Cell {
+  laid.room.cells.filter(cell => cell.row == row - 1)[place - 1]
+}
+
+pub fn place_of(laid: Floor, cell: Cell) -> (Int, Int) {
+  (cell.row + 1, laid.room.cells.filter(other => other.row == cell.row).find(cell).map(i => i + 1) else never)
+}
+
+// The middle of a tile's top, or of a gap's mouth.
+pub fn middle_of(tab: BrowserTab, row: Int, place: Int) -> Point {
+  laid = saved_work(tab).floor
+  tiles.middle(chalk_marks.mouth(laid, cell_at(laid, row, place)))
+}
+
+pub fn read_out(tab: BrowserTab) -> Text { tab.texts(css("#cursor")).join("") }
+
+// Lays the tile that has these corners, with a hand that starts empty and counts its own spacers.
+pub fn lay_at(tab: BrowserTab, row: Int, place: Int, corners: [Int; 3]) {
+  pose = Pose.reaching(corners) else never
+  click_at(tab, middle_of(tab, row, place))
+  hold(tab, pose.tile.name(), turns: pose.turns, spacers: pose.spacers)
+  expect read_out(tab).starts_with("Row {row}, place {place}: a gap.")
+  tab.click("Lay it")
 }
 
 pub fn pixel_of(tab: BrowserTab, point: Point) -> Pixel { camera_of(tab).project(point) }

@@ -8,6 +8,7 @@ import ../rules/grid { Cell }
 import ../rules/tile { Pose, Tile }
 import ./brush { Brush, chalk, ink }
 import ./camera { Camera, level_face, subfloor_height, top_face }
+import ./chalk_marks
 import ./shower
 import ./tiles
 import ./water
@@ -18,6 +19,7 @@ pub data Scene {
   guides: List<Cell>,
   striped: List<Cell>,
   dotted: List<Cell>,
+  crossed: List<Cell>,
   offer: (Cell, Pose)?,
   aim: Cell?,
 }
@@ -26,6 +28,7 @@ pub fn draw(brush: Brush, scene: Scene, dye: Dye?) {
   shower.draw_room(brush, scene.floor.room)
   draw_tiles(brush, scene)
   if dye is some(poured) { draw_dye(brush, scene.floor, poured) }
+  for gap in scene.crossed { chalk_marks.draw_cross(brush, scene.floor, gap) }
   shower.draw_drain(brush, scene.floor.room)
   if scene.aim is some(cell) and scene.floor.tiles.get(cell) is some(pose) {
     brush.outline(top_face(cell, pose), chalk, 0.032)

@@ -120,6 +120,36 @@ pub fn next_gap(floor: Floor, from: Cell) -> Cell? {
   })
 }
 
+// Whether the crate has this tile, and some turn of it can be laid here with the spacers left.
+pub fn can_go(work: Work, cell: Cell, tile: Tile) -> Bool {
+  claim result == any pose: Pose { pose.tile == tile and work.refusal(cell, pose) is none }
+
+  work.floor.is_gap(cell)
+    and work.tiles_left(tile) > 0
+    and fewest_spacers(work.floor, cell, tile) is some(needed)
+    and needed <= work.spacers_left()
+}
+
+// The gaps where no tile can go.
+pub fn crossed_gaps(work: Work) -> List<Cell> {
+  claim every cell: Cell {
+    result.has(cell)
+      == (work.floor.is_gap(cell) and every pose: Pose { work.refusal(cell, pose) is not none })
+  }
+
+  work.floor.gaps().filter(gap => not can_fill(work, gap))
+}
+
+fn can_fill(work: Work, gap: Cell) -> Bool {
+  claim result == any pose: Pose { work.refusal(gap, pose) is none }
+
+  for tile in work.crate.shapes() {
+    if can_go(work, gap, tile) { return true }
+  }
+
+  false
+}
+
 pub fn is_stuck(work: Work) -> Bool {
   for tile in work.crate.shapes().filter(tile => work.tiles_left(tile) > 0) {
     for gap in work.floor.gaps() {

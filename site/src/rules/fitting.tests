@@ -41,13 +41,11 @@ test "on a bare floor, the first gap to try is beside the drain" {
   expect next_gap(floor, Cell { column: 6, row: 0 }) == Cell { column: 4, row: 0 }
 }
 
-fn accepts_any_tile(take work: Work) -> Bool {
-  for cell in work.floor.gaps() {
-    for tile in work.crate.shapes() {
-      for turns in 0..3 {
-        for spacers in 0..=tallest_stack {
-          if work.lay(cell, Pose { tile, turns, spacers }) { return true }
-        }
+fn accepts_tile_in(take work: Work, cell: Cell) -> Bool {
+  for tile in work.crate.shapes() {
+    for turns in 0..3 {
+      for spacers in 0..=tallest_stack {
+        if work.lay(cell, Pose { tile, turns, spacers }) { return true }
       }
     }
   }
@@ -57,5 +55,10 @@ fn accepts_any_tile(take work: Work) -> Bool {
 
 test "a player is stuck exactly when nothing can be laid" (job: u8, seed: u32) {
   work = bungle(Puzzle(jobs.all[job % jobs.all.size], crate_number: seed % 3), seed)
-  expect is_stuck(work) != accepts_any_tile(work)
+  expect is_stuck(work) != work.floor.gaps().any(gap => accepts_tile_in(work, gap))
+}
+
+test "the crossed gaps are those that refuse every tile" (job: u8, seed: u32) {
+  work = bungle(Puzzle(jobs.all[job % jobs.all.size], crate_number: seed % 3), seed)
+  expect crossed_gaps(work) == work.floor.gaps().filter(gap => not accepts_tile_in(work, gap))
 }

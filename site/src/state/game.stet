@@ -1,5 +1,6 @@
 // The job in hand, and the floor as it stands.
 import extra/undo { History }
+import ../rules/fitting
 import ../rules/grid { Cell }
 import ../rules/jobs { Job }
 import ../rules/puzzle { Puzzle }
@@ -20,6 +21,7 @@ var seen = progress.saved_floor(@puzzle.job)
 pub live job = @puzzle.job
 pub live floor = @work.floor
 pub live guides = @puzzle.guides_on(@work.floor)
+pub live crossed = fitting.crossed_gaps(@work)
 
 pub fn open(chosen: Job) {
   if chosen == @job { return }

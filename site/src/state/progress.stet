@@ -99,7 +99,7 @@ pub fn SavedFloor.new(floor: Floor, crate_number: u32) -> SavedFloor {
   SavedFloor { crate_number, tiles }
 }
 
-fn SavedFloor.poses(self) -> List<(Cell, Pose)> {
+pub fn SavedFloor.poses(self) -> List<(Cell, Pose)> {
   @tiles.filter_map(tile => {
     [a, b, c] = tile.heights
     some((Cell { column: tile.column, row: tile.row }, try Pose.reaching([a, b, c])))

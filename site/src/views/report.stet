@@ -30,6 +30,8 @@ pub view Report() {
       <p>
         "Nothing in the crate fits any gap. Lift some tiles and try another way, or ask for a hint."
       </p>
+    } else if not game.crossed.is_empty() {
+      <p>"{game.crossed.size.with_noun("gap", "gaps")} can't be filled."</p>
     } else {
       <p>"Pick a tile from the crate, or lift one off the floor."</p>
     }

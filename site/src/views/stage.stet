@@ -19,6 +19,7 @@ live shown = Scene {
   guides: game.guides,
   striped: pouring.wet_cells + hints.doubted,
   dotted: pouring.dry_cells,
+  crossed: game.crossed,
   offer: hand.offer,
   aim: hand.aim,
 }
@@ -55,7 +56,7 @@ pub view Stage() {
     on.keydown={keyboard.press_on_floor(event)}
   ></canvas>
   <p id="cursor" class="sr-only" aria-live="polite">
-    if hand.target is some(cell) { {describe(floor, cell)} }
+    if hand.target is some(cell) { "{describe(floor, cell)}{describe_chalk(cell)}" }
   </p>
 }
 
@@ -71,4 +72,9 @@ fn kind_of(floor: Floor, cell: Cell) -> Str {
   if pouring.wet_cells.has(cell) { return "a wet tile, striped" }
   if pouring.dry_cells.has(cell) { return "a dry tile, dotted, which needs to come up too" }
   "a tile"
+}
+
+fn describe_chalk(cell: Cell) -> Text {
+  if game.crossed.has(cell) { return " It's crossed, since no tile can go here." }
+  ""
 }
