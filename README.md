@@ -46,7 +46,7 @@ A tile *can go* in a gap if the crate has one, and some turn of it can be laid t
 
 - A gap where no tile can go has a chalk cross, and the report counts those gaps.
 - With an empty hand, the gap that's pointed at, tapped or reached by the keys dims the tiles that can't go there, and the read-out names those that can. A tapped gap stays chosen until a tile is picked or moved, or the next tap. A hand that holds the jug isn't empty.
-- With a tile in hand, each gap where it can go has a dashed outline.
+- With a tile in hand, each gap where it can go is outlined.
 
 ### Check my work
 

@@ -173,6 +173,8 @@ button:not(.primary, .ghost, .plain, .danger, [role="tab"]) {
   .count { position: absolute; top: 0.25rem; right: 0.3rem; color: #33210e; font-size: 0.875rem; font-weight: 700 }
   &:hover:enabled { background: #f7ecd6 }
   &[aria-pressed="true"]:enabled { background: #ffd75e; box-shadow: inset 0 0 0 2px #8a5a12 }
+  &.dimmed { background: repeating-linear-gradient(135deg, #b3a283 0 3px, #cdbd9e 3px 9px) }
+  &.dimmed canvas { opacity: 0.62 }
   &:disabled { opacity: 0.16; filter: grayscale(1); cursor: default; touch-action: auto }
 }
 

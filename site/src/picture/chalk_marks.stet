@@ -16,18 +16,22 @@ pub fn mouth(floor: Floor, gap: Cell) -> List<Point> {
 }
 
 // A cross marks a gap where no tile can go.
-pub fn draw_cross(brush: Brush, floor: Floor, gap: Cell) {
-  center = tiles.middle(mouth(floor, gap))
+pub fn draw_cross(brush: Brush, face: [Point]) {
+  center = tiles.middle(face)
   brush.pen.begin_path()
   for arm in [vec3(0.11, 0.12, 0.0), vec3(0.11, -0.12, 0.0)] {
     brush.add_line([center - arm, center + arm])
   }
 
-  stroke_in_chalk(brush, 0.045)
+  // The dark edge keeps it clear against a pale tile.
+  brush.stroke_path(ink, 0.07)
+  brush.stroke_path(chalk, 0.045)
 }
 
-// The dark edge keeps a mark clear against a pale tile.
-fn stroke_in_chalk(brush: Brush, width: F64) {
-  brush.stroke_path(ink, width + 0.025)
-  brush.stroke_path(chalk, width)
+// An outline marks a gap where the held tile can go. It's set in, so that it can't be taken for a
+// neighbor's.
+pub fn draw_outline(brush: Brush, face: [Point]) {
+  inset = tiles.shrunk(face, 0.68)
+  brush.outline(inset, ink, 0.04)
+  brush.outline(inset, chalk, 0.022)
 }

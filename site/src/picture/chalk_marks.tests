@@ -1,12 +1,15 @@
-import test_tabs { BrowserTab, open_tab, role }
+import test_tabs { BrowserTab, css, open_tab, role }
 import ../player {
-  color_at, hold, lay_at, middle_of, open_floor, place_of, point_at, read_out, report, saved_work,
+  color_at, floor, pixel_of, slot, hold, lay_at, middle_of, open_floor, place_of, point_at,
+  read_out, report, saved_work,
 }
 import ../rules/fitting
 import ../rules/jobs
 import ../rules/puzzle { Puzzle }
 import ../rules/samples { bungle }
+import ../rules/tile { Pose, Tile }
 import ../state/progress { SavedFloor }
+import ./camera { top_face }
 
 with test_tabs
 
@@ -39,6 +42,7 @@ test "gaps are crossed for want of spacers too, and holding the last one changes
   point_at(tab, middle_of(tab, 2, 4))
   expect read_out(tab).starts_with("Row 2, place 4") and not read_out(tab).contains("crossed")
   hold(tab, "0-1-1", spacers: 1)
+  point_at(tab, middle_of(tab, 2, 1))
   expect crosses(tab) == [(1, 3), (1, 4), (2, 3), (2, 5)]
 }
 
@@ -55,4 +59,78 @@ test "in any room each cross shows, and pointing at it reads out its gap" {
     expect read_out(tab).starts_with("Row {row}, place {place}: a gap.")
     expect read_out(tab).contains("It's crossed")
   }
+}
+
+fn dimmed(tab: BrowserTab) -> List<Text> {
+  saved_work(tab).crate.shapes().map(tile => tile.name()).filter(name => {
+    tab.attribute(slot(name), "class") is some(classes) and classes.contains("dimmed")
+  })
+}
+
+fn is_outlined(tab: BrowserTab, face: [Point]) -> Bool {
+  inset = tiles.shrunk(face, 0.68)
+  [0, 1, 2].all(side => color_at(tab, inset[side].mix(inset[(side + 1) % 3], 0.5)) == chalk)
+}
+
+// The row and place of each gap that has an outline in its mouth.
+fn outlines(tab: BrowserTab) -> List<(Int, Int)> {
+  laid = saved_work(tab).floor
+  laid.gaps().filter(gap => is_outlined(tab, mouth(laid, gap))).map(gap => place_of(laid, gap))
+}
+
+fn tap_at(tab: BrowserTab, point: Point) {
+  pixel = pixel_of(tab, point)
+  tab.finger_down(floor(), pixel.x, pixel.y)
+  tab.finger_up()
+}
+
+test "a gap dims the tiles that can't go there, by mouse, finger or keys, and they can be picked" {
+  set_time_limit(3m)
+  tab = open_tab("/")
+  expect dimmed(tab) == []
+  match each("mouse", "finger", "keys") {
+    "mouse" => point_at(tab, middle_of(tab, 4, 3))
+    "finger" => tap_at(tab, middle_of(tab, 4, 3))
+    else => for key in "n right escape".words() { tab.press(key) }
+  }
+
+  expect dimmed(tab) == ["0-0-1"] and outlines(tab) == []
+  expect read_out(tab)
+    == "Row 4, place 3: a gap. Its corners are 1, open, 3. Tiles that can go here: 0-1-2, 0-2-2."
+  tab.click(slot("0-0-1"))
+  point_at(tab, middle_of(tab, 4, 3))
+  expect dimmed(tab) == [] and outlines(tab) == [(4, 2), (4, 4)]
+  tab.press("escape")
+  expect outlines(tab) == []
+}
+
+test "nothing stays dimmed once the hand has left the gap, or has taken the jug" {
+  set_time_limit(3m)
+  tab = open_tab("/")
+  (gap, way_out) = (middle_of(tab, 4, 3), each("point away", "tap away", "jug"))
+  if way_out == "tap away" { tap_at(tab, gap) } else { point_at(tab, gap) }
+  expect dimmed(tab) == ["0-0-1"]
+  match way_out {
+    "point away" => tab.hover(css("h2"))
+    "tap away" => tap_at(tab, vec3(0.0, 3.3, 0.0))
+    else => for key in "d left right down".words() { tab.press(key) }
+  }
+
+  expect dimmed(tab) == []
+}
+
+test "a crossed gap dims every tile that's left, and none that's used up" {
+  tab = open_tab("/")
+  lay_at(tab, 4, 3, [1, 2, 3])
+  point_at(tab, middle_of(tab, 4, 2))
+  expect dimmed(tab) == ["0-0-1", "0-2-2"]
+}
+
+test "a held tile shows the outline of the gap that it covers, if it can go there" {
+  tab = open_tab("/")
+  hold(tab, "0-0-1")
+  pose = Pose { tile: Tile { second: 0, third: 1 } }
+  expect is_outlined(tab, top_face(Cell { column: 3, row: 3 }, pose))
+  point_at(tab, middle_of(tab, 4, 3))
+  expect not is_outlined(tab, top_face(Cell { column: 4, row: 3 }, pose))
 }

@@ -7,7 +7,7 @@ import ../rules/floor { Floor }
 import ../rules/grid { Cell }
 import ../rules/tile { Pose, Tile }
 import ./brush { Brush, chalk, ink }
-import ./camera { Camera, level_face, subfloor_height, top_face }
+import ./camera { Camera, Point, level_face, subfloor_height, top_face }
 import ./chalk_marks
 import ./shower
 import ./tiles
@@ -20,6 +20,7 @@ pub data Scene {
   striped: List<Cell>,
   dotted: List<Cell>,
   crossed: List<Cell>,
+  outlined: List<Cell>,
   offer: (Cell, Pose)?,
   aim: Cell?,
 }
@@ -28,7 +29,8 @@ pub fn draw(brush: Brush, scene: Scene, dye: Dye?) {
   shower.draw_room(brush, scene.floor.room)
   draw_tiles(brush, scene)
   if dye is some(poured) { draw_dye(brush, scene.floor, poured) }
-  for gap in scene.crossed { chalk_marks.draw_cross(brush, scene.floor, gap) }
+  for gap in scene.crossed { chalk_marks.draw_cross(brush, face_to_chalk(scene, gap)) }
+  for gap in scene.outlined { chalk_marks.draw_outline(brush, face_to_chalk(scene, gap)) }
   shower.draw_drain(brush, scene.floor.room)
   if scene.aim is some(cell) and scene.floor.tiles.get(cell) is some(pose) {
     brush.outline(top_face(cell, pose), chalk, 0.032)
@@ -54,6 +56,12 @@ fn draw_tiles(brush: Brush, scene: Scene) {
       brush.fill(level_face(cell, subfloor_height), "rgb(255 255 255 / 30%)")
     }
   }
+}
+
+// A held tile covers its gap, so the gap's mark shows on the tile.
+fn face_to_chalk(scene: Scene, gap: Cell) -> List<Point> {
+  if scene.offer is some((cell, pose)) and cell == gap { return top_face(cell, pose) }
+  chalk_marks.mouth(scene.floor, gap)
 }
 
 fn draw_dye(brush: Brush, floor: Floor, dye: Dye) {

@@ -130,6 +130,18 @@ pub fn can_go(work: Work, cell: Cell, tile: Tile) -> Bool {
     and needed <= work.spacers_left()
 }
 
+pub fn tiles_for(work: Work, gap: Cell) -> List<Tile> {
+  claim every tile: Tile { result.has(tile) == can_go(work, gap, tile) }
+
+  work.crate.shapes().filter(tile => can_go(work, gap, tile))
+}
+
+pub fn gaps_for(work: Work, tile: Tile) -> List<Cell> {
+  claim every cell: Cell { result.has(cell) == can_go(work, cell, tile) }
+
+  work.floor.gaps().filter(gap => can_go(work, gap, tile))
+}
+
 // The gaps where no tile can go.
 pub fn crossed_gaps(work: Work) -> List<Cell> {
   claim every cell: Cell {

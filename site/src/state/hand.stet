@@ -21,13 +21,28 @@ var cursor: Cell? = none
 var hovered: Cell? = none
 var is_using_keys = false
 
-pub live aim = if @is_using_keys { @cursor } else { @hovered }
+// A finger can't hover, so a gap that an empty hand has tapped stays aimed at.
+var tapped: Cell? = none
+
+pub live aim = if @is_using_keys { @cursor } else { @hovered else @tapped }
 
 // The held tile, and the gap that it's over.
 pub live offer = find_offer()
 
 // The cell that's read out, and that the keys act on or move from.
 pub live target = @offer?.0 else @aim
+
+// The tiles that can go in the gap that an empty hand is aiming at.
+pub live choices = find_choices()
+
+// The gaps where the held tile can go.
+pub live openings = @held.map(pose => fitting.gaps_for(game.work, pose.tile)) else []
+
+fn find_choices() -> List<Tile>? {
+  cell = try @aim
+  if @held is not none or pouring.holds_jug or not game.floor.is_gap(cell) { return none }
+  fitting.tiles_for(game.work, cell)
+}
 
 fn find_offer() -> (Cell, Pose)? {
   cells = [@hovered, @cursor].filter_map(cell => cell)
@@ -38,6 +53,7 @@ pub fn pick(tile: Tile) {
   if game.work.tiles_left(tile) == 0 or @held?.tile == tile { return }
   pouring.put_jug_down()
   @held = Pose { tile }
+  @tapped = none
   floor = game.work.floor
   if not (@cursor is some(cell) and floor.is_gap(cell)) {
     @cursor = fitting.next_gap(floor, @cursor else floor.room.cells[0])
@@ -58,7 +74,10 @@ pub fn hold_over(cell: Cell, pose: Pose) {
   move_to(cell)
 }
 
-pub fn put_back() { @held = none }
+pub fn put_back() {
+  @held = none
+  @tapped = none
+}
 
 pub fn turn() {
   @held = @held.map(pose => pose.turned())
@@ -90,6 +109,10 @@ pub fn hover(cell: Cell?) {
   match_spacers()
 }
 
+pub fn note_tap(cell: Cell?) {
+  @tapped = if @held is none and cell is some(gap) and game.floor.is_gap(gap) { gap } else { none }
+}
+
 pub fn forget_aim() {
   @cursor = none
   @hovered = none
@@ -98,6 +121,7 @@ pub fn forget_aim() {
 pub fn move_to(cell: Cell) {
   @cursor = cell
   @hovered = none
+  @tapped = none
   match_spacers()
 }
 

@@ -28,6 +28,7 @@ view Slot(tile: Tile) {
 
   <button
     class="plain slot"
+    class.dimmed={left > 0 and hand.choices is some(choices) and not choices.has(tile)}
     aria-label="Tile {tile.name()}, {left} left"
     aria-pressed={hand.held?.tile == tile}
     disabled={left == 0}

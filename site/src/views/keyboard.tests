@@ -1,7 +1,9 @@
 import test_tabs { BrowserTab, css, open_tab, role, wait }
-import ../player { floor, over, point_at, report, stock }
+import ../player { floor, over, point_at, read_out, report, stock }
 
 with test_tabs
+
+const can_go = "Tiles that can go here:"
 
 test "the first job can be passed with the keyboard alone" {
   tab = open_tab("/")
@@ -18,11 +20,14 @@ test "the arrow keys read out each cell, jump over a hole and stop at a wall" {
   tab.click(role(:tab, "The ring"))
   tab.focus(floor())
   for key in "down down".words() { tab.press(key) }
-  expect tab.texts(css("#cursor")) == ["Row 2, place 2: a gap. Its corners are open, 2, 4."]
+  expect read_out(tab)
+    == "Row 2, place 2: a gap. Its corners are open, 2, 4. {can_go} 0-0-2, 0-2-1, 0-2-2."
   tab.press("right")
-  expect tab.texts(css("#cursor")) == ["Row 2, place 3: a gap. Its corners are 5, open, 5."]
+  expect read_out(tab)
+    == "Row 2, place 3: a gap. Its corners are 5, open, 5. {can_go} 0-0-1, 0-1-1, 0-0-2, 0-2-2."
   for key in "right right right".words() { tab.press(key) }
-  expect tab.texts(css("#cursor")) == ["Row 2, place 4: a gap. Its corners are 5, open, open."]
+  expect read_out(tab)
+    == "Row 2, place 4: a gap. Its corners are 5, open, open. {can_go} 0-0-1, 0-1-1, 0-0-2, 0-1-2, 0-2-1, 0-2-2."
 }
 
 test "Enter pours dye on the tile at the cursor" {

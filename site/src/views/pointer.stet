@@ -71,6 +71,7 @@ pub fn release(event: PointerEvent) {
     else => {}
   }
 
+  if ended.purpose == :lay { hand.note_tap(target) }
   cancel()
 }
 

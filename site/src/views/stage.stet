@@ -20,6 +20,7 @@ live shown = Scene {
   striped: pouring.wet_cells + hints.doubted,
   dotted: pouring.dry_cells,
   crossed: game.crossed,
+  outlined: hand.openings,
   offer: hand.offer,
   aim: hand.aim,
 }
@@ -76,5 +77,6 @@ fn kind_of(floor: Floor, cell: Cell) -> Str {
 
 fn describe_chalk(cell: Cell) -> Text {
   if game.crossed.has(cell) { return " It's crossed, since no tile can go here." }
-  ""
+  choices = hand.choices else return ""
+  " Tiles that can go here: {choices.map(tile => tile.name()).join(", ")}."
 }
