@@ -50,6 +50,11 @@ pub fn Puzzle.guides_on(self, floor: Floor) -> List<Cell> {
   @guides.filter(cell => floor.tiles.get(cell) == @start.floor.tiles.get(cell))
 }
 
+// Whether the job came with tape, and none of it has been moved.
+pub fn Puzzle.has_all_tape(self, floor: Floor) -> Bool {
+  not @guides.is_empty() and @guides_on(floor).size == @guides.size
+}
+
 // Each guide goes as far as it can from the drain and from the other guides.
 fn lay_guides(crate: Crate, count: Int) -> Work {
   claim identical(result.crate, crate)
