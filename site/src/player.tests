@@ -48,7 +48,10 @@ pub fn cell_at(laid: Floor, row: Int, place: Int) -> Cell {
 }
 
 pub fn place_of(laid: Floor, cell: Cell) -> (Int, Int) {
-  (cell.row + 1, laid.room.cells.filter(other => other.row == cell.row).find(cell).map(i => i + 1) else never)
+  (
+    cell.row + 1,
+    laid.room.cells.filter(other => other.row == cell.row).find(cell).map(i => i + 1) else never,
+  )
 }
 
 // The middle of a tile's top, or of a gap's mouth.

@@ -169,3 +169,36 @@ proof fn route_is_kept(floor: Floor, relaid: Floor, from: Spot) {
     route_is_kept(floor, relaid, next)
   }
 }
+
+// On a floor that passes, dye at a corner, or on a level edge, can run down to a lower corner.
+pub proof fn has_lower_corner(floor: Floor, cell: Cell, i: Int, j: Int) {
+  require passes(floor) and floor.tiles.has(cell) and 0 <= i < 3 and 0 <= j < 3
+  require floor.tiles[cell].heights()[i] == floor.tiles[cell].heights()[j]
+  require i != j or cell.corners()[i] != floor.room.drain
+  claim any other, pose in floor.tiles {
+    other.corners().has(cell.corners()[i])
+      and other.corners().has(cell.corners()[j])
+      and any k in 0..3 { pose.heights()[k] < floor.tiles[cell].heights()[i] }
+  }
+
+  (pose, a, b) = (floor.tiles[cell], cell.corners()[i], cell.corners()[j])
+  spot =
+    spots(cell, pose)[if i == j { 2 * i } else if j == (i + 1) % 3 { 2 * i + 1 } else { 2 * j + 1 }]
+  prove is_halfway(spot, cell, pose, i, j)
+  prove has_downhill_route(floor, spots(cell, pose)[2 * i])
+    and has_downhill_route(floor, spots(cell, pose)[2 * j])
+  prove spot != Spot.at(floor.room.drain, 0)
+  prove has_downhill_route(floor, spot)
+  prove not is_lowest(floor, spot)
+  prove every other, lying in floor.tiles {
+    if spots(other, lying).has(spot) { other.corners().has(a) and other.corners().has(b) }
+  } by {
+    is_only_between(spot, cell, i, j, other, lying)
+  }
+}
+
+proof fn is_only_between(spot: Spot, cell: Cell, i: Int, j: Int, other: Cell, pose: Pose) {
+  require 0 <= i < 3 and 0 <= j < 3 and is_between(spot, cell.corners()[i], cell.corners()[j])
+  require spots(other, pose).has(spot)
+  claim other.corners().has(cell.corners()[i]) and other.corners().has(cell.corners()[j])
+}

@@ -1,12 +1,14 @@
 // Decides whether a floor can still be finished, by trying every height for each open corner.
 import ./crate { Crate }
 import ./drainage { passes }
-import ./floor { Floor }
-import ./grid { Corner }
+import ./floor { Floor, has_height }
+import ./grid { Cell, Corner }
 import ./puzzle { Puzzle }
-import ./relief { Relief, Triangle, triangle_of, unsettled }
+import ./relief { Relief, Triangle, is_triangle_of, triangle_of, unsettled }
 import ./tile { Pose, Tile, greatest_height }
-import ./work { Work }
+import ./work { Work, comes_from, some_use_less }
+
+part proofs/finishing
 
 // This keeps a search short enough to wait for. With all the tape in place, it's short anyway.
 const most_tries = 20_000
@@ -14,17 +16,37 @@ const most_tries = 20_000
 // `finishable` has a floor that passes, and that can be built without lifting a tile.
 pub type Answer = finishable(Floor) | lost | too_early
 
+pub spec fn finishes(work: Work, goal: Floor) -> Bool {
+  passes(goal)
+    and comes_from(work.crate, goal)
+    and every cell, pose in work.floor.tiles { goal.tiles.get(cell) == pose }
+}
+
 pub fn check(puzzle: Puzzle, work: Work) -> Answer {
+  claim match result {
+    :finishable(goal) => finishes(work, goal)
+    :lost => every goal: Floor { not finishes(work, goal) }
+    :too_early => not puzzle.has_all_tape(work.floor)
+  }
+
   search(work, if puzzle.has_all_tape(work.floor) { none } else { most_tries })
 }
 
 // With no limit on its `tries`, the search goes on until it knows.
 fn search(work: Work, take tries: Int?) -> Answer {
-  corners = work.floor.room.distances().keys()
-  supply = Supply(work.crate, corners)
-  var relief = Relief(work.floor.room, corners)
-  relief.heights = corners.map(corner => work.floor.height_at(corner) else unsettled)
-  for corner in 0..corners.size {
+  claim match result {
+    :finishable(goal) => finishes(work, goal)
+    :lost => every goal: Floor { not finishes(work, goal) }
+    :too_early => old tries is not none
+  }
+
+  var relief = relief_of(work.floor)
+  supply = Supply(work.crate, relief.corners)
+  prove every goal: Floor {
+    if finishes(work, goal) { is_within_reach(supply, relief, goal) }
+  }
+
+  for corner in 0..relief.corners.size {
     if is_hopeless(supply, relief, corner) { return :lost }
   }
 
@@ -35,52 +57,136 @@ fn search(work: Work, take tries: Int?) -> Answer {
   }
 }
 
-fn lay_rest(take work: Work, relief: Relief) -> Floor {
+fn relief_of(floor: Floor) -> Relief {
+  claim every goal: Floor {
+    if passes(goal)
+        and goal.room == floor.room
+        and every cell, pose in floor.tiles { goal.tiles.get(cell) == pose } {
+      result.leads_to(goal)
+    }
+  }
+
+  var relief = Relief(floor.room, floor.room.distances().keys())
+  relief.heights = relief.corners.map(corner => settled_height(floor, corner))
+  relief
+}
+
+fn settled_height(floor: Floor, corner: Corner) -> Int {
+  claim every goal: Floor {
+    if goal.room == floor.room
+        and every cell, pose in floor.tiles { goal.tiles.get(cell) == pose } {
+      result == unsettled or has_height(goal, corner, result)
+    }
+  }
+
+  floor.height_at(corner) else unsettled
+}
+
+fn lay_rest(work: Work, relief: Relief) -> Floor {
+  claim finishes(work, result)
+
   found = relief.to_floor() else panic("the check's floor can't be tiled")
-  for cell, pose in found.tiles { _ = work.lay(cell, pose) }
-  if not passes(work.floor) { panic("the check's floor doesn't pass") }
-  work.floor
+  var done = work
+  for gap, pose in found.tiles {
+    invariant identical(done.crate, work.crate)
+    invariant every cell, laid in work.floor.tiles { done.floor.tiles.get(cell) == laid }
+
+    _ = done.lay(gap, pose)
+  }
+
+  if not passes(done.floor) { panic("the check's floor doesn't pass") }
+  done.floor
 }
 
 // What the crate has, and where it has to go. `planned` has each corner's height in the plan.
 type Supply {
   stock: List<(Tile, Int)>,
   spacers: Int,
+  cells: List<Cell>,
   triangles: List<Triangle>,
   planned: List<Int>,
 }
 
 fn Supply.new(crate: Crate, corners: [Corner]) -> Supply {
+  claim every goal: Floor {
+    if comes_from(crate, goal) { is_enough(result, corners, goal) }
+  }
+
+  cells = crate.plan.tiles.keys()
   Supply {
     stock: crate.shapes().map(tile => (tile, crate.count_of(tile))),
     spacers: crate.spacers(),
-    triangles: crate.plan.tiles.keys().map(cell => triangle_of(cell, corners)),
+    triangles: cells.map(cell => triangle_of(cell, corners)),
+    cells,
     planned: corners.map(corner => crate.plan.height_at(corner) else never),
   }
 }
 
 type Outcome = found | lost | out_of_tries
 
-// Settles every open corner, or else leaves them all open.
+// Settles every open corner. If that can't be done, it leaves them open.
 fn settle_rest(supply: Supply, edit relief: Relief, edit tries: Int?) -> Outcome {
+  claim if result == :lost {
+    identical(relief, old relief)
+      and every goal: Floor { not is_within_reach(supply, relief, goal) }
+  }
+
+  claim if old tries is none { tries is none and result != :out_of_tries }
+
   corner = next_corner(relief) else return :found
   if tries == 0 { return :out_of_tries }
   tries = tries.map(left => left - 1)
+  spec open = relief
+  heights = heights_from(supply.planned[corner])
+  for at, height in heights {
+    invariant identical(relief, open) and if old tries is none { tries is none }
+    invariant every goal: Floor {
+      if is_within_reach(supply, open, goal) {
+        every tried in heights[..at] { not has_height(goal, open.corners[corner], tried) }
+      }
+    }
 
-  // The plan's height goes first, so a floor that follows the plan is finished at once.
-  for step in 0..=greatest_height {
-    relief.heights[corner] = (supply.planned[corner] + step) % (greatest_height + 1)
-    if is_hopeless(supply, relief, corner) { continue }
-    outcome = settle_rest(supply, edit relief, edit tries)
-    if outcome != :lost { return outcome }
+    relief.heights[corner] = height
+    prove every goal: Floor {
+      if is_within_reach(supply, open, goal) and has_height(goal, open.corners[corner], height) {
+        is_within_reach(supply, relief, goal)
+      }
+    }
+
+    if not is_hopeless(supply, relief, corner) {
+      outcome = settle_rest(supply, edit relief, edit tries)
+      if outcome != :lost { return outcome }
+    }
+
+    relief.heights[corner] = unsettled
   }
 
-  relief.heights[corner] = unsettled
+  prove every goal: Floor { not is_within_reach(supply, open, goal) } by {
+    has_some_height(goal, open.corners[corner])
+  }
+
   :lost
+}
+
+// The plan's height goes first, so a floor that follows the plan is finished at once.
+fn heights_from(planned: Int) -> List<Int> {
+  claim every height in 0..=greatest_height { result.has(height) }
+
+  var heights = List<Int>()
+  heights.push(planned)
+  for height in 0..greatest_height + 1 {
+    invariant every earlier in 0..height { heights.has(earlier) }
+
+    if height != planned { heights.push(height) }
+  }
+
+  heights
 }
 
 // The open corner with the most settled neighbors, which has the fewest heights to choose from.
 fn next_corner(relief: Relief) -> Int? {
+  claim if result is some(corner) { relief.heights.get(corner) == unsettled }
+
   var best: Int? = none, most = -1
   for corner, height in relief.heights {
     if height != unsettled { continue }
@@ -96,26 +202,41 @@ fn next_corner(relief: Relief) -> Int? {
 
 // Whether the corners that are settled already rule out a pass. `corner` is the one that's new.
 fn is_hopeless(supply: Supply, relief: Relief, corner: Int) -> Bool {
-  relief.triangles_at[corner].any(triangle => lacks_shape(supply, relief, triangle))
-    or relief.traps_dye_near(corner)
-    or runs_short(supply, relief)
-}
+  claim every goal: Floor {
+    if is_within_reach(supply, relief, goal) { not result }
+  }
 
-fn is_settled(relief: Relief, triangle: Triangle) -> Bool {
-  triangle.all(corner => relief.heights[corner] != unsettled)
+  for triangle in relief.triangles_at[corner] {
+    prove relief.is_in_room(triangle)
+    if lacks_shape(supply, relief, triangle) { return true }
+  }
+
+  relief.traps_dye_near(corner) or runs_short(supply, relief)
 }
 
 fn lacks_shape(supply: Supply, relief: Relief, triangle: Triangle) -> Bool {
-  if not is_settled(relief, triangle) { return false }
-  pose = relief.pose_of(triangle) else return true
+  proved require relief.is_in_room(triangle)
+  claim every goal: Floor {
+    if is_within_reach(supply, relief, goal) { not result }
+  }
+
+  if not relief.is_settled(triangle) { return false }
+  pose = relief.settled_pose(triangle) else return true
   not supply.stock.any(((tile, _)) => tile == pose.tile)
 }
 
 fn runs_short(supply: Supply, relief: Relief) -> Bool {
-  poses = supply.triangles.filter_map(triangle => {
-    if is_settled(relief, triangle) { relief.pose_of(triangle) } else { none }
-  })
+  claim every goal: Floor {
+    if is_within_reach(supply, relief, goal) { not result }
+  }
 
-  poses.sum(pose => Int(pose.spacers)) > supply.spacers
-    or supply.stock.any(((tile, count)) => poses.count(pose => pose.tile == tile) > count)
+  poses = supply.triangles.map(triangle => relief.settled_pose(triangle))
+  prove every goal: Floor {
+    if is_within_reach(supply, relief, goal) { is_in_stock(supply, poses) }
+  } by {
+    settled_are_in_stock(supply, poses, relief.corners, goal)
+  }
+
+  poses.sum(pose => Int(pose?.spacers else 0)) > supply.spacers
+    or supply.stock.any(((tile, count)) => poses.count(pose => pose?.tile == tile) > count)
 }

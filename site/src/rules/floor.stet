@@ -24,6 +24,15 @@ spec fn meets_drain(room: Room, cell: Cell, pose: Pose) -> Bool {
   }
 }
 
+// Whether every tile that has this corner has it at this height.
+pub spec fn has_height(floor: Floor, corner: Corner, height: Int) -> Bool {
+  every cell, pose in floor.tiles {
+    every i in 0..3 {
+      if cell.corners() returns corners and corners[i] == corner { pose.heights()[i] == height }
+    }
+  }
+}
+
 // A tile has the height `offered` at a corner where the floor or the drain has `needed`.
 pub data Step { corner: Corner, offered: Int, needed: Int }
 

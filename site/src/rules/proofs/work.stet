@@ -31,6 +31,37 @@ proof fn part_uses_less(part: SpecMap<Cell, Pose>, whole: SpecMap<Cell, Pose>, t
   }
 }
 
+// Poses that lie in different cells of a floor have no more spacers, or tiles of a shape, than it.
+pub proof fn some_use_less(cells: [Cell], poses: [Pose?], whole: Floor, tile: Tile) {
+  require cells.size == poses.size
+  require every i in 0..cells.size {
+    every j in 0..i { cells[i] != cells[j] }
+  }
+
+  require every i, pose in poses { pose is none or whole.tiles.get(cells[i]) == pose }
+  claim poses.sum(pose => Int(pose?.spacers else 0)) <= whole.spacers()
+  claim poses.count(pose => pose?.tile == tile) <= whole.count_of(tile)
+
+  listed_use_less(cells, poses, SpecMap.of(whole.tiles), tile)
+}
+
+proof fn listed_use_less(cells: [Cell], poses: [Pose?], whole: SpecMap<Cell, Pose>, tile: Tile) {
+  require cells.size == poses.size
+  require every i in 0..cells.size {
+    every j in 0..i { cells[i] != cells[j] }
+  }
+
+  require every i, pose in poses { pose is none or whole.get(cells[i]) == pose }
+  claim poses.sum(pose => Int(pose?.spacers else 0)) <= spacers_in(whole)
+  claim poses.count(pose => pose?.tile == tile) <= count_in(whole, tile)
+  decreases cells.size
+
+  if cells.size > 0 {
+    last = cells.size - 1
+    listed_use_less(cells[..last], poses[..last], whole.without(cells[last]), tile)
+  }
+}
+
 spec fn spacers_in(tiles: SpecMap<Cell, Pose>) -> Int {
   tiles.entry_list().sum(entry => Int(entry.value.spacers))
 }
