@@ -11,7 +11,7 @@ import ./work { Work, comes_from, some_use_less }
 part proofs/finishing
 
 // This keeps a search short enough to wait for. With all the tape in place, it's short anyway.
-const most_tries = 20_000
+const most_tries = 10_000
 
 // `finishable` has a floor that passes, and that can be built without lifting a tile.
 pub type Answer = finishable(Floor) | lost | too_early

@@ -4,7 +4,6 @@ import ./grid { Cell }
 import ./jobs
 import ./plain_floors
 import ./samples { botch, bungle }
-import ./sketch
 
 fn word_for(answer: Answer) -> Str {
   match answer {
@@ -80,11 +79,7 @@ test "a search that's cut short says so, and never guesses" (seed: u32, tries: u
   expect answer == :too_early or answer == search(work, none)
 }
 
-test "with its tape in place, any large job is decided well within the limit" (
-  job: u8,
-  number: u32,
-  seed: u32,
-) {
+test "with its tape in place, any large job is decided quickly" (job: u8, number: u32, seed: u32) {
   set_time_limit(5m)
   puzzle = Puzzle(jobs.all[4 + job % 4], crate_number: number)
   var work = copy puzzle.start, rng = random.new(seed)
@@ -96,6 +91,6 @@ test "with its tape in place, any large job is decided well within the limit" (
       spacers: fitting.flush_stack(work.floor, gap, pose) else continue,
     })
 
-    expect puzzle.has_all_tape(work.floor) and search(work, most_tries / 2) != :too_early
+    expect puzzle.has_all_tape(work.floor) and search(work, 10_000) != :too_early
   }
 }

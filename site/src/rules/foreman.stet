@@ -1,7 +1,9 @@
 // Gives hints, which lead a step at a time to a floor that passes.
+import ./finishing { check }
 import ./fitting
 import ./floor { Floor }
 import ./grid { Cell }
+import ./puzzle { Puzzle }
 import ./solver
 import ./tile { Pose }
 import ./work { Work }
@@ -20,6 +22,20 @@ pub fn Foreman.aim_for(edit self, goal: Floor) {
   claim identical(@goal, some(goal))
 
   @goal = goal
+}
+
+// The hints' own search can miss a floor that the check finds, so the check has the last word.
+pub fn Foreman.checked_hint(edit self, puzzle: Puzzle, work: Work) -> Hint {
+  claim if check(puzzle, work) is :finishable(_) { result is not :lift(_) }
+
+  guides = puzzle.guides_on(work.floor)
+  first = @hint(work, guides)
+  if first is :lift(_) and check(puzzle, work) is :finishable(goal) {
+    @aim_for(goal)
+    return @hint(work, guides)
+  }
+
+  first
 }
 
 // A foreman serves for just one crate. No hint asks for one of the `guides` to be lifted.

@@ -1,7 +1,6 @@
 import random
 import ./drainage { passes }
 import ./jobs
-import ./puzzle { Puzzle }
 import ./samples { bungle, bungle_on }
 import ./sketch
 
@@ -53,5 +52,14 @@ test "hints still lead to a pass when the player ignores some, and lifts taped t
     }
   }
 
+  expect passes(work.floor)
+}
+
+test "hints lift nothing from a floor that the check can finish, though their own search can't" {
+  puzzle = Puzzle(jobs.all[7])
+  var work = Work(puzzle.start.crate), unchecked = Foreman(), foreman = Foreman()
+  expect work.lay(Cell { column: 10, row: 3 }, Pose.reaching([4, 4, 3]) else never)
+  expect unchecked.hint(work, []) is :lift(_)
+  while foreman.checked_hint(puzzle, work) is :lay(cell, pose) { expect work.lay(cell, pose) }
   expect passes(work.floor)
 }

@@ -12,7 +12,7 @@ var foreman = Foreman()
 pub var doubted: List<Cell> = []
 
 pub fn ask() {
-  match @foreman.hint(game.work, game.guides) {
+  match @foreman.checked_hint(game.puzzle, game.work) {
     :lift(cells) => {
       pouring.mop_up()
       hand.put_back()
