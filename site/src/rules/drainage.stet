@@ -202,3 +202,29 @@ proof fn is_only_between(spot: Spot, cell: Cell, i: Int, j: Int, other: Cell, po
   require spots(other, pose).has(spot)
   claim other.corners().has(cell.corners()[i]) and other.corners().has(cell.corners()[j])
 }
+
+// Dye falls by at least 1 along each edge, so a corner is at least as high as it's far from the
+// drain.
+pub proof fn is_high_enough(floor: Floor, cell: Cell, i: Int) {
+  require passes(floor) and floor.tiles.has(cell) and 0 <= i < 3
+  claim can_fall(cell.corners()[i], floor.tiles[cell].heights()[i], floor.room.drain)
+  decreases floor.tiles[cell].heights()[i]
+
+  (corner, height) = (cell.corners()[i], floor.tiles[cell].heights()[i])
+  if corner == floor.room.drain { return }
+  has_lower_corner(floor, cell, i, i)
+  prove every other, pose in floor.tiles {
+    every k in 0..3 {
+      if other.corners().has(corner) and pose.heights()[k] < height {
+        can_fall(corner, height, floor.room.drain)
+      }
+    }
+  } by {
+    is_high_enough(floor, other, k)
+  }
+}
+
+pub spec fn can_fall(from: Corner, height: Int, to: Corner) -> Bool {
+  (across, down) = (max(from.x - to.x, to.x - from.x), max(from.y - to.y, to.y - from.y))
+  down <= height and across + down <= 2 * height
+}

@@ -206,6 +206,7 @@ fn is_hopeless(supply: Supply, relief: Relief, corner: Int) -> Bool {
     if is_within_reach(supply, relief, goal) { not result }
   }
 
+  if relief.is_too_low(corner) { return true }
   for triangle in relief.triangles_at[corner] {
     prove relief.is_in_room(triangle)
     if lacks_shape(supply, relief, triangle) { return true }

@@ -35,6 +35,13 @@ test "one tile decides the locker room" {
   expect answer_after(7, [(4, 1, [2, 0, 1])]) == "can"
 }
 
+test "a corner that's too low for its distance loses even a bare locker room" {
+  puzzle = Puzzle(jobs.all[7])
+  var work = Work(puzzle.start.crate)
+  expect work.lay(Cell { column: 10, row: 3 }, Pose.reaching([1, 0, 1]) else never)
+  expect check(puzzle, work) == :lost
+}
+
 test "a floor that follows the plan can be finished, even with no tape" (job: u8, seed: u32) {
   puzzle = Puzzle(jobs.all[job % jobs.all.size], crate_number: seed % 20)
   plan = puzzle.start.crate.plan

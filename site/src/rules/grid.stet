@@ -11,6 +11,12 @@ pub fn Corner.at_height(self, height: Int) -> Vec3<F64> {
   vec3(F64(@x) / 2.0, F64(@y) * row_depth, F64(height))
 }
 
+// Whether so many edges could lead from here to there, on a grid with no walls.
+pub fn Corner.is_within(self, edges: Int, other: Corner) -> Bool {
+  (across, down) = ((@x - other.x).abs(), (@y - other.y).abs())
+  down <= edges and across + down <= 2 * edges
+}
+
 // The place for one tile. Along a row, cells point up and down by turns.
 pub data Cell { column: Int, row: Int }
 

@@ -112,6 +112,23 @@ pub fn Relief.settled_pose(self, triangle: Triangle) -> Pose? {
   if @is_settled(triangle) { @pose_of(triangle) } else { none }
 }
 
+// Whether this corner is too low for dye to fall all the way from it to the drain.
+pub fn Relief.is_too_low(self, corner: Int) -> Bool {
+  claim every goal: Floor {
+    if @leads_to(goal) { not result }
+  }
+
+  (at, height) = (@corners[corner], @heights[corner])
+  if height == unsettled { return false }
+  prove every goal: Floor {
+    if @leads_to(goal) { drainage.can_fall(at, height, @room.drain) }
+  } by {
+    corner_is_high_enough(self, goal, corner)
+  }
+
+  not at.is_within(height, @room.drain)
+}
+
 // Whether dye would stand at this corner, or at one of the corners next to it.
 pub fn Relief.traps_dye_near(self, corner: Int) -> Bool {
   claim every goal: Floor {

@@ -163,3 +163,21 @@ spec fn matches_tile(relief: Relief, triangle: Triangle, goal: Floor, cell: Cell
       and (height == unsettled or height == pose.heights()[k])
   }
 }
+
+proof fn corner_is_high_enough(relief: Relief, goal: Floor, corner: Int) {
+  require relief.leads_to(goal) and 0 <= corner < relief.corners.size
+  require relief.heights[corner] != unsettled
+  claim drainage.can_fall(relief.corners[corner], relief.heights[corner], relief.room.drain)
+
+  prove surround(relief.triangles_at[corner], corner, relief.room, relief.corners)
+
+  triangle = relief.triangles_at[corner][0]
+  prove every cell in relief.room.cells {
+    if is_triangle_of(triangle, cell, relief.corners) {
+      drainage.can_fall(relief.corners[corner], relief.heights[corner], relief.room.drain)
+    }
+  } by {
+    heights_agree(relief, goal, cell, triangle)
+    if triangle.find(corner) is some(i) { drainage.is_high_enough(goal, cell, i) }
+  }
+}
