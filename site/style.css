@@ -211,7 +211,8 @@ button:not(.primary, .ghost, .plain, .danger, [role="tab"]) {
 }
 
 .history { display: flex; justify-content: space-between }
-.history button { padding-inline: 0.6rem }
+.asking { display: flex; align-items: center }
+:is(.history, .asking) button { padding-inline: 0.6rem }
 
 /* The help */
 
@@ -252,7 +253,7 @@ dialog { background: var(--panel) }
   .slot { padding: 0.15rem 0 }
   .slot .count { top: 0; right: 0; font-size: 0.7rem }
   .spacers { height: 1.25rem; gap: 1px; padding: 0.25rem }
-  .history button { padding-inline: 0.3rem }
+  :is(.history, .asking) button { padding-inline: 0.3rem }
   .testing button { height: 2.75rem; font-size: 0.9rem }
 }
 

@@ -9,7 +9,7 @@ import ./state/hand
 import ./state/pouring
 import ./state/progress
 import ./state/sound
-import ./views/bench { CrateOfTiles, DyeControls, HandControls, HistoryControls }
+import ./views/bench { CrateOfTiles, DyeControls, HandControls, HelpControls, HistoryControls }
 import ./views/brief { Brief }
 import ./views/help { Help }
 import ./views/job_tabs { JobTabs }
@@ -59,6 +59,7 @@ view Page() {
       <div class="bench">
         <CrateOfTiles/>
         <HandControls/>
+        <HelpControls/>
         <HistoryControls/>
         <DyeControls/>
       </div>

@@ -62,7 +62,7 @@ pub fn middle_of(tab: BrowserTab, row: Int, place: Int) -> Point {
 
 pub fn read_out(tab: BrowserTab) -> Text { tab.texts(css("#cursor")).join("") }
 
-// Lays the tile that has these corners, with a hand that starts empty and counts its own spacers.
+// Lays the tile that has these corners. The hand has to be empty, and to count its own spacers.
 pub fn lay_at(tab: BrowserTab, row: Int, place: Int, corners: [Int; 3]) {
   pose = Pose.reaching(corners) else never
   click_at(tab, middle_of(tab, row, place))

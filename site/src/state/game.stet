@@ -6,6 +6,7 @@ import ../rules/jobs { Job }
 import ../rules/puzzle { Puzzle }
 import ../rules/tile { Pose }
 import ../rules/work { Work }
+import ./checking
 import ./hand
 import ./hints
 import ./pouring
@@ -67,8 +68,10 @@ pub fn start_over() {
   change(it => it = start)
 }
 
-pub fn undo() {
-  if @history.undo(edit @work) { settle() }
+pub fn undo(moves: Int = 1) {
+  if not @history.can_undo() { return }
+  for _ in 0..moves { @history.undo(edit @work) }
+  settle()
 }
 
 pub fn redo() {
@@ -90,6 +93,7 @@ fn tidy_up() {
   // The crate may no longer have the tile that was being held.
   hand.put_back()
   hints.dismiss()
+  checking.dismiss()
   pouring.mop_up()
 }
 

@@ -4,6 +4,7 @@ import icons { Icon }
 import ../picture/brush { fresh_pen }
 import ../picture/scene
 import ../rules/tile { Tile, tallest_stack }
+import ../state/checking
 import ../state/game
 import ../state/hand
 import ../state/hints
@@ -107,9 +108,17 @@ pub view DyeControls() {
   </section>
 }
 
+pub view HelpControls() {
+  <div class="asking">
+    <button class="ghost" on.click={hints.ask()}><Icon name={icons.lightbulb}/>"Hint"</button>
+    <button class="ghost" disabled={not checking.can_ask} on.click={checking.ask()}>
+      <Icon name={icons.search_check}/>"Check my work"
+    </button>
+  </div>
+}
+
 pub view HistoryControls() {
   <div class="history">
-    <button class="ghost" on.click={hints.ask()}><Icon name={icons.lightbulb}/>"Hint"</button>
     <button class="ghost" disabled={not game.history.can_undo()} on.click={game.undo()}>
       <Icon name={icons.undo_2}/>"Undo"
     </button>

@@ -1,6 +1,7 @@
 // The shortcuts, and the keys that move around the floor.
 import widgets/shortcuts { Command }
 import ../rules/trickle { Place }
+import ../state/checking
 import ../state/game
 import ../state/hand
 import ../state/hints
@@ -16,6 +17,7 @@ pub type Shortcut =
   | jug
   | flood
   | hint
+  | check
   | undo
   | redo
   | help
@@ -30,6 +32,7 @@ pub live commands: List<Command<Shortcut>> = [
   Command { id: :jug, label: "Pour dye", keys: "d" },
   Command { id: :flood, label: "Flood the floor", keys: "f" },
   Command { id: :hint, label: "Hint", keys: "h" },
+  Command { id: :check, label: "Check my work", keys: "c" },
   Command { id: :undo, label: "Undo", keys: "mod+z" },
   Command { id: :redo, label: "Redo", keys: "mod+shift+z" },
   Command { id: :help, label: "How to play", keys: "?" },
@@ -60,6 +63,11 @@ pub fn press(event: KeyEvent) {
     :hint => {
       hints.ask()
       Window.focus("floor")
+    }
+    // From the floor, Tab goes straight to the report's button.
+    :check => if checking.can_ask {
+      Window.focus("floor")
+      checking.ask()
     }
     :undo => game.undo()
     :redo => game.redo()

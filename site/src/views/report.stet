@@ -3,6 +3,7 @@ import ../rules/fitting { Advice, advise, is_stuck }
 import ../rules/grid { Cell }
 import ../rules/puddles { Puddle }
 import ../rules/tile { Pose }
+import ../state/checking { Finding }
 import ../state/game
 import ../state/hand
 import ../state/hints
@@ -10,7 +11,7 @@ import ../state/pouring
 import ../state/progress
 
 pub view Report() {
-  <div class="report" role="status" tabindex="-1">
+  <div id="report" class="report" role="status" tabindex="-1">
     if hand.offer is some((cell, pose)) {
       <Fit cell={cell} pose={pose}/>
     } else if hand.held is not none {
@@ -19,6 +20,8 @@ pub view Report() {
       <Doubts/>
     } else if pouring.dye is not none or pouring.holds_jug {
       <Findings/>
+    } else if checking.finding is some(finding) {
+      <Checked finding={finding}/>
     } else if game.work.floor.is_covered() {
       <p>
         <strong>"Not a step anywhere."</strong>
@@ -43,6 +46,25 @@ view Doubts() {
   <button on.click={game.lift(hints.doubted)}>
     "Lift {hints.doubted.size.with_noun("tile", "tiles")}"
   </button>
+}
+
+view Checked(finding: Finding) {
+  match finding {
+    :finishable => <p><strong class="passed">"This can still be finished."</strong></p>
+    :too_early => <p><strong>"Too early to tell."</strong></p>
+    :lost(way_back) => {
+      <p>
+        <strong class="failed">"This can't be finished."</strong>
+        if way_back == :looking { " Looking for a way back…" }
+        if way_back == :no_way { " Lift some tiles, or ask for a hint." }
+      </p>
+      if way_back is :moves(moves) {
+        <button on.click={game.undo(moves: moves)}>
+          "Go back {moves.with_noun("move", "moves")}"
+        </button>
+      }
+    }
+  }
 }
 
 view Findings() {

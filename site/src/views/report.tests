@@ -1,5 +1,5 @@
-import test_tabs { BoundingBox, BrowserTab, css, wait }
-import ../player { flood_floor, floor, hold, open_saved, report, stock }
+import test_tabs { BoundingBox, BrowserTab, css, open_tab, role, wait }
+import ../player { flood_floor, floor, hold, lay_at, open_saved, report, stock }
 import ../rules/jobs
 
 with test_tabs
@@ -51,6 +51,11 @@ test "on a phone, a finished floor can be flooded without scrolling" {
   expect report(tab) == "Flooding the floor…"
 }
 
+const sizes = [
+  (320, 568), (360, 640), (360, 800), (390, 800), (430, 932),
+  (568, 320), (667, 375), (780, 360), (800, 360), (844, 390), (932, 430),
+]
+
 fn is_inside(inner: BoundingBox, outer: BoundingBox) -> Bool {
   outer.x <= inner.x
     and outer.y < inner.y
@@ -86,10 +91,6 @@ test "the longest reports show whole on a phone, either way up, and don't move t
     ("cloakroom", " 2 2 0\n1 0 1 1\n 2 2 0", "another try."),
   )
 
-  sizes = [
-    (320, 568), (360, 640), (360, 800), (390, 800), (430, 932),
-    (568, 320), (667, 375), (780, 360), (800, 360), (844, 390), (932, 430),
-  ]
   tab = open_saved(job_id, laid)
   var floors = List<BoundingBox>()
   for (width, height) in sizes {
@@ -105,5 +106,18 @@ test "the longest reports show whole on a phone, either way up, and don't move t
     tab.resize(width, height)
     expect_whole_report(tab, width, height)
     expect tab.bounding_box(floor()) == floors[i]
+  }
+}
+
+test "the check's report shows whole on a phone, though its button is far down the page" {
+  set_time_limit(5m)
+  tab = open_tab("/")
+  tab.click(role(:tab, "The locker room"))
+  lay_at(tab, 2, 4, [1, 0, 2])
+  for (width, height) in sizes {
+    tab.resize(width, height)
+    tab.click("Check my work")
+    expect tab.is_visible("Go back 1 move")
+    expect_whole_report(tab, width, height)
   }
 }

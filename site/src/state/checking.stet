@@ -1,0 +1,52 @@
+// Check my work, and what it has said about the floor as it is now.
+import ../rules/finishing { check }
+import ./game
+import ./hand
+import ./hints
+import ./pouring
+
+pub type Finding = finishable | lost(WayBack) | too_early
+pub type WayBack = looking | no_way | moves(Int)
+
+pub var finding: Finding? = none
+
+// A complete floor is for the flood to judge.
+pub live can_ask = not game.floor.is_covered()
+
+pub action ask() {
+  restart if running
+
+  if not @can_ask { return }
+  hand.put_back()
+  hints.dismiss()
+  pouring.mop_up()
+  @finding = match check(game.puzzle, game.work) {
+    :finishable(_) => :finishable
+    :lost => :lost(:looking)
+    :too_early => :too_early
+  }
+
+  // On a phone, the button is a long way below the report.
+  Window.scroll_into_view("report")
+  if @finding == :lost(:looking) { @finding = :lost(await look_back()) }
+}
+
+fn look_back() -> WayBack {
+  var history = copy game.history, earlier = copy game.work, moves = 0
+  while history.undo(edit earlier) {
+    moves += 1
+    match check(game.puzzle, earlier) {
+      :finishable(_) => return :moves(moves)
+      :lost => {}
+      // That was a long search, and a run of them mustn't freeze the page.
+      :too_early => _ = await Window.next_frame()
+    }
+  }
+
+  :no_way
+}
+
+pub fn dismiss() {
+  ask.stop()
+  @finding = none
+}
