@@ -9,6 +9,7 @@
   --dye: #7dff4f;
   --lip: #ff7a45;
   --spacer: #f1ae27;
+  --star: #ffd75e;
   --radius: 10px;
   --font-heading: "Iowan Old Style", Palatino, Georgia, serif;
 }
@@ -58,6 +59,9 @@ button:not(.primary, .ghost, .plain, .danger, [role="tab"]) {
   &.passed { background: #24502c; color: var(--dye) }
   [aria-selected="true"] & { background: #f4efe4; color: var(--night) }
   [aria-selected="true"] &.passed { background: var(--dye) }
+  &.starred { background: #54451a; color: var(--star) }
+  &.starred svg { fill: currentColor }
+  [aria-selected="true"] &.starred { background: var(--star) }
 }
 
 .site {
@@ -211,7 +215,17 @@ button:not(.primary, .ghost, .plain, .danger, [role="tab"]) {
 }
 
 .history { display: flex; justify-content: space-between }
-.asking { display: flex; align-items: center }
+
+.asking {
+  display: flex;
+  align-items: center;
+
+  button { flex: none }
+  p { display: flex; align-items: center; gap: 0.3rem; max-width: 7.5rem; margin: 0 0 0 auto; color: #b4c2d6; font-size: 0.75rem; line-height: 1.15 }
+  p svg { flex: none }
+  .starred svg { color: var(--star); fill: currentColor }
+}
+
 :is(.history, .asking) button { padding-inline: 0.6rem }
 
 /* The help */

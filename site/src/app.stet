@@ -4,6 +4,8 @@ import widgets/tabs
 import widgets/tooltips
 import ./picture/brush { CanvasLettering, Lettering }
 import ./rules/drainage { passes }
+import ./rules/finishing
+import ./rules/foreman { Foreman }
 import ./state/game
 import ./state/hand
 import ./state/pouring
@@ -20,10 +22,16 @@ import ./views/stage { Stage }
 
 with Lettering = CanvasLettering {}
 
-// A pass is only saved for the job that's open, and while its floor passes.
+// A pass is only saved for the job and the crate that are open, and while their floor passes.
 claim before progress.save(news) {
-  if news is :passed(job_id) { job_id == game.job.id and passes(game.floor) }
+  if news is :passed(crate) {
+    crate.job_id == game.job.id and crate.number == game.crate_number and passes(game.floor)
+  }
 }
+
+// No hint is given, and no floor is checked, until that has been saved as help.
+claim before Foreman.hint(_, _, _) { progress.save_help called }
+claim before finishing.check(_, _) { progress.save_help called }
 
 claim never uses Storage.set except [progress.save, sound.toggle, hand.set_matches_spacers]
 

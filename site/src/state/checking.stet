@@ -4,6 +4,7 @@ import ./game
 import ./hand
 import ./hints
 import ./pouring
+import ./progress
 
 pub type Finding = finishable | lost(WayBack) | too_early
 pub type WayBack = looking | no_way | moves(Int)
@@ -17,6 +18,7 @@ pub action ask() {
   restart if running
 
   if not @can_ask { return }
+  progress.save_help(game.puzzle)
   hand.put_back()
   hints.dismiss()
   pouring.mop_up()

@@ -3,11 +3,6 @@ import ../player {
   click_at, flood_floor, hold, lay_at, lay_by_hints, middle_of, open_floor, open_saved, report,
   saved_work, stock,
 }
-import ../rules/grid { Cell }
-import ../rules/jobs
-import ../rules/puzzle { Puzzle }
-import ../rules/tile { Pose }
-import ../rules/work { Work }
 import ./progress { SavedFloor }
 
 with test_tabs
@@ -75,7 +70,9 @@ test "on a phone, one tile loses the locker room, and hints finish it from anoth
   expect checked(tab) == [can] and stock(tab)[0] == "34 tiles left"
   lay_by_hints(tab)
   flood_floor(tab)
-  expect report(tab).starts_with("Every drop found the drain.")
+  expect report(tab) == "Every drop found the drain. This floor passes."
+  expect tab.is_visible(role(:tab, "The locker room, passed"))
+    and tab.count(css(".job.starred")) == 0
 }
 
 test "the check puts away the tile and the dye, lays nothing, and lasts until the next move" {

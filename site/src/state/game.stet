@@ -20,6 +20,7 @@ pub var history = History<Work>.new(max_steps: 200)
 var seen = progress.saved_floor(@puzzle.job)
 
 pub live job = @puzzle.job
+pub live crate_number = @puzzle.crate_number
 pub live floor = @work.floor
 pub live guides = @puzzle.guides_on(@work.floor)
 pub live crossed = fitting.crossed_gaps(@work)

@@ -5,6 +5,7 @@ import ../rules/grid { Cell }
 import ./game
 import ./hand
 import ./pouring
+import ./progress
 
 var foreman = Foreman()
 
@@ -12,6 +13,7 @@ var foreman = Foreman()
 pub var doubted: List<Cell> = []
 
 pub fn ask() {
+  progress.save_help(game.puzzle)
   match @foreman.checked_hint(game.puzzle, game.work) {
     :lift(cells) => {
       pouring.mop_up()

@@ -121,7 +121,7 @@ fn advance(seconds: F64) {
 fn give_verdict() {
   @stage = :over
   if drainage.passes(game.floor) {
-    progress.save_pass(game.job)
+    progress.save_pass(game.puzzle)
     sound.chime()
   } else if game.floor.is_covered() {
     mend = mending.find(game.work, @wet_cells, game.guides)

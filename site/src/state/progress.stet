@@ -8,13 +8,23 @@ import ../rules/puzzle { Puzzle }
 import ../rules/tile { Pose }
 import ../rules/work { Work }
 
+// `helped` is none in what was saved before there were stars.
 pub data Progress {
   open_job: Text = "",
   passed: List<Text> = [],
   floors: Map<Text, SavedFloor> = Map(),
+  starred: List<Text> = [],
+  helped: List<CrateId>? = none,
 }
 
 Progress is Json
+
+pub data CrateId { job_id: Text, number: u32 }
+CrateId is Json
+
+pub fn CrateId.of(puzzle: Puzzle) -> CrateId {
+  CrateId { job_id: puzzle.job.id, number: puzzle.crate_number }
+}
 
 pub data SavedFloor { crate_number: u32 = 0, tiles: List<SavedTile> }
 SavedFloor is Json
@@ -26,12 +36,39 @@ SavedTile is Json
 type News =
   | opened(job_id: Text)
   | laid(job_id: Text, seen: SavedFloor?, floor: SavedFloor)
-  | passed(job_id: Text)
+  | helped(CrateId)
+  | passed(CrateId)
+
+fn Progress.has_helped(self, crate: CrateId) -> Bool {
+  match @helped {
+    some(crates) => crates.has(crate)
+    // Nobody knows how those older floors were laid, so they count as helped.
+    none => @floors.get(crate.job_id)?.crate_number == crate.number
+  }
+}
+
+fn Progress.helped_crates(self) -> List<CrateId> {
+  claim every crate: CrateId { result.has(crate) == @has_helped(crate) }
+
+  @helped else @floors.map((job_id, floor) => CrateId { job_id, number: floor.crate_number })
+}
 
 fn Progress.note(edit self, news: News) {
   // Only a pass ticks a job off, and nothing takes a tick away.
   claim every id: Text {
-    @passed.has(id) == ((old @passed).has(id) or news == :passed(id))
+    @passed.has(id) == ((old @passed).has(id) or (news is :passed(crate) and crate.job_id == id))
+  }
+
+  // Only a pass on a crate that has had no help earns a star, and nothing takes a star away.
+  claim every id: Text {
+    @starred.has(id)
+      == ((old @starred).has(id)
+        or (news is :passed(crate) and crate.job_id == id and not (old self).has_helped(crate)))
+  }
+
+  // Help stays with its crate whatever else is saved, and never spreads to another.
+  claim every crate: CrateId {
+    @has_helped(crate) == ((old self).has_helped(crate) or news == :helped(crate))
   }
 
   // A saved floor is only replaced by a tab that has seen it, and such a tab is never refused.
@@ -43,13 +80,21 @@ fn Progress.note(edit self, news: News) {
     if not (old @floors).has(id) or (old @floors).get(id) == seen { @floors.get(id) == floor }
   }
 
+  var helped = @helped_crates()
   match news {
     :opened(id) => @open_job = id
     :laid(id, seen, floor) => if not @floors.has(id) or @floors.get(id) == seen {
       @floors[id] = floor
     }
-    :passed(id) => if not @passed.has(id) { @passed.push(id) }
+    :helped(crate) => if not helped.has(crate) { helped.push(crate) }
+    :passed(crate) => {
+      id = crate.job_id
+      if not @passed.has(id) { @passed.push(id) }
+      if not @starred.has(id) and not helped.has(crate) { @starred.push(id) }
+    }
   }
+
+  @helped = helped
 }
 
 live saved = storage.slot("progress", Progress {})
@@ -65,7 +110,21 @@ pub fn save_open_job(job: Job) { save(:opened(job.id)) }
 
 pub fn has_passed(job: Job) -> Bool { @saved.value.passed.has(job.id) }
 
-pub fn save_pass(job: Job) { save(:passed(job.id)) }
+pub fn has_star(job: Job) -> Bool { @saved.value.starred.has(job.id) }
+
+pub fn save_pass(puzzle: Puzzle) { save(:passed(CrateId.of(puzzle))) }
+
+pub fn is_helped(puzzle: Puzzle) -> Bool { @saved.value.has_helped(CrateId.of(puzzle)) }
+
+pub fn save_help(puzzle: Puzzle) { save(:helped(CrateId.of(puzzle))) }
+
+// The number of a new crate for this job, which has never had help.
+pub fn new_crate_number(job: Job) -> u32 {
+  loop {
+    number = u32(1 + Random.below(1_000_000))
+    if not @saved.value.has_helped(CrateId { job_id: job.id, number }) { return number }
+  }
+}
 
 // The first job after this one that hasn't been passed, going round to the start if need be.
 pub fn next_job(after: Job) -> Job? {

@@ -26,7 +26,8 @@ test "a pass is ticked off for good, and leads on to the next job" {
   tab.click("Next job")
   tab.reload()
   expect tab.texts(css("h2")) == ["The cloakroom"]
-  expect tab.is_visible(role(:tab, "The last three, passed")) and tab.count(css(".job.passed")) == 1
+  expect tab.is_visible(role(:tab, "The last three, passed without help"))
+    and tab.count(css(".job.passed")) == 1
 }
 
 test "two tabs can work on different jobs at once" {

@@ -9,6 +9,7 @@ import ../state/game
 import ../state/hand
 import ../state/hints
 import ../state/pouring
+import ../state/progress
 import ./pointer
 
 pub view CrateOfTiles() {
@@ -114,6 +115,11 @@ pub view HelpControls() {
     <button class="ghost" disabled={not checking.can_ask} on.click={checking.ask()}>
       <Icon name={icons.search_check}/>"Check my work"
     </button>
+    if progress.is_helped(game.puzzle) {
+      <p id="star"><Icon name={icons.star_off}/>"This crate can't earn a star"</p>
+    } else {
+      <p id="star" class="starred"><Icon name={icons.star}/>"This crate can still earn a star"</p>
+    }
   </div>
 }
 

@@ -2,6 +2,7 @@
 import icons { Icon }
 import widgets/dialog
 import ../state/game
+import ../state/progress
 
 pub view Brief() {
   <header class="brief">
@@ -9,7 +10,7 @@ pub view Brief() {
     if game.puzzle.crate_number != 0 {
       <button class="ghost small" on.click={swap_crate(0)}>"First crate"</button>
     }
-    <button class="ghost small" on.click={swap_crate(u32(1 + Random.below(1_000_000)))}>
+    <button class="ghost small" on.click={swap_crate(progress.new_crate_number(game.job))}>
       <Icon name={icons.package_open}/>"New crate"
     </button>
     <p>{game.puzzle.brief()}</p>

@@ -1,4 +1,4 @@
-// The row of jobs, with a tick on each that has passed.
+// The row of jobs, with a tick or a star on each that has passed.
 import icons { Icon }
 import widgets/tabs
 import ../rules/jobs
@@ -14,16 +14,25 @@ pub view JobTabs() {
     on.select={game.open(value)}
   >
     view label(job) {
-      has_passed = progress.has_passed(job)
-      <span class="job" class.passed={has_passed} data-tip={job.title} aria-hidden="true">
-        if has_passed {
+      (has_passed, has_star) = (progress.has_passed(job), progress.has_star(job))
+      <span
+        class="job"
+        class.passed={has_passed}
+        class.starred={has_star}
+        data-tip={job.title}
+        aria-hidden="true"
+      >
+        if has_star {
+          <Icon name={icons.star}/>
+        } else if has_passed {
           <Icon name={icons.check}/>
         } else {
           "{(jobs.all.find(job) else never) + 1}"
         }
       </span>
       <span class="sr-only">
-        if has_passed { "{job.title}, passed" } else { {job.title} }
+        {job.title}
+        if has_star { ", passed without help" } else if has_passed { ", passed" }
       </span>
     }
   </tabs.Tabs>

@@ -92,12 +92,14 @@ view Findings() {
 
 view Pass() {
   next_job = progress.next_job(game.job)
+  is_starred = progress.has_star(game.job) and not progress.is_helped(game.puzzle)
 
   <p>
     <strong class="passed">"Every drop found the drain. "</strong>
+    if is_starred { "A pass without help earns a star. " }
     if next_job is none {
       "That's every job done! There's always a new crate."
-    } else {
+    } else if not is_starred {
       "This floor passes."
     }
   </p>

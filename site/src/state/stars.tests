@@ -1,0 +1,159 @@
+// Which passes earn a star.
+import json
+import test_tabs { BrowserTab, css, open_blank_tab, open_tab, role, wait }
+import ../player {
+  flood_floor, hold, lay_at, lay_the_last_three, place_of, report, saved_work, stock,
+}
+import ../rules/jobs
+import ../rules/sketch
+import ./progress { CrateId, Progress, SavedFloor }
+
+with test_tabs
+
+const for_a_star = "Every drop found the drain. A pass without help earns a star."
+const for_a_tick = "Every drop found the drain. This floor passes."
+
+fn can_earn_star(tab: BrowserTab) -> Bool {
+  [status] = tab.texts(css("#star")) else never
+  expect status is "This crate can still earn a star" | "This crate can't earn a star"
+  status.contains("still")
+}
+
+// How the open job's tab is read out, which has to go with how it's drawn.
+fn award(tab: BrowserTab) -> Text {
+  name = tab.name_of(css("[role=tab][aria-selected=true]"))
+  expect tab.count(css("[aria-selected=true] .starred")) == Int(name.ends_with("without help"))
+  name.cut_text(", ").1 else "none"
+}
+
+fn finish_by_hand(tab: BrowserTab) {
+  work = saved_work(tab)
+  for gap in work.floor.gaps() {
+    (row, place) = place_of(work.floor, gap)
+    lay_at(tab, row, place, work.crate.plan.tiles[gap].heights())
+  }
+}
+
+fn open_stored(progress_text: Str) -> BrowserTab {
+  tab = open_blank_tab()
+  tab.store(:local, "progress", progress_text)
+  tab.visit("/")
+  tab
+}
+
+test "counted spacers and dye are free, and a star outlasts a second pass with help" {
+  set_time_limit(3m)
+  tab = open_tab("/")
+  flood_floor(tab)
+  tab.click("Count the spacers for me")
+  for key in "n enter n n enter n enter".words() { tab.press(key) }
+
+  // The check is disabled by now, so its key is no help.
+  tab.press("c")
+  expect can_earn_star(tab) and award(tab) == "none"
+  flood_floor(tab)
+  expect report(tab) == for_a_star and award(tab) == "passed without help"
+  tab.click("Start over")
+  for _ in 0..3 {
+    for button in ["Hint", "Lay it"] { tab.click(button) }
+  }
+
+  flood_floor(tab)
+  expect report(tab) == for_a_tick
+  tab.reload()
+  expect award(tab) == "passed without help"
+}
+
+test "one hint stays with the first crate through a reload and a swap, and a new crate is clean" {
+  set_time_limit(5m)
+  tab = open_tab("/")
+  tab.click("Hint")
+  tab.reload()
+  tab.click("New crate")
+  expect can_earn_star(tab)
+  tab.click("First crate")
+  expect not can_earn_star(tab)
+  lay_the_last_three(tab)
+  flood_floor(tab)
+  expect report(tab) == for_a_tick and award(tab) == "passed"
+  for button in ["New crate", "Swap"] { tab.click(button) }
+  finish_by_hand(tab)
+  flood_floor(tab)
+  expect report(tab) == for_a_star and award(tab) == "passed without help"
+}
+
+test "either kind of help, by button or by key, outlasts Undo and Start over, in its own job only" {
+  set_time_limit(3m)
+  tab = open_tab("/")
+  lay_at(tab, 4, 2, [3, 3, 4])
+  help = each("Hint", "Check my work", "h", "c")
+  if help.size == 1 { tab.press(help) } else { tab.click(help) }
+  for button in ["Undo", "Redo", "Start over"] {
+    tab.click(button)
+    expect not can_earn_star(tab)
+  }
+
+  tab.click(role(:tab, "The ring"))
+  expect can_earn_star(tab)
+}
+
+test "a check in one tab costs the star in another" {
+  set_time_limit(3m)
+  (asking, laying) = (open_tab("/"), open_tab("/"))
+  for tab in [asking, laying] { tab.click(role(:tab, "The cloakroom")) }
+  asking.click("Check my work")
+  expect not can_earn_star(laying)
+  finish_by_hand(laying)
+  flood_floor(laying)
+  expect report(laying) == for_a_tick and award(laying) == "passed" and award(asking) == "passed"
+}
+
+test "help counts if it comes during the flood, even from a tab that this one hasn't heard" {
+  set_time_limit(3m)
+  tab = open_tab("/")
+  lay_the_last_three(tab)
+  tab.set_frame_rate(4)
+  tab.click("Flood the floor")
+  if each(false, true) {
+    tab.click("Hint")
+  } else {
+    var saved = json.decode<Progress>(tab.stored(:local, "progress") else never)
+    saved.helped = [CrateId { job_id: "last_three", number: 0 }]
+    tab.store(:local, "progress", json.encode(saved), is_heard: false)
+  }
+
+  wait(8s)
+  expect report(tab) == for_a_tick and award(tab) == "passed"
+}
+
+test "help that couldn't be saved still counts, and is saved with the next move" {
+  tab = open_tab("/")
+  tab.set_storage_full(true)
+  tab.click("Check my work")
+  expect not can_earn_star(tab)
+  tab.set_storage_full(false)
+  lay_at(tab, 4, 2, [3, 3, 4])
+  tab.reload()
+  expect not can_earn_star(tab)
+}
+
+test "floors and ticks from before there were stars are kept, and those floors count as helped" {
+  set_time_limit(3m)
+  laid = json.encode(SavedFloor(sketch.read(jobs.all[1].plan), 0))
+  floors = `{"cloakroom":` + laid + `,"ring":{"crate_number":7,"tiles":[]}}`
+  tab = open_stored(`{"open_job":"cloakroom","passed":["ring"],"floors":` + floors + "}")
+  expect stock(tab)[0] == "0 tiles left" and not can_earn_star(tab)
+  flood_floor(tab)
+  expect report(tab) == for_a_tick and award(tab) == "passed"
+  for button in ["New crate", "Swap", "First crate"] { tab.click(button) }
+  expect not can_earn_star(tab)
+  tab.click(role(:tab, "The ring, passed"))
+  expect not can_earn_star(tab)
+  for button in ["First crate", "Swap"] { tab.click(button) }
+  expect can_earn_star(tab)
+  tab.click(role(:tab, "The last three"))
+  hold(tab, "0-0-1", spacers: 3)
+  tab.click("Lay it")
+  tab.reload()
+  expect can_earn_star(tab)
+}
