@@ -157,3 +157,15 @@ test "floors and ticks from before there were stars are kept, and those floors c
   tab.reload()
   expect can_earn_star(tab)
 }
+
+test "How to play explains chalk marks, the check and stars" {
+  tab = open_tab("/")
+  tab.click("How to play")
+  for words in [
+    "gap where no tile can go",
+    "can still be finished",
+    "a star in place of its tick",
+  ] {
+    expect tab.has_text(css(".help"), words)
+  }
+}

@@ -47,6 +47,18 @@ view Rules() {
       <strong>"Dots. "</strong>
       "If laying the wet, striped tiles again can't mend a finished floor, the flood also puts dots on dry tiles that need to come up. Lift both kinds, and what's left can be built into a floor that passes."
     </p>
+    <p>
+      <strong>"Chalk marks. "</strong>
+      "A cross marks a gap where no tile can go, with the spacers that are left. With an empty hand, point at a gap, tap it or move to it by keys, and the tiles that can't go there are dimmed. Pick a tile, and each gap where it can go is outlined."
+    </p>
+    <p>
+      <strong>"Check my work. "</strong>
+      "It says whether the floor can still be finished without lifting a tile, and gives nothing else away. If it can't be, you can go back to the latest floor that could, if Undo reaches one. On a large floor with its tape lifted, it may be too early to tell."
+    </p>
+    <p>
+      <strong>"Stars. "</strong>
+      "Pass without using Hint or Check my work on that crate, and the job gets a star in place of its tick, for good. Help stays with a crate even if you start over, and each new crate starts clean. Chalk marks, dye, the flood's marks and counted spacers are free."
+    </p>
     <p class="muted">
       "Click or drag to lay a tile, or to lift one. A right click turns it, and the wheel raises it. "
       "On the floor, the arrow keys move, and Enter lays, lifts or pours."
