@@ -61,7 +61,7 @@ button:not(.primary, .ghost, .plain, .danger, [role="tab"]) {
   [aria-selected="true"] &.passed { background: var(--dye) }
   &.starred { background: #54451a; color: var(--star) }
   &.starred svg { fill: currentColor }
-  [aria-selected="true"] &.starred { background: var(--star) }
+  [aria-selected="true"] &.starred { background: var(--star); color: var(--night) }
 }
 
 .site {
@@ -221,7 +221,7 @@ button:not(.primary, .ghost, .plain, .danger, [role="tab"]) {
   align-items: center;
 
   button { flex: none }
-  p { display: flex; align-items: center; gap: 0.3rem; max-width: 7.5rem; margin: 0 0 0 auto; color: #b4c2d6; font-size: 0.75rem; line-height: 1.15 }
+  p { display: flex; align-items: center; gap: 0.3rem; max-width: 7.5rem; margin: 0 0 0 auto; color: #b4c2d6; font-size: 0.75rem; line-height: 1.15; text-align: end }
   p svg { flex: none }
   .starred svg { color: var(--star); fill: currentColor }
 }

@@ -116,9 +116,9 @@ pub view HelpControls() {
       <Icon name={icons.search_check}/>"Check my work"
     </button>
     if progress.is_helped(game.puzzle) {
-      <p id="star"><Icon name={icons.star_off}/>"This crate can't earn a star"</p>
+      <p id="star">"This crate can't earn a star"<Icon name={icons.star_off}/></p>
     } else {
-      <p id="star" class="starred"><Icon name={icons.star}/>"This crate can still earn a star"</p>
+      <p id="star" class="starred">"This crate can still earn a star"<Icon name={icons.star}/></p>
     }
   </div>
 }

@@ -1,6 +1,8 @@
-import test_tabs { BoundingBox, BrowserTab, css, open_tab, role, wait }
-import ../player { flood_floor, floor, hold, lay_at, open_saved, report, stock }
+import json
+import test_tabs { BoundingBox, BrowserTab, css, open_blank_tab, open_tab, role, wait }
+import ../player { flood_floor, floor, hold, lay_at, lay_the_last_three, open_saved, report, stock }
 import ../rules/jobs
+import ../state/progress { Progress }
 
 with test_tabs
 
@@ -64,10 +66,14 @@ fn is_inside(inner: BoundingBox, outer: BoundingBox) -> Bool {
 }
 
 // Text that had to be scrolled would fill the report from its top to its bottom.
-fn expect_whole_report(tab: BrowserTab, width: Int, height: Int) {
-  [box, text, button] =
-    [".report", ".report p", ".report button"].map(part => tab.bounding_box(css(part))) else never
-  expect is_inside(text, box) and is_inside(button, box) and not text.overlaps(button)
+fn expect_whole_report(tab: BrowserTab, width: Int, height: Int, has_button: Bool = true) {
+  (box, text) = (tab.bounding_box(css(".report")), tab.bounding_box(css(".report p")))
+  expect is_inside(text, box)
+  if has_button {
+    button = tab.bounding_box(css(".report button"))
+    expect is_inside(button, box) and not text.overlaps(button)
+  }
+
   expect is_inside(box, BoundingBox { x: 0.0, y: 0.0, width: F64(width), height: F64(height) })
 }
 
@@ -119,5 +125,20 @@ test "the check's report shows whole on a phone, though its button is far down t
     tab.click("Check my work")
     expect tab.is_visible("Go back 1 move")
     expect_whole_report(tab, width, height)
+  }
+}
+
+test "a star's report shows whole on a phone, with or without a next job" {
+  set_time_limit(5m)
+  others = jobs.all.map(job => job.id)[1..each(1, 8)]
+  tab = open_blank_tab()
+  tab.store(:local, "progress", json.encode(Progress { passed: others.list() }))
+  tab.visit("/")
+  lay_the_last_three(tab)
+  flood_floor(tab)
+  expect report(tab).contains("earns a star") and tab.is_visible("Next job") == others.is_empty()
+  for (width, height) in sizes {
+    tab.resize(width, height)
+    expect_whole_report(tab, width, height, has_button: others.is_empty())
   }
 }
