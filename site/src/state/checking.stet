@@ -6,6 +6,8 @@ import ./hints
 import ./pouring
 import ./progress
 
+const longest_freeze = 50ms
+
 pub type Finding = finishable | lost(WayBack) | too_early
 pub type WayBack = looking | no_way | moves(Int)
 
@@ -35,13 +37,16 @@ pub action ask() {
 
 fn look_back() -> WayBack {
   var history = copy game.history, earlier = copy game.work, moves = 0
+  var busy_since = Clock.monotonic()
   while history.undo(edit earlier) {
     moves += 1
-    match check(game.puzzle, earlier) {
-      :finishable(_) => return :moves(moves)
-      :lost => {}
-      // That was a long search, and a run of them mustn't freeze the page.
-      :too_early => _ = await Window.next_frame()
+    answer = check(game.puzzle, earlier)
+    if answer is :finishable(_) { return :moves(moves) }
+
+    // A long search, or a run of short ones, mustn't keep the answer off the screen.
+    if answer == :too_early or Clock.monotonic() - busy_since > longest_freeze {
+      _ = await Window.next_frame()
+      busy_since = Clock.monotonic()
     }
   }
 

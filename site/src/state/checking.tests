@@ -1,7 +1,7 @@
 import test_tabs { BrowserTab, css, open_tab, role, wait }
 import ../player {
-  click_at, flood_floor, hold, lay_at, lay_by_hints, middle_of, open_floor, open_saved, report,
-  saved_work, stock,
+  click_at, flood_floor, floor, hold, lay_at, lay_by_hints, middle_of, open_floor, open_saved,
+  report, saved_work, stock,
 }
 import ./progress { SavedFloor }
 
@@ -130,4 +130,18 @@ test "with no tape it can be too early to tell, and the way back passes over suc
   if is_interrupted { tab.click("Undo") }
   wait(3s)
   expect tab.texts(css(".report button")) == if is_interrupted { [] } else { ["Go back 12 moves"] }
+}
+
+test "the way back goes as far as Undo does, and no further" {
+  set_time_limit(3m)
+  tab = open_tab("/")
+  lay_at(tab, 4, 3, [1, 2, 3])
+  click_at(tab, middle_of(tab, 1, 1))
+  tab.focus(floor())
+
+  // Each press lays that second tile again, or lifts it.
+  for _ in 0..198 { tab.press("enter") }
+  expect checked(tab) == [cannot, "Go back 200 moves"]
+  click_at(tab, middle_of(tab, 1, 5))
+  expect checked(tab) == [no_way_back]
 }
