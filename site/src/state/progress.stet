@@ -53,6 +53,15 @@ fn Progress.helped_crates(self) -> List<CrateId> {
   @helped else @floors.map((job_id, floor) => CrateId { job_id, number: floor.crate_number })
 }
 
+// The first crate from this number on that has had no help.
+fn Progress.next_unhelped(self, job_id: Str, from: u32) -> u32 {
+  claim result >= from and not @has_helped(CrateId { job_id, number: result })
+
+  var number = from
+  while @has_helped(CrateId { job_id, number }) { number += 1 }
+  number
+}
+
 fn Progress.note(edit self, news: News) {
   // Only a pass ticks a job off, and nothing takes a tick away.
   claim every id: Text {
@@ -118,12 +127,8 @@ pub fn is_helped(puzzle: Puzzle) -> Bool { @saved.value.has_helped(CrateId.of(pu
 
 pub fn save_help(puzzle: Puzzle) { save(:helped(CrateId.of(puzzle))) }
 
-// The number of a new crate for this job, which has never had help.
 pub fn new_crate_number(job: Job) -> u32 {
-  loop {
-    number = u32(1 + Random.below(1_000_000))
-    if not @saved.value.has_helped(CrateId { job_id: job.id, number }) { return number }
-  }
+  @saved.value.next_unhelped(job.id, u32(1 + Random.below(1_000_000)))
 }
 
 // The first job after this one that hasn't been passed, going round to the start if need be.
