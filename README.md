@@ -2,7 +2,7 @@
 
 A puzzle about tiling a shower. Turn wedge-shaped tiles and raise them on spacers until their corners meet without a step, and then pour green dye to see whether the floor drains. Where it doesn't, the page outlines each puddle, marks the lip that holds it, and stripes the wet tiles. If a finished floor needs more than those laid again, the flood also puts dots on the dry tiles that have to come up.
 
-There are eight jobs, and you can order a new crate for any of them. Hints build on the tiles that you've laid. The browser remembers your floors.
+There are eight jobs, and you can order a new crate for any of them. Chalk marks show where a tile can go, Check my work says whether the floor can still be finished, and hints build on the tiles that you've laid. A pass without the check or a hint earns a star. The browser remembers your floors.
 
 It's written in Stet, whose pages are experimental, and it has only been tried in Chromium.
 
@@ -45,7 +45,7 @@ A puddle from the jug, or on an unfinished floor, only has its wet tiles striped
 A tile *can go* in a gap if the crate has one, and some turn of it can be laid there with the spacers that are left. A held tile and its spacers count as in the crate.
 
 - A gap where no tile can go has a chalk cross, and the report counts those gaps.
-- With an empty hand, the gap that's pointed at, tapped or reached by the keys dims the tiles that can't go there, and the read-out names those that can. A tapped gap stays chosen until a tile is picked or moved, or the next tap. A hand that holds the jug isn't empty.
+- With an empty hand, the gap that's pointed at, tapped or reached by the keys dims the tiles that can't go there, and the read-out names those that can. A tapped gap stays chosen until the next tap, or until a tile is picked or moved. A hand that holds the jug isn't empty.
 - With a tile in hand, each gap where it can go is outlined.
 
 ### Check my work
@@ -54,13 +54,15 @@ A floor *can be finished* if it can be built into any floor that passes, from th
 
 - After "This can still be finished", the hints lead to a pass and lift nothing.
 - After "This can't be finished", a button goes back to the latest floor that Undo can reach and that the check finds can be finished, as that many presses of Undo would. If there's none, there's no button.
-- It says "Too early to tell" if its search runs out, which it never does while a job's tape is all in place.
+- **The search has a limit** of 10,000 tries, where a try is a visit to one corner. If it runs out, the check says "Too early to tell". While a job's tape is all in place, there's no limit, so it never says that. It then took at most 849 tries, on 2.3 million floors from 50,000 crates for each of the last four jobs.
+- Each earlier floor gets a search of its own. If those take long, the answer comes first, and the report says that it's looking for a way back until the button is ready.
 
 ### Stars
 
 - A pass earns the job a star, in place of its tick, unless Hint or Check my work has been used on that crate. A star is never taken away.
 - Help stays with the crate for good, in every tab. A new crate is always one that has had no help.
-- A floor that was saved before there were stars counts as helped.
+- A floor that was saved before there were stars counts as helped, and so its crate does.
+- Beside Hint and Check my work, the page says whether this crate can still earn a star.
 
 ### What SPEC.md leaves open
 
@@ -88,7 +90,10 @@ A floor *can be finished* if it can be built into any floor that passes, from th
 - **The flood's verdict is a pass exactly when** the flood is over and the floor passes.
 - **The dotted tiles are enough.** Every tile that's neither wet nor dotted is part of one floor that passes, from the same crate. Someone who lays the rest of that floor, in any order, is never refused, and passes. No dotted tile is wet or taped. That the page hands over the right wet and taped tiles, and lifts just the marked ones, is only tested.
 - **A hint lifts nothing** while every laid tile is part of the floor that the hints are leading to. It gives that floor's tile for a gap, until there are none. That a flood points the hints at the floor behind its marks is only tested.
-- **A pass is only saved** for the job that's open, while its floor passes. That covers every handler and task on the page. No other kind of save adds a pass or takes one away.
+- **A gap is crossed exactly when** the rules would refuse every tile there, at every turn and on every stack. A tile is listed for a gap, and a gap for a tile, exactly when some way of laying it there wouldn't be refused. That the page crosses, dims and outlines by those lists is only tested.
+- **The check says "can't be finished" only if** no floor that passes, from this crate, has all the laid tiles. **It says "can still be finished" only if** it has found such a floor, which is checked on every call. It never says "Too early to tell" while a job's tape is all in place. Whenever it would find a floor, the next hint lifts nothing.
+- **A pass is only saved** for the job and the crate that are open, while their floor passes. That covers every handler and task on the page. No other kind of save adds a pass or takes one away.
+- **A save adds a star exactly when** it's a pass on a crate that has no help saved. No save takes a star away, takes help away, or spreads help to another crate, and that includes the first save after an older version's. The page never works out a hint or a check without saving help first. That it names the right crate then is only tested.
 - **A saved floor is replaced exactly when** a save for its job names it as the floor that the tab was showing. That each tab names the right one, and follows the others, is only tested.
 
 ### Where the proofs stop
@@ -97,12 +102,13 @@ A floor *can be finished* if it can be built into any floor that passes, from th
 - They share with the code the one-line functions that say what a gap is, that give a corner's spot, and that count tiles and spacers. Each cell is proved to be an equilateral triangle whose corners go clockwise, but that the cells fit together is only tested.
 - They say nothing of a call that panics or never ends, or of a room so large that its coordinates overflow.
 - They don't say what the page draws, or which tile and cell a click passes to the rules. So that the stamp follows the verdict is only tested, and so is the line that hands each save to the browser.
-- The proof about saving a pass assumes Stet's experimental model of a page, and leaves out the two functions that save the settings. Saved ticks are believed when they're read back, so editing the browser's storage can add a tick, though not a stamp.
+- The proof about saving a pass assumes Stet's experimental model of a page, and leaves out the two functions that save the settings. Saved ticks, stars and help are believed when they're read back, so editing or clearing the browser's storage can change them, though it can't add a stamp.
+- A tab that's still running a version from before stars drops them when it saves, with the record of help. Every saved floor then counts as helped.
 - A browser has no lock on its storage, so two tabs that save within a few milliseconds can lose one move, and a browser that's killed can lose the last minute.
 
 ## What's checked as it runs
 
-A plan is checked to pass each time that a crate is packed, and so is each floor that the search for hints finds. That the eight jobs, the maker of new crates and that search always get past the check is only tested.
+A plan is checked to pass each time that a crate is packed, and so is each floor that the search for hints, or Check my work, finds. That the eight jobs, the maker of new crates and those searches always get past this is only tested.
 
 The search for dry tiles isn't trusted either. A floor that it finds is laid again by the rules, and is only used if it passes and leaves the tape alone. Otherwise the marks lead back to the plan.
 
@@ -113,9 +119,10 @@ The search for dry tiles isn't trusted either. A floor that it finds is laid aga
 - That the dotted tiles are the fewest that will do. On generated floors, a plain model that tries every way to lay the crate agrees on whether any are needed. It also agrees on how many, where the tape is in place, leaving out the first crates of the last three and the callback, which are too slow for it.
 - That hints still lift nothing if the page is reloaded after the marked tiles are up. The floor that they were leading to isn't saved, so their own search has to find one.
 - Hints. Following them leads from a generated mess to a pass. Their search is limited, so they may lift more tiles than they need to. Which step the advice points out, and saying when a player is stuck.
+- That Check my work decides at all once tape has been lifted, or where there's none. On generated floors it gives the same answer as a plain model. Also which floor "Go back" returns to, and that the hints go on to a pass after "This can still be finished".
 - That a crate's number always means the same crate. Saved floors rely on it, so a test pins one crate for each job.
 - The heights that are written on the floor, on a held tile, in the crate and on a lip. Tests read back their text and where it goes. That the canvas then paints text is only checked on a few pixels.
-- The rest of the page: its counts and messages, the "Passed" stamp, saving from several tabs, asking before a swap, the layout of the crate and the report, the mouse, touch and the keyboard. Tests read pixels back for the glaze, spacers, dye, shores, lips, stripes, dots and tape.
+- The rest of the page: its counts and messages, the "Passed" stamp, saving from several tabs, asking before a swap, the layout of the crate and the report, the mouse, touch and the keyboard. Tests read pixels back for the glaze, spacers, dye, shores, lips, stripes, dots, tape, crosses and outlines.
 
 The sounds haven't been checked by ear.
 
