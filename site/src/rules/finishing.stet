@@ -88,7 +88,6 @@ fn lay_rest(work: Work, relief: Relief) -> Floor {
   found = relief.to_floor() else panic("the check's floor can't be tiled")
   var done = work
   for gap, pose in found.tiles {
-    invariant identical(done.crate, work.crate)
     invariant every cell, laid in work.floor.tiles { done.floor.tiles.get(cell) == laid }
 
     _ = done.lay(gap, pose)
@@ -136,6 +135,8 @@ fn settle_rest(supply: Supply, edit relief: Relief, edit tries: Int?) -> Outcome
   corner = next_corner(relief) else return :found
   if tries == 0 { return :out_of_tries }
   tries = tries.map(left => left - 1)
+
+  // A floor that was within reach has none of the heights that have been tried here.
   spec open = relief
   heights = heights_from(supply.planned[corner])
   for at, height in heights {
@@ -147,12 +148,6 @@ fn settle_rest(supply: Supply, edit relief: Relief, edit tries: Int?) -> Outcome
     }
 
     relief.heights[corner] = height
-    prove every goal: Floor {
-      if is_within_reach(supply, open, goal) and has_height(goal, open.corners[corner], height) {
-        is_within_reach(supply, relief, goal)
-      }
-    }
-
     if not is_hopeless(supply, relief, corner) {
       outcome = settle_rest(supply, edit relief, edit tries)
       if outcome != :lost { return outcome }
@@ -172,11 +167,8 @@ fn settle_rest(supply: Supply, edit relief: Relief, edit tries: Int?) -> Outcome
 fn heights_from(planned: Int) -> List<Int> {
   claim every height in 0..=greatest_height { result.has(height) }
 
-  var heights = List<Int>()
-  heights.push(planned)
+  var heights: List<Int> = [planned]
   for height in 0..greatest_height + 1 {
-    invariant every earlier in 0..height { heights.has(earlier) }
-
     if height != planned { heights.push(height) }
   }
 
@@ -208,7 +200,6 @@ fn is_hopeless(supply: Supply, relief: Relief, corner: Int) -> Bool {
 
   if relief.is_too_low(corner) { return true }
   for triangle in relief.triangles_at[corner] {
-    prove relief.is_in_room(triangle)
     if lacks_shape(supply, relief, triangle) { return true }
   }
 

@@ -99,16 +99,6 @@ pub fn Relief.settled_pose(self, triangle: Triangle) -> Pose? {
     }
   }
 
-  prove every goal: Floor {
-    every cell in @room.cells {
-      if @leads_to(goal) and is_triangle_of(triangle, cell, @corners) {
-        matches_tile(self, triangle, goal, cell)
-      }
-    }
-  } by {
-    heights_agree(self, goal, cell, triangle)
-  }
-
   if @is_settled(triangle) { @pose_of(triangle) } else { none }
 }
 

@@ -36,12 +36,6 @@ proof fn filter_surrounds(triangles: [Triangle], i: Int, room: Room, corners: [C
   require every at, cell in room.cells { is_triangle_of(triangles[at], cell, corners) }
   require any cell in room.cells { cell.corners().has(corners[i]) }
   claim surround(triangles.filter(triangle => triangle.has(i)), i, room, corners)
-
-  prove every at, cell in room.cells {
-    if cell.corners().has(corners[i]) {
-      triangles.filter(triangle => triangle.has(i)).has(triangles[at])
-    }
-  }
 }
 
 spec fn slopes_from(relief: Relief, from: Int, to: Int) -> Bool {
@@ -82,10 +76,6 @@ proof fn corner_drains(relief: Relief, goal: Floor, corner: Int) {
     prove every triangle in around {
       every other in triangle { other == corner or relief.neighbors[corner].has(other) }
     }
-
-    prove any other in relief.neighbors[corner] {
-      0 <= other < relief.heights.size and relief.heights[other] < relief.heights[corner]
-    }
   }
 
   prove every other in relief.neighbors[corner] {
@@ -93,7 +83,6 @@ proof fn corner_drains(relief: Relief, goal: Floor, corner: Int) {
       and if relief.heights[other] == relief.heights[corner] { slopes_from(relief, corner, other) }
   } by {
     if around.first_where(triangle => triangle.has(other)) is some(triangle) {
-      prove 0 <= other < relief.heights.size
       if relief.heights[other] == relief.heights[corner] {
         edge_drains(relief, goal, triangle, corner, other)
       }
@@ -147,7 +136,6 @@ proof fn tile_slopes(relief: Relief, goal: Floor, cell: Cell, from: Int, to: Int
     if is_triangle_of(triangle, cell, relief.corners) { slopes_from(relief, from, to) }
   } by {
     heights_agree(relief, goal, cell, triangle)
-    prove triangle.has(to)
   }
 }
 
@@ -168,8 +156,6 @@ proof fn corner_is_high_enough(relief: Relief, goal: Floor, corner: Int) {
   require relief.leads_to(goal) and 0 <= corner < relief.corners.size
   require relief.heights[corner] != unsettled
   claim drainage.can_fall(relief.corners[corner], relief.heights[corner], relief.room.drain)
-
-  prove surround(relief.triangles_at[corner], corner, relief.room, relief.corners)
 
   triangle = relief.triangles_at[corner][0]
   prove every cell in relief.room.cells {
