@@ -54,7 +54,7 @@ A floor *can be finished* if it can be built into any floor that passes, from th
 
 - After "This can still be finished", the hints lead to a pass and lift nothing.
 - After "This can't be finished", a button goes back to the latest floor that Undo can reach and that the check finds can be finished, as that many presses of Undo would. If there's none, there's no button.
-- **The search has a limit** of 10,000 tries, where a try is a visit to one corner. If it runs out, the check says "Too early to tell". While a job's tape is all in place, there's no limit, so it never says that. It then took at most 849 tries, on 2.3 million floors from 50,000 crates for each of the last four jobs.
+- **The search has a limit** of 10,000 tries, where a try is a visit to one corner. If it runs out, the check says "Too early to tell". While a job's tape is all in place, there's no limit, so it never says that. With one tile laid at random beside the tape, it took at most 849 tries, on 2.3 million floors from 200,000 crates of the last four jobs.
 - Each earlier floor gets a search of its own. If those take long, the answer comes first, and the report says that it's looking for a way back until the button is ready.
 
 ### Stars

@@ -52,6 +52,9 @@ pub fn Puzzle.guides_on(self, floor: Floor) -> List<Cell> {
 
 // Whether the job came with tape, and none of it has been moved.
 pub fn Puzzle.has_all_tape(self, floor: Floor) -> Bool {
+  claim result
+    == (@guides.size > 0 and every cell in @guides { follows_plan(@start.crate, floor, cell) })
+
   not @guides.is_empty() and @guides_on(floor).size == @guides.size
 }
 
