@@ -60,9 +60,19 @@ A floor *can be finished* if it can be built into any floor that passes, from th
 ### Stars
 
 - A pass earns the job a star, in place of its tick, unless Hint or Check my work has been used on that crate. A star is never taken away.
-- Help stays with the crate for good, in every tab. A new crate is always one that has had no help.
+- Help stays with the crate for good, in every tab, and goes with it in a link. A new crate is always one that has had no help.
 - A floor that was saved before there were stars counts as helped, and so its crate does.
 - Beside Hint and Check my work, the page says whether this crate can still earn a star.
+
+### Links
+
+- Copy link copies a link to the open job, its crate and the tiles as they lie, and changes nothing in the game. If the browser won't copy it, the page shows it to be copied by hand.
+- **A link opens exactly the job, crate and floor that it was copied from,** and saves them, whether it loads the page or is pasted into an open tab. A held tile is back in the crate, there's no dye, and Undo starts empty. Other jobs are left alone.
+- **A link never replaces tiles that the player has moved without asking.** It asks if that job's floor isn't as its crate started, and the link's crate or floor differs from it. Saying no changes nothing.
+- A link opens once. It leaves the address as soon as it's read, so a reload or Back doesn't open it again.
+- A link brings no ticks or stars, and a complete floor still has to be flooded.
+- Copying or opening a link isn't help. But only a pass without help earns a star, so a crate that had had help when its link was copied counts as helped wherever the link is opened. A link never takes help away.
+- A link that's cut short or altered gets "That link doesn't work.", and changes nothing. The floor is all after the `#`, so a link that has lost all of that is just the page's address.
 
 ### What SPEC.md leaves open
 
