@@ -80,7 +80,8 @@ button:not(.primary, .ghost, .plain, .danger, [role="tab"]) {
   flex-wrap: wrap;
   align-items: center;
 
-  h2 { flex: 1; margin: 0; font: 700 1.75rem var(--font-heading) }
+  h2 { flex: auto; margin: 0; font: 700 1.75rem var(--font-heading) }
+  .choices { display: flex; flex-wrap: wrap }
   p { width: 100%; margin: 0.2rem 0 0; color: #b4c2d6; font-size: 0.95rem }
 }
 
@@ -228,6 +229,10 @@ button:not(.primary, .ghost, .plain, .danger, [role="tab"]) {
 
 :is(.history, .asking) button { padding-inline: 0.6rem }
 
+/* A toast goes over the game's name, where it hides no control. */
+.toasts { --toasts-inset: 0 auto auto 0; width: max-content; padding: 0.25rem }
+.toast { min-width: 15rem; padding-block: 0.2rem; background: var(--line) }
+
 /* The help */
 
 dialog { background: var(--panel) }
@@ -256,6 +261,8 @@ dialog { background: var(--panel) }
   .site { grid-template-columns: minmax(0, 1fr) 20rem; gap: 0.4rem 0.75rem; padding: 0.4rem 0.75rem 0.75rem }
   .job { width: 1.8rem; height: 1.8rem }
   .brief h2 { font-size: 1.2rem }
+  .brief button { padding-inline: 0.35rem }
+  .brief button svg { display: none }
   .brief p, .report { font-size: 0.85rem; line-height: 1.3 }
   .report { height: 3.75rem; gap: 0.5rem; padding: 0 0.7rem }
 }

@@ -1,6 +1,7 @@
 import icons { Icon }
 import widgets/dialog
 import widgets/tabs
+import widgets/toasts
 import widgets/tooltips
 import ./picture/brush { CanvasLettering, Lettering }
 import ./rules/drainage { passes }
@@ -10,6 +11,7 @@ import ./state/game
 import ./state/hand
 import ./state/pouring
 import ./state/progress
+import ./state/sharing { BrowserCopier, Copier }
 import ./state/sound
 import ./views/bench { CrateOfTiles, DyeControls, HandControls, HelpControls, HistoryControls }
 import ./views/brief { Brief }
@@ -21,6 +23,7 @@ import ./views/report { Report }
 import ./views/stage { Stage }
 
 with Lettering = CanvasLettering {}
+with Copier = BrowserCopier {}
 
 // A pass is only saved for the job and the crate that are open, and while their floor passes.
 claim before progress.save(news) {
@@ -73,6 +76,7 @@ view Page() {
       </div>
     </tabs.Panel>
     <dialog.ConfirmDialog/>
+    <toasts.ToastList/>
     <tooltips.Tooltips/>
   </main>
 }

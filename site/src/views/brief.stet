@@ -1,20 +1,43 @@
-// The job's title and story, and the choice of crate.
+// The job's title and story, the choice of crate, and the link to this floor.
+import browser
 import icons { Icon }
 import widgets/dialog
 import ../state/game
 import ../state/progress
+import ../state/sharing
 
 pub view Brief() {
   <header class="brief">
     <h2>{game.job.title}</h2>
-    if game.puzzle.crate_number != 0 {
-      <button class="ghost small" on.click={swap_crate(0)}>"First crate"</button>
-    }
-    <button class="ghost small" on.click={swap_crate(progress.new_crate_number(game.job))}>
-      <Icon name={icons.package_open}/>"New crate"
-    </button>
+    <div class="choices">
+      if game.puzzle.crate_number != 0 {
+        <button class="ghost small" on.click={swap_crate(0)}>"First crate"</button>
+      }
+      <button class="ghost small" on.click={swap_crate(progress.new_crate_number(game.job))}>
+        <Icon name={icons.package_open}/>"New crate"
+      </button>
+      <button class="ghost small" on.click={sharing.copy_link()}>
+        <Icon name={icons.link}/>"Copy link"
+      </button>
+    </div>
     <p>{game.puzzle.brief()}</p>
   </header>
+  if sharing.uncopied is some(address) { <CopyByHand address={address}/> }
+}
+
+view CopyByHand(address: Str) {
+  <dialog.Dialog aria-labelledby="by-hand-title" on.close={sharing.dismiss()}>
+    <h2 id="by-hand-title">"Copy this link"</h2>
+    <p>"This browser wouldn't copy it for you."</p>
+    <textarea
+      aria-label="Link"
+      readonly
+      autofocus
+      value={address}
+      on.mount={element.select()}
+    ></textarea>
+    <footer><button class="primary" on.click={sharing.dismiss()}>"Done"</button></footer>
+  </dialog.Dialog>
 }
 
 action swap_crate(crate_number: u32) {
