@@ -14,7 +14,7 @@ import ./camera { top_face }
 with test_tabs
 
 // The row and place of each gap that has a cross drawn on it.
-fn crosses(tab: BrowserTab) -> List<(Int, Int)> {
+pub fn crosses(tab: BrowserTab) -> List<(Int, Int)> {
   laid = saved_work(tab).floor
   laid.gaps()
     .filter(gap => color_at(tab, tiles.middle(mouth(laid, gap))) == chalk)

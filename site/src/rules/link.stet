@@ -27,6 +27,13 @@ pub fn Link.read(text: Str) -> Link? {
   if link.text() == text { link } else { none }
 }
 
+// Whether opening the link would take up tiles that the player has moved in this puzzle.
+pub fn Link.replaces_moves(self, puzzle: Puzzle, work: Work) -> Bool {
+  puzzle.job == @puzzle.job
+    and work != puzzle.start
+    and (puzzle.crate_number != @puzzle.crate_number or work != @work)
+}
+
 // Each cell of the room has three digits, which are its tile's heights. No tile is flat, so 000 is
 // a gap.
 fn write_tiles(floor: Floor) -> Text {

@@ -3,6 +3,7 @@ import extra/undo { History }
 import ../rules/fitting
 import ../rules/grid { Cell }
 import ../rules/jobs { Job }
+import ../rules/link { Link }
 import ../rules/puzzle { Puzzle }
 import ../rules/tile { Pose }
 import ../rules/work { Work }
@@ -46,6 +47,16 @@ fn load(chosen: Job) {
 pub fn open_crate(crate_number: u32) {
   fresh = Puzzle(@job, crate_number: crate_number)
   begin(fresh, fresh.start)
+  save()
+}
+
+pub fn open_link(link: Link) {
+  progress.save_open_job(link.puzzle.job)
+
+  // Otherwise a link would be a way to earn a star with hints.
+  if link.is_helped { progress.save_help(link.puzzle) }
+  @seen = progress.saved_floor(link.puzzle.job)
+  begin(link.puzzle, link.work)
   save()
 }
 

@@ -111,6 +111,9 @@ live saved = storage.slot("progress", Progress {})
 // Everything that's saved comes through here, which the claims in app.stet rely on.
 fn save(news: News) { @saved.change(it => it.note(news)) }
 
+// A tab that was frozen may have missed what the others saved.
+pub fn catch_up() { @saved.read_again() }
+
 pub fn open_job() -> Job {
   jobs.all.first_where(job => job.id == @saved.value.open_job) else jobs.all[0]
 }

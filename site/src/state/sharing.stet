@@ -1,5 +1,7 @@
 // Links, which take a floor to another browser.
 import browser
+import router
+import widgets/dialog
 import widgets/toasts
 import ../rules/link { Link }
 import ./game
@@ -33,3 +35,40 @@ pub action copy_link() {
 }
 
 pub fn dismiss() { @uncopied = none }
+
+task follow_address {
+  restart on router.fragment()
+
+  text = router.fragment()
+  if text.is_empty() { return }
+
+  // The link leaves the address, so that neither a reload nor Back opens it again.
+  router.replace(Href.on_this_site(window.location.pathname) else "/")
+  open(text)
+}
+
+// A later link takes away this one's question, or its notice.
+action open(text: Text) {
+  restart if running
+
+  link = Link.read(text) else {
+    _ = await toasts.show_with_button("That link doesn't work.", "OK", kind: :error, duration: 0s)
+    return
+  }
+
+  progress.catch_up()
+  if would_lose_moves(link) {
+    detail =
+      "{link.puzzle.job.title} has tiles that you've moved. The link's floor will replace yours."
+    if not await dialog.confirm("Open this link?", detail: detail, accept: "Open") { return }
+  }
+
+  game.open_link(link)
+}
+
+// The floor that's showing can differ from the saved one, as when storage has been cleared.
+fn would_lose_moves(link: Link) -> Bool {
+  saved = progress.saved_puzzle(link.puzzle.job)
+  link.replaces_moves(saved, progress.saved_work(saved))
+    or link.replaces_moves(game.puzzle, game.work)
+}

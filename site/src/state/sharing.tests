@@ -1,7 +1,14 @@
 // Copying a link, and opening one.
 import test_tabs { BrowserTab, css, open_blank_tab, open_tab, role }
+import vectors { vec3 }
 import ../rules/work { Work }
-import ../player { flood_floor, hold, lay_at, lay_the_last_three, report, saved_work }
+import ../picture/camera { top_face }
+import ../picture/chalk_marks { crosses }
+import ../picture/tiles
+import ../player {
+  click_at, color_at, flood_floor, hold, lay_at, lay_the_last_three, middle_of, place_of, point_at,
+  read_out, report, saved_work, stock,
+}
 
 with test_tabs
 
@@ -86,4 +93,140 @@ test "Copy link fits a phone beside both swaps, and leaves the report in view" {
     expect report_box.y + report_box.height <= F64(height)
     expect not tab.overflows_horizontally(css("html"))
   }
+}
+
+fn open_job(title: Str, browser: Str = "tab") -> BrowserTab {
+  tab = open_tab("/", browser: browser)
+  tab.click(role(:tab, title))
+  tab
+}
+
+fn title_of(tab: BrowserTab) -> Text { tab.texts(css(".brief h2"))[0] }
+fn is_asking(tab: BrowserTab) -> Bool { tab.is_visible("Open this link?") }
+
+// The row, place and corners of each saved tile.
+fn laid_in(tab: BrowserTab) -> List<(Int, Int, [Int; 3])> {
+  floor = saved_work(tab).floor
+  floor.tiles.map(
+    (cell, pose) => (place_of(floor, cell).0, place_of(floor, cell).1, pose.heights())
+  )
+}
+
+// The row and place of each tile that has tape drawn on it.
+fn taped_in(tab: BrowserTab) -> List<(Int, Int)> {
+  floor = saved_work(tab).floor
+  floor.tiles.keys()
+    .filter(cell => {
+      color_at(tab, tiles.middle(top_face(cell, floor.tiles[cell])) + vec3(0.1, 0.0, 0.0))
+        == "#f3dc9c"
+    })
+    .map(cell => place_of(floor, cell))
+    .sorted()
+}
+
+fn cloakroom_link() -> Text {
+  tab = open_job("The cloakroom", browser: "desk")
+  lay_at(tab, 1, 5, [4, 4, 3])
+  hold(tab, "0-1-1")
+  link_from(tab)
+}
+
+fn locker_room_link() -> Text {
+  tab = open_job("The locker room", browser: "desk")
+  tab.resize(390, 800)
+  lay_at(tab, 2, 4, [2, 0, 1])
+  click_at(tab, middle_of(tab, 2, 1))
+  link_from(tab)
+}
+
+test "a link opens its job and floor in another browser, with nothing held or to undo" {
+  tab = open_tab(cloakroom_link())
+  expect not is_asking(tab) and title_of(tab) == "The cloakroom"
+  expect laid_in(tab) == [(1, 5, [4, 4, 3])] and stock(tab) == ["9 tiles left", "1 left"]
+  expect crosses(tab) == [(1, 3), (1, 4), (2, 3), (2, 5)]
+  expect tab.is_disabled("Turn") and tab.is_disabled("Undo")
+}
+
+test "a taped tile that was lifted stays up, and Start over puts it back" {
+  set_time_limit(2m)
+  tab = open_tab(locker_room_link())
+  point_at(tab, middle_of(tab, 2, 1))
+  expect read_out(tab).starts_with("Row 2, place 1: a gap.")
+  expect stock(tab) == ["35 tiles left", "55 left"]
+  taped = taped_in(tab)
+  expect taped.size == 4
+  tab.click("Start over")
+  expect taped_in(tab) == (taped + [(2, 1)]).sorted() and laid_in(tab).size == 5
+}
+
+test "a link that's pasted into an open tab brings a new crate" {
+  set_time_limit(2m)
+  desk = open_job("The ring", browser: "desk")
+  desk.click("New crate")
+  tab = open_tab("/")
+  tab.visit(link_from(desk))
+  expect title_of(tab) == "The ring" and tab.is_visible("First crate")
+  expect tab.texts(css(".site")) == desk.texts(css(".site")) and saved_work(tab) == saved_work(desk)
+  expect taped_in(tab) == taped_in(desk) and taped_in(tab).size == 3
+}
+
+test "a link opens once, and its floor can be finished for a star" {
+  set_time_limit(2m)
+  desk = open_tab("/", browser: "desk")
+  lay_at(desk, 4, 2, [3, 3, 4])
+  tab = open_tab(link_from(desk))
+  expect stock(tab) == ["2 tiles left", "2 left"]
+  lay_at(tab, 4, 3, [1, 3, 3])
+  tab.reload()
+  expect stock(tab)[0] == "1 tile left" and not is_asking(tab)
+  lay_at(tab, 4, 4, [1, 2, 3])
+  flood_floor(tab)
+  expect tab.is_visible(role(:tab, "The last three, passed without help"))
+}
+
+test "a link brings no stamp, tick or star" {
+  desk = open_tab("/", browser: "desk")
+  lay_the_last_three(desk)
+  flood_floor(desk)
+  awards = css(".stamp, .job.passed, .job.starred")
+  tab = open_tab(link_from(desk))
+  expect desk.count(awards) == 2 and tab.count(awards) == 0
+  expect stock(tab)[0] == "0 tiles left" and report(tab).starts_with("Not a step anywhere.")
+}
+
+test "a link asks before it replaces moved tiles, unless its floor is the same" {
+  set_time_limit(2m)
+  link = cloakroom_link()
+  tab = open_job("The cloakroom")
+  lay_at(tab, 1, 1, [1, 0, 1])
+  before = state_of(tab)
+  tab.visit(link)
+  expect is_asking(tab)
+  tab.click("Cancel")
+  expect state_of(tab) == before
+  tab.reload()
+  expect not is_asking(tab) and laid_in(tab) == [(1, 1, [1, 0, 1])]
+  tab.visit(link)
+  tab.click("Open")
+  expect laid_in(tab) == [(1, 5, [4, 4, 3])] and stock(tab) == ["9 tiles left", "1 left"]
+  tab.visit(link)
+  expect not is_asking(tab) and laid_in(tab) == [(1, 5, [4, 4, 3])]
+}
+
+test "a link that's cut short says so, and changes nothing" {
+  set_time_limit(2m)
+  link = locker_room_link()
+  tab = open_tab("/")
+  lay_at(tab, 4, 2, [3, 3, 4])
+  before = state_of(tab)
+  for lost in [1, 10] {
+    tab.visit(link[..link.size - lost])
+    expect tab.is_visible("That link doesn't work.") and state_of(tab) == before
+    tab.click("OK")
+    expect not tab.is_visible("That link doesn't work.")
+  }
+
+  expect title_of(tab) == "The last three" and stock(tab)[0] == "2 tiles left"
+  tab.click(role(:tab, "The locker room"))
+  expect tab.is_disabled("Start over")
 }
