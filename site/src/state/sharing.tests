@@ -1,7 +1,11 @@
 // Copying a link, and opening one.
+import json
 import test_tabs { BrowserTab, css, open_blank_tab, open_tab, role }
 import vectors { vec3 }
+import ../rules/jobs
+import ../rules/puzzle { Puzzle }
 import ../rules/work { Work }
+import ./progress { Progress, SavedFloor }
 import ../picture/camera { top_face }
 import ../picture/chalk_marks { crosses }
 import ../picture/tiles
@@ -229,4 +233,153 @@ test "a link that's cut short says so, and changes nothing" {
   expect title_of(tab) == "The last three" and stock(tab)[0] == "2 tiles left"
   tab.click(role(:tab, "The locker room"))
   expect tab.is_disabled("Start over")
+}
+
+// A link to a job's floor as it should end up.
+fn link_to_plan(job: Int, crate_number: u32 = 0, is_helped: Bool = false) -> Text {
+  puzzle = Puzzle(jobs.all[job], crate_number: crate_number)
+  crate = puzzle.start.crate
+  work = Work.resume(crate, crate.plan.tiles.map((cell, pose) => (cell, pose)))
+  "/#{Link { puzzle, work, is_helped }.text()}"
+}
+
+test "a floor that had help earns only a tick in another browser" {
+  set_time_limit(2m)
+  desk = open_tab("/", browser: "desk")
+  desk.click(each("Hint", "Check my work"))
+  desk.press("escape")
+  lay_the_last_three(desk)
+  tab = open_tab(link_from(desk))
+  expect tab.is_visible("This crate can't earn a star")
+  flood_floor(tab)
+  expect tab.is_visible(role(:tab, "The last three, passed"))
+}
+
+test "a link takes no help away, and one that's refused brings none" {
+  tab = open_tab("/")
+  lay_at(tab, 4, 2, [3, 3, 4])
+  tab.visit(link_to_plan(0, is_helped: true))
+  tab.click("Cancel")
+  expect tab.is_visible("This crate can still earn a star")
+  tab.click("Hint")
+  tab.visit(link_to_plan(0))
+  tab.click("Open")
+  expect stock(tab)[0] == "0 tiles left" and tab.is_visible("This crate can't earn a star")
+}
+
+test "a link isn't help in a browser whose save is from before there were stars" {
+  tab = open_blank_tab()
+  tab.store(:local, "progress", `{"open_job":"ring","passed":[],"floors":{}}`)
+  tab.visit(link_to_plan(0))
+  expect stock(tab)[0] == "0 tiles left" and tab.is_visible("This crate can still earn a star")
+}
+
+test "a link to the floor that's showing still empties the hand, the dye and Undo" {
+  tab = open_tab("/")
+  lay_at(tab, 4, 2, [3, 3, 4])
+  link = link_from(tab)
+  flood_floor(tab)
+  if each(true, false) { hold(tab, "0-2-2") }
+  tab.visit(link)
+  expect not is_asking(tab) and report(tab).starts_with("Pick a tile")
+  expect tab.is_disabled("Turn") and tab.is_disabled("Undo")
+}
+
+test "a link asks about a job that isn't open, and leaves the other jobs alone" {
+  set_time_limit(2m)
+  tab = open_job("The cloakroom")
+  lay_at(tab, 1, 1, [1, 0, 1])
+  tab.click(role(:tab, "The last three"))
+  lay_at(tab, 4, 2, [3, 3, 4])
+  before = state_of(tab)
+  tab.visit(link_to_plan(1, crate_number: 5))
+  tab.press("escape")
+  expect state_of(tab) == before
+
+  // This time the link loads the page, and the first tab is left open.
+  other = open_tab(link_to_plan(1, crate_number: 5))
+  other.click("Open")
+  other.reload()
+  expect title_of(other) == "The cloakroom" and stock(other)[0] == "0 tiles left"
+  expect stock(tab)[0] == "2 tiles left" and tab.is_enabled("Undo")
+  tab.click(role(:tab, "The cloakroom"))
+  expect stock(tab)[0] == "0 tiles left" and tab.is_visible("First crate")
+}
+
+test "a link asks about moves that the tab hasn't heard of, or that aren't saved" {
+  set_time_limit(3m)
+  tab = open_tab("/")
+  match each("unheard", "cleared", "full") {
+    "unheard" => {
+      var saved = Progress {}
+      saved.floors["last_three"] = SavedFloor { tiles: [] }
+      tab.store(:local, "progress", json.encode(saved), is_heard: false)
+    }
+    "cleared" => {
+      lay_at(tab, 4, 2, [3, 3, 4])
+      tab.store(:local, "progress", none)
+    }
+    else => {
+      lay_at(tab, 4, 2, [3, 3, 4])
+      tab.set_storage_full(true)
+      lay_at(tab, 4, 3, [1, 3, 3])
+      tab.visit(link_to_plan(0))
+      tab.click("Cancel")
+      expect stock(tab)[0] == "1 tile left" and tab.is_enabled("Undo")
+    }
+  }
+
+  tab.visit(link_to_plan(0))
+  tab.click("Open")
+  expect stock(tab)[0] == "0 tiles left"
+}
+
+test "a yes opens the link though another tab has moved meanwhile, and that tab follows" {
+  (tab, other) = (open_tab("/"), open_tab("/"))
+  lay_at(other, 4, 2, [3, 3, 4])
+  tab.visit(link_to_plan(0))
+  lay_at(other, 4, 3, [1, 3, 3])
+  tab.click("Open")
+  expect stock(tab)[0] == "0 tiles left" and stock(other)[0] == "0 tiles left"
+}
+
+test "a link takes away any earlier question or notice, so a yes can't be for the wrong floor" {
+  set_time_limit(2m)
+  tab = open_tab("/")
+  lay_at(tab, 4, 2, [3, 3, 4])
+  match each("swap", "link", "notice") {
+    "swap" => tab.click("New crate")
+    "link" => tab.visit(link_to_plan(0))
+    else => tab.visit("/#nonsense")
+  }
+
+  pending = css("dialog, .toast")
+  expect tab.count(pending) == 1
+  tab.visit(link_to_plan(1))
+  expect tab.count(pending) == 0 and title_of(tab) == "The cloakroom"
+  tab.click(role(:tab, "The last three"))
+  expect stock(tab)[0] == "2 tiles left"
+}
+
+test "a second link that has to ask is the one that a yes opens" {
+  tab = open_tab("/")
+  lay_at(tab, 4, 2, [3, 3, 4])
+  for crate_number in [0, 7] { tab.visit(link_to_plan(0, crate_number: u32(crate_number))) }
+  tab.click("Open")
+  expect stock(tab)[0] == "0 tiles left" and tab.is_visible("First crate") and not is_asking(tab)
+}
+
+test "Back and Forward don't open a link again" {
+  tab = open_tab("/")
+  tab.visit(link_to_plan(0))
+  tab.click("Start over")
+  tab.back()
+  tab.forward()
+  expect tab.address() == "/" and stock(tab)[0] == "3 tiles left" and tab.is_enabled("Undo")
+}
+
+test "a link that can't be understood says so when it loads the page, and saves nothing" {
+  tab = open_tab(each("/#nonsense", "/#%", "/#%ff-é---", "/#----"))
+  expect tab.is_visible("That link doesn't work.") and tab.stored(:local, "progress") is none
+  expect tab.address() == "/" and stock(tab)[0] == "3 tiles left"
 }
