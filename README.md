@@ -2,7 +2,7 @@
 
 A puzzle about tiling a shower. Turn wedge-shaped tiles and raise them on spacers until their corners meet without a step, and then pour green dye to see whether the floor drains. Where it doesn't, the page outlines each puddle, marks the lip that holds it, and stripes the wet tiles. If a finished floor needs more than those laid again, the flood also puts dots on the dry tiles that have to come up.
 
-There are eight jobs, and you can order a new crate for any of them. Chalk marks show where a tile can go, Check my work says whether the floor can still be finished, and hints build on the tiles that you've laid. A pass without the check or a hint earns a star. The browser remembers your floors.
+There are eight jobs, and you can order a new crate for any of them. Chalk marks show where a tile can go, Check my work says whether the floor can still be finished, and hints build on the tiles that you've laid. A pass without the check or a hint earns a star. The browser remembers your floors, and a link takes one to another browser.
 
 It's written in Stet, whose pages are experimental, and it has only been tried in Chromium.
 
@@ -23,6 +23,7 @@ It's written in Stet, whose pages are experimental, and it has only been tried i
 | Test the whole floor | Flood the floor | F |
 | See which tiles can go in a gap | Point at it or tap it, with an empty hand | The arrows |
 | Ask whether the floor can be finished | Check my work | C |
+| Carry on in another browser | Copy link, and open it there | Tab to it, and Enter |
 
 ## The rules
 
@@ -147,4 +148,4 @@ The sounds haven't been checked by ear.
 | picture/ | Drawing on the canvas, and finding what's under the pointer |
 | views/ | Markup, and the handlers for the pointer and the keys |
 
-The page uses Stet's look, icons, tabs, dialog, tooltips, shortcuts and extra/undo. It leaves out toasts, since each message has to stay for as long as it's true. It also leaves out extra/sortable and extra/gestures, since tiles are dragged to a place on a canvas, and nothing is reordered, panned or zoomed.
+The page uses Stet's look, icons, tabs, dialog, toasts, tooltips, shortcuts and extra/undo. Toasts are only for links, since a message about the floor has to stay for as long as it's true. It leaves out extra/sortable and extra/gestures, since tiles are dragged to a place on a canvas, and nothing is reordered, panned or zoomed.

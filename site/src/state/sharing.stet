@@ -59,7 +59,7 @@ action open(text: Text) {
   progress.catch_up()
   if would_lose_moves(link) {
     detail =
-      "{link.puzzle.job.title} has tiles that you've moved. The link's floor will replace yours."
+      "Its floor will replace the one that you've begun in {link.puzzle.job.title.lower_ascii()}."
     if not await dialog.confirm("Open this link?", detail: detail, accept: "Open") { return }
   }
 

@@ -205,7 +205,7 @@ test "a link asks before it replaces moved tiles, unless its floor is the same" 
   lay_at(tab, 1, 1, [1, 0, 1])
   before = state_of(tab)
   tab.visit(link)
-  expect is_asking(tab)
+  expect is_asking(tab) and tab.has_text(css("dialog"), "you've begun in the cloakroom.")
   tab.click("Cancel")
   expect state_of(tab) == before
   tab.reload()
@@ -382,4 +382,10 @@ test "a link that can't be understood says so when it loads the page, and saves 
   tab = open_tab(each("/#nonsense", "/#%", "/#%ff-é---", "/#----"))
   expect tab.is_visible("That link doesn't work.") and tab.stored(:local, "progress") is none
   expect tab.address() == "/" and stock(tab)[0] == "3 tiles left"
+}
+
+test "How to play mentions links" {
+  tab = open_tab("/")
+  tab.click("How to play")
+  expect tab.has_text(css(".help"), "press Copy link")
 }

@@ -59,6 +59,10 @@ view Rules() {
       <strong>"Stars. "</strong>
       "Pass without using Hint or Check my work on that crate, and the job gets a star in place of its tick, for good. Help stays with a crate even if you start over, and each new crate starts clean. Chalk marks, dye, the flood's marks and counted spacers are free."
     </p>
+    <p>
+      <strong>"Links. "</strong>
+      "To carry on in another browser, press Copy link and open the link there. It brings the job, its crate and the tiles as they lie, but no ticks or stars. Using a link isn't help, though a crate that has had help still can't earn a star."
+    </p>
     <p class="muted">
       "Click or drag to lay a tile, or to lift one. A right click turns it, and the wheel raises it. "
       "On the floor, the arrow keys move, and Enter lays, lifts or pours."
