@@ -36,6 +36,14 @@ claim before progress.save(news) {
 claim before Foreman.hint(_, _, _) { progress.save_help called }
 claim before finishing.check(_, _) { progress.save_help called }
 
+// A link only opens once the player has said yes, or it has been found to lose none of their moves.
+claim before game.open_link(link) {
+  dialog.confirm returned true or sharing.would_lose_moves(link) returned false
+}
+
+// A link that had help doesn't open until that has been saved for its crate.
+claim before game.open_link(link) { not link.is_helped or progress.save_help(link.puzzle) called }
+
 claim never uses Storage.set except [progress.save, sound.toggle, hand.set_matches_spacers]
 
 view Page() {

@@ -1,12 +1,15 @@
 // A floor as the text that follows the # in a link. Dashes separate the job's id, the crate's
 // number, 1 if the crate has had help or else 0, the tiles, and a checksum of all that.
 import crc
+import ./crate { Crate }
 import ./floor { Floor }
 import ./grid { Cell }
-import ./jobs
+import ./jobs { Job }
 import ./puzzle { Puzzle }
 import ./tile { Pose }
-import ./work { Work }
+import ./work { Work, comes_from }
+
+part proofs/link
 
 pub data Link { puzzle: Puzzle, work: Work, is_helped: Bool }
 
@@ -17,8 +20,10 @@ pub fn Link.text(self) -> Text {
 }
 
 pub fn Link.read(text: Str) -> Link? {
+  claim if result is some(link) { link.text() == text and is_from_game(link) }
+
   [job_id, number, help, tiles, _] = text.split('-').list() else return none
-  job = try jobs.all.first_where(job => job.id == job_id)
+  job = try find_job(job_id)
   puzzle = Puzzle(job, crate_number: try u32.of(try number.to_int()))
   laid = try read_tiles(puzzle.start.floor.room.cells, tiles)
   link = Link { puzzle, work: Work.resume(puzzle.start.crate, laid), is_helped: help == "1" }
@@ -27,34 +32,107 @@ pub fn Link.read(text: Str) -> Link? {
   if link.text() == text { link } else { none }
 }
 
+// The puzzle is one of the jobs', and the floor has been laid from its crate.
+spec fn is_from_game(link: Link) -> Bool {
+  jobs.all.has(link.puzzle.job)
+    and identical(link.puzzle, Puzzle(link.puzzle.job, crate_number: link.puzzle.crate_number))
+    and identical(link.work.crate, link.puzzle.start.crate)
+}
+
+// A link gives back just the job, the crate, the floor and the help that it was written from.
+pub proof fn opens_what_was_copied(link: Link) {
+  claim if is_from_game(link) returns true and link.text() returns text {
+    if Link.read(text) returns opened { opened == link }
+  }
+
+  if is_from_game(link) returns true and link.text() returns text {
+    job_is_found(link.puzzle.job)
+    has_five_parts(link)
+    floor_is_read_back(link.work, link.puzzle.start.crate)
+    laid = read_tiles(link.work.floor.room.cells, write_tiles(link.work.floor)) else never
+    order_is_ignored(Link { ..link, work: Work.resume(link.puzzle.start.crate, laid) }, link)
+    parts = text.split('-').list()
+    prove parts.size == 5
+    prove parts[0] == link.puzzle.job.id
+    prove find_job(parts[0]) == link.puzzle.job
+    prove parts[1].to_int() == Int(link.puzzle.crate_number)
+    prove (parts[2] == "1") == link.is_helped
+    prove parts[3] == write_tiles(link.work.floor)
+    prove read_tiles(link.puzzle.start.floor.room.cells, parts[3]) == laid
+    prove if Link.read(text) returns again { again is not none }
+    prove if Link.read(text) returns again { again == link }
+  }
+}
+
 // Whether opening the link would take up tiles that the player has moved in this puzzle.
 pub fn Link.replaces_moves(self, puzzle: Puzzle, work: Work) -> Bool {
+  // Where there's no question, each tile that the player has moved is where they left it.
+  claim if not result and puzzle.job == @puzzle.job {
+    every cell: Cell {
+      work.floor.tiles.get(cell) == puzzle.start.floor.tiles.get(cell)
+        or (work.floor.tiles.get(cell) == @work.floor.tiles.get(cell)
+          and puzzle.crate_number == @puzzle.crate_number)
+    }
+  }
+
+  // There's no question about another job, an untouched floor, or the link's own crate and floor.
+  claim if puzzle.job != @puzzle.job or work == puzzle.start { not result }
+  claim if puzzle == @puzzle and work == @work { not result }
+
   puzzle.job == @puzzle.job
     and work != puzzle.start
     and (puzzle.crate_number != @puzzle.crate_number or work != @work)
 }
 
+fn find_job(id: Str) -> Job? { jobs.all.first_where(job => job.id == id) }
+
 // Each cell of the room has three digits, which are its tile's heights. No tile is flat, so 000 is
 // a gap.
 fn write_tiles(floor: Floor) -> Text {
+  claim result.size == 3 * floor.room.cells.size and not result.bytes.has('-')
+  claim every i, cell in floor.room.cells { heights_at(result, i) == heights_in(floor, cell) }
+
   var digits = ""
-  for cell in floor.room.cells {
-    for height in floor.tiles.get(cell)?.heights() else [0, 0, 0] { digits.push('0' + u8(height)) }
+  for at, cell in floor.room.cells {
+    invariant digits.size == 3 * at and not digits.bytes.has('-')
+    invariant every i in 0..at {
+      heights_at(digits, i) == heights_in(floor, floor.room.cells[i])
+    }
+
+    for height in heights_in(floor, cell) { digits.push('0' + u8(height)) }
   }
 
   digits
 }
 
+fn heights_in(floor: Floor, cell: Cell) -> [Int; 3] {
+  floor.tiles.get(cell)?.heights() else [0, 0, 0]
+}
+
 fn read_tiles(cells: [Cell], digits: Str) -> List<(Cell, Pose)>? {
+  claim (result is none) == (digits.size != 3 * cells.size)
+  claim if result is some(laid) {
+    every tile: (Cell, Pose) {
+      laid.has(tile)
+        == any i, cell in cells { cell == tile.0 and heights_at(digits, i) == tile.1.heights() }
+    }
+  }
+
   if digits.size != 3 * cells.size { return none }
   var laid = List<(Cell, Pose)>()
-  for i, cell in cells {
-    if Pose.reaching(heights_at(digits, 3 * i)) is some(pose) { laid.push((cell, pose)) }
+  for at, cell in cells {
+    invariant every tile: (Cell, Pose) {
+      laid.has(tile) == any i in 0..at {
+        cells[i] == tile.0 and heights_at(digits, i) == tile.1.heights()
+      }
+    }
+
+    if Pose.reaching(heights_at(digits, at)) is some(pose) { laid.push((cell, pose)) }
   }
 
   laid
 }
 
-fn heights_at(digits: Str, at: Int) -> [Int; 3] {
-  [Int(digits[at]) - '0', Int(digits[at + 1]) - '0', Int(digits[at + 2]) - '0']
+fn heights_at(digits: Str, i: Int) -> [Int; 3] {
+  [Int(digits[3 * i]) - '0', Int(digits[3 * i + 1]) - '0', Int(digits[3 * i + 2]) - '0']
 }

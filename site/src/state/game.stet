@@ -52,9 +52,6 @@ pub fn open_crate(crate_number: u32) {
 
 pub fn open_link(link: Link) {
   progress.save_open_job(link.puzzle.job)
-
-  // Otherwise a link would be a way to earn a star with hints.
-  if link.is_helped { progress.save_help(link.puzzle) }
   @seen = progress.saved_floor(link.puzzle.job)
   begin(link.puzzle, link.work)
   save()

@@ -63,6 +63,8 @@ action open(text: Text) {
     if not await dialog.confirm("Open this link?", detail: detail, accept: "Open") { return }
   }
 
+  // Otherwise a link would be a way to earn a star with hints.
+  if link.is_helped { progress.save_help(link.puzzle) }
   game.open_link(link)
 }
 
