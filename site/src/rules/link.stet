@@ -7,7 +7,7 @@ import ./grid { Cell }
 import ./jobs { Job }
 import ./puzzle { Puzzle }
 import ./tile { Pose }
-import ./work { Work, comes_from }
+import ./work { Work }
 
 part proofs/link
 
@@ -45,23 +45,7 @@ pub proof fn opens_what_was_copied(link: Link) {
     if Link.read(text) returns opened { opened == link }
   }
 
-  if is_from_game(link) returns true and link.text() returns text {
-    job_is_found(link.puzzle.job)
-    has_five_parts(link)
-    floor_is_read_back(link.work, link.puzzle.start.crate)
-    laid = read_tiles(link.work.floor.room.cells, write_tiles(link.work.floor)) else never
-    order_is_ignored(Link { ..link, work: Work.resume(link.puzzle.start.crate, laid) }, link)
-    parts = text.split('-').list()
-    prove parts.size == 5
-    prove parts[0] == link.puzzle.job.id
-    prove find_job(parts[0]) == link.puzzle.job
-    prove parts[1].to_int() == Int(link.puzzle.crate_number)
-    prove (parts[2] == "1") == link.is_helped
-    prove parts[3] == write_tiles(link.work.floor)
-    prove read_tiles(link.puzzle.start.floor.room.cells, parts[3]) == laid
-    prove if Link.read(text) returns again { again is not none }
-    prove if Link.read(text) returns again { again == link }
-  }
+  each_part_is_read_back(link)
 }
 
 // Whether opening the link would take up tiles that the player has moved in this puzzle.
@@ -95,9 +79,6 @@ fn write_tiles(floor: Floor) -> Text {
   var digits = ""
   for at, cell in floor.room.cells {
     invariant digits.size == 3 * at and not digits.bytes.has('-')
-    invariant every i in 0..at {
-      heights_at(digits, i) == heights_in(floor, floor.room.cells[i])
-    }
 
     for height in heights_in(floor, cell) { digits.push('0' + u8(height)) }
   }
@@ -121,12 +102,6 @@ fn read_tiles(cells: [Cell], digits: Str) -> List<(Cell, Pose)>? {
   if digits.size != 3 * cells.size { return none }
   var laid = List<(Cell, Pose)>()
   for at, cell in cells {
-    invariant every tile: (Cell, Pose) {
-      laid.has(tile) == any i in 0..at {
-        cells[i] == tile.0 and heights_at(digits, i) == tile.1.heights()
-      }
-    }
-
     if Pose.reaching(heights_at(digits, at)) is some(pose) { laid.push((cell, pose)) }
   }
 

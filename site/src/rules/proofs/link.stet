@@ -1,6 +1,30 @@
 // The lemmas for link.stet.
 part of link
 
+proof fn each_part_is_read_back(link: Link) {
+  claim if is_from_game(link) returns true and link.text() returns text {
+    if Link.read(text) returns opened { opened == link }
+  }
+
+  if is_from_game(link) returns true and link.text() returns text {
+    job_is_found(link.puzzle.job)
+    has_five_parts(link)
+    floor_is_read_back(link.work, link.puzzle.start.crate)
+    laid = read_tiles(link.work.floor.room.cells, write_tiles(link.work.floor)) else never
+    order_is_ignored(Link { ..link, work: Work.resume(link.puzzle.start.crate, laid) }, link)
+    parts = text.split('-').list()
+    prove parts.size == 5
+    prove parts[0] == link.puzzle.job.id
+    prove find_job(parts[0]) == link.puzzle.job
+    prove parts[1].to_int() == Int(link.puzzle.crate_number)
+    prove (parts[2] == "1") == link.is_helped
+    prove parts[3] == write_tiles(link.work.floor)
+    prove read_tiles(link.puzzle.start.floor.room.cells, parts[3]) == laid
+    prove if Link.read(text) returns again { again is not none }
+    prove if Link.read(text) returns again { again == link }
+  }
+}
+
 proof fn job_is_found(job: Job) {
   require jobs.all.has(job)
   claim find_job(job.id) == job and not job.id.bytes.has('-')
@@ -28,11 +52,8 @@ proof fn floor_is_read_back(work: Work, crate: Crate) {
   }
 
   prove every cell, pose in floor.tiles { found.has((cell, pose)) }
-  prove comes_from(crate, floor)
   again = Work.resume(crate, found)
   prove every cell, pose in again.floor.tiles { floor.tiles.get(cell) == pose }
-  prove every cell, pose in floor.tiles { again.floor.tiles.get(cell) == pose }
-  prove again.floor.tiles == floor.tiles
 }
 
 // No two poses have the same heights, and none has those of a gap.
@@ -49,6 +70,4 @@ proof fn order_is_ignored(a: Link, b: Link) {
   prove every at in 0..first.size { first[at] == second[at] } by {
     prove heights_at(first, at / 3) == heights_at(second, at / 3)
   }
-
-  prove first == second
 }
