@@ -106,6 +106,9 @@ A floor *can be finished* if it can be built into any floor that passes, from th
 - **A pass is only saved** for the job and the crate that are open, while their floor passes. That covers every handler and task on the page. No other kind of save adds a pass or takes one away.
 - **A save adds a star exactly when** it's a pass on a crate that has no help saved. No save takes a star away, takes help away, or spreads help to another crate, and that includes the first save after an older version's. The page never works out a hint or a check without saving help first. That it names the right crate then is only tested.
 - **A saved floor is replaced exactly when** a save for its job names it as the floor that the tab was showing. That each tab names the right one, and follows the others, is only tested.
+- **A link's text reads back as just the job, crate, floor and help that it was written from,** for any floor from any job's crate. Text is only accepted if it's exactly what would be written for the floor that it gives, which is checked on every call. That the page writes the floor that's showing, and shows and saves the one that it reads, is only tested.
+- **The page only opens a link after a yes, or after finding that it loses no moves.** A floor is only found to lose none if each tile that the player has moved lies the same way in the link, with the same crate. An untouched floor, or the link's own, never needs a question. That the page compares the link with the right floors, and the latest ones, is only tested.
+- **A link that had help never opens** until that help has been saved for its crate.
 
 ### Where the proofs stop
 
@@ -114,6 +117,7 @@ A floor *can be finished* if it can be built into any floor that passes, from th
 - They say nothing of a call that panics or never ends, or of a room so large that its coordinates overflow.
 - They don't say what the page draws, or which tile and cell a click passes to the rules. So that the stamp follows the verdict is only tested, and so is the line that hands each save to the browser.
 - The proof about saving a pass assumes Stet's experimental model of a page, and leaves out the two functions that save the settings. Saved ticks, stars and help are believed when they're read back, so editing or clearing the browser's storage can change them, though it can't add a stamp.
+- A link holds the help that its crate had when it was copied, so it knows nothing of a later hint. Its checksum catches accidents, and not someone who sets out to forge a link.
 - A tab that's still running a version from before stars drops them when it saves, with the record of help. Every saved floor then counts as helped.
 - A browser has no lock on its storage, so two tabs that save within a few milliseconds can lose one move, and a browser that's killed can lose the last minute.
 
@@ -131,7 +135,8 @@ The search for dry tiles isn't trusted either. A floor that it finds is laid aga
 - That hints still lift nothing if the page is reloaded after the marked tiles are up. The floor that they were leading to isn't saved, so their own search has to find one.
 - Hints. Following them leads from a generated mess to a pass. Their search is limited, so they may lift more tiles than they need to. Which step the advice points out, and saying when a player is stuck.
 - That Check my work decides at all once tape has been lifted, or where there's none. On generated floors it gives the same answer as a plain model. Also which floor "Go back" returns to, and that the hints go on to a pass after "This can still be finished".
-- That a crate's number always means the same crate. Saved floors rely on it, so a test pins one crate for each job.
+- That a crate's number always means the same crate. Saved floors and links rely on it, so a test pins one crate for each job.
+- That a link which is cut short, or has a character lost, added or changed, is refused. That a link opens only once, and that copying changes nothing. The link that's shown to be copied by hand is tested with a faked refusal.
 - The heights that are written on the floor, on a held tile, in the crate and on a lip. Tests read back their text and where it goes. That the canvas then paints text is only checked on a few pixels.
 - The rest of the page: its counts and messages, the "Passed" stamp, saving from several tabs, asking before a swap, the layout of the crate and the report, the mouse, touch and the keyboard. Tests read pixels back for the glaze, spacers, dye, shores, lips, stripes, dots, tape, crosses and outlines.
 
