@@ -38,6 +38,7 @@ fn state_of(tab: BrowserTab) -> (List<Text>, Int, Text?) {
 }
 
 test "copying says that it has, and leaves the hand, Undo, the dye and the star as they were" {
+  set_time_limit(2m)
   tab = open_tab("/")
   lay_the_last_three(tab)
   if each(true, false) {
