@@ -88,35 +88,37 @@ A floor *can be finished* if it can be built into any floor that passes, from th
 
 ## What's proved
 
+Most of these are about the game's rules. That the page asks the rules the right question, and shows their answer, is only tested.
+
 - **No floor has a step.** Tiles that share a corner, or the middle of an edge, have it at the same height. Every tile is in the room, and a tile that touches the drain meets it at 0.
 - **A tile is laid exactly when** its cell is a gap, it makes no step, and the crate still has that tile and its spacers. A floor never holds more than came out of its crate.
 - **Lifting** takes up the tile in the chosen cell, and gives it back with its spacers. Neither laying nor lifting changes another tile, or what the crate was packed with.
 - **Turning a tile** moves each of its heights on by one corner, **each spacer** raises all three by 1, and no tile is flat.
-- **Advice** that a tile fits, or will once it's raised or lowered by so much, is right, as long as the tile is in stock and over a gap. The player is told to turn it only if it can be laid another way round and not this way, and that it's the wrong shape only if every turn and stack makes a step. They're told that spacers are short only if no turn can be laid with what's left, or they're holding more than that.
+- **Advice about a held tile is right,** when it's over a gap and the crate has one. If it's said to fit, or to fit once it's raised or lowered by so much, it does. "Turn it" means that it can be laid another way round, and not this way. "No turn will fit it" means that every turn and stack makes a step. Spacers are only said to be short if no turn can be laid with those that are left, or the player is holding more than that.
 - **A floor passes exactly when** it's complete, and there's a strictly downhill route to the drain from each corner and the middle of each edge of every tile.
 - **Every crate can be finished.** It holds just the tiles and spacers of the floor that it was packed from, which is its plan. Someone who lays the plan, in any order, is never refused, and passes. **The taped tiles** lie as they do in the plan.
 - **Laying a saved floor again loses no tile,** and adds none, if it was laid from the same crate. That the crate is the same, and that the tiles are written and read back unchanged, is only tested.
 - **Puddles** cover just the places where dye has to rise before it can get away, or has nowhere lower to go. Each fills to the lowest height at which it spills. Its **wet tiles** are just those that it lies on, and its **lip** is just the places on them from which dye at that height gets away without coming back.
 - **A complete floor has a puddle exactly when it fails,** in any room that has a crate, whatever its shape and wherever its drain is.
 - **The flood's verdict is a pass exactly when** the flood is over and the floor passes.
-- **The dotted tiles are enough.** Every tile that's neither wet nor dotted is part of one floor that passes, from the same crate. Someone who lays the rest of that floor, in any order, is never refused, and passes. No dotted tile is wet or taped. That the page hands over the right wet and taped tiles, and lifts just the marked ones, is only tested.
-- **A hint lifts nothing** while every laid tile is part of the floor that the hints are leading to. It gives that floor's tile for a gap, until there are none. That a flood points the hints at the floor behind its marks is only tested.
-- **A gap is crossed exactly when** the rules would refuse every tile there, at every turn and on every stack. A tile is listed for a gap, and a gap for a tile, exactly when some way of laying it there wouldn't be refused. That the page crosses, dims and outlines by those lists is only tested.
-- **The check says "can't be finished" only if** no floor that passes, from this crate, has all the laid tiles. **It says "can still be finished" only if** it has found such a floor, which is checked on every call. It never says "Too early to tell" while a job's tape is all in place. Whenever it would find a floor, the next hint lifts nothing.
-- **A pass is only saved** for the job and the crate that are open, while their floor passes. That covers every handler and task on the page. No other kind of save adds a pass or takes one away.
-- **A save adds a star exactly when** it's a pass on a crate that has no help saved. No save takes a star away, takes help away, or spreads help to another crate, and that includes the first save after an older version's. The page never works out a hint or a check without saving help first. That it names the right crate then is only tested.
-- **A saved floor is replaced exactly when** a save for its job names it as the floor that the tab was showing. That each tab names the right one, and follows the others, is only tested.
-- **A link's text reads back as just the job, crate, floor and help that it was written from,** for any floor from any job's crate. Text is only accepted if it's exactly what would be written for the floor that it gives, which is checked on every call. That the page writes the floor that's showing, and shows and saves the one that it reads, is only tested.
-- **The page only opens a link after a yes, or after finding that it loses no moves.** A floor is only found to lose none if each tile that the player has moved lies the same way in the link, with the same crate. An untouched floor, or the link's own, never needs a question. That the page compares the link with the right floors, and the latest ones, is only tested.
-- **A link that had help never opens** until that help has been saved for its crate.
+- **The dotted tiles are enough.** Every tile that's neither wet nor dotted is part of one floor that passes, from the same crate. Someone who lays the rest of that floor, in any order, is never refused, and passes. No dotted tile is wet or taped.
+- **A hint lifts nothing** while every laid tile is part of the floor that the hints are leading to, and gives that floor's tile for a gap. That they lead to a floor that passes, and after a flood to the one behind its marks, is only tested.
+- **A gap is crossed exactly when** the rules would refuse every tile there, at every turn and on every stack. A tile is listed for a gap, and a gap for a tile, exactly when some way of laying it there wouldn't be refused.
+- **The check says "can't be finished" only if** no floor that passes, from this crate, has all the laid tiles. **It says "can still be finished" only if** it has found such a floor, which is checked on every call. It never says "Too early to tell" if the crate came with tape and all of it is in place. Whenever it would find a floor, the next hint lifts nothing.
+- **A pass is only saved** for the job and the crate that are open, while their floor passes. No other kind of save adds a tick or takes one away. That every pass does get saved is only tested.
+- **A save adds a star exactly when** it's a pass on a crate that has no help saved. No save takes away a star or the record of help, or spreads help to another crate, even just after an update.
+- **The page tries to save help first,** before it works out a hint or a check, or opens a link that had help. That this marks the right crate is only tested. If the browser can't save, the page says so and goes on, and a reload then forgets the help.
+- **A save replaces a job's floor exactly when** the tab says that it has seen that floor. That each tab keeps track of what it has seen, and follows the others, is only tested.
+- **A link's text reads back as just the job, crate, floor and help that it was written from,** for any floor from any job's crate. Text is only accepted if it's exactly what would be written for the floor that it gives, which is checked on every call.
+- **A link only opens after a yes, or after the page has looked for moves that it would lose and found none.** Comparing a link with a floor finds every moved tile that it would replace, and finds none on an untouched floor or the link's own. That the page makes this comparison, with the player's latest floor, is only tested. Moves that only Undo or Redo could bring back don't count.
 
 ### Where the proofs stop
 
 - They look at a tile's corners and the middles of its edges. That these stand for the whole tile is only tested: on generated floors, drops that follow the steepest slope all reach the drain exactly when the floor passes.
 - They share with the code the one-line functions that say what a gap is, that give a corner's spot, and that count tiles and spacers. Each cell is proved to be an equilateral triangle whose corners go clockwise, but that the cells fit together is only tested.
 - They say nothing of a call that panics or never ends, or of a room so large that its coordinates overflow.
-- They don't say what the page draws, or which tile and cell a click passes to the rules. So that the stamp follows the verdict is only tested, and so is the line that hands each save to the browser.
-- The proof about saving a pass assumes Stet's experimental model of a page, and leaves out the two functions that save the settings. Saved ticks, stars and help are believed when they're read back, so editing or clearing the browser's storage can change them, though it can't add a stamp.
+- They don't say what the page draws, which tile or gap a click chooses, or that a save reaches the browser's storage. So the stamp, the stripes, dots and chalk marks, the buttons that lift tiles, and which floor a link copies and shows are only tested.
+- The proofs about when the page saves or opens a link rely on Stet's experimental model of a page, and leave out saving the two settings. Saved ticks, stars and help are believed when they're read back, so editing or clearing the browser's storage can change them, though it can't add a stamp.
 - A link holds the help that its crate had when it was copied, so it knows nothing of a later hint. Its checksum catches accidents, and not someone who sets out to forge a link.
 - A tab that's still running a version from before stars drops them when it saves, with the record of help. Every saved floor then counts as helped.
 - A browser has no lock on its storage, so two tabs that save within a few milliseconds can lose one move, and a browser that's killed can lose the last minute.
