@@ -42,3 +42,63 @@ In the built site, in Chromium, by mouse, emulated touch and keys:
 In tests that I didn't commit, 400 generated floors all read back from their links, took a flood without a panic, and were led to a pass by hints. On 2,800 failed floors, none had dots if the check could finish it with only the wet tiles up, and no fresh hint lifted a tile once the marked ones were up.
 
 I didn't try another browser, a real phone, the sounds, or a tab that runs an older version.
+
+## 2027-01-08, of 385dad5
+
+This second review looked where the first didn't, and found four bugs. None loses a floor or gives a wrong verdict. The code hasn't changed since the first, so its bug is still open too.
+
+### Bug: on a small phone on its side, the floor is too small to play
+
+In a window 568 by 320, with touch, open the locker room and press New crate.
+
+- Right: a floor that can be seen and tapped. TICKET.md says that it fits a phone, and the page's own layout tests use this size.
+- Seen: the canvas is 26 pixels high, and the drain covers nearly all of the room. The page doesn't scroll. It's 26 in all eight jobs. With a first crate it's 62, and the locker room's heights pile up and hide its tiles.
+
+It's 70 pixels at 640 by 280, and 0 at 568 by 232, which allow for a browser's bars. It's also 0 with a mouse at 427 by 240, which is 1280 by 720 zoomed to 300%. These figures depend a little on the fonts.
+
+### Bug: a new crate can be the one that has had help, and then earns a star
+
+In a fresh browser, finish the cloakroom by hints and flood it, for a tick. Press New crate until it holds two 0-1-1, three 0-1-2, three 0-2-1, two 0-2-2 and 4 spacers, as the first crate did. That took me 22 presses, and `#cloakroom-2-0-000000000000000000000000000000-1577804420` is such a crate. Lay the hinted floor again, and flood it.
+
+- Right: New crate gives some other crate, or this one can't earn a star. README.md says that help stays with a crate for good, and that "a new crate is always one that has had no help".
+- Seen: "This crate can still earn a star", and then a star for the very floor that the hints laid. Only the crate's number differs, and the page never shows that outside a link.
+
+Of the cloakroom's new crates 1 to 4,999, 177 are the first crate again, or one in 28, and only 203 are different from each other. None is the first crate in the last three, the callback or the corner drain.
+
+### Bug: a right click doesn't turn a tile that's being dragged from the crate
+
+In a fresh browser, 1280 by 800, drag tile 0-0-1 over row 4, place 4 of the last three, at (520, 621), and keep the left button down. The report says "It can't be laid this way round. Turn it." Right-click twice.
+
+- Right: the tile turns twice, and the report says "Raise it by 1.", as it does when the tile was picked by a click. README.md and How to play both say that a right click turns it, and the wheel does work during the drag.
+- Seen: the tile doesn't turn, and the page doesn't cancel the browser's own menu.
+
+### Bug: the crate's tiles stay blank after the browser's graphics restart
+
+Open the page in a Chromium that draws canvases on the GPU, and end its GPU process. I started it with `--use-gl=angle --use-angle=swiftshader --enable-unsafe-swiftshader --ignore-gpu-blocklist --enable-gpu-rasterization --enable-gpu`, and sent DevTools' `Browser.crashGpuProcess`. A player would meet this when a graphics driver resets.
+
+- Right: the floor and the crate are drawn again, since the browser gives every canvas back within seconds.
+- Seen: all of them are blank. The floor returns when a tile is picked, but the crate shows only counts, such as "×1", with no shapes or heights. It's still blank after a move, and in the cloakroom. A reload mends it.
+
+### For the owner to decide
+
+I saw each of these.
+
+1. **The read-out doesn't say which tiles a hint has striped.** Press H on the callback. The report says "Lift the striped tiles", and the arrows read all 19 as just "a tile". The report's button does lift them.
+2. **A tab from before stars can't save once a newer one has.** README.md says that it drops the stars, but a build of d897b24 left them alone. It said "Your changes couldn't be saved on this device.", with no word of reloading, and its move was gone after a reload.
+3. **That notice's Dismiss button is nearly unreadable,** in black on dark blue. It's the same in today's page, when a save fails.
+4. **With forced colors on a light theme,** as in Windows' high contrast, the Sound button and the row of spacers can't be seen.
+
+### What I tried
+
+In the released site, in Chromium, by mouse, emulated touch and keys. Apart from the above, all of this was right:
+
+- About 35 window sizes, from 320 by 200 to 1920 by 1000.
+- The keyboard's cursor on a lone gap in every cell of every job. Shortcuts on a fresh page, with a capital letter, after the focused button was disabled, and behind a dialog.
+- Copy link on plain HTTP, where the link did reach the clipboard, and with the clipboard really refused.
+- Links with bad or extra percent signs, accents, a query or a huge number, and one that was pasted while a swap was asking.
+- The locker room's flood, and 20 seconds of the jug, with the processor slowed six times. Reduced motion, and a long press.
+- That sounds start, stop when the dye does, and are silent when muted. I didn't hear them.
+
+In tests that I didn't commit, every gap on 320 part-laid floors could be tapped somewhere on an upright phone. A hunt for slow checks with the tape in place, where there's no limit, found none over 656 tries in 9,000 crates.
+
+I didn't try another browser, a real phone or a screen reader.
