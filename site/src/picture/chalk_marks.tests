@@ -1,7 +1,7 @@
 import test_tabs { BrowserTab, css, open_tab, role }
 import ../player {
-  color_at, floor, pixel_of, slot, hold, lay_at, middle_of, open_floor, place_of, point_at,
-  read_out, report, saved_work,
+  cell_at, click_at, color_at, floor, pixel_of, slot, hold, lay_at, middle_of, open_floor, place_of,
+  point_at, read_out, report, saved_work,
 }
 import ../rules/fitting
 import ../rules/jobs
@@ -133,4 +133,31 @@ test "a held tile shows the outline of the gap that it covers, if it can go ther
   expect is_outlined(tab, top_face(Cell { column: 3, row: 3 }, pose))
   point_at(tab, middle_of(tab, 4, 3))
   expect not is_outlined(tab, top_face(Cell { column: 4, row: 3 }, pose))
+}
+
+test "a tile is laid in the gap whose outline is pressed, by mouse or finger" {
+  set_time_limit(3m)
+  (row, other_row) = each((3, 2), (2, 3))
+  is_finger = each(false, true)
+  tab = open_tab("/#corner-0-0-000000000000000000000000000000000564000-1093209747")
+  if is_finger { tab.resize(390, 800) }
+  hold(tab, "0-2-1", spacers: 4)
+  middle = middle_of(tab, row, 5)
+  if is_finger { tap_at(tab, middle) } else { click_at(tab, middle) }
+  laid = saved_work(tab).floor
+  expect laid.tiles.get(cell_at(laid, row, 5))?.heights() == [4, 6, 5]
+  expect laid.is_gap(cell_at(laid, other_row, 5))
+  tab.click("Check my work")
+  expect (report(tab) == "This can still be finished.") == (row == 3)
+}
+
+test "a cross that's drawn over another gap's floor reads out its own gap" {
+  tab = open_tab("/#ring-0-0-000556000000655424000000000000000000000000000000000442-2636021798")
+  point_at(tab, middle_of(tab, 2, 2))
+  expect read_out(tab)
+    == "Row 2, place 2: a gap. Its corners are 5, 2, 4. It's crossed, since no tile can go here."
+  expect dimmed(tab).size == tab.count(css(".slot"))
+  point_at(tab, middle_of(tab, 1, 1))
+  expect read_out(tab)
+    == "Row 1, place 1: a gap. Its corners are 6, 5, 4. Tiles that can go here: 0-2-1."
 }
