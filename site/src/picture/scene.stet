@@ -29,8 +29,8 @@ pub fn draw(brush: Brush, scene: Scene, dye: Dye?) {
   shower.draw_room(brush, scene.floor.room)
   draw_tiles(brush, scene)
   if dye is some(poured) { draw_dye(brush, scene.floor, poured) }
-  for gap in scene.crossed { chalk_marks.draw_cross(brush, face_to_chalk(scene, gap)) }
-  for gap in scene.outlined { chalk_marks.draw_outline(brush, face_to_chalk(scene, gap)) }
+  for gap in scene.crossed { chalk_marks.draw_cross(brush, scene.face_to_chalk(gap)) }
+  for gap in scene.outlined { chalk_marks.draw_outline(brush, scene.face_to_chalk(gap)) }
   shower.draw_drain(brush, scene.floor.room)
   if scene.aim is some(cell) and scene.floor.tiles.get(cell) is some(pose) {
     brush.outline(top_face(cell, pose), chalk, 0.032)
@@ -59,9 +59,9 @@ fn draw_tiles(brush: Brush, scene: Scene) {
 }
 
 // A held tile covers its gap, so the gap's mark shows on the tile.
-fn face_to_chalk(scene: Scene, gap: Cell) -> List<Point> {
-  if scene.offer is some((cell, pose)) and cell == gap { return top_face(cell, pose) }
-  chalk_marks.mouth(scene.floor, gap)
+pub fn Scene.face_to_chalk(self, gap: Cell) -> List<Point> {
+  if @offer is some((cell, pose)) and cell == gap { return top_face(cell, pose) }
+  chalk_marks.mouth(@floor, gap)
 }
 
 fn draw_dye(brush: Brush, floor: Floor, dye: Dye) {

@@ -1,7 +1,8 @@
 // What a mouse or a finger does on the floor, or on its way there from the crate.
 import page
 import vectors { vec2 }
-import ../picture/camera { Camera, Pixel, top_face }
+import ../picture/aiming
+import ../picture/camera { Camera, Pixel }
 import ../rules/fitting { advise }
 import ../rules/grid { Cell }
 import ../rules/tile { Tile }
@@ -9,6 +10,7 @@ import ../rules/trickle { Place }
 import ../state/game
 import ../state/hand
 import ../state/pouring
+import ./stage
 
 // These are in pixels.
 const shortest_drag = 10.0
@@ -121,13 +123,9 @@ fn locate(event: PointerEvent) -> (Camera, Pixel) {
   (camera, vec2(event.client_x - box.x, event.client_y - box.y))
 }
 
-// A held tile hides whatever is behind it, just as a laid one does.
 fn cell_under(event: PointerEvent) -> Cell? {
   (camera, pixel) = locate(event)
-  found = camera.cell_at(game.work.floor, pixel)
-  (gap, pose) = hand.offer else return found
-  is_on_held_tile = camera.place_in(gap, top_face(gap, pose), pixel) is not none
-  if is_on_held_tile and (found?.row else gap.row) <= gap.row { gap } else { found }
+  aiming.cell_at(stage.shown, camera, pixel)
 }
 
 fn place_under(event: PointerEvent) -> Place? {

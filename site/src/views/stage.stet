@@ -14,7 +14,7 @@ import ./pointer
 
 var resizes = 0
 
-live shown = Scene {
+pub live shown = Scene {
   floor: game.work.floor,
   guides: game.guides,
   striped: pouring.wet_cells + hints.doubted,
