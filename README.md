@@ -48,6 +48,7 @@ A tile *can go* in a gap if the crate has one, and some turn of it can be laid t
 - A gap where no tile can go has a chalk cross, and the report counts those gaps.
 - With an empty hand, the gap that's pointed at, tapped or reached by the keys dims the tiles that can't go there, and the read-out names those that can. A tapped gap stays chosen until the next tap, or until a tile is picked or moved. A hand that holds the jug isn't empty.
 - With a tile in hand, each gap where it can go is outlined.
+- Pointing at or pressing the middle of a mark chooses the gap that it marks, whatever it's drawn over. So does the rest of an outline, unless the held tile is in front of it. The held tile carries its own gap's mark, and if that overlaps another, the nearer middle wins.
 
 ### Check my work
 
@@ -137,6 +138,7 @@ The search for dry tiles isn't trusted either. A floor that it finds is laid aga
 - That hints still lift nothing if the page is reloaded after the marked tiles are up. The floor that they were leading to isn't saved, so their own search has to find one.
 - Hints. Following them leads from a generated mess to a pass. Their search is limited, so they may lift more tiles than they need to. Which step the advice points out, and saying when a player is stuck.
 - That Check my work decides at all once tape has been lifted, or where there's none. On generated floors it gives the same answer as a plain model. Also which floor "Go back" returns to, and that the hints go on to a pass after "This can still be finished".
+- What the pointer chooses. On generated floors, with any tile in hand and the picture at its smallest, each chalk mark chooses its own gap, and every tile and gap can be pressed somewhere.
 - That a crate's number always means the same crate. Saved floors and links rely on it, so a test pins one crate for each job.
 - That a link which is cut short, or has a character lost, added or changed, is refused. That a link opens only once, and that copying changes nothing. The link that's shown to be copied by hand is tested with a faked refusal.
 - The heights that are written on the floor, on a held tile, in the crate and on a lip. Tests read back their text and where it goes. That the canvas then paints text is only checked on a few pixels.

@@ -6,7 +6,6 @@ import ../rules/puzzle { Puzzle }
 import ../rules/samples { bungle_on }
 import ../rules/tile { Pose, greatest_height, tallest_stack }
 import ./camera { level_face, subfloor_height }
-import ./tiles
 
 // A part-laid floor in any job. Three in four have a tile held over a gap, at any turn and height.
 fn any_scene(seed: u32) -> Scene {
