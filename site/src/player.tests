@@ -84,6 +84,12 @@ pub fn click_at(tab: BrowserTab, point: Point) {
   tab.pointer_up()
 }
 
+pub fn tap_at(tab: BrowserTab, point: Point) {
+  pixel = pixel_of(tab, point)
+  tab.finger_down(floor(), pixel.x, pixel.y)
+  tab.finger_up()
+}
+
 // The canvas's color at a point, as in "#1c4591".
 pub fn color_at(tab: BrowserTab, point: Point) -> Text {
   pixel = pixel_of(tab, point)

@@ -1,7 +1,7 @@
 import test_tabs { BrowserTab, css, open_tab, role }
 import ../player {
-  cell_at, click_at, color_at, floor, pixel_of, slot, hold, lay_at, middle_of, open_floor, place_of,
-  point_at, read_out, report, saved_work,
+  cell_at, click_at, color_at, slot, hold, lay_at, middle_of, open_floor, place_of, point_at,
+  read_out, report, saved_work, tap_at,
 }
 import ../rules/fitting
 import ../rules/jobs
@@ -76,12 +76,6 @@ fn is_outlined(tab: BrowserTab, face: [Point]) -> Bool {
 fn outlines(tab: BrowserTab) -> List<(Int, Int)> {
   laid = saved_work(tab).floor
   laid.gaps().filter(gap => is_outlined(tab, mouth(laid, gap))).map(gap => place_of(laid, gap))
-}
-
-fn tap_at(tab: BrowserTab, point: Point) {
-  pixel = pixel_of(tab, point)
-  tab.finger_down(floor(), pixel.x, pixel.y)
-  tab.finger_up()
 }
 
 test "a gap dims the tiles that can't go there, by mouse, finger or keys, and they can be picked" {
