@@ -1,6 +1,6 @@
 // Steps and questions that the page tests share.
 import json
-import test_tabs { BrowserTab, css, open_blank_tab, wait }
+import test_tabs { BoundingBox, BrowserTab, css, open_blank_tab, wait }
 import vectors { vec3 }
 import ./picture/camera { Camera, Pixel, Point }
 import ./picture/chalk_marks
@@ -58,6 +58,10 @@ pub fn place_of(laid: Floor, cell: Cell) -> (Int, Int) {
 pub fn middle_of(tab: BrowserTab, row: Int, place: Int) -> Point {
   laid = saved_work(tab).floor
   tiles.middle(chalk_marks.mouth(laid, cell_at(laid, row, place)))
+}
+
+pub fn are_apart(boxes: [BoundingBox]) -> Bool {
+  boxes.all(box => boxes.count(other => other.overlaps(box)) == 1)
 }
 
 pub fn read_out(tab: BrowserTab) -> Text { tab.texts(css("#cursor")).join("") }

@@ -1,5 +1,6 @@
 import json
 import test_tabs { BoundingBox, css, open_blank_tab, open_tab, role }
+import ../player { are_apart }
 import ../state/progress { Progress, SavedFloor }
 
 with test_tabs
@@ -10,10 +11,6 @@ test "the crate's rows don't run into each other in a short window" {
   tab.click(role(:tab, "The hotel suite"))
   pictures = tab.bounding_boxes(css(".slot canvas"))
   expect pictures.count(picture => picture.overlaps(pictures[0])) == 1
-}
-
-fn are_apart(boxes: [BoundingBox]) -> Bool {
-  boxes.all(box => boxes.count(other => other.overlaps(box)) == 1)
 }
 
 fn bottom(box: BoundingBox) -> F64 { box.y + box.height }
