@@ -76,6 +76,10 @@ A floor *can be finished* if it can be built into any floor that passes, from th
 - Copying or opening a link isn't help. But only a pass without help earns a star, so a crate that had had help when its link was copied counts as helped wherever the link is opened. A link never takes help away.
 - A link that's cut short or altered gets "That link doesn't work.", and changes nothing. The floor is all after the `#`, so a link that has lost all of that is just the page's address.
 
+### Small windows
+
+In any window of at least 320 by 200, the floor's picture is at least 260 by 160 and fits in the window. The page scrolls up and down if it has to, and never sideways. Below 560 wide, the crate goes under the floor.
+
 ### What SPEC.md leaves open
 
 - The drain is a corner at height 0. Tiles that touch only at a point have to agree there too.
@@ -142,7 +146,7 @@ The search for dry tiles isn't trusted either. A floor that it finds is laid aga
 - That a crate's number always means the same crate. Saved floors and links rely on it, so a test pins one crate for each job.
 - That a link which is cut short, or has a character lost, added or changed, is refused. That a link opens only once, and that copying changes nothing. The link that's shown to be copied by hand is tested with a faked refusal.
 - The heights that are written on the floor, on a held tile, in the crate and on a lip. Tests read back their text and where it goes. That the canvas then paints text is only checked on a few pixels.
-- The rest of the page: its counts and messages, the "Passed" stamp, saving from several tabs, asking before a swap, the layout of the crate and the report, the mouse, touch and the keyboard. Tests read pixels back for the glaze, spacers, dye, shores, lips, stripes, dots, tape, crosses and outlines.
+- The rest of the page: its counts and messages, the "Passed" stamp, saving from several tabs, asking before a swap, the layout of the floor, the crate and the report, the mouse, touch and the keyboard. Tests read pixels back for the glaze, spacers, dye, shores, lips, stripes, dots, tape, crosses and outlines.
 
 The sounds haven't been checked by ear.
 

@@ -11,6 +11,9 @@
   --spacer: #f1ae27;
   --star: #ffd75e;
   --radius: 10px;
+  /* The floor is never smaller than this. The bench gives way, or the page scrolls. */
+  --floor-width: 260px;
+  --floor-height: 160px;
   --font-heading: "Iowan Old Style", Palatino, Georgia, serif;
 }
 
@@ -65,11 +68,12 @@ button:not(.primary, .ghost, .plain, .danger, [role="tab"]) {
 }
 
 .site {
+  --bench-width: 22.5rem;
   display: grid;
   grid-template:
     "brief  bench" auto
-    "stage  bench" minmax(0, 1fr)
-    "report bench" auto / minmax(0, 1fr) 22.5rem;
+    "stage  bench" minmax(var(--floor-height), 1fr)
+    "report bench" auto / minmax(var(--floor-width), 1fr) minmax(0, var(--bench-width));
   gap: 0.25rem 1.5rem;
   padding: 1rem 1.5rem;
 }
@@ -195,6 +199,7 @@ button:not(.primary, .ghost, .plain, .danger, [role="tab"]) {
 }
 
 .handling {
+  container-type: inline-size;
   display: grid;
   grid-template-columns: repeat(3, 1fr);
   gap: 0.6rem 0.5rem;
@@ -219,10 +224,11 @@ button:not(.primary, .ghost, .plain, .danger, [role="tab"]) {
 
 .asking {
   display: flex;
+  flex-wrap: wrap;
   align-items: center;
 
   button { flex: none }
-  p { display: flex; align-items: center; gap: 0.3rem; max-width: 7.5rem; margin: 0 0 0 auto; color: #b4c2d6; font-size: 0.75rem; line-height: 1.15; text-align: end }
+  p { display: flex; flex: 1 1 5rem; align-items: center; justify-content: end; gap: 0.3rem; max-width: 7.5rem; margin: 0 0 0 auto; color: #b4c2d6; font-size: 0.75rem; line-height: 1.15; text-align: end }
   p svg { flex: none }
   .starred svg { color: var(--star); fill: currentColor }
 }
@@ -249,6 +255,7 @@ dialog { background: var(--panel) }
 /* Small screens */
 
 @media (hover: none) { .handling kbd { display: none } }
+@container (max-width: 18rem) { .handling kbd { display: none } }
 
 @media (max-width: 55.99rem) {
   .masthead {
@@ -258,7 +265,7 @@ dialog { background: var(--panel) }
     h1 { font-size: 1.15rem }
   }
 
-  .site { grid-template-columns: minmax(0, 1fr) 20rem; gap: 0.4rem 0.75rem; padding: 0.4rem 0.75rem 0.75rem }
+  .site { --bench-width: 20rem; gap: 0.4rem 0.75rem; padding: 0.4rem 0.75rem 0.75rem }
   .job { width: 1.8rem; height: 1.8rem }
   .brief h2 { font-size: 1.2rem }
   .brief button { padding-inline: 0.35rem }
@@ -278,35 +285,44 @@ dialog { background: var(--panel) }
   .testing button { height: 2.75rem; font-size: 0.9rem }
 }
 
-@media (max-width: 55.99rem) and (orientation: portrait) {
+/* One column, for an upright screen, or one that's too narrow to have the bench beside the floor */
+@media (max-width: 55.99rem) and (orientation: portrait), (max-width: 34.99rem) {
   .game { height: auto; min-height: 100dvh }
   .masthead [role="tablist"] { order: 1; width: 100%; justify-content: space-between }
 
   .site {
-    grid-template: "brief" auto "stage" minmax(min(78vw, 50vh), 1fr) "report" auto "bench" auto / minmax(0, 1fr);
+    grid-template:
+      "brief"  auto
+      "stage"  minmax(max(var(--floor-height), min(78vw, 50vh)), 1fr)
+      "report" auto
+      "bench"  auto / minmax(0, 1fr);
   }
 
   .handling { order: -1 }
 }
 
 /* An upright phone has room for four lines. On a small one the report can grow, which only moves the bench. */
-@media (max-width: 34rem) and (orientation: portrait) {
+@media (max-width: 34rem) {
   .report { height: auto; min-height: 5rem; padding-block: 0.2rem }
 }
 
 /* A short window keeps the floor in view, and scrolls the bench. The padding is for focus rings. */
-@media (max-height: 46rem) and (orientation: landscape) {
-  .bench { overflow-y: auto; margin: -4px; padding: 4px }
+@media (max-height: 46rem) and (min-width: 35rem) and (orientation: landscape) {
+  .game { height: auto; min-height: 100dvh }
+  .bench { contain: size; overflow-y: auto; margin: -4px; padding: 4px }
 }
 
 /* A phone on its side */
 @media (max-height: 36rem) and (orientation: landscape) {
-  .game { min-height: 0 }
   .brief p { display: none }
-  .report { height: 3.75rem; font-size: 0.85rem }
 
-  /* Beside the bench, the report would need more than its three lines. */
-  @media (max-width: 49.99rem) {
-    .site { grid-template-areas: "brief bench" "stage bench" "report report" }
+  @media (min-width: 35rem) { .report { height: 3.75rem; font-size: 0.85rem } }
+
+  /* Beside the bench, the brief would need two lines, and the report more than its three. */
+  @media (35rem <= width < 50rem) {
+    .masthead { flex-wrap: nowrap; padding-block: 0 }
+    .masthead h1 { font-size: 1rem; line-height: 1.1 }
+    .masthead [role="tablist"] { flex: none }
+    .site { grid-template-areas: "brief brief" "stage bench" "report report"; row-gap: 0.25rem; padding-block: 0 0.25rem }
   }
 }
