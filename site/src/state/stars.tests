@@ -2,7 +2,7 @@
 import json
 import test_tabs { BrowserTab, css, open_blank_tab, open_tab, role, wait }
 import ../player {
-  flood_floor, hold, lay_at, lay_the_last_three, place_of, report, saved_work, stock,
+  flood_floor, hold, lay_at, lay_by_hints, lay_the_last_three, place_of, report, saved_work, stock,
 }
 import ../rules/jobs
 import ../rules/sketch
@@ -156,6 +156,64 @@ test "floors and ticks from before there were stars are kept, and those floors c
   tab.click("Lay it")
   tab.reload()
   expect can_earn_star(tab)
+}
+
+// Each shape in the crate and how many are left, as in "Tile 0-1-1, 2 left".
+fn tiles_in(tab: BrowserTab) -> List<Text> {
+  List.filled_by(tab.count(css(".slot")), i => tab.name_of(css(".slot:nth-child({i + 1})")))
+}
+
+test "the floor that the hints laid earns no star from another crate that has the same tiles" {
+  set_time_limit(3m)
+  (link, spacers) = each(
+    ("/#cloakroom-2-0-000000000000000000000000000000-1577804420", "4 left"),
+    ("/#cloakroom-1381-0-000000000000000000000000000000-1885790282", "6 left"),
+  )
+
+  tab = open_tab("/")
+  tab.click(role(:tab, "The cloakroom"))
+  first_tiles = tiles_in(tab)
+  lay_by_hints(tab)
+  flood_floor(tab)
+  hinted = saved_work(tab).floor
+  tab.visit(link)
+  tab.click("Open")
+  expect tiles_in(tab) == first_tiles and stock(tab)[1] == spacers and not can_earn_star(tab)
+  for cell, pose in hinted.tiles {
+    (row, place) = place_of(hinted, cell)
+    lay_at(tab, row, place, pose.heights())
+  }
+
+  flood_floor(tab)
+  expect report(tab) == for_a_tick and award(tab) == "passed"
+}
+
+test "saved help counts for a crate with the same tiles, and goes with its link, but no further" {
+  set_time_limit(3m)
+  tab = open_tab("/#cloakroom-3-0-000000000000000000000000000000-2055812018")
+  tab.click("Check my work")
+  tab.reload()
+  tab.visit("/#cloakroom-190-0-000000000000000000000000000000-1269627786")
+  expect not can_earn_star(tab)
+  tab.click("Copy link")
+  expect (tab.copied() else never).contains("#cloakroom-190-1-")
+  tab.click("First crate")
+  expect can_earn_star(tab)
+}
+
+test "200 new crates never repeat the tiles that had help, or those of the crate before" {
+  set_time_limit(5m)
+  tab = open_tab("/")
+  tab.click(role(:tab, "The cloakroom"))
+  tab.click("Hint")
+  first_tiles = tiles_in(tab)
+  var before = copy first_tiles
+  for _ in 0..200 {
+    tab.click("New crate")
+    tiles = tiles_in(tab)
+    expect tiles != first_tiles and tiles != before and can_earn_star(tab)
+    before = tiles
+  }
 }
 
 test "How to play explains chalk marks, the check and stars" {
