@@ -1,11 +1,12 @@
 // What the browser remembers from one visit to the next.
 import json { Json }
 import storage
+import ../rules/crate { Crate }
 import ../rules/floor { Floor }
 import ../rules/grid { Cell }
 import ../rules/jobs { Job }
 import ../rules/puzzle { Puzzle }
-import ../rules/tile { Pose }
+import ../rules/tile { Pose, Tile }
 import ../rules/work { Work }
 
 // `helped` is none in what was saved before there were stars.
@@ -24,6 +25,19 @@ CrateId is Json
 
 pub fn CrateId.of(puzzle: Puzzle) -> CrateId {
   CrateId { job_id: puzzle.job.id, number: puzzle.crate_number }
+}
+
+// This is none if what's saved names a job that the game doesn't have.
+fn CrateId.crate(self) -> Crate? {
+  Puzzle(try find_job(@job_id), crate_number: @number).start.crate
+}
+
+fn find_job(id: Str) -> Job? { jobs.all.first_where(job => job.id == id) }
+
+// Two crates of one job count as one for help if they hold the same tiles, whatever their spacers.
+spec fn count_as_one(a: CrateId, b: CrateId) -> Bool {
+  a.job_id == b.job_id
+    and every tile: Tile { a.crate()?.count_of(tile) == b.crate()?.count_of(tile) }
 }
 
 pub data SavedFloor { crate_number: u32 = 0, tiles: List<SavedTile> }
@@ -75,6 +89,13 @@ fn Progress.note(edit self, news: News) {
         or (news is :passed(crate) and crate.job_id == id and not (old self).has_helped(crate)))
   }
 
+  // A floor that the hints laid can't be laid again, from another crate, for a star.
+  claim every other: CrateId {
+    if news is :passed(crate) and (old self).has_helped(other) and count_as_one(other, crate) {
+      @starred == old @starred
+    }
+  }
+
   // Help stays with its crate whatever else is saved, and never spreads to another.
   claim every crate: CrateId {
     @has_helped(crate) == ((old self).has_helped(crate) or news == :helped(crate))
@@ -114,9 +135,7 @@ fn save(news: News) { @saved.change(it => it.note(news)) }
 // A tab that was frozen may have missed what the others saved.
 pub fn catch_up() { @saved.read_again() }
 
-pub fn open_job() -> Job {
-  jobs.all.first_where(job => job.id == @saved.value.open_job) else jobs.all[0]
-}
+pub fn open_job() -> Job { find_job(@saved.value.open_job) else jobs.all[0] }
 
 pub fn save_open_job(job: Job) { save(:opened(job.id)) }
 
