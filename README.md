@@ -62,7 +62,9 @@ A floor *can be finished* if it can be built into any floor that passes, from th
 ### Stars
 
 - A pass earns the job a star, in place of its tick, unless Hint or Check my work has been used on that crate. A star is never taken away.
-- Help stays with the crate for good, in every tab, and goes with it in a link. A new crate is always one that has had no help.
+- Help stays with the crate for good, in every tab, and goes with it in a link.
+- **Crates of one job that hold the same tiles count as one for help,** whatever their spacers, however they're reached, and whenever the help was saved.
+- New crate gives other tiles than the open crate has, and than any that has had help. **It has a limit** of 1,000 crates to try, since a small room has only so many: the cloakroom has about 150 sets of tiles. If it finds none, it gives a helped crate with other tiles than the open one, which says that it can't earn a star.
 - A floor that was saved before there were stars counts as helped, and so its crate does.
 - Beside Hint and Check my work, the page says whether this crate can still earn a star.
 
@@ -111,7 +113,8 @@ Most of these are about the game's rules. That the page asks the rules the right
 - **A gap is crossed exactly when** the rules would refuse every tile there, at every turn and on every stack. A tile is listed for a gap, and a gap for a tile, exactly when some way of laying it there wouldn't be refused.
 - **The check says "can't be finished" only if** no floor that passes, from this crate, has all the laid tiles. **It says "can still be finished" only if** it has found such a floor, which is checked on every call. It never says "Too early to tell" if the crate came with tape and all of it is in place. Whenever it would find a floor, the next hint lifts nothing.
 - **A pass is only saved** for the job and the crate that are open, while their floor passes. No other kind of save adds a tick or takes one away. That every pass does get saved is only tested.
-- **A save adds a star exactly when** it's a pass on a crate that has no help saved. No save takes away a star or the record of help, or spreads help to another crate, even just after an update.
+- **A save adds a star exactly when** it's a pass, and no crate of that job with the same tiles has help saved. No save takes away a star or the record of help, or records help for another crate, even just after an update. That the page's words about the star agree is only tested.
+- **A new crate has other tiles than the open one, and tiles that have had no help,** if any of the 1,000 that it tries does. Failing that, it has other tiles than the open one, if any does. That the page gives it the latest help, and opens the crate that it chose, is only tested.
 - **The page tries to save help first,** before it works out a hint or a check, or opens a link that had help. That this marks the right crate is only tested. If the browser can't save, the page says so and goes on, and a reload then forgets the help.
 - **A save replaces a job's floor exactly when** the tab says that it has seen that floor. That each tab keeps track of what it has seen, and follows the others, is only tested.
 - **A link's text reads back as just the job, crate, floor and help that it was written from,** for any floor from any job's crate. Text is only accepted if it's exactly what would be written for the floor that it gives, which is checked on every call.
@@ -120,7 +123,7 @@ Most of these are about the game's rules. That the page asks the rules the right
 ### Where the proofs stop
 
 - They look at a tile's corners and the middles of its edges. That these stand for the whole tile is only tested: on generated floors, drops that follow the steepest slope all reach the drain exactly when the floor passes.
-- They share with the code the one-line functions that say what a gap is, that give a corner's spot, and that count tiles and spacers. Each cell is proved to be an equilateral triangle whose corners go clockwise, but that the cells fit together is only tested.
+- They share with the code the one-line functions that say what a gap is, that give a corner's spot, that count tiles and spacers, and that find a crate by its job and number. Each cell is proved to be an equilateral triangle whose corners go clockwise, but that the cells fit together is only tested.
 - They say nothing of a call that panics or never ends, or of a room so large that its coordinates overflow.
 - They don't say what the page draws, which tile or gap a click chooses, or that a save reaches the browser's storage. So the stamp, the stripes, dots and chalk marks, the buttons that lift tiles, and which floor a link copies and shows are only tested.
 - The proofs about when the page saves or opens a link rely on Stet's experimental model of a page, and leave out saving the two settings. Saved ticks, stars and help are believed when they're read back, so editing or clearing the browser's storage can change them, though it can't add a stamp.

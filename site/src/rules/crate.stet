@@ -1,7 +1,7 @@
 // A crate is packed by taking a passing floor apart, so there's always a way to lay it.
 import ./drainage { passes }
 import ./floor { Floor }
-import ./tile { Tile }
+import ./tile { Tile, steepest_rise }
 
 pub type Crate { pub readonly plan: Floor }
   claim passes(@plan)
@@ -15,6 +15,20 @@ pub fn Crate.pack(take plan: Floor) -> Crate? {
 
 pub fn Crate.count_of(self, tile: Tile) -> Int { @plan.count_of(tile) }
 pub fn Crate.spacers(self) -> Int { @plan.spacers() }
+
+// How many there are of each shape that a tile can have, always in the same order.
+pub type Tally = List<Int>
+
+pub fn Crate.tally(self) -> Tally {
+  List.filled_by((steepest_rise + 1) * steepest_rise, i => {
+    @count_of(Tile { second: i / steepest_rise, third: 1 + i % steepest_rise })
+  })
+}
+
+// Two crates have the same tally exactly when they hold the same tiles, whatever their spacers.
+pub proof fn tally_tells_tiles(a: Crate, b: Crate) {
+  claim (a.tally() == b.tally()) == every tile: Tile { a.count_of(tile) == b.count_of(tile) }
+}
 
 // The different shapes in the crate, with the gentlest first.
 pub fn Crate.shapes(self) -> List<Tile> {

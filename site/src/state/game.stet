@@ -26,6 +26,9 @@ pub live floor = @work.floor
 pub live guides = @puzzle.guides_on(@work.floor)
 pub live crossed = fitting.crossed_gaps(@work)
 
+live helped_tallies = progress.helped_tallies(@job)
+pub live is_helped = @helped_tallies.has(@puzzle.tally())
+
 pub fn open(chosen: Job) {
   if chosen == @job { return }
   progress.save_open_job(chosen)
@@ -48,6 +51,11 @@ pub fn open_crate(crate_number: u32) {
   fresh = Puzzle(@job, crate_number: crate_number)
   begin(fresh, fresh.start)
   save()
+}
+
+pub fn new_crate_number() -> u32 {
+  progress.catch_up()
+  @puzzle.next_crate(@helped_tallies, u32(1 + Random.below(1_000_000)))
 }
 
 pub fn open_link(link: Link) {

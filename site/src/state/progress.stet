@@ -1,7 +1,7 @@
 // What the browser remembers from one visit to the next.
 import json { Json }
 import storage
-import ../rules/crate { Crate }
+import ../rules/crate { Crate, Tally, tally_tells_tiles }
 import ../rules/floor { Floor }
 import ../rules/grid { Cell }
 import ../rules/jobs { Job }
@@ -32,12 +32,20 @@ fn CrateId.crate(self) -> Crate? {
   Puzzle(try find_job(@job_id), crate_number: @number).start.crate
 }
 
+fn CrateId.tally(self) -> Tally? { @crate()?.tally() }
+
 fn find_job(id: Str) -> Job? { jobs.all.first_where(job => job.id == id) }
 
 // Two crates of one job count as one for help if they hold the same tiles, whatever their spacers.
 spec fn count_as_one(a: CrateId, b: CrateId) -> Bool {
   a.job_id == b.job_id
     and every tile: Tile { a.crate()?.count_of(tile) == b.crate()?.count_of(tile) }
+}
+
+proof fn tally_tells_which_count_as_one(a: CrateId, b: CrateId) {
+  claim count_as_one(a, b) == (a.job_id == b.job_id and a.tally() == b.tally())
+
+  if a.crate() is some(first) and b.crate() is some(second) { tally_tells_tiles(first, second) }
 }
 
 pub data SavedFloor { crate_number: u32 = 0, tiles: List<SavedTile> }
@@ -53,7 +61,8 @@ type News =
   | helped(CrateId)
   | passed(CrateId)
 
-fn Progress.has_helped(self, crate: CrateId) -> Bool {
+// Whether help is saved under this crate's own number.
+spec fn Progress.has_helped(self, crate: CrateId) -> Bool {
   match @helped {
     some(crates) => crates.has(crate)
     // Nobody knows how those older floors were laid, so they count as helped.
@@ -67,13 +76,23 @@ fn Progress.helped_crates(self) -> List<CrateId> {
   @helped else @floors.map((job_id, floor) => CrateId { job_id, number: floor.crate_number })
 }
 
-// The first crate from this number on that has had no help.
-fn Progress.next_unhelped(self, job_id: Str, from: u32) -> u32 {
-  claim result >= from and not @has_helped(CrateId { job_id, number: result })
+// The tiles in each of these crates that's for this job.
+fn tallies_of(crates: [CrateId], job_id: Str) -> List<Tally?> {
+  claim every crate: CrateId {
+    if crate.job_id == job_id {
+      result.has(crate.tally()) == any other in crates { count_as_one(other, crate) }
+    }
+  }
 
-  var number = from
-  while @has_helped(CrateId { job_id, number }) { number += 1 }
-  number
+  prove every a: CrateId {
+    every b: CrateId {
+      count_as_one(a, b) == (a.job_id == b.job_id and a.tally() == b.tally())
+    }
+  } by {
+    tally_tells_which_count_as_one(a, b)
+  }
+
+  crates.filter(crate => crate.job_id == job_id).map(crate => crate.tally())
 }
 
 fn Progress.note(edit self, news: News) {
@@ -82,11 +101,13 @@ fn Progress.note(edit self, news: News) {
     @passed.has(id) == ((old @passed).has(id) or (news is :passed(crate) and crate.job_id == id))
   }
 
-  // Only a pass on a crate that has had no help earns a star, and nothing takes a star away.
+  // Only a pass on tiles that have had no help earns a star, and nothing takes a star away.
   claim every id: Text {
     @starred.has(id)
       == ((old @starred).has(id)
-        or (news is :passed(crate) and crate.job_id == id and not (old self).has_helped(crate)))
+        or (news is :passed(crate) and crate.job_id == id and not any other: CrateId {
+          (old self).has_helped(other) and count_as_one(other, crate)
+        }))
   }
 
   // A floor that the hints laid can't be laid again, from another crate, for a star.
@@ -96,7 +117,7 @@ fn Progress.note(edit self, news: News) {
     }
   }
 
-  // Help stays with its crate whatever else is saved, and never spreads to another.
+  // Help stays under its crate's number whatever else is saved, and is never saved under another.
   claim every crate: CrateId {
     @has_helped(crate) == ((old self).has_helped(crate) or news == :helped(crate))
   }
@@ -120,7 +141,9 @@ fn Progress.note(edit self, news: News) {
     :passed(crate) => {
       id = crate.job_id
       if not @passed.has(id) { @passed.push(id) }
-      if not @starred.has(id) and not helped.has(crate) { @starred.push(id) }
+      if not @starred.has(id) and not tallies_of(helped, id).has(crate.tally()) {
+        @starred.push(id)
+      }
     }
   }
 
@@ -145,13 +168,14 @@ pub fn has_star(job: Job) -> Bool { @saved.value.starred.has(job.id) }
 
 pub fn save_pass(puzzle: Puzzle) { save(:passed(CrateId.of(puzzle))) }
 
-pub fn is_helped(puzzle: Puzzle) -> Bool { @saved.value.has_helped(CrateId.of(puzzle)) }
+// This changes only when more help is saved, so a move doesn't pack each of those crates again.
+live saved_help = @saved.value.helped_crates()
+
+pub fn helped_tallies(job: Job) -> List<Tally> {
+  tallies_of(@saved_help, job.id).filter_map(tally => tally)
+}
 
 pub fn save_help(puzzle: Puzzle) { save(:helped(CrateId.of(puzzle))) }
-
-pub fn new_crate_number(job: Job) -> u32 {
-  @saved.value.next_unhelped(job.id, u32(1 + Random.below(1_000_000)))
-}
 
 // The first job after this one that hasn't been passed, going round to the start if need be.
 pub fn next_job(after: Job) -> Job? {

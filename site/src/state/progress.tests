@@ -142,11 +142,3 @@ test "any floor comes back from its saved text just as it was" (job: u8, number:
   crate = Puzzle(chosen, crate_number: read_back.crate_number).start.crate
   expect Work.resume(crate, read_back.poses()) == work
 }
-
-test "a new crate is never one that has had help" {
-  helped: List<CrateId> = [
-    CrateId { job_id: "ring", number: 7 },
-    CrateId { job_id: "hotel", number: 8 },
-  ]
-  expect Progress { helped }.next_unhelped("ring", 7) == 8
-}

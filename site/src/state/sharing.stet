@@ -26,7 +26,7 @@ pub var uncopied: Text? = none
 pub action copy_link() {
   skip if running
 
-  link = Link { puzzle: game.puzzle, work: game.work, is_helped: progress.is_helped(game.puzzle) }
+  link = Link { puzzle: game.puzzle, work: game.work, is_helped: game.is_helped }
   address = "{window.origin}{window.location.pathname}#{link.text()}"
   match await Copier.write(address) {
     :copied => toasts.show("Link copied.")

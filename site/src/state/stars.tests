@@ -5,6 +5,7 @@ import ../player {
   flood_floor, hold, lay_at, lay_by_hints, lay_the_last_three, place_of, report, saved_work, stock,
 }
 import ../rules/jobs
+import ../rules/puzzle { Puzzle }
 import ../rules/sketch
 import ./progress { CrateId, Progress, SavedFloor }
 
@@ -214,6 +215,43 @@ test "200 new crates never repeat the tiles that had help, or those of the crate
     expect tiles != first_tiles and tiles != before and can_earn_star(tab)
     before = tiles
   }
+}
+
+// Every crate of the cloakroom's is like one of these.
+fn every_cloakroom_crate() -> List<CrateId> {
+  var numbers = Map<List<Int>, u32>(), number: u32 = 0
+  while numbers.size < 147 {
+    numbers[Puzzle(jobs.all[1], crate_number: number).tally()] = number
+    number += 1
+  }
+
+  numbers.values().map(found => CrateId { job_id: "cloakroom", number: found })
+}
+
+test "once every crate has had help, a new one still has other tiles, and says it can't earn a star" {
+  set_time_limit(5m)
+  tab = open_stored(json.encode(Progress {
+    open_job: "cloakroom",
+    helped: every_cloakroom_crate(),
+  }))
+
+  before = tiles_in(tab)
+  tab.click("New crate")
+  expect tiles_in(tab) != before and not can_earn_star(tab)
+  tab.click(role(:tab, "The corner drain"))
+  expect can_earn_star(tab)
+}
+
+test "a new crate avoids help that another tab saved while the page was asking, even unheard" {
+  set_time_limit(5m)
+  tab = open_stored(json.encode(Progress { open_job: "cloakroom" }))
+  lay_at(tab, 1, 1, [1, 0, 1])
+  tab.click("New crate")
+  var saved = json.decode<Progress>(tab.stored(:local, "progress") else never)
+  saved.helped = List.filled_by(200, i => CrateId { job_id: "cloakroom", number: u32(i) })
+  tab.store(:local, "progress", json.encode(saved), is_heard: false)
+  tab.click("Swap")
+  expect tab.is_visible("First crate") and can_earn_star(tab)
 }
 
 test "How to play explains chalk marks, the check and stars" {

@@ -9,7 +9,6 @@ import ../state/game
 import ../state/hand
 import ../state/hints
 import ../state/pouring
-import ../state/progress
 import ./pointer
 
 pub view CrateOfTiles() {
@@ -115,7 +114,7 @@ pub view HelpControls() {
     <button class="ghost" disabled={not checking.can_ask} on.click={checking.ask()}>
       <Icon name={icons.search_check}/>"Check my work"
     </button>
-    if progress.is_helped(game.puzzle) {
+    if game.is_helped {
       <p id="star">"This crate can't earn a star"<Icon name={icons.star_off}/></p>
     } else {
       <p id="star" class="starred">"This crate can still earn a star"<Icon name={icons.star}/></p>

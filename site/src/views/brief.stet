@@ -3,7 +3,6 @@ import browser
 import icons { Icon }
 import widgets/dialog
 import ../state/game
-import ../state/progress
 import ../state/sharing
 
 pub view Brief() {
@@ -11,9 +10,9 @@ pub view Brief() {
     <h2>{game.job.title}</h2>
     <div class="choices">
       if game.puzzle.crate_number != 0 {
-        <button class="ghost small" on.click={swap_crate(0)}>"First crate"</button>
+        <button class="ghost small" on.click={swap_crate(:first)}>"First crate"</button>
       }
-      <button class="ghost small" on.click={swap_crate(progress.new_crate_number(game.job))}>
+      <button class="ghost small" on.click={swap_crate(:new)}>
         <Icon name={icons.package_open}/>"New crate"
       </button>
       <button class="ghost small" on.click={sharing.copy_link()}>
@@ -40,7 +39,9 @@ view CopyByHand(address: Str) {
   </dialog.Dialog>
 }
 
-action swap_crate(crate_number: u32) {
+type Swap = first | new
+
+action swap_crate(swap: Swap) {
   skip if running
 
   if game.work != game.puzzle.start {
@@ -48,5 +49,6 @@ action swap_crate(crate_number: u32) {
     if not await dialog.confirm("Swap this crate?", detail: detail, accept: "Swap") { return }
   }
 
-  game.open_crate(crate_number)
+  // A new crate is chosen only now, since another tab may have had help while the question was up.
+  game.open_crate(if swap == :new { game.new_crate_number() } else { 0 })
 }

@@ -57,7 +57,7 @@ view Rules() {
     </p>
     <p>
       <strong>"Stars. "</strong>
-      "Pass without using Hint or Check my work on that crate, and the job gets a star in place of its tick, for good. Help stays with a crate even if you start over, and each new crate starts clean. Chalk marks, dye, the flood's marks and counted spacers are free."
+      "Pass without using Hint or Check my work on that crate, and the job gets a star in place of its tick, for good. Help stays with a crate even if you start over, and counts for any crate of that job with the same tiles. New crate looks for tiles that have had no help. Chalk marks, dye, the flood's marks and counted spacers are free."
     </p>
     <p>
       <strong>"Links. "</strong>

@@ -92,7 +92,7 @@ view Findings() {
 
 view Pass() {
   next_job = progress.next_job(game.job)
-  is_starred = progress.has_star(game.job) and not progress.is_helped(game.puzzle)
+  is_starred = progress.has_star(game.job) and not game.is_helped
 
   <p>
     <strong class="passed">"Every drop found the drain. "</strong>
