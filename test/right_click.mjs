@@ -46,3 +46,42 @@ await withPage([], async (page) => {
   await page.mouse("mouseReleased", gap, "left", 0);
   assert.equal(await page.text("#tiles-left"), "2 tiles left");
 });
+
+// Wherever a drag began and wherever it has got to, each right click is one turn and opens no menu.
+await withPage([], async (page) => {
+  const [source, target] = [await findInFrontRow(page, 2), await findInFrontRow(page, 4)];
+  const places = { floor: target };
+  for (const selector of [".slot", "h1", ".report", ".history"]) places[selector] = await page.middleOf(selector);
+
+  const wrong = [];
+  for (const start of ["the crate", "the floor"]) {
+    for (const [name, place] of Object.entries(places)) {
+      if (start === "the floor") {
+        await page.click(await page.middleOf(slot));
+        await page.press("www");
+        await page.click(source);
+        assert.equal(await page.text("#tiles-left"), "2 tiles left");
+      }
+
+      // Of the tile's three turns, only the last has the right slope for the target.
+      await drag(page, start === "the floor" ? source : await page.middleOf(slot), place);
+      const seen = [];
+      for (let clicks = 0; clicks < 3; clicks++) {
+        await page.mouse("mouseMoved", place, "left", 1);
+        const hasMenu = await rightClick(page, place, 1);
+        await page.mouse("mouseMoved", target, "left", 1);
+        seen.push(hasMenu ? "menu" : (await page.text(".report p")).endsWith("Turn it.") ? "turn" : "right");
+      }
+
+      if (seen.join() !== "turn,right,turn") wrong.push(`from ${start} over ${name}: ${seen}`);
+      await page.mouse("mouseReleased", target, "left", 0);
+      await page.press(["Escape"]);
+    }
+  }
+
+  assert.deepEqual(wrong, []);
+
+  // Away from the floor, and with nothing being dragged, the browser keeps its menu.
+  await page.click(await page.middleOf(slot));
+  for (const name of [".slot", "h1"]) assert.ok(await rightClick(page, places[name], 0));
+});
