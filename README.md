@@ -8,6 +8,7 @@ It's written in Stet, whose pages are experimental, and it has only been tried i
 
     stet run --watch    # serves the page, and prints its address
     stet test           # runs the tests, which need Node 22.15 or later, and Chromium
+    stet test --scripts # also drives the built site, by the scripts in test/
     stet prove          # proves the claims
     stet release        # writes the site to site/dist
 
@@ -16,7 +17,7 @@ It's written in Stet, whose pages are experimental, and it has only been tried i
 | To | Mouse or finger | Key |
 |-|-|-|
 | Pick a tile | Click it in the crate, or drag it out | N |
-| Turn it | Turn, or a right click | R |
+| Turn it | Turn, or a right click on the floor or during a drag | R |
 | Add or remove a spacer | Raise and Lower, or the wheel | W and S |
 | Lay or lift it | Click the floor | The arrows, and Enter |
 | Pour dye in one place | Pour dye, and then press on a tile | D, and Enter |

@@ -53,6 +53,7 @@ view Page() {
     // A drag ends here, since the slot that it began in may have gone.
     on.pointerup={pointer.release(event)}
     on.pointercancel={pointer.interrupt(event)}
+    on.contextmenu={pointer.right_click_in_drag(event)}
   >
     <header class="masthead">
       <h1>"Every " <em>"Drop"</em> " Finds the Drain"</h1>

@@ -107,6 +107,18 @@ task cancel_on_blur {
   }
 }
 
+pub fn right_click(event: PointerEvent) {
+  event.prevent_default()
+  event.stop_propagation()
+  hand.turn()
+}
+
+// A right click goes to wherever the drag began, and not to the floor that it's over. A finger that
+// rests on the crate asks for a menu too, and means no turn by it.
+pub fn right_click_in_drag(event: PointerEvent) {
+  if @gesture is not none and not event.touch { right_click(event) }
+}
+
 // A trackpad sends many small turns, so they're added up.
 pub fn turn_wheel(event: PointerEvent) {
   if hand.held is none or event.ctrl { return }

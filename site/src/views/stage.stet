@@ -51,7 +51,7 @@ pub view Stage() {
     class.pouring={pouring.holds_jug}
     on.pointerdown={pointer.press(event)}
     on.pointermove={pointer.move(event)}
-    on.contextmenu.prevent={hand.turn()}
+    on.contextmenu={pointer.right_click(event)}
     on.wheel={pointer.turn_wheel(event)}
     on.pointerleave={hand.hover(none)}
     on.keydown={keyboard.press_on_floor(event)}
