@@ -35,3 +35,17 @@ await withPage(gpuInSoftware, async (page) => {
   await page.click(await page.middleOf(".history button"));
   assert.equal(await page.text("#tiles-left"), "3 tiles left");
 });
+
+// The same goes for canvases that came after the page loaded, with dye or a held tile, and twice over.
+await withPage(gpuInSoftware, async (page) => {
+  await page.send("Emulation.setEmulatedMedia", { features: [{ name: "prefers-reduced-motion", value: "reduce" }] });
+  await page.click(await page.middleOf("[role=tab]:nth-child(3)"));
+  await page.press("f");
+  assert.ok(await becomesTrue(async () => (await page.text(".report p")).startsWith("1 puddle")));
+  await restartGraphics(page);
+  await page.click(await page.middleOf("[role=tab]:nth-child(7)"));
+  await page.press("nrw");
+  const advice = await page.text(".report p");
+  await restartGraphics(page);
+  assert.equal(await page.text(".report p"), advice);
+});

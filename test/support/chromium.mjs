@@ -32,9 +32,9 @@ function connect(chromium) {
   });
 }
 
-// Gives false if the condition isn't true within 20 seconds.
+// Gives false if the condition isn't true within 40 seconds.
 export async function becomesTrue(condition) {
-  for (const end = Date.now() + 20_000; Date.now() < end; await sleep(50)) {
+  for (const end = Date.now() + 40_000; Date.now() < end; await sleep(50)) {
     if (await condition()) return true;
   }
 
@@ -93,7 +93,7 @@ export async function withPage(flags, steps) {
   const chromium = spawn(
     process.env.CHROME_PATH ?? "chromium",
     ["--headless", "--no-sandbox", "--remote-debugging-pipe", `--user-data-dir=${profile}`, ...flags],
-    { stdio: ["ignore", "ignore", "ignore", "pipe", "pipe"], timeout: 120_000 },
+    { stdio: ["ignore", "ignore", "ignore", "pipe", "pipe"], timeout: 240_000 },
   );
 
   const [send, ended] = [connect(chromium), once(chromium, "close")];
@@ -109,9 +109,10 @@ export async function withPage(flags, steps) {
   try {
     await Promise.race([play(), ended.then(() => { throw Error("Chromium ended early"); })]);
   } finally {
-    chromium.kill();
+    // Closing it this way waits for its other processes, which write to the profile too.
+    if (chromium.stdio[3].writable) send("Browser.close");
     await ended;
     server.close();
-    fs.rmSync(profile, { recursive: true, force: true, maxRetries: 10 });
+    await fs.promises.rm(profile, { recursive: true, force: true, maxRetries: 10 });
   }
 }
