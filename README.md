@@ -150,6 +150,7 @@ The search for dry tiles isn't trusted either. A floor that it finds is laid aga
 - That a crate's number always means the same crate. Saved floors and links rely on it, so a test pins one crate for each job.
 - That a link which is cut short, or has a character lost, added or changed, is refused. That a link opens only once, and that copying changes nothing. The link that's shown to be copied by hand is tested with a faked refusal.
 - The heights that are written on the floor, on a held tile, in the crate and on a lip. Tests read back their text and where it goes. That the canvas then paints text is only checked on a few pixels.
+- That every canvas is drawn again by itself after the browser's graphics restart, and that a right click turns a tile in any drag. Scripts do both to the built site, in Chromium.
 - The rest of the page: its counts and messages, the "Passed" stamp, saving from several tabs, asking before a swap, the layout of the floor, the crate and the report, the mouse, touch and the keyboard. Tests read pixels back for the glaze, spacers, dye, shores, lips, stripes, dots, tape, crosses and outlines.
 
 The sounds haven't been checked by ear.

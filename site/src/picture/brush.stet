@@ -84,6 +84,13 @@ pub fn Brush.tag(self, at: Point, text: Str, background: Str, color: Str = ink) 
   Lettering.write(@pen, text, pixel.x, pixel.y + size * 0.36)
 }
 
+// Calls `paint` whenever a canvas needs it though its picture hasn't changed: when it first shows,
+// when it's resized, and when the browser gives it back blank after its graphics restart.
+pub fn keep_painted(canvas: HTMLCanvasElement, paint: later nonblocking fn()) {
+  ResizeObserver(_ => paint()).observe(canvas)
+  canvas.on_contextrestored(_ => paint())
+}
+
 // Wipes a canvas and matches it to the screen's pixels. The pen then draws in CSS pixels.
 pub fn fresh_pen(canvas: HTMLCanvasElement) -> CanvasRenderingContext2D? {
   pen = try canvas.get_context("2d")

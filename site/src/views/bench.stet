@@ -1,7 +1,7 @@
 // The crate, the spacers, and the controls for the tile in hand.
 import browser
 import icons { Icon }
-import ../picture/brush { fresh_pen }
+import ../picture/brush { fresh_pen, keep_painted }
 import ../picture/scene
 import ../rules/tile { Tile, tallest_stack }
 import ../state/checking
@@ -43,15 +43,16 @@ view Slot(tile: Tile) {
       }
     }
   >
-    <canvas aria-hidden="true" on.mount={keep_painted(element, tile)}></canvas>
+    <canvas
+      aria-hidden="true"
+      on.mount={keep_painted(element, () => paint(element, tile))}
+    ></canvas>
     <span class="count">"×{left}"</span>
   </button>
 }
 
-fn keep_painted(canvas: HTMLCanvasElement, tile: Tile) {
-  ResizeObserver(_ => {
-    if fresh_pen(canvas) is some(pen) { scene.draw_loose_tile(pen, F64(canvas.client_width), tile) }
-  }).observe(canvas)
+fn paint(canvas: HTMLCanvasElement, tile: Tile) {
+  if fresh_pen(canvas) is some(pen) { scene.draw_loose_tile(pen, F64(canvas.client_width), tile) }
 }
 
 view Spacers() {

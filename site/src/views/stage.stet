@@ -1,6 +1,6 @@
 // The canvas that shows the floor.
 import browser
-import ../picture/brush { Brush, fresh_pen }
+import ../picture/brush { Brush, fresh_pen, keep_painted }
 import ../picture/camera { Camera }
 import ../picture/scene { Scene, draw }
 import ../rules/floor { Floor }
@@ -12,7 +12,7 @@ import ../state/pouring
 import ./keyboard
 import ./pointer
 
-var resizes = 0
+var repaints = 0
 
 pub live shown = Scene {
   floor: game.work.floor,
@@ -26,7 +26,7 @@ pub live shown = Scene {
 }
 
 task paint {
-  restart on @shown, pouring.dye, @resizes
+  restart on @shown, pouring.dye, @repaints
 
   await next_draw()
   canvas = document.element("canvas#floor")
@@ -47,7 +47,7 @@ pub view Stage() {
     role="application"
     tabindex="0"
     aria-label="The shower floor, with {floor.tiles.size} of {floor.room.cells.size} tiles laid"
-    on.mount={ResizeObserver(_ => @resizes += 1).observe(element)}
+    on.mount={keep_painted(element, () => @repaints += 1)}
     class.pouring={pouring.holds_jug}
     on.pointerdown={pointer.press(event)}
     on.pointermove={pointer.move(event)}
