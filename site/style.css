@@ -282,7 +282,7 @@ dialog { background: var(--panel) }
   .slot .count { top: 0; right: 0; font-size: 0.7rem }
   .spacers { height: 1.25rem; gap: 1px; padding: 0.25rem }
   :is(.history, .asking) button { padding-inline: 0.3rem }
-  .testing button { height: 2.75rem; font-size: 0.9rem }
+  .testing button { height: 2.75rem; padding-inline: 0.4rem; font-size: 0.9rem }
 }
 
 /* One column, for an upright screen, or one that's too narrow to have the bench beside the floor */
