@@ -41,6 +41,10 @@ await withPage([], async (page) => {
   assert.equal(await page.text(".report p"), "The slope is right, but it sits too low. Raise it by 1.");
   assert.deepEqual(menus, [false, false]);
 
+  // A phone asks for a menu when a finger rests on the crate, which isn't a right click.
+  await page.read(slot, `dispatchEvent(new PointerEvent("contextmenu", { pointerType: "touch", bubbles: true }))`);
+  assert.ok((await page.text(".report p")).endsWith("Raise it by 1."));
+
   // It's still being dragged, so letting go lays it.
   await page.press("w");
   await page.mouse("mouseReleased", gap, "left", 0);
