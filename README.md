@@ -64,7 +64,7 @@ A floor *can be finished* if it can be built into any floor that passes, from th
 
 - A pass earns the job a star, in place of its tick, unless Hint or Check my work has been used on that crate. A star is never taken away.
 - Help stays with the crate for good, in every tab, and goes with it in a link.
-- **Crates of one job that hold the same tiles count as one for help,** whatever their spacers, however they're reached, and whenever the help was saved.
+- **Crates of one job that hold the same tiles count as one for help,** whatever their spacers, however they're reached, and whenever the help was saved. To compare them, a job's helped crates are packed again when it opens or more help is saved, which takes about half a second for 100 of the locker room's.
 - New crate gives other tiles than the open crate has, and than any that has had help. **It has a limit** of 1,000 crates to try, since a small room has only so many: the cloakroom has about 150 sets of tiles. If it finds none, it gives a helped crate with other tiles than the open one, which says that it can't earn a star.
 - A floor that was saved before there were stars counts as helped, and so its crate does.
 - Beside Hint and Check my work, the page says whether this crate can still earn a star.

@@ -1,5 +1,7 @@
 # Reviews
 
+The five bugs below have been fixed. The owner chose to leave the other points as they are.
+
 ## 2027-01-08, of de7bb1e
 
 I found one bug. Rows, places and corners are as the read-out gives them, and each `#…` is a link to add to the page's address.
