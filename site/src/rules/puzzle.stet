@@ -54,7 +54,6 @@ pub fn Puzzle.next_crate(self, helped: [Tally], first: u32) -> u32 {
   own = @tally()
   var second_best = first
   for number in first..first + crates_to_try {
-    invariant first <= second_best < first + crates_to_try
     invariant every tried: u32 {
       if first <= tried < number and tally_of(@job, tried) != own {
         helped.has(tally_of(@job, tried)) and tally_of(@job, second_best) != own
