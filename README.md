@@ -32,6 +32,8 @@ It's written in Stet, whose pages are experimental, and it has only been tried i
 - Tiles meet only where their shared corners agree exactly.
 - A floor passes only if it's complete, and every tile has a downhill route to the drain.
 - Every crate has the tiles and spacers for one such floor. Any floor that passes will do, even with spacers left over.
+- With "Count the spacers for me" on, a held tile takes the stack that fits the gap under it, if there's one for the way that it's turned.
+- Undo reaches back 200 moves.
 
 When a flood fails a complete floor:
 
@@ -129,7 +131,7 @@ Most of these are about the game's rules. That the page asks the rules the right
 - They don't say what the page draws, which tile or gap a click chooses, or that a save reaches the browser's storage. So the stamp, the stripes, dots and chalk marks, the buttons that lift tiles, and which floor a link copies and shows are only tested.
 - The proofs about when the page saves or opens a link rely on Stet's experimental model of a page, and leave out saving the two settings. Saved ticks, stars and help are believed when they're read back, so editing or clearing the browser's storage can change them, though it can't add a stamp.
 - A link holds the help that its crate had when it was copied, so it knows nothing of a later hint. Its checksum catches accidents, and not someone who sets out to forge a link.
-- A tab that's still running a version from before stars drops them when it saves, with the record of help. Every saved floor then counts as helped.
+- A tab that's still running a version from before stars can't save once a newer one has. It says that its changes couldn't be saved, and leaves the stars alone.
 - A browser has no lock on its storage, so two tabs that save within a few milliseconds can lose one move, and a browser that's killed can lose the last minute.
 
 ## What's checked as it runs
@@ -154,6 +156,12 @@ The search for dry tiles isn't trusted either. A floor that it finds is laid aga
 - The rest of the page: its counts and messages, the "Passed" stamp, saving from several tabs, asking before a swap, the layout of the floor, the crate and the report, the mouse, touch and the keyboard. Tests read pixels back for the glaze, spacers, dye, shores, lips, stripes, dots, tape, crosses and outlines.
 
 The sounds haven't been checked by ear.
+
+## Known faults
+
+- The read-out doesn't say which tiles a hint has striped.
+- The Dismiss button on the notice of a failed save is nearly unreadable.
+- With forced colors on a light theme, the Sound button and the row of spacers can't be seen.
 
 ## The code
 
