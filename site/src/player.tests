@@ -144,13 +144,13 @@ pub fn lay_by_hints(tab: BrowserTab) {
 }
 
 // Opens the page on a job, as if the floor in this sketch had been laid on an earlier visit.
-pub fn open_saved(job_id: Str, laid: Str, passed: List<Text> = []) -> BrowserTab {
-  open_floor(job_id, SavedFloor(sketch.read(laid), 0), passed: passed)
+pub fn open_saved(job: Job, laid: Str, passed: List<Text> = []) -> BrowserTab {
+  open_floor(job, SavedFloor(sketch.read(laid), 0), passed: passed)
 }
 
-pub fn open_floor(job_id: Str, laid: SavedFloor, passed: List<Text> = []) -> BrowserTab {
-  var saved = Progress { open_job: job_id, passed }
-  saved.floors[job_id] = laid
+pub fn open_floor(job: Job, laid: SavedFloor, passed: List<Text> = []) -> BrowserTab {
+  var saved = Progress { open_job: job.id, passed }
+  saved.floors[job.id] = laid
   tab = open_blank_tab()
   tab.store(:local, "progress", json.encode(saved))
   tab.visit("/")

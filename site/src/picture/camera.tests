@@ -1,10 +1,11 @@
+import ../rules/examples { last_three }
 import ../rules/jobs
 import ../rules/sketch
 
 fn middle(face: [Point]) -> Point { (face[0] + face[1] + face[2]) / 3.0 }
 
 test "every room fits on the screen, however high its tiles are raised" {
-  room = sketch.read(jobs.all[each(0..8)].plan).room
+  room = sketch.read(each(jobs.all).plan).room
   (width, height) = each((900.0, 500.0), (360.0, 400.0))
   camera = Camera.fitting(room, width, height)
   for point in room.cells.flat_map(cell => level_face(cell, 9.0) + level_face(cell, -1.0)) {
@@ -14,7 +15,7 @@ test "every room fits on the screen, however high its tiles are raised" {
 }
 
 test "pointing at a tile finds it, and then finds the gap that it leaves" {
-  plan = sketch.read(jobs.all[each(0..8)].plan)
+  plan = sketch.read(each(jobs.all).plan)
   camera = Camera.fitting(plan.room, 900.0, 500.0)
   for cell, pose in plan.tiles {
     pixel = camera.project(middle(top_face(cell, pose)))
@@ -26,7 +27,7 @@ test "pointing at a tile finds it, and then finds the gap that it leaves" {
 }
 
 test "on a bare floor, pointing finds the cell that's chalked there" {
-  floor = Floor(sketch.read(jobs.all[0].plan).room)
+  floor = Floor(sketch.read(last_three.plan).room)
   camera = Camera.fitting(floor.room, 900.0, 500.0)
   expect camera.cell_at(floor, vec2(1.0, 1.0)) is none
   for cell in floor.room.cells {

@@ -3,6 +3,7 @@ import ../player {
   cell_at, click_at, color_at, slot, hold, lay_at, middle_of, open_floor, place_of, point_at,
   read_out, report, saved_work, tap_at,
 }
+import ../rules/examples { any_job }
 import ../rules/fitting
 import ../rules/jobs
 import ../rules/puzzle { Puzzle }
@@ -48,10 +49,10 @@ test "gaps are crossed for want of spacers too, and holding the last one changes
 
 test "in any room each cross shows, and pointing at it reads out its gap" {
   set_time_limit(3m)
-  seed = each(0..8)
-  puzzle = Puzzle(jobs.all[seed], crate_number: 1)
+  seed = each(0..jobs.all.size)
+  puzzle = Puzzle(any_job(seed), crate_number: 1)
   work = bungle(puzzle, u32(seed))
-  tab = open_floor(puzzle.job.id, SavedFloor(work.floor, 1))
+  tab = open_floor(puzzle.job, SavedFloor(work.floor, 1))
   crossed = fitting.crossed_gaps(work).map(gap => place_of(work.floor, gap))
   expect crosses(tab) == crossed
   for (row, place) in crossed {

@@ -3,6 +3,7 @@ import browser
 import test_tabs { BrowserTab, css, open_tab, role }
 import vectors { vec2 }
 import ../player { camera_of, color_at, flood_floor, floor, hold, open_floor, open_saved, pixel_of }
+import ../rules/examples { corner_drain, failed_corner_drain, hotel }
 import ../rules/grid { Corner }
 import ../rules/plain_puddles
 import ../rules/samples { botch }
@@ -84,10 +85,12 @@ test "a lip shows its height, and a corner that's just as low doesn't say lip"
 
 test "a gutter that reaches the drain doesn't make a lip of it"
     with test_tabs, Lettering = NoLettering {} {
-  laid = "  0 0\n 2 3 1\n2 1 2 3\n 3 3 4"
-  tab = open_saved("corner", laid)
+  tab = open_saved(corner_drain, failed_corner_drain)
   flood_floor(tab)
-  expect_tags(tab, tags_in(laid, lips: [Corner { x: 1, y: 1 }, Corner { x: 4, y: 2 }]))
+  expect_tags(tab, tags_in(failed_corner_drain, lips: [
+    Corner { x: 1, y: 1 },
+    Corner { x: 4, y: 2 },
+  ]))
   (drain, hill) = (Corner { x: 2, y: 0 }.at_height(0), Corner { x: 3, y: 1 }.at_height(3))
   expect color_at(tab, drain.mix(hill, 0.4)) != "#ff7a45"
 
@@ -104,7 +107,7 @@ test "in any room, the drain shows its 0 and has no bar, and every other lip is 
   (room, lips) =
     (work.floor.room, plain_puddles.find(work.floor).flat_map(puddle => puddle.lip.keys()))
   expect lips.has(room.drain)
-  tab = open_floor(puzzle.job.id, SavedFloor(work.floor, puzzle.crate_number))
+  tab = open_floor(puzzle.job, SavedFloor(work.floor, puzzle.crate_number))
   flood_floor(tab)
   tags = room.distances().keys().map(corner => {
     height = work.floor.height_at(corner) else never
@@ -121,7 +124,7 @@ test "in any room, the drain shows its 0 and has no bar, and every other lip is 
 
 test "each tile in the crate shows its heights clockwise from the top"
     with test_tabs, Lettering = NoLettering {} {
-  tab = open_saved("hotel", "0")
+  tab = open_saved(hotel, "0")
 
   // The crate's canvases are small, and nothing is written so near the top left of the floor's.
   side = tab.bounding_boxes(css(".slot canvas"))[0].width

@@ -1,7 +1,8 @@
 import random
+import ./examples { any_job, cloakroom, large_jobs, locker_room }
 import ./fitting
 import ./grid { Cell }
-import ./jobs
+import ./jobs { Job }
 import ./plain_floors
 import ./samples { botch, bungle }
 
@@ -15,8 +16,8 @@ fn word_for(answer: Answer) -> Str {
 
 // The answer once these tiles, each a column, a row and its corners, are laid in a job's first
 // crate.
-fn answer_after(job: Int, tiles: [(Int, Int, [Int; 3])]) -> Str {
-  puzzle = Puzzle(jobs.all[job])
+fn answer_after(job: Job, tiles: [(Int, Int, [Int; 3])]) -> Str {
+  puzzle = Puzzle(job)
   var work = copy puzzle.start
   for (column, row, corners) in tiles {
     expect work.lay(Cell { column, row }, Pose.reaching(corners) else never)
@@ -26,24 +27,24 @@ fn answer_after(job: Int, tiles: [(Int, Int, [Int; 3])]) -> Str {
 }
 
 test "the cloakroom is lost by its second tile" {
-  expect answer_after(1, [(2, 0, [1, 0, 1])]) == "can"
-  expect answer_after(1, [(2, 0, [1, 0, 1]), (3, 0, [1, 0, 1])]) == "can't"
+  expect answer_after(cloakroom, [(2, 0, [1, 0, 1])]) == "can"
+  expect answer_after(cloakroom, [(2, 0, [1, 0, 1]), (3, 0, [1, 0, 1])]) == "can't"
 }
 
 test "one tile decides the locker room" {
-  expect answer_after(7, [(4, 1, [1, 0, 2])]) == "can't"
-  expect answer_after(7, [(4, 1, [2, 0, 1])]) == "can"
+  expect answer_after(locker_room, [(4, 1, [1, 0, 2])]) == "can't"
+  expect answer_after(locker_room, [(4, 1, [2, 0, 1])]) == "can"
 }
 
 test "a corner that's too low for its distance loses even a bare locker room" {
-  puzzle = Puzzle(jobs.all[7])
+  puzzle = Puzzle(locker_room)
   var work = Work(puzzle.start.crate)
   expect work.lay(Cell { column: 10, row: 3 }, Pose.reaching([1, 0, 1]) else never)
   expect check(puzzle, work) == :lost
 }
 
 test "a floor that follows the plan can be finished, even with no tape" (job: u8, seed: u32) {
-  puzzle = Puzzle(jobs.all[job % jobs.all.size], crate_number: seed % 20)
+  puzzle = Puzzle(any_job(job), crate_number: seed % 20)
   plan = puzzle.start.crate.plan
   var work = Work(puzzle.start.crate), rng = random.new(seed)
   for cell in rng.sample(plan.room.cells, rng.below(4)) { _ = work.lay(cell, plan.tiles[cell]) }
@@ -88,7 +89,7 @@ test "a search that's cut short says so, and never guesses" (seed: u32, tries: u
 
 test "with its tape in place, any large job is decided quickly" (job: u8, number: u32, seed: u32) {
   set_time_limit(5m)
-  puzzle = Puzzle(jobs.all[4 + job % 4], crate_number: number)
+  puzzle = Puzzle(large_jobs[job % large_jobs.size], crate_number: number)
   var work = copy puzzle.start, rng = random.new(seed)
   for _ in 0..3 {
     gap = rng.choice(work.floor.gaps()) else never

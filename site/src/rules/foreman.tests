@@ -1,12 +1,12 @@
 import random
 import ./drainage { passes }
-import ./jobs
+import ./examples { any_job, cloakroom, locker_room }
 import ./samples { bungle, bungle_on }
 import ./sketch
 
 test "hints lead from any mess to a pass, with one round of lifting" (job: u8, seed: u32) {
   set_time_limit(5m)
-  puzzle = Puzzle(jobs.all[job % jobs.all.size], crate_number: seed % 3)
+  puzzle = Puzzle(any_job(job), crate_number: seed % 3)
   var work = bungle(puzzle, seed), foreman = Foreman()
   if foreman.hint(work, puzzle.guides) is :lift(cells) {
     expect not cells.any(cell => puzzle.guides.has(cell))
@@ -18,7 +18,7 @@ test "hints lead from any mess to a pass, with one round of lifting" (job: u8, s
 }
 
 test "a good floor is left alone, though it isn't the one that the crate was packed from" {
-  crate = Puzzle(jobs.all[1]).start.crate
+  crate = Puzzle(cloakroom).start.crate
   mirrored = sketch.read(" 2 2 3\n1 0 1 3\n 1 2 2")
   work = Work.resume(crate, mirrored.tiles.map((cell, pose) => (cell, pose)))
   var foreman = Foreman()
@@ -30,7 +30,7 @@ test "hints still lead to a pass when the player ignores some, and lifts taped t
   seed: u32,
 ) {
   set_time_limit(5m)
-  puzzle = Puzzle(jobs.all[job % jobs.all.size], crate_number: seed % 3)
+  puzzle = Puzzle(any_job(job), crate_number: seed % 3)
   var work = copy puzzle.start, foreman = Foreman(), rng = random.new(seed)
   for _ in 0..2 {
     _ = foreman.hint(work, puzzle.guides_on(work.floor))
@@ -56,7 +56,7 @@ test "hints still lead to a pass when the player ignores some, and lifts taped t
 }
 
 test "hints lift nothing from a floor that the check can finish, though their own search can't" {
-  puzzle = Puzzle(jobs.all[7])
+  puzzle = Puzzle(locker_room)
   var work = Work(puzzle.start.crate), unchecked = Foreman(), foreman = Foreman()
   expect work.lay(Cell { column: 10, row: 3 }, Pose.reaching([4, 4, 3]) else never)
   expect unchecked.hint(work, []) is :lift(_)

@@ -123,3 +123,5 @@ pub const all: List<Job> = [
     guides: 5,
   },
 ]
+
+pub fn find(id: Str) -> Job? { all.first_where(job => job.id == id) }

@@ -23,7 +23,7 @@ pub fn Link.read(text: Str) -> Link? {
   claim if result is some(link) { link.text() == text and is_from_game(link) }
 
   [job_id, number, help, tiles, _] = text.split('-').list() else return none
-  job = try find_job(job_id)
+  job = try jobs.find(job_id)
   puzzle = Puzzle(job, crate_number: try u32.of(try number.to_int()))
   laid = try read_tiles(puzzle.start.floor.room.cells, tiles)
   link = Link { puzzle, work: Work.resume(puzzle.start.crate, laid), is_helped: help == "1" }
@@ -67,8 +67,6 @@ pub fn Link.replaces_moves(self, puzzle: Puzzle, work: Work) -> Bool {
     and work != puzzle.start
     and (puzzle.crate_number != @puzzle.crate_number or work != @work)
 }
-
-fn find_job(id: Str) -> Job? { jobs.all.first_where(job => job.id == id) }
 
 // Each cell of the room has three digits, which are its tile's heights. No tile is flat, so 000 is
 // a gap.

@@ -1,11 +1,12 @@
 import crc
 import random
+import ./examples { any_job, cloakroom }
 import ./grid { Cell }
 import ./samples { bungle }
 
 // Tiles are laid at random, and then any number of them are lifted, taped or not.
 fn any_link(job: u8, number: u32, seed: u32, is_helped: Bool) -> Link {
-  puzzle = Puzzle(jobs.all[job % jobs.all.size], crate_number: number)
+  puzzle = Puzzle(any_job(job), crate_number: number)
   var work = bungle(puzzle, seed), rng = random.new(seed)
   cells = copy work.floor.room.cells
   for cell in rng.sample(cells, rng.below(cells.size + 1)) { _ = work.lift(cell) }
@@ -21,7 +22,7 @@ test "any link is read back just as it was" (job: u8, number: u32, seed: u32, is
 }
 
 test "a bare, an opening and a complete floor are read back, from the first crate and the last" {
-  puzzle = Puzzle(jobs.all[each(0..8)], crate_number: each(0, u32.max_value()))
+  puzzle = Puzzle(each(jobs.all), crate_number: each(0, u32.max_value()))
   crate = puzzle.start.crate
   complete = Work.resume(crate, crate.plan.tiles.map((cell, pose) => (cell, pose)))
   for work in [Work(crate), puzzle.start, complete] {
@@ -32,14 +33,14 @@ test "a bare, an opening and a complete floor are read back, from the first crat
 
 // People keep links, so the text can't change.
 test "a link means the floor that it always has" {
-  puzzle = Puzzle(jobs.all[1])
+  puzzle = Puzzle(cloakroom)
   laid = (Cell { column: 6, row: 0 }, Pose.reaching([4, 4, 3]) else never)
   link = Link { puzzle, work: Work.resume(puzzle.start.crate, [laid]), is_helped: true }
   expect link.text() == "cloakroom-0-1-000000000000443000000000000000-3082649977"
 }
 
 test "a link that's cut short, or has a character lost, added or changed, isn't read" {
-  job = each(0..8)
+  job = each(0..jobs.all.size)
   text = any_link(u8(job), u32(job * 111), u32(job), job % 2 == 0).text()
   for at in 0..text.size {
     (before, after) = (text[..at], text[at + 1..])

@@ -1,6 +1,9 @@
+import ./examples {
+  callback, failed_hotel, failed_locker_room, failed_long_run, hotel, locker_room, long_run,
+}
 import ./foreman { Foreman }
 import ./grid { Corner }
-import ./jobs
+import ./jobs { Job }
 import ./plain_floors
 import ./puddles
 import ./puzzle { Puzzle }
@@ -12,20 +15,18 @@ fn wet_cells(floor: Floor, taped: [Cell]) -> List<Cell> {
 }
 
 // The dry tiles that are marked on a floor from the job's own crate, as a column and a row each.
-fn marked_on(job_id: Str, laid: Str) -> List<(Int, Int)> {
-  puzzle = Puzzle(jobs.all.first_where(job => job.id == job_id) else never)
+fn marked_on(job: Job, laid: Str) -> List<(Int, Int)> {
+  puzzle = Puzzle(job)
   work = Work.resume(puzzle.start.crate, sketch.read(laid).tiles.map((cell, pose) => (cell, pose)))
   taped = puzzle.guides_on(work.floor)
   find(work, wet_cells(work.floor, taped), taped).dry.map(cell => (cell.column, cell.row))
 }
 
 test marked_on {
-  "long_run", " 6 4 4 3 1\n6 5 3 2 1 0\n 4 5 4 2 1"                                    => [(9, 1), (10, 1)]
-  "callback", "  2 3 4\n 2 1 2 3\n3 0 3 1 2\n 2 1 2 3"                                 => []
-  "hotel", "  3 1 2\n 2 3 2 4\n2 1 0 2 5\n 3 2 1 2\n  4 3 0"                           => [(2, 0), (6, 0)]
-  "locker_room", "  3 2 3 4 3\n 3 1 2 2 3 4\n4 2 0 1 2 3 5\n 2 1 1 3 4 4\n  3 3 2 4 3" => [
-    (8, 2), (9, 2), (10, 2), (8, 3),
-  ]
+  long_run, failed_long_run               => [(9, 1), (10, 1)]
+  callback, (callback.opening else never) => []
+  hotel, failed_hotel                     => [(2, 0), (6, 0)]
+  locker_room, failed_locker_room         => [(8, 2), (9, 2), (10, 2), (8, 3)]
 }
 
 // How many dry tiles the plain model has to move, if it may only change the `loose` corners.

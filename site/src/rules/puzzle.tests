@@ -1,4 +1,5 @@
 import ./drainage { passes }
+import ./examples { callback, cloakroom, large_jobs, last_three }
 import ./puddles
 
 test "every job has its own id, and starts with something to do" {
@@ -7,23 +8,23 @@ test "every job has its own id, and starts with something to do" {
 }
 
 test "guide tiles come from the plan, and don't touch each other" {
-  job = jobs.all[each(4..8)]
+  job = each(large_jobs)
   puzzle = Puzzle(job)
   expect puzzle.guides_on(puzzle.start.crate.plan).size == job.guides
   expect Set.of(puzzle.guides.flat_map(cell => cell.corners())).size == 3 * job.guides
 }
 
 test "a brief says that the taped tiles are right exactly when there are some" {
-  puzzle = Puzzle(jobs.all[each(0..jobs.all.size)], crate_number: u32(each(0, 1)))
+  puzzle = Puzzle(each(jobs.all), crate_number: u32(each(0, 1)))
   expect puzzle.brief().contains("The taped tiles are right") == not puzzle.guides.is_empty()
 }
 
 test "the first job has three tiles to go" {
-  expect Puzzle(jobs.all[0]).start.floor.gaps().size == 3
+  expect Puzzle(last_three).start.floor.gaps().size == 3
 }
 
 test "the callback is mended by laying the tiles under its puddle again" {
-  var work = Puzzle(jobs.all[2]).start
+  var work = Puzzle(callback).start
   expect work.floor.is_covered()
   [puddle] = puddles.find(work.floor) else panic("expected one puddle")
   for cell in puddle.cells { _ = work.lift(cell) }
@@ -32,7 +33,6 @@ test "the callback is mended by laying the tiles under its puddle again" {
 }
 
 test "a new crate skips the open crate's tiles and those that had help, whatever their spacers" {
-  cloakroom = jobs.all[1]
   (first, third) = (Puzzle(cloakroom), Puzzle(cloakroom, crate_number: 3))
 
   // Crates 2 and 1381 have the first crate's tiles, and crate 190 has the third's.

@@ -3,6 +3,7 @@ import ../player {
   click_at, flood_floor, floor, hold, lay_at, lay_by_hints, middle_of, open_floor, open_saved,
   report, saved_work, stock,
 }
+import ../rules/examples { failed_long_run, locker_room, long_run }
 import ./progress { SavedFloor }
 
 with test_tabs
@@ -44,7 +45,7 @@ test "going back leaves the cloakroom's first tile, and Redo replays the rest on
 
 test "the long run can't be finished while its tiles only go back into a puddle" {
   set_time_limit(3m)
-  tab = open_saved("long_run", " 6 4 4 3 1\n6 5 3 2 1 0\n 4 5 4 2 1")
+  tab = open_saved(long_run, failed_long_run)
   before = tab.screen()
   tab.press("c")
   expect tab.is_disabled("Check my work") and tab.screen() == before
@@ -111,7 +112,7 @@ test "the keys reach the way back, which counts lifts as moves and stops at the 
 
 test "with no tape it can be too early to tell, and the way back passes over such a floor" {
   set_time_limit(3m)
-  tab = open_floor("locker_room", SavedFloor { tiles: [] })
+  tab = open_floor(locker_room, SavedFloor { tiles: [] })
   tab.set_frame_rate(4)
   lay_at(tab, 1, 7, [5, 3, 4])
   expect checked(tab) == ["Too early to tell."]

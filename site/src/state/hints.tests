@@ -1,5 +1,6 @@
 import test_tabs { css, open_tab, role }
 import ../player { flood_floor, lay_by_hints, open_floor, open_saved, report, stock }
+import ../rules/examples { failed_long_run, long_run }
 import ../rules/samples { botch }
 import ./progress { SavedFloor }
 
@@ -23,7 +24,7 @@ test "hints mend the callback, and change nothing until they're taken" {
 }
 
 test "lifting what the flood marks on the long run isn't a dead end" {
-  tab = open_saved("long_run", " 6 4 4 3 1\n6 5 3 2 1 0\n 4 5 4 2 1")
+  tab = open_saved(long_run, failed_long_run)
   flood_floor(tab)
   tab.click(css(".report button"))
   tab.click("Hint")
@@ -33,7 +34,7 @@ test "lifting what the flood marks on the long run isn't a dead end" {
 test "whatever complete floor fails, lifting what the flood marks leads to a pass" {
   set_time_limit(5m)
   (puzzle, work) = botch(u32(each(0..6)), each(false, true))
-  tab = open_floor(puzzle.job.id, SavedFloor(work.floor, puzzle.crate_number))
+  tab = open_floor(puzzle.job, SavedFloor(work.floor, puzzle.crate_number))
   tab.set_reduced_motion(true)
   flood_floor(tab)
   tab.click(css(".report button"))

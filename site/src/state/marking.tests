@@ -6,6 +6,10 @@ import ../picture/tiles
 import ../player {
   click_at, color_at, flood_floor, floor, lay_by_hints, open_saved, over, point_at, report, stock,
 }
+import ../rules/examples {
+  callback, corner_drain, failed_corner_drain, failed_hotel, failed_locker_room, failed_long_run,
+  hotel, locker_room, long_run,
+}
 import ../rules/grid { Cell }
 import ../rules/jobs
 import ../rules/puzzle { Puzzle }
@@ -13,8 +17,6 @@ import ../rules/sketch
 import ./progress { Progress, SavedFloor }
 
 with test_tabs
-
-const long_run = " 6 4 4 3 1\n6 5 3 2 1 0\n 4 5 4 2 1"
 
 // The tiles in the sketch that are read out as wet and as dry. Just the dry ones must show dots.
 // The mouse reads nothing out while it holds the jug.
@@ -50,21 +52,21 @@ fn in_order(saved: SavedFloor) -> List<(Int, Int, [u8; 3])> {
 
 test "the long run's two dry tiles are marked with its wet ones, and one Undo puts all four back" {
   set_time_limit(3m)
-  tab = open_saved("long_run", long_run)
+  tab = open_saved(long_run, failed_long_run)
   flood_floor(tab)
   advice = "Lift the striped tiles. The dotted dry tiles need to come up too."
   expect report(tab) == "1 puddle: a dip to 4, held by a lip at 5. {advice}"
-  expect marks(tab, long_run) == (cells(1, [2, 3]), cells(1, [9, 10]))
+  expect marks(tab, failed_long_run) == (cells(1, [2, 3]), cells(1, [9, 10]))
   tab.click("Lift 4 tiles")
   expect stock(tab)[0] == "4 tiles left"
   tab.click("Undo")
-  expect saved_tiles(tab, "long_run") == tiles_in(long_run) and tab.is_disabled("Undo")
-  expect marks(tab, long_run) == ([], [])
+  expect saved_tiles(tab, "long_run") == tiles_in(failed_long_run) and tab.is_disabled("Undo")
+  expect marks(tab, failed_long_run) == ([], [])
 }
 
 test "hints mend the long run once its marked tiles are up, even after a reload" {
   set_time_limit(3m)
-  tab = open_saved("long_run", long_run)
+  tab = open_saved(long_run, failed_long_run)
   flood_floor(tab)
   tab.click("Lift 4 tiles")
   if each(false, true) { tab.reload() }
@@ -79,7 +81,7 @@ test "the callback's wet tiles are enough, so no dry one is marked" {
   tab = open_tab("/")
   tab.click(role(:tab, "The callback"))
   flood_floor(tab)
-  (wet, dry) = marks(tab, jobs.all[2].opening else never)
+  (wet, dry) = marks(tab, callback.opening else never)
   expect wet.size == 6
     and dry == []
     and report(tab).ends_with("Give the striped tiles another try.")
@@ -91,21 +93,19 @@ test "the callback's wet tiles are enough, so no dry one is marked" {
 
 test "the hotel suite has a dry tile marked at each end of its back row" {
   set_time_limit(3m)
-  laid = "  3 1 2\n 2 3 2 4\n2 1 0 2 5\n 3 2 1 2\n  4 3 0"
-  tab = open_saved("hotel", laid)
+  tab = open_saved(hotel, failed_hotel)
   flood_floor(tab)
-  (wet, dry) = marks(tab, laid)
+  (wet, dry) = marks(tab, failed_hotel)
   expect report(tab).starts_with("2 puddles") and wet.size == 5 and dry == cells(0, [2, 6])
   expect tab.is_visible("Lift 7 tiles")
 }
 
 test "none of the locker room's taped tiles is marked or lifted" {
   set_time_limit(3m)
-  laid = "  3 2 3 4 3\n 3 1 2 2 3 4\n4 2 0 1 2 3 5\n 2 1 1 3 4 4\n  3 3 2 4 3"
-  tab = open_saved("locker_room", laid)
+  tab = open_saved(locker_room, failed_locker_room)
   flood_floor(tab)
-  (wet, dry) = marks(tab, laid)
-  taped = Puzzle(jobs.all[7]).guides_on(sketch.read(laid))
+  (wet, dry) = marks(tab, failed_locker_room)
+  taped = Puzzle(locker_room).guides_on(sketch.read(failed_locker_room))
   expect (wet.size, dry.size, taped.size) == (4, 4, 5)
   expect not taped.any(cell => wet.has(cell) or dry.has(cell))
   tab.click("Lift 8 tiles")
@@ -115,14 +115,14 @@ test "none of the locker room's taped tiles is marked or lifted" {
 
 test "a puddle from the jug marks no dry tile" {
   set_time_limit(3m)
-  tab = open_saved("long_run", long_run)
+  tab = open_saved(long_run, failed_long_run)
   tab.set_frame_rate(4)
   tab.click("Pour dye")
   click_at(tab, over(3, 1, z: 4.7))
   wait(4s)
   expect report(tab).ends_with("held by a lip at 5. At least one striped tile has to change.")
   tab.press("escape")
-  expect marks(tab, long_run) == (cells(1, [2, 3]), [])
+  expect marks(tab, failed_long_run) == (cells(1, [2, 3]), [])
   tab.click("Lift 2 wet tiles")
   expect stock(tab)[0] == "2 tiles left"
 }
@@ -130,7 +130,7 @@ test "a puddle from the jug marks no dry tile" {
 test "a flood marks no dry tile on an unfinished floor" {
   set_time_limit(3m)
   laid = " 6 4 4 3 .\n6 5 3 2 1 0\n 4 5 4 2 1"
-  tab = open_saved("long_run", laid)
+  tab = open_saved(long_run, laid)
   flood_floor(tab)
   expect report(tab).ends_with("held by a lip at 5. At least one striped tile has to change.")
   expect marks(tab, laid) == (cells(1, [2, 3]), []) and tab.is_visible("Lift 2 wet tiles")
@@ -138,19 +138,19 @@ test "a flood marks no dry tile on an unfinished floor" {
 
 test "the dots stay for as long as the stripes do, and no longer" {
   set_time_limit(3m)
-  tab = open_saved("long_run", long_run)
+  tab = open_saved(long_run, failed_long_run)
   flood_floor(tab)
   tab.click("Pour dye")
   click_at(tab, over(3, 1, z: 4.7))
   wait(3s)
   tab.press("escape")
-  expect marks(tab, long_run) == (cells(1, [2, 3]), cells(1, [9, 10]))
+  expect marks(tab, failed_long_run) == (cells(1, [2, 3]), cells(1, [9, 10]))
   tab.click(each("Flood the floor", "Hint"))
-  expect marks(tab, long_run) == ([], [])
+  expect marks(tab, failed_long_run) == ([], [])
 }
 
 test "the arrow keys read out which kind a marked tile is" {
-  tab = open_saved("long_run", long_run)
+  tab = open_saved(long_run, failed_long_run)
   flood_floor(tab)
   tab.focus(floor())
   for key in "down down".words() { tab.press(key) }
@@ -169,9 +169,8 @@ test "How to play explains the dots" {
 
 test "a gutter that reaches the drain fails the floor, and its tiles are striped" {
   set_time_limit(3m)
-  laid = "  0 0\n 2 3 1\n2 1 2 3\n 3 3 4"
-  tab = open_saved("corner", laid)
+  tab = open_saved(corner_drain, failed_corner_drain)
   flood_floor(tab)
   expect report(tab).starts_with("2 puddles: a level gutter at 0; a dip to 1, held by a lip at 2.")
-  expect marks(tab, laid).0.size == 8
+  expect marks(tab, failed_corner_drain).0.size == 8
 }

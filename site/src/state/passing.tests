@@ -2,6 +2,7 @@
 import json
 import test_tabs { BrowserTab, css, open_tab, role, wait }
 import ../player { click_at, flood_floor, lay_the_last_three, open_saved, over, report }
+import ../rules/examples { cloakroom, failed_cloakroom }
 import ../rules/jobs
 import ./progress { Progress }
 
@@ -15,7 +16,7 @@ fn saved_passes(tab: BrowserTab) -> List<Text> {
   json.decode<Progress>(tab.stored(:local, "progress") else return []).passed
 }
 
-fn open_a_good_cloakroom() -> BrowserTab { open_saved("cloakroom", jobs.all[1].plan) }
+fn open_a_good_cloakroom() -> BrowserTab { open_saved(cloakroom, cloakroom.plan) }
 
 test "a good floor is stamped and saved as passed once its flood is over, and not before" {
   tab = open_a_good_cloakroom()
@@ -53,7 +54,7 @@ test "the stamp goes with the floor that earned it, and the tick stays" {
 }
 
 test "a job that passed before gets no stamp for a floor that fails" {
-  tab = open_saved("cloakroom", " 2 2 0\n1 0 1 1\n 2 2 0", passed: ["cloakroom"])
+  tab = open_saved(cloakroom, failed_cloakroom, passed: ["cloakroom"])
   flood_floor(tab)
   expect stamps(tab) == [] and saved_passes(tab) == ["cloakroom"]
 }
@@ -71,11 +72,11 @@ test "changing jobs in the middle of a flood passes neither" {
 
 test "tabs that flood at the same time each get their own verdict, and no pass is lost" {
   set_time_limit(3m)
-  (cloakroom, last_three, callback) = (open_a_good_cloakroom(), open_tab("/"), open_tab("/"))
-  last_three.click(role(:tab, "The last three"))
-  lay_the_last_three(last_three)
-  callback.click(role(:tab, "The callback"))
-  tabs = [cloakroom, last_three, callback]
+  (good, finished, failing) = (open_a_good_cloakroom(), open_tab("/"), open_tab("/"))
+  finished.click(role(:tab, "The last three"))
+  lay_the_last_three(finished)
+  failing.click(role(:tab, "The callback"))
+  tabs = [good, finished, failing]
   for tab in tabs {
     tab.set_frame_rate(4)
     tab.click("Flood the floor")
@@ -83,5 +84,5 @@ test "tabs that flood at the same time each get their own verdict, and no pass i
 
   wait(8s)
   expect tabs.map(tab => stamps(tab).size) == [1, 1, 0]
-  expect saved_passes(callback).sorted() == ["cloakroom", "last_three"]
+  expect saved_passes(failing).sorted() == ["cloakroom", "last_three"]
 }

@@ -29,12 +29,10 @@ pub fn CrateId.of(puzzle: Puzzle) -> CrateId {
 
 // This is none if what's saved names a job that the game doesn't have.
 fn CrateId.crate(self) -> Crate? {
-  Puzzle(try find_job(@job_id), crate_number: @number).start.crate
+  Puzzle(try jobs.find(@job_id), crate_number: @number).start.crate
 }
 
 fn CrateId.tally(self) -> Tally? { @crate()?.tally() }
-
-fn find_job(id: Str) -> Job? { jobs.all.first_where(job => job.id == id) }
 
 // Two crates of one job count as one for help if they hold the same tiles, whatever their spacers.
 spec fn count_as_one(a: CrateId, b: CrateId) -> Bool {
@@ -158,7 +156,7 @@ fn save(news: News) { @saved.change(it => it.note(news)) }
 // A tab that was frozen may have missed what the others saved.
 pub fn catch_up() { @saved.read_again() }
 
-pub fn open_job() -> Job { find_job(@saved.value.open_job) else jobs.all[0] }
+pub fn open_job() -> Job { jobs.find(@saved.value.open_job) else jobs.all[0] }
 
 pub fn save_open_job(job: Job) { save(:opened(job.id)) }
 

@@ -1,5 +1,6 @@
 import test_tabs { BrowserTab, css, open_blank_tab, open_tab, role }
 import ../player { click_at, flood_floor, hold, lay_the_last_three, over, stock }
+import ../rules/examples { any_job, last_three }
 import ../rules/samples { bungle }
 import ../rules/sketch
 
@@ -65,7 +66,7 @@ fn open_half_done() -> BrowserTab {
 
 fn with_first_job_finished() -> Text {
   var finished = Progress {}
-  finished.floors["last_three"] = SavedFloor(sketch.read(jobs.all[0].plan), 0)
+  finished.floors["last_three"] = SavedFloor(sketch.read(last_three.plan), 0)
   json.encode(finished)
 }
 
@@ -89,7 +90,7 @@ test "nothing that's done in a tab replaces a floor that it hasn't shown" {
   }
 
   kept = json.decode<Progress>(tab.stored(:local, "progress") else never)
-  expect kept.floors["last_three"] == SavedFloor(sketch.read(jobs.all[0].plan), 0)
+  expect kept.floors["last_three"] == SavedFloor(sketch.read(last_three.plan), 0)
   expect stock(tab) == ["0 tiles left", "0 left"] and tab.is_disabled("Turn")
 }
 
@@ -136,7 +137,7 @@ test "a saved floor that has been tampered with keeps only the tiles that the ru
 }
 
 test "any floor comes back from its saved text just as it was" (job: u8, number: u32, seed: u32) {
-  chosen = jobs.all[job % jobs.all.size]
+  chosen = any_job(job)
   work = bungle(Puzzle(chosen, crate_number: number), seed)
   read_back = json.decode<SavedFloor>(json.encode(SavedFloor(work.floor, number)))
   crate = Puzzle(chosen, crate_number: read_back.crate_number).start.crate

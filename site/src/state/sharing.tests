@@ -2,7 +2,8 @@
 import json
 import test_tabs { BrowserTab, css, open_blank_tab, open_tab, role }
 import vectors { vec3 }
-import ../rules/jobs
+import ../rules/examples { cloakroom, last_three }
+import ../rules/jobs { Job }
 import ../rules/puzzle { Puzzle }
 import ../rules/work { Work }
 import ./progress { Progress, SavedFloor }
@@ -237,8 +238,8 @@ test "a link that's cut short says so, and changes nothing" {
 }
 
 // A link to a job's floor as it should end up.
-fn link_to_plan(job: Int, crate_number: u32 = 0, is_helped: Bool = false) -> Text {
-  puzzle = Puzzle(jobs.all[job], crate_number: crate_number)
+fn link_to_plan(job: Job, crate_number: u32 = 0, is_helped: Bool = false) -> Text {
+  puzzle = Puzzle(job, crate_number: crate_number)
   crate = puzzle.start.crate
   work = Work.resume(crate, crate.plan.tiles.map((cell, pose) => (cell, pose)))
   "/#{Link { puzzle, work, is_helped }.text()}"
@@ -259,11 +260,11 @@ test "a floor that had help earns only a tick in another browser" {
 test "a link takes no help away, and one that's refused brings none" {
   tab = open_tab("/")
   lay_at(tab, 4, 2, [3, 3, 4])
-  tab.visit(link_to_plan(0, is_helped: true))
+  tab.visit(link_to_plan(last_three, is_helped: true))
   tab.click("Cancel")
   expect tab.is_visible("This crate can still earn a star")
   tab.click("Hint")
-  tab.visit(link_to_plan(0))
+  tab.visit(link_to_plan(last_three))
   tab.click("Open")
   expect stock(tab)[0] == "0 tiles left" and tab.is_visible("This crate can't earn a star")
 }
@@ -271,7 +272,7 @@ test "a link takes no help away, and one that's refused brings none" {
 test "a link isn't help in a browser whose save is from before there were stars" {
   tab = open_blank_tab()
   tab.store(:local, "progress", `{"open_job":"ring","passed":[],"floors":{}}`)
-  tab.visit(link_to_plan(0))
+  tab.visit(link_to_plan(last_three))
   expect stock(tab)[0] == "0 tiles left" and tab.is_visible("This crate can still earn a star")
 }
 
@@ -293,12 +294,12 @@ test "a link asks about a job that isn't open, and leaves the other jobs alone" 
   tab.click(role(:tab, "The last three"))
   lay_at(tab, 4, 2, [3, 3, 4])
   before = state_of(tab)
-  tab.visit(link_to_plan(1, crate_number: 5))
+  tab.visit(link_to_plan(cloakroom, crate_number: 5))
   tab.press("escape")
   expect state_of(tab) == before
 
   // This time the link loads the page, and the first tab is left open.
-  other = open_tab(link_to_plan(1, crate_number: 5))
+  other = open_tab(link_to_plan(cloakroom, crate_number: 5))
   other.click("Open")
   other.reload()
   expect title_of(other) == "The cloakroom" and stock(other)[0] == "0 tiles left"
@@ -324,13 +325,13 @@ test "a link asks about moves that the tab hasn't heard of, or that aren't saved
       lay_at(tab, 4, 2, [3, 3, 4])
       tab.set_storage_full(true)
       lay_at(tab, 4, 3, [1, 3, 3])
-      tab.visit(link_to_plan(0))
+      tab.visit(link_to_plan(last_three))
       tab.click("Cancel")
       expect stock(tab)[0] == "1 tile left" and tab.is_enabled("Undo")
     }
   }
 
-  tab.visit(link_to_plan(0))
+  tab.visit(link_to_plan(last_three))
   tab.click("Open")
   expect stock(tab)[0] == "0 tiles left"
 }
@@ -338,7 +339,7 @@ test "a link asks about moves that the tab hasn't heard of, or that aren't saved
 test "a yes opens the link though another tab has moved meanwhile, and that tab follows" {
   (tab, other) = (open_tab("/"), open_tab("/"))
   lay_at(other, 4, 2, [3, 3, 4])
-  tab.visit(link_to_plan(0))
+  tab.visit(link_to_plan(last_three))
   lay_at(other, 4, 3, [1, 3, 3])
   tab.click("Open")
   expect stock(tab)[0] == "0 tiles left" and stock(other)[0] == "0 tiles left"
@@ -350,13 +351,13 @@ test "a link takes away any earlier question or notice, so a yes can't be for th
   lay_at(tab, 4, 2, [3, 3, 4])
   match each("swap", "link", "notice") {
     "swap" => tab.click("New crate")
-    "link" => tab.visit(link_to_plan(0))
+    "link" => tab.visit(link_to_plan(last_three))
     else => tab.visit("/#nonsense")
   }
 
   pending = css("dialog, .toast")
   expect tab.count(pending) == 1
-  tab.visit(link_to_plan(1))
+  tab.visit(link_to_plan(cloakroom))
   expect tab.count(pending) == 0 and title_of(tab) == "The cloakroom"
   tab.click(role(:tab, "The last three"))
   expect stock(tab)[0] == "2 tiles left"
@@ -365,14 +366,17 @@ test "a link takes away any earlier question or notice, so a yes can't be for th
 test "a second link that has to ask is the one that a yes opens" {
   tab = open_tab("/")
   lay_at(tab, 4, 2, [3, 3, 4])
-  for crate_number in [0, 7] { tab.visit(link_to_plan(0, crate_number: u32(crate_number))) }
+  for crate_number in [0, 7] {
+    tab.visit(link_to_plan(last_three, crate_number: u32(crate_number)))
+  }
+
   tab.click("Open")
   expect stock(tab)[0] == "0 tiles left" and tab.is_visible("First crate") and not is_asking(tab)
 }
 
 test "Back and Forward don't open a link again" {
   tab = open_tab("/")
-  tab.visit(link_to_plan(0))
+  tab.visit(link_to_plan(last_three))
   tab.click("Start over")
   tab.back()
   tab.forward()

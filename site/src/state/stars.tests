@@ -4,6 +4,7 @@ import test_tabs { BrowserTab, css, open_blank_tab, open_tab, role, wait }
 import ../player {
   flood_floor, hold, lay_at, lay_by_hints, lay_the_last_three, place_of, report, saved_work, stock,
 }
+import ../rules/examples { cloakroom }
 import ../rules/jobs
 import ../rules/puzzle { Puzzle }
 import ../rules/sketch
@@ -140,7 +141,7 @@ test "help that couldn't be saved still counts, and is saved with the next move"
 
 test "floors and ticks from before there were stars are kept, and those floors count as helped" {
   set_time_limit(3m)
-  laid = json.encode(SavedFloor(sketch.read(jobs.all[1].plan), 0))
+  laid = json.encode(SavedFloor(sketch.read(cloakroom.plan), 0))
   floors = `{"cloakroom":` + laid + `,"ring":{"crate_number":7,"tiles":[]}}`
   tab = open_stored(`{"open_job":"cloakroom","passed":["ring"],"floors":` + floors + "}")
   expect stock(tab)[0] == "0 tiles left" and not can_earn_star(tab)
@@ -221,7 +222,7 @@ test "200 new crates never repeat the tiles that had help, or those of the crate
 fn every_cloakroom_crate() -> List<CrateId> {
   var numbers = Map<List<Int>, u32>(), number: u32 = 0
   while numbers.size < 147 {
-    numbers[Puzzle(jobs.all[1], crate_number: number).tally()] = number
+    numbers[Puzzle(cloakroom, crate_number: number).tally()] = number
     number += 1
   }
 

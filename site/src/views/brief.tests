@@ -1,7 +1,7 @@
 import json
 import test_tabs { open_blank_tab, open_tab, wait }
 import ../player { flood_floor, hold, lay_the_last_three, stock }
-import ../rules/jobs
+import ../rules/examples { cloakroom }
 import ../rules/puzzle { Puzzle }
 import ../state/progress { Progress, SavedFloor }
 
@@ -36,7 +36,7 @@ test "a new crate asks before it takes up a floor that has just passed" {
 
 test "either swap asks first, however far the floor and its flood have got" {
   set_time_limit(3m)
-  var laid = Puzzle(jobs.all[1], crate_number: 1).start.crate.plan
+  var laid = Puzzle(cloakroom, crate_number: 1).start.crate.plan
   if each(true, false) { _ = laid.lift(copy laid.room.cells[0]) }
   var saved = Progress { open_job: "cloakroom" }
   saved.floors["cloakroom"] = SavedFloor(laid, 1)

@@ -15,7 +15,7 @@ proof fn each_part_is_read_back(link: Link) {
     parts = text.split('-').list()
     prove parts.size == 5
     prove parts[0] == link.puzzle.job.id
-    prove find_job(parts[0]) == link.puzzle.job
+    prove jobs.find(parts[0]) == link.puzzle.job
     prove parts[1].to_int() == Int(link.puzzle.crate_number)
     prove (parts[2] == "1") == link.is_helped
     prove parts[3] == write_tiles(link.work.floor)
@@ -27,7 +27,7 @@ proof fn each_part_is_read_back(link: Link) {
 
 proof fn job_is_found(job: Job) {
   require jobs.all.has(job)
-  claim find_job(job.id) == job and not job.id.bytes.has('-')
+  claim jobs.find(job.id) == job and not job.id.bytes.has('-')
 }
 
 proof fn has_five_parts(link: Link) {
