@@ -1,5 +1,4 @@
 // Steps and questions that the page tests share.
-import json
 import test_tabs { BoundingBox, BrowserTab, css, open_blank_tab, wait }
 import vectors { vec3 }
 import ./picture/camera { Camera, Pixel, Point }
@@ -12,7 +11,7 @@ import ./rules/puzzle { Puzzle }
 import ./rules/sketch
 import ./rules/tile { Pose }
 import ./rules/work { Work }
-import ./state/progress { Progress, SavedFloor }
+import ./saves { stored_progress }
 
 pub fn floor() -> Text { css("#floor") }
 pub fn slot(name: Str) -> Text { css("[aria-label^='Tile {name}']") }
@@ -37,8 +36,7 @@ pub fn camera_of(tab: BrowserTab) -> Camera {
 // The open job's floor, as it was last saved.
 pub fn saved_work(tab: BrowserTab) -> Work {
   job = job_of(tab)
-  saved = json.decode<Progress>(tab.stored(:local, "progress") else "\{}")
-  laid = saved.floors.get(job.id) else return Puzzle(job).start
+  laid = stored_progress(tab).floors.get(job.id) else return Puzzle(job).start
   Work.resume(Puzzle(job, crate_number: laid.crate_number).start.crate, laid.poses())
 }
 
@@ -141,18 +139,4 @@ pub fn lay_by_hints(tab: BrowserTab) {
     expect report(tab) == "It fits here without a step."
     tab.click("Lay it")
   }
-}
-
-// Opens the page on a job, as if the floor in this sketch had been laid on an earlier visit.
-pub fn open_saved(job: Job, laid: Str, passed: List<Text> = []) -> BrowserTab {
-  open_floor(job, SavedFloor(sketch.read(laid), 0), passed: passed)
-}
-
-pub fn open_floor(job: Job, laid: SavedFloor, passed: List<Text> = []) -> BrowserTab {
-  var saved = Progress { open_job: job.id, passed }
-  saved.floors[job.id] = laid
-  tab = open_blank_tab()
-  tab.store(:local, "progress", json.encode(saved))
-  tab.visit("/")
-  tab
 }

@@ -1,7 +1,7 @@
 import test_tabs { BrowserTab, css, open_tab, role }
 import ../player {
-  cell_at, click_at, color_at, slot, hold, lay_at, middle_of, open_floor, place_of, point_at,
-  read_out, report, saved_work, tap_at,
+  cell_at, click_at, color_at, hold, lay_at, middle_of, place_of, point_at, read_out, report,
+  saved_work, slot, tap_at,
 }
 import ../rules/examples { any_job }
 import ../rules/fitting
@@ -9,6 +9,7 @@ import ../rules/jobs
 import ../rules/puzzle { Puzzle }
 import ../rules/samples { bungle }
 import ../rules/tile { Pose, Tile }
+import ../saves { open_floor }
 import ../state/progress { SavedFloor }
 import ./camera { top_face }
 

@@ -2,11 +2,12 @@
 import browser
 import test_tabs { BrowserTab, css, open_tab, role }
 import vectors { vec2 }
-import ../player { camera_of, color_at, flood_floor, floor, hold, open_floor, open_saved, pixel_of }
+import ../player { camera_of, color_at, flood_floor, floor, hold, pixel_of }
 import ../rules/examples { corner_drain, failed_corner_drain, hotel }
 import ../rules/grid { Corner }
 import ../rules/plain_puddles
 import ../rules/samples { botch }
+import ../saves { open_floor, open_sketch }
 import ../state/progress { SavedFloor }
 import ./brush { Lettering }
 import ./camera { Pixel, Point }
@@ -85,7 +86,7 @@ test "a lip shows its height, and a corner that's just as low doesn't say lip"
 
 test "a gutter that reaches the drain doesn't make a lip of it"
     with test_tabs, Lettering = NoLettering {} {
-  tab = open_saved(corner_drain, failed_corner_drain)
+  tab = open_sketch(corner_drain, failed_corner_drain)
   flood_floor(tab)
   expect_tags(tab, tags_in(failed_corner_drain, lips: [
     Corner { x: 1, y: 1 },
@@ -124,7 +125,7 @@ test "in any room, the drain shows its 0 and has no bar, and every other lip is 
 
 test "each tile in the crate shows its heights clockwise from the top"
     with test_tabs, Lettering = NoLettering {} {
-  tab = open_saved(hotel, "0")
+  tab = open_sketch(hotel, "0")
 
   // The crate's canvases are small, and nothing is written so near the top left of the floor's.
   side = tab.bounding_boxes(css(".slot canvas"))[0].width

@@ -1,9 +1,9 @@
 import test_tabs { BrowserTab, css, open_tab, role, wait }
 import ../player {
-  click_at, flood_floor, floor, hold, lay_at, lay_by_hints, middle_of, open_floor, open_saved,
-  report, saved_work, stock,
+  click_at, flood_floor, floor, hold, lay_at, lay_by_hints, middle_of, report, saved_work, stock,
 }
 import ../rules/examples { failed_long_run, locker_room, long_run }
+import ../saves { open_floor, open_sketch }
 import ./progress { SavedFloor }
 
 with test_tabs
@@ -45,7 +45,7 @@ test "going back leaves the cloakroom's first tile, and Redo replays the rest on
 
 test "the long run can't be finished while its tiles only go back into a puddle" {
   set_time_limit(3m)
-  tab = open_saved(long_run, failed_long_run)
+  tab = open_sketch(long_run, failed_long_run)
   before = tab.screen()
   tab.press("c")
   expect tab.is_disabled("Check my work") and tab.screen() == before

@@ -1,7 +1,8 @@
 import test_tabs { css, open_tab, role }
-import ../player { flood_floor, lay_by_hints, open_floor, open_saved, report, stock }
+import ../player { flood_floor, lay_by_hints, report, stock }
 import ../rules/examples { failed_long_run, long_run }
 import ../rules/samples { botch }
+import ../saves { open_floor, open_sketch }
 import ./progress { SavedFloor }
 
 with test_tabs
@@ -24,7 +25,7 @@ test "hints mend the callback, and change nothing until they're taken" {
 }
 
 test "lifting what the flood marks on the long run isn't a dead end" {
-  tab = open_saved(long_run, failed_long_run)
+  tab = open_sketch(long_run, failed_long_run)
   flood_floor(tab)
   tab.click(css(".report button"))
   tab.click("Hint")

@@ -4,16 +4,17 @@ import test_tabs { BrowserTab, css, open_tab, role, wait }
 import ../picture/camera { top_face }
 import ../picture/tiles
 import ../player {
-  click_at, color_at, flood_floor, floor, lay_by_hints, open_saved, over, point_at, report, stock,
+  click_at, color_at, flood_floor, floor, lay_by_hints, over, point_at, report, stock,
 }
 import ../rules/examples {
   callback, corner_drain, failed_corner_drain, failed_hotel, failed_locker_room, failed_long_run,
   hotel, locker_room, long_run,
 }
 import ../rules/grid { Cell }
-import ../rules/jobs
+import ../rules/jobs { Job }
 import ../rules/puzzle { Puzzle }
 import ../rules/sketch
+import ../saves { open_sketch, stored_progress }
 import ./progress { Progress, SavedFloor }
 
 with test_tabs
@@ -39,12 +40,14 @@ fn marks(tab: BrowserTab, laid: Str) -> (List<Cell>, List<Cell>) {
 
 fn cells(row: Int, columns: [Int]) -> List<Cell> { columns.map(column => Cell { column, row }) }
 
-fn saved_tiles(tab: BrowserTab, job_id: Str) -> List<(Int, Int, [u8; 3])> {
-  saved = json.decode<Progress>(tab.stored(:local, "progress") else never)
-  in_order(saved.floors[job_id])
+// The row, column and heights of each tile, just as they're saved.
+fn saved_tiles(tab: BrowserTab, job: Job) -> List<(Int, Int, [u8; 3])> {
+  in_order(stored_progress(tab).floors[job.id])
 }
 
-fn tiles_in(laid: Str) -> List<(Int, Int, [u8; 3])> { in_order(SavedFloor(sketch.read(laid), 0)) }
+fn sketched_tiles(laid: Str) -> List<(Int, Int, [u8; 3])> {
+  in_order(SavedFloor(sketch.read(laid), 0))
+}
 
 fn in_order(saved: SavedFloor) -> List<(Int, Int, [u8; 3])> {
   saved.tiles.map(tile => (tile.row, tile.column, tile.heights)).sorted_by(tile => (tile.0, tile.1))
@@ -52,7 +55,7 @@ fn in_order(saved: SavedFloor) -> List<(Int, Int, [u8; 3])> {
 
 test "the long run's two dry tiles are marked with its wet ones, and one Undo puts all four back" {
   set_time_limit(3m)
-  tab = open_saved(long_run, failed_long_run)
+  tab = open_sketch(long_run, failed_long_run)
   flood_floor(tab)
   advice = "Lift the striped tiles. The dotted dry tiles need to come up too."
   expect report(tab) == "1 puddle: a dip to 4, held by a lip at 5. {advice}"
@@ -60,18 +63,18 @@ test "the long run's two dry tiles are marked with its wet ones, and one Undo pu
   tab.click("Lift 4 tiles")
   expect stock(tab)[0] == "4 tiles left"
   tab.click("Undo")
-  expect saved_tiles(tab, "long_run") == tiles_in(failed_long_run) and tab.is_disabled("Undo")
+  expect saved_tiles(tab, long_run) == sketched_tiles(failed_long_run) and tab.is_disabled("Undo")
   expect marks(tab, failed_long_run) == ([], [])
 }
 
 test "hints mend the long run once its marked tiles are up, even after a reload" {
   set_time_limit(3m)
-  tab = open_saved(long_run, failed_long_run)
+  tab = open_sketch(long_run, failed_long_run)
   flood_floor(tab)
   tab.click("Lift 4 tiles")
   if each(false, true) { tab.reload() }
   lay_by_hints(tab)
-  expect saved_tiles(tab, "long_run") == tiles_in(" 6 4 4 3 1\n6 5 3 2 1 0\n 6 5 4 2 2")
+  expect saved_tiles(tab, long_run) == sketched_tiles(" 6 4 4 3 1\n6 5 3 2 1 0\n 6 5 4 2 2")
   flood_floor(tab)
   expect report(tab).starts_with("Every drop found the drain.")
 }
@@ -93,7 +96,7 @@ test "the callback's wet tiles are enough, so no dry one is marked" {
 
 test "the hotel suite has a dry tile marked at each end of its back row" {
   set_time_limit(3m)
-  tab = open_saved(hotel, failed_hotel)
+  tab = open_sketch(hotel, failed_hotel)
   flood_floor(tab)
   (wet, dry) = marks(tab, failed_hotel)
   expect report(tab).starts_with("2 puddles") and wet.size == 5 and dry == cells(0, [2, 6])
@@ -102,20 +105,20 @@ test "the hotel suite has a dry tile marked at each end of its back row" {
 
 test "none of the locker room's taped tiles is marked or lifted" {
   set_time_limit(3m)
-  tab = open_saved(locker_room, failed_locker_room)
+  tab = open_sketch(locker_room, failed_locker_room)
   flood_floor(tab)
   (wet, dry) = marks(tab, failed_locker_room)
   taped = Puzzle(locker_room).guides_on(sketch.read(failed_locker_room))
   expect (wet.size, dry.size, taped.size) == (4, 4, 5)
   expect not taped.any(cell => wet.has(cell) or dry.has(cell))
   tab.click("Lift 8 tiles")
-  left = saved_tiles(tab, "locker_room").map(((row, column, _)) => Cell { column, row })
+  left = saved_tiles(tab, locker_room).map(((row, column, _)) => Cell { column, row })
   expect left.size == 32 and not left.any(cell => wet.has(cell) or dry.has(cell))
 }
 
 test "a puddle from the jug marks no dry tile" {
   set_time_limit(3m)
-  tab = open_saved(long_run, failed_long_run)
+  tab = open_sketch(long_run, failed_long_run)
   tab.set_frame_rate(4)
   tab.click("Pour dye")
   click_at(tab, over(3, 1, z: 4.7))
@@ -130,7 +133,7 @@ test "a puddle from the jug marks no dry tile" {
 test "a flood marks no dry tile on an unfinished floor" {
   set_time_limit(3m)
   laid = " 6 4 4 3 .\n6 5 3 2 1 0\n 4 5 4 2 1"
-  tab = open_saved(long_run, laid)
+  tab = open_sketch(long_run, laid)
   flood_floor(tab)
   expect report(tab).ends_with("held by a lip at 5. At least one striped tile has to change.")
   expect marks(tab, laid) == (cells(1, [2, 3]), []) and tab.is_visible("Lift 2 wet tiles")
@@ -138,7 +141,7 @@ test "a flood marks no dry tile on an unfinished floor" {
 
 test "the dots stay for as long as the stripes do, and no longer" {
   set_time_limit(3m)
-  tab = open_saved(long_run, failed_long_run)
+  tab = open_sketch(long_run, failed_long_run)
   flood_floor(tab)
   tab.click("Pour dye")
   click_at(tab, over(3, 1, z: 4.7))
@@ -150,7 +153,7 @@ test "the dots stay for as long as the stripes do, and no longer" {
 }
 
 test "the arrow keys read out which kind a marked tile is" {
-  tab = open_saved(long_run, failed_long_run)
+  tab = open_sketch(long_run, failed_long_run)
   flood_floor(tab)
   tab.focus(floor())
   for key in "down down".words() { tab.press(key) }
@@ -169,7 +172,7 @@ test "How to play explains the dots" {
 
 test "a gutter that reaches the drain fails the floor, and its tiles are striped" {
   set_time_limit(3m)
-  tab = open_saved(corner_drain, failed_corner_drain)
+  tab = open_sketch(corner_drain, failed_corner_drain)
   flood_floor(tab)
   expect report(tab).starts_with("2 puddles: a level gutter at 0; a dip to 1, held by a lip at 2.")
   expect marks(tab, failed_corner_drain).0.size == 8

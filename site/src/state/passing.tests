@@ -1,9 +1,10 @@
 // When the page shows a pass, and when it saves one.
 import json
 import test_tabs { BrowserTab, css, open_tab, role, wait }
-import ../player { click_at, flood_floor, lay_the_last_three, open_saved, over, report }
+import ../player { click_at, flood_floor, lay_the_last_three, over, report }
 import ../rules/examples { cloakroom, failed_cloakroom }
 import ../rules/jobs
+import ../saves { open_sketch, stored_progress }
 import ./progress { Progress }
 
 with test_tabs
@@ -12,11 +13,7 @@ fn stamps(tab: BrowserTab) -> List<Text> {
   tab.texts(css(".stamp")).map(text => text.lower_ascii())
 }
 
-fn saved_passes(tab: BrowserTab) -> List<Text> {
-  json.decode<Progress>(tab.stored(:local, "progress") else return []).passed
-}
-
-fn open_a_good_cloakroom() -> BrowserTab { open_saved(cloakroom, cloakroom.plan) }
+fn open_a_good_cloakroom() -> BrowserTab { open_sketch(cloakroom, cloakroom.plan) }
 
 test "a good floor is stamped and saved as passed once its flood is over, and not before" {
   tab = open_a_good_cloakroom()
@@ -27,9 +24,9 @@ test "a good floor is stamped and saved as passed once its flood is over, and no
   expect report(tab).starts_with("That dye found the drain.") and stamps(tab) == []
   tab.click("Flood the floor")
   wait(1s)
-  expect stamps(tab) == [] and saved_passes(tab) == []
+  expect stamps(tab) == [] and stored_progress(tab).passed == []
   wait(7s)
-  expect stamps(tab) == ["passed"] and saved_passes(tab) == ["cloakroom"]
+  expect stamps(tab) == ["passed"] and stored_progress(tab).passed == ["cloakroom"]
 }
 
 test "a floor with gaps or a puddle is neither stamped nor saved as passed" {
@@ -39,7 +36,7 @@ test "a floor with gaps or a puddle is neither stamped nor saved as passed" {
   tab.click(role(:tab, title))
   flood_floor(tab)
   expect report(tab).starts_with(finding)
-  expect stamps(tab) == [] and saved_passes(tab) == []
+  expect stamps(tab) == [] and stored_progress(tab).passed == []
 }
 
 test "the stamp goes with the floor that earned it, and the tick stays" {
@@ -50,13 +47,13 @@ test "the stamp goes with the floor that earned it, and the tick stays" {
   button = each("Start over", "New crate", "Next job")
   tab.click(button)
   if button == "New crate" { tab.click("Swap") }
-  expect stamps(tab) == [] and saved_passes(tab) == ["cloakroom"]
+  expect stamps(tab) == [] and stored_progress(tab).passed == ["cloakroom"]
 }
 
 test "a job that passed before gets no stamp for a floor that fails" {
-  tab = open_saved(cloakroom, failed_cloakroom, passed: ["cloakroom"])
+  tab = open_sketch(cloakroom, failed_cloakroom, passed: ["cloakroom"])
   flood_floor(tab)
-  expect stamps(tab) == [] and saved_passes(tab) == ["cloakroom"]
+  expect stamps(tab) == [] and stored_progress(tab).passed == ["cloakroom"]
 }
 
 test "changing jobs in the middle of a flood passes neither" {
@@ -67,7 +64,7 @@ test "changing jobs in the middle of a flood passes neither" {
   tab.click("Flood the floor")
   tab.click(role(:tab, to))
   wait(8s)
-  expect stamps(tab) == [] and saved_passes(tab) == []
+  expect stamps(tab) == [] and stored_progress(tab).passed == []
 }
 
 test "tabs that flood at the same time each get their own verdict, and no pass is lost" {
@@ -84,5 +81,5 @@ test "tabs that flood at the same time each get their own verdict, and no pass i
 
   wait(8s)
   expect tabs.map(tab => stamps(tab).size) == [1, 1, 0]
-  expect saved_passes(failing).sorted() == ["cloakroom", "last_three"]
+  expect stored_progress(failing).passed.sorted() == ["cloakroom", "last_three"]
 }

@@ -1,8 +1,9 @@
 import test_tabs { BrowserTab, css, open_blank_tab, open_tab, role }
 import ../player { click_at, flood_floor, hold, lay_the_last_three, over, stock }
-import ../rules/examples { any_job, last_three }
+import ../rules/examples { any_job, cloakroom, last_three }
 import ../rules/samples { bungle }
 import ../rules/sketch
+import ../saves { clear_progress, open_floor, progress_in, store_progress, stored_progress }
 
 with test_tabs
 
@@ -64,15 +65,11 @@ fn open_half_done() -> BrowserTab {
   tab
 }
 
-fn with_first_job_finished() -> Text {
-  var finished = Progress {}
-  finished.floors["last_three"] = SavedFloor(sketch.read(last_three.plan), 0)
-  json.encode(finished)
-}
+fn finished_last_three() -> SavedFloor { SavedFloor(sketch.read(last_three.plan), 0) }
 
 test "a tab shows the floor that another has saved, and can't undo it" {
   tab = open_half_done()
-  tab.store(:local, "progress", with_first_job_finished())
+  store_progress(tab, progress_in(last_three, finished_last_three()))
   expect stock(tab) == ["0 tiles left", "0 left"]
   expect ["Undo", "Redo", "Turn"].all(button => tab.is_disabled(button))
 }
@@ -81,7 +78,7 @@ test "a tab shows the floor that another has saved, and can't undo it" {
 test "nothing that's done in a tab replaces a floor that it hasn't shown" {
   set_time_limit(5m)
   tab = open_half_done()
-  tab.store(:local, "progress", with_first_job_finished(), is_heard: false)
+  store_progress(tab, progress_in(last_three, finished_last_three()), is_heard: false)
   match each("lift", "swap", "leave", "Lay it", "Undo", "Redo", "Start over") {
     "lift" => click_at(tab, over(5, 0, z: 3.3))
     "swap" => for button in ["New crate", "Swap"] { tab.click(button) }
@@ -89,8 +86,7 @@ test "nothing that's done in a tab replaces a floor that it hasn't shown" {
     button => tab.click(button)
   }
 
-  kept = json.decode<Progress>(tab.stored(:local, "progress") else never)
-  expect kept.floors["last_three"] == SavedFloor(sketch.read(last_three.plan), 0)
+  expect stored_progress(tab).floors[last_three.id] == finished_last_three()
   expect stock(tab) == ["0 tiles left", "0 left"] and tab.is_disabled("Turn")
 }
 
@@ -98,7 +94,7 @@ test "a tab keeps its floor and its Undo when another only opens the job, or sto
   tab = open_half_done()
   other = open_tab("/")
   for title in ["The ring", "The last three"] { other.click(role(:tab, title)) }
-  tab.store(:local, "progress", none)
+  clear_progress(tab)
   expect stock(tab) == ["2 tiles left", "2 left"] and tab.is_enabled("Undo")
   tab.click("Lay it")
   tab.reload()
@@ -128,11 +124,7 @@ test "a saved floor that has been tampered with keeps only the tiles that the ru
     SavedTile { column: 99, row: 0, heights: [0, 1, 1] },
   ]
 
-  var forged = Progress { open_job: "cloakroom" }
-  forged.floors["cloakroom"] = SavedFloor { tiles: tiles.list() }
-  tab = open_blank_tab()
-  tab.store(:local, "progress", json.encode(forged))
-  tab.visit("/")
+  tab = open_floor(cloakroom, SavedFloor { tiles: tiles.list() })
   expect stock(tab) == ["9 tiles left", "4 left"]
 }
 

@@ -1,11 +1,11 @@
 // Copying a link, and opening one.
-import json
 import test_tabs { BrowserTab, css, open_blank_tab, open_tab, role }
 import vectors { vec3 }
 import ../rules/examples { cloakroom, last_three }
 import ../rules/jobs { Job }
 import ../rules/puzzle { Puzzle }
 import ../rules/work { Work }
+import ../saves { clear_progress, open_stored, progress_in, store_progress, stored_text }
 import ./progress { Progress, SavedFloor }
 import ../picture/camera { top_face }
 import ../picture/chalk_marks { crosses }
@@ -35,7 +35,7 @@ fn work_in(address: Str) -> Work? { Link.read(try address.cut('#').1)?.work }
 
 // All that the game shows and has saved.
 fn state_of(tab: BrowserTab) -> (List<Text>, Int, Text?) {
-  (tab.texts(css(".site")), tab.count(css(".site :disabled")), tab.stored(:local, "progress"))
+  (tab.texts(css(".site")), tab.count(css(".site :disabled")), stored_text(tab))
 }
 
 test "copying says that it has, and leaves the hand, Undo, the dye and the star as they were" {
@@ -270,9 +270,8 @@ test "a link takes no help away, and one that's refused brings none" {
 }
 
 test "a link isn't help in a browser whose save is from before there were stars" {
-  tab = open_blank_tab()
-  tab.store(:local, "progress", `{"open_job":"ring","passed":[],"floors":{}}`)
-  tab.visit(link_to_plan(last_three))
+  old_save = `{"open_job":"ring","passed":[],"floors":{}}`
+  tab = open_stored(old_save, address: link_to_plan(last_three))
   expect stock(tab)[0] == "0 tiles left" and tab.is_visible("This crate can still earn a star")
 }
 
@@ -313,13 +312,12 @@ test "a link asks about moves that the tab hasn't heard of, or that aren't saved
   tab = open_tab("/")
   match each("unheard", "cleared", "full") {
     "unheard" => {
-      var saved = Progress {}
-      saved.floors["last_three"] = SavedFloor { tiles: [] }
-      tab.store(:local, "progress", json.encode(saved), is_heard: false)
+      emptied = progress_in(last_three, SavedFloor { tiles: [] })
+      store_progress(tab, emptied, is_heard: false)
     }
     "cleared" => {
       lay_at(tab, 4, 2, [3, 3, 4])
-      tab.store(:local, "progress", none)
+      clear_progress(tab)
     }
     else => {
       lay_at(tab, 4, 2, [3, 3, 4])
@@ -385,7 +383,7 @@ test "Back and Forward don't open a link again" {
 
 test "a link that can't be understood says so when it loads the page, and saves nothing" {
   tab = open_tab(each("/#nonsense", "/#%", "/#%ff-é---", "/#----"))
-  expect tab.is_visible("That link doesn't work.") and tab.stored(:local, "progress") is none
+  expect tab.is_visible("That link doesn't work.") and stored_text(tab) is none
   expect tab.address() == "/" and stock(tab)[0] == "3 tiles left"
 }
 

@@ -8,6 +8,7 @@ import ../rules/examples { cloakroom }
 import ../rules/jobs
 import ../rules/puzzle { Puzzle }
 import ../rules/sketch
+import ../saves { open_progress, open_stored, store_progress, stored_progress }
 import ./progress { CrateId, Progress, SavedFloor }
 
 with test_tabs
@@ -34,13 +35,6 @@ fn finish_by_hand(tab: BrowserTab) {
     (row, place) = place_of(work.floor, gap)
     lay_at(tab, row, place, work.crate.plan.tiles[gap].heights())
   }
-}
-
-fn open_stored(progress_text: Str) -> BrowserTab {
-  tab = open_blank_tab()
-  tab.store(:local, "progress", progress_text)
-  tab.visit("/")
-  tab
 }
 
 test "counted spacers and dye are free, and a star outlasts a second pass with help" {
@@ -119,9 +113,9 @@ test "help counts if it comes during the flood, even from a tab that this one ha
   if each(false, true) {
     tab.click("Hint")
   } else {
-    var saved = json.decode<Progress>(tab.stored(:local, "progress") else never)
+    var saved = stored_progress(tab)
     saved.helped = [CrateId { job_id: "last_three", number: 0 }]
-    tab.store(:local, "progress", json.encode(saved), is_heard: false)
+    store_progress(tab, saved, is_heard: false)
   }
 
   wait(8s)
@@ -161,7 +155,7 @@ test "floors and ticks from before there were stars are kept, and those floors c
 }
 
 // Each shape in the crate and how many are left, as in "Tile 0-1-1, 2 left".
-fn tiles_in(tab: BrowserTab) -> List<Text> {
+fn crate_slots(tab: BrowserTab) -> List<Text> {
   List.filled_by(tab.count(css(".slot")), i => tab.name_of(css(".slot:nth-child({i + 1})")))
 }
 
@@ -174,13 +168,13 @@ test "the floor that the hints laid earns no star from another crate that has th
 
   tab = open_tab("/")
   tab.click(role(:tab, "The cloakroom"))
-  first_tiles = tiles_in(tab)
+  first_tiles = crate_slots(tab)
   lay_by_hints(tab)
   flood_floor(tab)
   hinted = saved_work(tab).floor
   tab.visit(link)
   tab.click("Open")
-  expect tiles_in(tab) == first_tiles and stock(tab)[1] == spacers and not can_earn_star(tab)
+  expect crate_slots(tab) == first_tiles and stock(tab)[1] == spacers and not can_earn_star(tab)
   for cell, pose in hinted.tiles {
     (row, place) = place_of(hinted, cell)
     lay_at(tab, row, place, pose.heights())
@@ -208,11 +202,11 @@ test "200 new crates never repeat the tiles that had help, or those of the crate
   tab = open_tab("/")
   tab.click(role(:tab, "The cloakroom"))
   tab.click("Hint")
-  first_tiles = tiles_in(tab)
+  first_tiles = crate_slots(tab)
   var before = copy first_tiles
   for _ in 0..200 {
     tab.click("New crate")
-    tiles = tiles_in(tab)
+    tiles = crate_slots(tab)
     expect tiles != first_tiles and tiles != before and can_earn_star(tab)
     before = tiles
   }
@@ -231,26 +225,22 @@ fn every_cloakroom_crate() -> List<CrateId> {
 
 test "once every crate has had help, a new one still has other tiles, and says it can't earn a star" {
   set_time_limit(5m)
-  tab = open_stored(json.encode(Progress {
-    open_job: "cloakroom",
-    helped: every_cloakroom_crate(),
-  }))
-
-  before = tiles_in(tab)
+  tab = open_progress(Progress { open_job: "cloakroom", helped: every_cloakroom_crate() })
+  before = crate_slots(tab)
   tab.click("New crate")
-  expect tiles_in(tab) != before and not can_earn_star(tab)
+  expect crate_slots(tab) != before and not can_earn_star(tab)
   tab.click(role(:tab, "The corner drain"))
   expect can_earn_star(tab)
 }
 
 test "a new crate avoids help that another tab saved while the page was asking, even unheard" {
   set_time_limit(5m)
-  tab = open_stored(json.encode(Progress { open_job: "cloakroom" }))
+  tab = open_progress(Progress { open_job: "cloakroom" })
   lay_at(tab, 1, 1, [1, 0, 1])
   tab.click("New crate")
-  var saved = json.decode<Progress>(tab.stored(:local, "progress") else never)
+  var saved = stored_progress(tab)
   saved.helped = List.filled_by(200, i => CrateId { job_id: "cloakroom", number: u32(i) })
-  tab.store(:local, "progress", json.encode(saved), is_heard: false)
+  store_progress(tab, saved, is_heard: false)
   tab.click("Swap")
   expect tab.is_visible("First crate") and can_earn_star(tab)
 }

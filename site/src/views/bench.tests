@@ -1,6 +1,7 @@
-import json
 import test_tabs { BoundingBox, css, open_blank_tab, open_tab, role }
 import ../player { are_apart }
+import ../rules/examples { corner_drain, hotel }
+import ../saves { open_floor }
 import ../state/progress { Progress, SavedFloor }
 
 with test_tabs
@@ -18,13 +19,8 @@ fn bottom(box: BoundingBox) -> F64 { box.y + box.height }
 // The sizes are those of common screens, and each side of the style sheet's breakpoints.
 test "every tile in the crate shows whole, and nothing on the bench overlaps, at any size" {
   set_time_limit(5m)
-  (job_id, crate_number, shapes) = each(("hotel", u32(22), 12), ("corner", u32(0), 7))
-  var saved = Progress { open_job: job_id }
-  saved.floors[job_id] = SavedFloor { crate_number, tiles: [] }
-  tab = open_blank_tab()
-  if each(false, true) { tab.add_touch_screen() }
-  tab.store(:local, "progress", json.encode(saved))
-  tab.visit("/")
+  (job, crate_number, shapes) = each((hotel, u32(22), 12), (corner_drain, u32(0), 7))
+  tab = open_floor(job, SavedFloor { crate_number, tiles: [] }, has_touch: each(false, true))
   for width in [360, 800, 900, 1366] {
     for height in [360, 576, 580, 650, 736, 740, 784] {
       tab.resize(width, height)

@@ -1,8 +1,8 @@
-import json
 import test_tabs { open_blank_tab, open_tab, wait }
 import ../player { flood_floor, hold, lay_the_last_three, stock }
 import ../rules/examples { cloakroom }
 import ../rules/puzzle { Puzzle }
+import ../saves { open_floor }
 import ../state/progress { Progress, SavedFloor }
 
 with test_tabs
@@ -38,11 +38,7 @@ test "either swap asks first, however far the floor and its flood have got" {
   set_time_limit(3m)
   var laid = Puzzle(cloakroom, crate_number: 1).start.crate.plan
   if each(true, false) { _ = laid.lift(copy laid.room.cells[0]) }
-  var saved = Progress { open_job: "cloakroom" }
-  saved.floors["cloakroom"] = SavedFloor(laid, 1)
-  tab = open_blank_tab()
-  tab.store(:local, "progress", json.encode(saved))
-  tab.visit("/")
+  tab = open_floor(cloakroom, SavedFloor(laid, 1))
   tab.set_frame_rate(4)
   before = stock(tab)
   for flood in ["untried", "running", "over"] {

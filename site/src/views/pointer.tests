@@ -1,6 +1,7 @@
-import json
 import test_tabs { css, open_tab, role, wait }
 import ../player { click_at, floor, hold, over, pixel_of, point_at, report, slot, stock }
+import ../rules/examples { hotel }
+import ../saves { progress_in, store_progress }
 import ../state/progress { Progress, SavedFloor }
 
 with test_tabs
@@ -95,9 +96,7 @@ test "wherever and however a drag ends, the next finger is followed, even if the
   tab.finger_move(css(place), 5.0, 5.0)
 
   // Another tab swaps the crate for one without that shape.
-  var swapped = Progress {}
-  swapped.floors["hotel"] = SavedFloor { crate_number: 1, tiles: [] }
-  tab.store(:local, "progress", json.encode(swapped))
+  store_progress(tab, progress_in(hotel, SavedFloor { crate_number: 1, tiles: [] }))
   expect tab.count(slot("0-0-3")) == 0 and tab.is_disabled("Turn")
   if is_lifted { tab.finger_up() } else { tab.cancel_touch() }
   tab.tap(css(".slot:first-child"))

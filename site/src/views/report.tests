@@ -1,17 +1,17 @@
-import json
 import test_tabs { BoundingBox, BrowserTab, css, open_blank_tab, open_tab, role, wait }
-import ../player { flood_floor, floor, hold, lay_at, lay_the_last_three, open_saved, report, stock }
+import ../player { flood_floor, floor, hold, lay_at, lay_the_last_three, report, stock }
 import ../rules/examples {
   cloakroom, failed_cloakroom, failed_hotel, failed_locker_room, hotel, last_three, locker_room,
   ring,
 }
 import ../rules/jobs { Job }
+import ../saves { open_progress, open_sketch }
 import ../state/progress { Progress }
 
 with test_tabs
 
 test "each puddle is described" {
-  tab = open_saved(cloakroom, failed_cloakroom)
+  tab = open_sketch(cloakroom, failed_cloakroom)
   flood_floor(tab)
   dip = "a dip to 0, held by a lip at 1"
   expect report(tab) == "2 puddles: {dip}; {dip}. Give the striped tiles another try."
@@ -20,20 +20,20 @@ test "each puddle is described" {
 }
 
 test "a level gutter is found before the floor is finished" {
-  tab = open_saved(last_three, "  1 1 .\n . 2 . .\n. . 0 . .")
+  tab = open_sketch(last_three, "  1 1 .\n . 2 . .\n. . 0 . .")
   flood_floor(tab)
   expect report(tab).starts_with("1 puddle: a level gutter at 1.")
 }
 
 test "a taped tile under a puddle is left where it is" {
-  tab = open_saved(ring, "  . . .\n 4 3 . .\n4 2   . .\n 3 3 . .\n  0 . .")
+  tab = open_sketch(ring, "  . . .\n 4 3 . .\n4 2   . .\n 3 3 . .\n  0 . .")
   flood_floor(tab)
   tab.click("Lift 3 wet tiles")
   expect stock(tab)[0] == "17 tiles left"
 }
 
 test "the page says so when nothing that's left will fit" {
-  tab = open_saved(cloakroom, " 1 2 3\n1 0 1 .\n 2 2 3")
+  tab = open_sketch(cloakroom, " 1 2 3\n1 0 1 .\n 2 2 3")
   expect report(tab).starts_with("Pick a tile")
   hold(tab, "0-2-2", turns: 2, spacers: 1)
   tab.click("Lay it")
@@ -43,13 +43,13 @@ test "the page says so when nothing that's left will fit" {
 fn ids_except(left: Job) -> List<Text> { jobs.all.filter(job => job != left).map(job => job.id) }
 
 test "passing the last job that's open ends the game" {
-  tab = open_saved(cloakroom, cloakroom.plan, passed: ids_except(cloakroom))
+  tab = open_sketch(cloakroom, cloakroom.plan, passed: ids_except(cloakroom))
   flood_floor(tab)
   expect report(tab).contains("That's every job done!") and not tab.is_visible("Next job")
 }
 
 test "on a phone, a finished floor can be flooded without scrolling" {
-  tab = open_saved(cloakroom, cloakroom.plan)
+  tab = open_sketch(cloakroom, cloakroom.plan)
   expect not tab.is_visible("Flood it")
   tab.resize(360, 640)
   button = tab.bounding_box("Flood it")
@@ -83,7 +83,7 @@ fn expect_whole_report(tab: BrowserTab, width: Int, height: Int, has_button: Boo
 }
 
 test "the locker room's report and brief show whole on a phone" {
-  tab = open_saved(locker_room, failed_locker_room)
+  tab = open_sketch(locker_room, failed_locker_room)
   tab.resize(390, 800)
   tab.set_frame_rate(4)
   tab.click("Flood it")
@@ -101,7 +101,7 @@ test "the longest reports show whole on a phone, either way up, and don't move t
     (cloakroom, failed_cloakroom, "another try."),
   )
 
-  tab = open_saved(job, laid)
+  tab = open_sketch(job, laid)
   var floors = List<BoundingBox>()
   for (width, height) in sizes {
     tab.resize(width, height)
@@ -135,9 +135,7 @@ test "the check's report shows whole on a phone, though its button is far down t
 test "a star's report shows whole on a phone, with or without a next job" {
   set_time_limit(5m)
   others = if each(false, true) { ids_except(last_three) } else { [] }
-  tab = open_blank_tab()
-  tab.store(:local, "progress", json.encode(Progress { passed: others }))
-  tab.visit("/")
+  tab = open_progress(Progress { passed: others })
   lay_the_last_three(tab)
   flood_floor(tab)
   expect report(tab).contains("earns a star") and tab.is_visible("Next job") == others.is_empty()

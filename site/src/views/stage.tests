@@ -1,7 +1,8 @@
-import json
 import test_tabs { BrowserTab, css, open_blank_tab, role, wait }
 import ../player { are_apart, floor, middle_of, report, slot, tap_at }
+import ../rules/examples { hotel }
 import ../rules/jobs
+import ../saves { open_floor }
 import ../state/progress { Progress, SavedFloor }
 
 with test_tabs
@@ -51,21 +52,14 @@ test "in a short window, the last three can be finished by finger, for a pass" {
   expect report(tab).starts_with("Every drop found the drain.")
 }
 
-// This crate has twelve shapes, and the job has a long title and both swaps beside it.
-fn open_crowded(has_touch: Bool) -> BrowserTab {
-  var saved = Progress { open_job: "hotel" }
-  saved.floors["hotel"] = SavedFloor { crate_number: 22, tiles: [] }
-  tab = open_blank_tab()
-  if has_touch { tab.add_touch_screen() }
-  tab.store(:local, "progress", json.encode(saved))
-  tab.visit("/")
-  tab
-}
+// This crate of the hotel's has twelve shapes, and the job has a long title and both swaps beside
+// it.
+const crowded = SavedFloor { crate_number: 22, tiles: [] }
 
 // The sizes are the smallest, and each side of the style sheet's breakpoints.
 test "in any window from 320 by 200, the floor is big enough, and nothing is cut off or covered" {
   set_time_limit(5m)
-  tab = open_crowded(each(false, true))
+  tab = open_floor(hotel, crowded, has_touch: each(false, true))
   for width in [320, 427, 544, 545, 559, 560, 600, 799, 800, 895, 896, 1920] {
     for height in [200, 280, 320, 321, 558, 576, 577, 736, 737, 1200] {
       tab.resize(width, height)
@@ -80,7 +74,7 @@ test "in any window from 320 by 200, the floor is big enough, and nothing is cut
 test "in a small window, every control and the report can be reached" {
   set_time_limit(5m)
   (width, height) = each((320, 200), (559, 200), (560, 200), (896, 200), (580, 577))
-  tab = open_crowded(false)
+  tab = open_floor(hotel, crowded)
   tab.resize(width, height)
   for control in tab.texts(css(".site button:not(.slot)")).filter(text => not text.is_empty()) {
     tab.hover(css(".site button", text: control))
