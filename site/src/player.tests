@@ -1,6 +1,7 @@
 // Steps and questions that the page tests share.
-import test_tabs { BoundingBox, BrowserTab, css, open_blank_tab, wait }
+import test_tabs { BoundingBox, BrowserTab, TestColor, css, open_blank_tab, open_tab, role, wait }
 import vectors { vec3 }
+import ./picture/brush { chalk }
 import ./picture/camera { Camera, Pixel, Point }
 import ./picture/chalk_marks
 import ./picture/tiles
@@ -23,8 +24,17 @@ pub fn over(column: Int, row: Int, z: F64 = 0.0) -> Point {
   Cell { column, row }.center() + vec3(0.0, 0.0, z)
 }
 
+// Opens the page, and chooses a job that hasn't been passed.
+pub fn open_job(job: Job, browser: Str = "tab") -> BrowserTab {
+  tab = open_tab("/", browser: browser)
+  tab.click(role(:tab, job.title))
+  tab
+}
+
+pub fn title_of(tab: BrowserTab) -> Text { tab.texts(css(".brief h2"))[0] }
+
 fn job_of(tab: BrowserTab) -> Job {
-  title = tab.texts(css(".brief h2"))[0]
+  title = title_of(tab)
   jobs.all.first_where(job => job.title == title) else never
 }
 
@@ -41,7 +51,7 @@ pub fn saved_work(tab: BrowserTab) -> Work {
 }
 
 // Rows and places are counted from 1, as the read-out gives them.
-pub fn cell_at(laid: Floor, row: Int, place: Int) -> Cell {
+pub fn cell_in_row(laid: Floor, row: Int, place: Int) -> Cell {
   laid.room.cells.filter(cell => cell.row == row - 1)[place - 1]
 }
 
@@ -55,7 +65,7 @@ pub fn place_of(laid: Floor, cell: Cell) -> (Int, Int) {
 // The middle of a tile's top, or of a gap's mouth.
 pub fn middle_of(tab: BrowserTab, row: Int, place: Int) -> Point {
   laid = saved_work(tab).floor
-  tiles.middle(chalk_marks.mouth(laid, cell_at(laid, row, place)))
+  tiles.middle(chalk_marks.mouth(laid, cell_in_row(laid, row, place)))
 }
 
 pub fn are_apart(boxes: [BoundingBox]) -> Bool {
@@ -92,11 +102,23 @@ pub fn tap_at(tab: BrowserTab, point: Point) {
   tab.finger_up()
 }
 
+fn paint_at(tab: BrowserTab, point: Point) -> TestColor {
+  pixel = pixel_of(tab, point)
+  tab.color_at(floor(), pixel.x, pixel.y)
+}
+
 // The canvas's color at a point, as in "#1c4591".
 pub fn color_at(tab: BrowserTab, point: Point) -> Text {
-  pixel = pixel_of(tab, point)
-  color = tab.color_at(floor(), pixel.x, pixel.y)
+  color = paint_at(tab, point)
   "#{color.r.hex(2)}{color.g.hex(2)}{color.b.hex(2)}"
+}
+
+// The row and place of each gap that has a cross drawn on it.
+pub fn crosses(tab: BrowserTab) -> List<(Int, Int)> {
+  laid = saved_work(tab).floor
+  laid.gaps()
+    .filter(gap => color_at(tab, tiles.middle(chalk_marks.mouth(laid, gap))) == chalk)
+    .map(gap => place_of(laid, gap))
 }
 
 pub fn hold(tab: BrowserTab, name: Str, turns: Int = 0, spacers: Int = 0) {
@@ -115,14 +137,12 @@ pub fn lay_the_last_three(tab: BrowserTab) {
 }
 
 pub fn brightness_at(tab: BrowserTab, point: Point) -> Int {
-  pixel = pixel_of(tab, point)
-  color = tab.color_at(floor(), pixel.x, pixel.y)
+  color = paint_at(tab, point)
   color.r + color.g + color.b
 }
 
 pub fn is_dyed(tab: BrowserTab, point: Point) -> Bool {
-  pixel = pixel_of(tab, point)
-  color = tab.color_at(floor(), pixel.x, pixel.y)
+  color = paint_at(tab, point)
   color.g > color.b + 30 and color.g > color.r + 30
 }
 

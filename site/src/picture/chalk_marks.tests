@@ -1,9 +1,9 @@
 import test_tabs { BrowserTab, css, open_tab, role }
 import ../player {
-  cell_at, click_at, color_at, hold, lay_at, middle_of, place_of, point_at, read_out, report,
-  saved_work, slot, tap_at,
+  cell_in_row, click_at, color_at, crosses, hold, lay_at, middle_of, open_job, place_of, point_at,
+  read_out, report, saved_work, slot, tap_at,
 }
-import ../rules/examples { any_job }
+import ../rules/examples { any_job, cloakroom }
 import ../rules/fitting
 import ../rules/jobs
 import ../rules/puzzle { Puzzle }
@@ -14,14 +14,6 @@ import ../state/progress { SavedFloor }
 import ./camera { top_face }
 
 with test_tabs
-
-// The row and place of each gap that has a cross drawn on it.
-pub fn crosses(tab: BrowserTab) -> List<(Int, Int)> {
-  laid = saved_work(tab).floor
-  laid.gaps()
-    .filter(gap => color_at(tab, tiles.middle(mouth(laid, gap))) == chalk)
-    .map(gap => place_of(laid, gap))
-}
 
 test "the last three's other gaps are crossed after a wrong tile, until it's undone" {
   tab = open_tab("/")
@@ -34,8 +26,7 @@ test "the last three's other gaps are crossed after a wrong tile, until it's und
 }
 
 test "gaps are crossed for want of spacers too, and holding the last one changes nothing" {
-  tab = open_tab("/")
-  tab.click(role(:tab, "The cloakroom"))
+  tab = open_job(cloakroom)
   lay_at(tab, 1, 5, [4, 4, 3])
   expect report(tab) == "4 gaps can't be filled."
   expect crosses(tab) == [(1, 3), (1, 4), (2, 3), (2, 5)]
@@ -141,8 +132,8 @@ test "a tile is laid in the gap whose outline is pressed, by mouse or finger" {
   middle = middle_of(tab, row, 5)
   if is_finger { tap_at(tab, middle) } else { click_at(tab, middle) }
   laid = saved_work(tab).floor
-  expect laid.tiles.get(cell_at(laid, row, 5))?.heights() == [4, 6, 5]
-  expect laid.is_gap(cell_at(laid, other_row, 5))
+  expect laid.tiles.get(cell_in_row(laid, row, 5))?.heights() == [4, 6, 5]
+  expect laid.is_gap(cell_in_row(laid, other_row, 5))
   tab.click("Check my work")
   expect (report(tab) == "This can still be finished.") == (row == 3)
 }

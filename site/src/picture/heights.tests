@@ -2,8 +2,8 @@
 import browser
 import test_tabs { BrowserTab, css, open_tab, role }
 import vectors { vec2 }
-import ../player { camera_of, color_at, flood_floor, floor, hold, pixel_of }
-import ../rules/examples { corner_drain, failed_corner_drain, hotel }
+import ../player { camera_of, color_at, flood_floor, floor, hold, open_job, pixel_of }
+import ../rules/examples { callback, corner_drain, failed_corner_drain, hotel }
 import ../rules/grid { Corner }
 import ../rules/plain_puddles
 import ../rules/samples { botch }
@@ -77,8 +77,7 @@ test "a held tile shows its own heights, as it's turned and raised"
 
 test "a lip shows its height, and a corner that's just as low doesn't say lip"
     with test_tabs, Lettering = NoLettering {} {
-  tab = open_tab("/")
-  tab.click(role(:tab, "The callback"))
+  tab = open_job(callback)
   flood_floor(tab)
   lips = [Corner { x: 5, y: 1 }, Corner { x: 5, y: 3 }]
   expect_tags(tab, tags_in("  2 3 4\n 2 1 2 3\n3 0 3 1 2\n 2 1 2 3", lips: lips))

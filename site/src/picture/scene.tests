@@ -1,6 +1,7 @@
 import test_tabs { open_tab, role }
 import vectors { vec3 }
-import ../player { brightness_at, click_at, color_at, flood_floor, hold, over }
+import ../player { brightness_at, click_at, color_at, flood_floor, hold, open_job, over }
+import ../rules/examples { callback, ring }
 import ../rules/grid { Corner }
 
 with test_tabs
@@ -41,8 +42,7 @@ test "a held tile's corners show which match, which don't, and which are free" {
 }
 
 test "a flood stripes the tiles under the puddle, and not those beside them" {
-  tab = open_tab("/")
-  tab.click(role(:tab, "The callback"))
+  tab = open_job(callback)
   flood_floor(tab)
 
   // The stripes are level, and the last one runs along the foot of a tile that points up.
@@ -60,8 +60,7 @@ test "a flood stripes the tiles under the puddle, and not those beside them" {
 }
 
 test "a guide tile loses its tape if it's put back another way" {
-  tab = open_tab("/")
-  tab.click(role(:tab, "The ring"))
+  tab = open_job(ring)
   center = over(6, 0, z: 16.0 / 3.0)
   on_the_tape = center + vec3(0.1, 0.0, 0.0)
   expect color_at(tab, on_the_tape) == "#f3dc9c"

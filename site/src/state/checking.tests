@@ -1,8 +1,9 @@
 import test_tabs { BrowserTab, css, open_tab, role, wait }
 import ../player {
-  click_at, flood_floor, floor, hold, lay_at, lay_by_hints, middle_of, report, saved_work, stock,
+  click_at, crosses, flood_floor, floor, hold, lay_at, lay_by_hints, middle_of, open_job, report,
+  saved_work, stock,
 }
-import ../rules/examples { failed_long_run, locker_room, long_run }
+import ../rules/examples { cloakroom, failed_long_run, locker_room, long_run }
 import ../saves { open_floor, open_sketch }
 import ./progress { SavedFloor }
 
@@ -23,12 +24,14 @@ fn lift_at(tab: BrowserTab, row: Int, place: Int) {
   tab.press("escape")
 }
 
-fn has_no_cross(tab: BrowserTab) -> Bool { report(tab).starts_with("Pick a tile") }
+// Neither the chalk nor the report gives away that anything is wrong.
+fn looks_fine(tab: BrowserTab) -> Bool {
+  crosses(tab) == [] and report(tab).starts_with("Pick a tile")
+}
 
 test "going back leaves the cloakroom's first tile, and Redo replays the rest one by one" {
   set_time_limit(3m)
-  tab = open_tab("/")
-  tab.click(role(:tab, "The cloakroom"))
+  tab = open_job(cloakroom)
   lay_at(tab, 1, 1, [1, 0, 1])
   expect checked(tab) == [can]
   first = saved_work(tab)
@@ -36,7 +39,7 @@ test "going back leaves the cloakroom's first tile, and Redo replays the rest on
   second = saved_work(tab)
   lay_at(tab, 1, 3, [1, 2, 0])
   lay_at(tab, 2, 3, [2, 1, 0])
-  expect has_no_cross(tab) and checked(tab) == [cannot, "Go back 3 moves"]
+  expect looks_fine(tab) and checked(tab) == [cannot, "Go back 3 moves"]
   tab.click("Go back 3 moves")
   expect saved_work(tab) == first and report(tab).starts_with("Pick a tile")
   tab.click("Redo")
@@ -54,7 +57,7 @@ test "the long run can't be finished while its tiles only go back into a puddle"
   // Undo can only reach a complete floor that fails, and after the reload it reaches nothing.
   expect checked(tab) == [no_way_back]
   tab.reload()
-  expect has_no_cross(tab) and checked(tab) == [no_way_back]
+  expect looks_fine(tab) and checked(tab) == [no_way_back]
   for place in [8, 9] { lift_at(tab, 2, place) }
   expect checked(tab) == [can]
 }
@@ -65,7 +68,7 @@ test "on a phone, one tile loses the locker room, and hints finish it from anoth
   tab.resize(390, 800)
   tab.click(role(:tab, "The locker room"))
   lay_at(tab, 2, 4, [1, 0, 2])
-  expect has_no_cross(tab) and checked(tab) == [cannot, "Go back 1 move"]
+  expect looks_fine(tab) and checked(tab) == [cannot, "Go back 1 move"]
   tab.click("Go back 1 move")
   lay_at(tab, 2, 4, [2, 0, 1])
   expect checked(tab) == [can] and stock(tab)[0] == "34 tiles left"

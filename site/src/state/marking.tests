@@ -4,7 +4,8 @@ import test_tabs { BrowserTab, css, open_tab, role, wait }
 import ../picture/camera { top_face }
 import ../picture/tiles
 import ../player {
-  click_at, color_at, flood_floor, floor, lay_by_hints, over, point_at, report, stock,
+  click_at, color_at, flood_floor, floor, lay_by_hints, open_job, over, point_at, read_out, report,
+  stock,
 }
 import ../rules/examples {
   callback, corner_drain, failed_corner_drain, failed_hotel, failed_locker_room, failed_long_run,
@@ -26,9 +27,9 @@ fn marks(tab: BrowserTab, laid: Str) -> (List<Cell>, List<Cell>) {
   for cell, pose in sketch.read(laid).tiles {
     face = top_face(cell, pose)
     point_at(tab, tiles.middle(face))
-    read_out = tab.texts(css("#cursor")).join("")
-    if read_out.contains("a wet tile") { wet.push(cell) }
-    if read_out.contains("a dry tile") { dry.push(cell) }
+    said = read_out(tab)
+    if said.contains("a wet tile") { wet.push(cell) }
+    if said.contains("a dry tile") { dry.push(cell) }
 
     // A streak of dye may cover some of the dots.
     dots = tiles.shrunk(face, 0.58) + tiles.shrunk(face, 0.0)[..1]
@@ -81,8 +82,7 @@ test "hints mend the long run once its marked tiles are up, even after a reload"
 
 test "the callback's wet tiles are enough, so no dry one is marked" {
   set_time_limit(3m)
-  tab = open_tab("/")
-  tab.click(role(:tab, "The callback"))
+  tab = open_job(callback)
   flood_floor(tab)
   (wet, dry) = marks(tab, callback.opening else never)
   expect wet.size == 6
@@ -157,11 +157,10 @@ test "the arrow keys read out which kind a marked tile is" {
   flood_floor(tab)
   tab.focus(floor())
   for key in "down down".words() { tab.press(key) }
-  expect tab.texts(css("#cursor"))
-    == ["Row 2, place 1: a wet tile, striped. Its corners are 5, 4, 6."]
+  expect read_out(tab) == "Row 2, place 1: a wet tile, striped. Its corners are 5, 4, 6."
   for _ in 0..8 { tab.press("right") }
-  expect tab.texts(css("#cursor"))
-    == ["Row 2, place 9: a dry tile, dotted, which needs to come up too. Its corners are 0, 1, 1."]
+  expect read_out(tab)
+    == "Row 2, place 9: a dry tile, dotted, which needs to come up too. Its corners are 0, 1, 1."
 }
 
 test "How to play explains the dots" {

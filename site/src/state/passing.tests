@@ -1,8 +1,8 @@
 // When the page shows a pass, and when it saves one.
 import json
 import test_tabs { BrowserTab, css, open_tab, role, wait }
-import ../player { click_at, flood_floor, lay_the_last_three, over, report }
-import ../rules/examples { cloakroom, failed_cloakroom }
+import ../player { click_at, flood_floor, lay_the_last_three, open_job, over, report }
+import ../rules/examples { callback, cloakroom, failed_cloakroom, last_three }
 import ../rules/jobs
 import ../saves { open_sketch, stored_progress }
 import ./progress { Progress }
@@ -31,9 +31,8 @@ test "a good floor is stamped and saved as passed once its flood is over, and no
 
 test "a floor with gaps or a puddle is neither stamped nor saved as passed" {
   set_time_limit(3m)
-  (title, finding) = each(("The last three", "No puddles so far"), ("The callback", "1 puddle"))
-  tab = open_tab("/")
-  tab.click(role(:tab, title))
+  (job, finding) = each((last_three, "No puddles so far"), (callback, "1 puddle"))
+  tab = open_job(job)
   flood_floor(tab)
   expect report(tab).starts_with(finding)
   expect stamps(tab) == [] and stored_progress(tab).passed == []

@@ -1,7 +1,9 @@
 import test_tabs { css, open_tab, role, wait }
 import ../player {
-  click_at, color_at, flood_floor, hold, is_dyed, lay_the_last_three, over, point_at, report, stock,
+  click_at, color_at, flood_floor, hold, is_dyed, lay_the_last_three, open_job, over, point_at,
+  report, stock,
 }
+import ../rules/examples { callback }
 import ../rules/grid { Corner }
 
 with test_tabs
@@ -86,8 +88,7 @@ test "picking a tile puts the jug down" {
 }
 
 test "the callback's puddle is drawn up to its lip, and its tiles can be lifted in one go" {
-  tab = open_tab("/")
-  tab.click(role(:tab, "The callback"))
+  tab = open_job(callback)
   flood_floor(tab)
   expect report(tab).starts_with("1 puddle: a dip to 1, held by a lip at 2.")
   expect tab.count(css(".job.passed")) == 0

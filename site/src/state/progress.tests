@@ -1,5 +1,5 @@
 import test_tabs { BrowserTab, css, open_blank_tab, open_tab, role }
-import ../player { click_at, flood_floor, hold, lay_the_last_three, over, stock }
+import ../player { click_at, flood_floor, hold, lay_the_last_three, over, stock, title_of }
 import ../rules/examples { any_job, cloakroom, last_three }
 import ../rules/samples { bungle }
 import ../rules/sketch
@@ -27,7 +27,7 @@ test "a pass is ticked off for good, and leads on to the next job" {
   flood_floor(tab)
   tab.click("Next job")
   tab.reload()
-  expect tab.texts(css("h2")) == ["The cloakroom"]
+  expect title_of(tab) == "The cloakroom"
   expect tab.is_visible(role(:tab, "The last three, passed without help"))
     and tab.count(css(".job.passed")) == 1
 }

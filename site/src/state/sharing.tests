@@ -1,19 +1,18 @@
 // Copying a link, and opening one.
 import test_tabs { BrowserTab, css, open_blank_tab, open_tab, role }
 import vectors { vec3 }
-import ../rules/examples { cloakroom, last_three }
+import ../picture/camera { top_face }
+import ../picture/tiles
+import ../player {
+  click_at, color_at, crosses, flood_floor, hold, lay_at, lay_the_last_three, middle_of, open_job,
+  place_of, point_at, read_out, report, saved_work, stock, title_of,
+}
+import ../rules/examples { cloakroom, corner_drain, last_three, locker_room, ring }
 import ../rules/jobs { Job }
 import ../rules/puzzle { Puzzle }
 import ../rules/work { Work }
 import ../saves { clear_progress, open_stored, progress_in, store_progress, stored_text }
 import ./progress { Progress, SavedFloor }
-import ../picture/camera { top_face }
-import ../picture/chalk_marks { crosses }
-import ../picture/tiles
-import ../player {
-  click_at, color_at, flood_floor, hold, lay_at, lay_the_last_three, middle_of, place_of, point_at,
-  read_out, report, saved_work, stock,
-}
 
 with test_tabs
 
@@ -86,8 +85,7 @@ test "a link that the browser won't copy is shown, and fits a phone"
 
 test "Copy link fits a phone beside both swaps, and leaves the report in view" {
   set_time_limit(2m)
-  tab = open_tab("/")
-  tab.click(role(:tab, "The corner drain"))
+  tab = open_job(corner_drain)
   tab.click("New crate")
   for (width, height) in [(320, 568), (390, 800), (568, 320), (844, 390)] {
     tab.resize(width, height)
@@ -101,13 +99,6 @@ test "Copy link fits a phone beside both swaps, and leaves the report in view" {
   }
 }
 
-fn open_job(title: Str, browser: Str = "tab") -> BrowserTab {
-  tab = open_tab("/", browser: browser)
-  tab.click(role(:tab, title))
-  tab
-}
-
-fn title_of(tab: BrowserTab) -> Text { tab.texts(css(".brief h2"))[0] }
 fn is_asking(tab: BrowserTab) -> Bool { tab.is_visible("Open this link?") }
 
 // The row, place and corners of each saved tile.
@@ -131,14 +122,14 @@ fn taped_in(tab: BrowserTab) -> List<(Int, Int)> {
 }
 
 fn cloakroom_link() -> Text {
-  tab = open_job("The cloakroom", browser: "desk")
+  tab = open_job(cloakroom, browser: "desk")
   lay_at(tab, 1, 5, [4, 4, 3])
   hold(tab, "0-1-1")
   link_from(tab)
 }
 
 fn locker_room_link() -> Text {
-  tab = open_job("The locker room", browser: "desk")
+  tab = open_job(locker_room, browser: "desk")
   tab.resize(390, 800)
   lay_at(tab, 2, 4, [2, 0, 1])
   click_at(tab, middle_of(tab, 2, 1))
@@ -167,7 +158,7 @@ test "a taped tile that was lifted stays up, and Start over puts it back" {
 
 test "a link that's pasted into an open tab brings a new crate" {
   set_time_limit(2m)
-  desk = open_job("The ring", browser: "desk")
+  desk = open_job(ring, browser: "desk")
   desk.click("New crate")
   tab = open_tab("/")
   tab.visit(link_from(desk))
@@ -203,7 +194,7 @@ test "a link brings no stamp, tick or star" {
 test "a link asks before it replaces moved tiles, unless its floor is the same" {
   set_time_limit(2m)
   link = cloakroom_link()
-  tab = open_job("The cloakroom")
+  tab = open_job(cloakroom)
   lay_at(tab, 1, 1, [1, 0, 1])
   before = state_of(tab)
   tab.visit(link)
@@ -288,7 +279,7 @@ test "a link to the floor that's showing still empties the hand, the dye and Und
 
 test "a link asks about a job that isn't open, and leaves the other jobs alone" {
   set_time_limit(2m)
-  tab = open_job("The cloakroom")
+  tab = open_job(cloakroom)
   lay_at(tab, 1, 1, [1, 0, 1])
   tab.click(role(:tab, "The last three"))
   lay_at(tab, 4, 2, [3, 3, 4])

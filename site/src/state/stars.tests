@@ -2,7 +2,8 @@
 import json
 import test_tabs { BrowserTab, css, open_blank_tab, open_tab, role, wait }
 import ../player {
-  flood_floor, hold, lay_at, lay_by_hints, lay_the_last_three, place_of, report, saved_work, stock,
+  flood_floor, hold, lay_at, lay_by_hints, lay_the_last_three, open_job, place_of, report,
+  saved_work, stock,
 }
 import ../rules/examples { cloakroom }
 import ../rules/jobs
@@ -166,8 +167,7 @@ test "the floor that the hints laid earns no star from another crate that has th
     ("/#cloakroom-1381-0-000000000000000000000000000000-1885790282", "6 left"),
   )
 
-  tab = open_tab("/")
-  tab.click(role(:tab, "The cloakroom"))
+  tab = open_job(cloakroom)
   first_tiles = crate_slots(tab)
   lay_by_hints(tab)
   flood_floor(tab)
@@ -199,8 +199,7 @@ test "saved help counts for a crate with the same tiles, and goes with its link,
 
 test "200 new crates never repeat the tiles that had help, or those of the crate before" {
   set_time_limit(5m)
-  tab = open_tab("/")
-  tab.click(role(:tab, "The cloakroom"))
+  tab = open_job(cloakroom)
   tab.click("Hint")
   first_tiles = crate_slots(tab)
   var before = copy first_tiles

@@ -1,5 +1,6 @@
 import test_tabs { BrowserTab, css, open_tab, role, wait }
-import ../player { floor, over, point_at, read_out, report, stock }
+import ../player { floor, open_job, over, point_at, read_out, report, stock }
+import ../rules/examples { cloakroom, ring }
 
 with test_tabs
 
@@ -16,8 +17,7 @@ test "the first job can be passed with the keyboard alone" {
 }
 
 test "the arrow keys read out each cell, jump over a hole and stop at a wall" {
-  tab = open_tab("/")
-  tab.click(role(:tab, "The ring"))
+  tab = open_job(ring)
   tab.focus(floor())
   for key in "down down".words() { tab.press(key) }
   expect read_out(tab)
@@ -50,11 +50,11 @@ test "an arrow moves the held tile from where it is, and not from where the mous
   tab = open_tab("/")
   point_at(tab, over(3, 0, z: 2.3))
   for key in "n right".words() { tab.press(key) }
-  expect tab.texts(css("#cursor")) == ["Row 4, place 3: a gap. Its corners are 1, open, 3."]
+  expect read_out(tab) == "Row 4, place 3: a gap. Its corners are 1, open, 3."
 }
 
 fn row_read_out(tab: BrowserTab) -> Int? {
-  (row, _) = (try tab.texts(css("#cursor")).join("").strip_prefix("Row ")).cut(',')
+  (row, _) = (try read_out(tab).strip_prefix("Row ")).cut(',')
   row.to_int()
 }
 
@@ -71,15 +71,13 @@ test "after any key that works on the floor, a cell is read out, and the arrows 
 }
 
 test "D doesn't take the jug on a bare floor" {
-  tab = open_tab("/")
-  tab.click(role(:tab, "The cloakroom"))
+  tab = open_job(cloakroom)
   tab.press("d")
   expect tab.attribute("Pour dye", "aria-pressed") == "false"
 }
 
 test "a key does nothing while its button is disabled" {
-  tab = open_tab("/")
-  tab.click(role(:tab, "The cloakroom"))
+  tab = open_job(cloakroom)
   before = tab.screen()
   for (button, key) in [
     ("Turn", "r"), ("Raise", "w"), ("Lower", "s"), ("Undo", "ctrl+z"), ("Redo", "ctrl+shift+z"),

@@ -1,6 +1,6 @@
 import test_tabs { css, open_tab, role, wait }
-import ../player { click_at, floor, hold, over, pixel_of, point_at, report, slot, stock }
-import ../rules/examples { hotel }
+import ../player { click_at, floor, hold, open_job, over, pixel_of, point_at, report, slot, stock }
+import ../rules/examples { hotel, locker_room }
 import ../saves { progress_in, store_progress }
 import ../state/progress { Progress, SavedFloor }
 
@@ -41,8 +41,7 @@ test "a tile that's dragged off the floor goes back in the crate" {
 }
 
 test "clicking a tall tile twice puts it back, and not in the gap behind it" {
-  tab = open_tab("/")
-  tab.click(role(:tab, "The locker room"))
+  tab = open_job(locker_room)
   near_the_tip = over(7, 3, z: 2.3).mix(over(7, 2, z: 2.3), 0.36)
   click_at(tab, near_the_tip)
   expect stock(tab)[0] == "36 tiles left"
@@ -88,8 +87,7 @@ test "the mouse still works after the job is changed in the middle of a finger's
 
 test "wherever and however a drag ends, the next finger is followed, even if the slot has gone" {
   set_time_limit(5m)
-  tab = open_tab("/")
-  tab.click(role(:tab, "The hotel suite"))
+  tab = open_job(hotel)
   (place, is_lifted) =
     each(("h2", true), ("h2", false), ("#floor", true), (".handling button:first-child", true))
   tab.finger_down(slot("0-0-3"), 20.0, 20.0)

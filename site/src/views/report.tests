@@ -1,5 +1,5 @@
 import test_tabs { BoundingBox, BrowserTab, css, open_blank_tab, open_tab, role, wait }
-import ../player { flood_floor, floor, hold, lay_at, lay_the_last_three, report, stock }
+import ../player { flood_floor, floor, hold, lay_at, lay_the_last_three, open_job, report, stock }
 import ../rules/examples {
   cloakroom, failed_cloakroom, failed_hotel, failed_locker_room, hotel, last_three, locker_room,
   ring,
@@ -121,8 +121,7 @@ test "the longest reports show whole on a phone, either way up, and don't move t
 
 test "the check's report shows whole on a phone, though its button is far down the page" {
   set_time_limit(5m)
-  tab = open_tab("/")
-  tab.click(role(:tab, "The locker room"))
+  tab = open_job(locker_room)
   lay_at(tab, 2, 4, [1, 0, 2])
   for (width, height) in sizes {
     tab.resize(width, height)
