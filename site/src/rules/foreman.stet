@@ -24,22 +24,10 @@ pub fn Foreman.aim_for(edit self, goal: Floor) {
   @goal = goal
 }
 
-// The hints' own search can miss a floor that the check finds, so the check has the last word.
-pub fn Foreman.checked_hint(edit self, puzzle: Puzzle, work: Work) -> Hint {
+// A foreman serves for just one crate. No hint asks for a taped tile to be lifted.
+pub fn Foreman.hint(edit self, puzzle: Puzzle, work: Work) -> Hint {
   claim if check(puzzle, work) is :finishable(_) { result is not :lift(_) }
 
-  guides = puzzle.guides_on(work.floor)
-  first = @hint(work, guides)
-  if first is :lift(_) and check(puzzle, work) is :finishable(goal) {
-    @aim_for(goal)
-    return @hint(work, guides)
-  }
-
-  first
-}
-
-// A foreman serves for just one crate. No hint asks for one of the `guides` to be lifted.
-pub fn Foreman.hint(edit self, work: Work, guides: [Cell]) -> Hint {
   // While the floor is part of the goal, a hint lifts nothing, and lays only what the goal has.
   claim if old @goal is some(kept) and is_part_of(work.floor, kept) {
     identical(@goal, some(kept)) and match result {
@@ -49,7 +37,7 @@ pub fn Foreman.hint(edit self, work: Work, guides: [Cell]) -> Hint {
     }
   }
 
-  goal = @choose_goal(work, guides)
+  goal = @choose_goal(puzzle, work)
   @goal = goal
   wrong = misplaced(work.floor, goal)
   if not wrong.is_empty() { return :lift(wrong) }
@@ -61,12 +49,21 @@ spec fn is_part_of(floor: Floor, goal: Floor) -> Bool {
   every cell, pose in floor.tiles { goal.tiles.get(cell) == pose }
 }
 
-fn Foreman.choose_goal(self, work: Work, guides: [Cell]) -> Floor {
+// The hints' own search can miss a floor that the check finds, so the check is asked before any
+// tile is given up.
+fn Foreman.choose_goal(self, puzzle: Puzzle, work: Work) -> Floor {
   claim if @goal is some(kept) and is_part_of(work.floor, kept) { identical(result, kept) }
+  claim if check(puzzle, work) is :finishable(_) { misplaced(work.floor, result).is_empty() }
 
   if @goal is some(goal) and misplaced(work.floor, goal).is_empty() { return goal }
-  found = solver.finish(work, guides.flat_map(cell => cell.corners()))
-  [@goal, some(work.crate.plan), found]
+  nearest = @nearest_goal(work, puzzle.guides_on(work.floor))
+  if misplaced(work.floor, nearest).is_empty() { return nearest }
+  if check(puzzle, work) is :finishable(goal) { goal } else { nearest }
+}
+
+// Of the floors that the foreman knows or can find, the one that takes the least lifting.
+fn Foreman.nearest_goal(self, work: Work, guides: [Cell]) -> Floor {
+  [@goal, some(work.crate.plan), solver.finish(work, guides)]
       .filter_map(goal => goal)
       .filter(goal => not misplaced(work.floor, goal).any(cell => guides.has(cell)))
       .min_by(goal => misplaced(work.floor, goal).size)

@@ -8,21 +8,23 @@ test "hints lead from any mess to a pass, with one round of lifting" (job: u8, s
   set_time_limit(5m)
   puzzle = Puzzle(any_job(job), crate_number: seed % 3)
   var work = bungle(puzzle, seed), foreman = Foreman()
-  if foreman.hint(work, puzzle.guides) is :lift(cells) {
+  if foreman.hint(puzzle, work) is :lift(cells) {
     expect not cells.any(cell => puzzle.guides.has(cell))
     for cell in cells { expect work.lift(cell) is not none }
   }
 
-  while foreman.hint(work, puzzle.guides) is :lay(cell, pose) { expect work.lay(cell, pose) }
-  expect foreman.hint(work, puzzle.guides) == :flood and passes(work.floor)
+  while foreman.hint(puzzle, work) is :lay(cell, pose) { expect work.lay(cell, pose) }
+  expect foreman.hint(puzzle, work) == :flood and passes(work.floor)
 }
 
 test "a good floor is left alone, though it isn't the one that the crate was packed from" {
-  crate = Puzzle(cloakroom).start.crate
+  puzzle = Puzzle(cloakroom)
+  crate = puzzle.start.crate
   mirrored = sketch.read(" 2 2 3\n1 0 1 3\n 1 2 2")
   work = Work.resume(crate, mirrored.tiles.map((cell, pose) => (cell, pose)))
   var foreman = Foreman()
-  expect work.floor != crate.plan and foreman.hint(work, []) == :flood
+  expect work.floor != crate.plan and foreman.nearest_goal(work, []) == mirrored
+  expect foreman.hint(puzzle, work) == :flood
 }
 
 test "hints still lead to a pass when the player ignores some, and lifts taped tiles" (
@@ -33,7 +35,7 @@ test "hints still lead to a pass when the player ignores some, and lifts taped t
   puzzle = Puzzle(any_job(job), crate_number: seed % 3)
   var work = copy puzzle.start, foreman = Foreman(), rng = random.new(seed)
   for _ in 0..2 {
-    _ = foreman.hint(work, puzzle.guides_on(work.floor))
+    _ = foreman.hint(puzzle, work)
     for cell in work.floor.tiles.keys() {
       if rng.below(2) == 0 { _ = work.lift(cell) }
     }
@@ -43,7 +45,7 @@ test "hints still lead to a pass when the player ignores some, and lifts taped t
 
   for _ in 0..work.floor.room.cells.size + 1 {
     taped = puzzle.guides_on(work.floor)
-    match foreman.hint(work, taped) {
+    match foreman.hint(puzzle, work) {
       :lift(cells) => for cell in cells {
         expect work.lift(cell) is not none and not taped.has(cell)
       }
@@ -57,9 +59,9 @@ test "hints still lead to a pass when the player ignores some, and lifts taped t
 
 test "hints lift nothing from a floor that the check can finish, though their own search can't" {
   puzzle = Puzzle(locker_room)
-  var work = Work(puzzle.start.crate), unchecked = Foreman(), foreman = Foreman()
+  var work = Work(puzzle.start.crate), foreman = Foreman()
   expect work.lay(Cell { column: 10, row: 3 }, Pose.reaching([4, 4, 3]) else never)
-  expect unchecked.hint(work, []) is :lift(_)
-  while foreman.checked_hint(puzzle, work) is :lay(cell, pose) { expect work.lay(cell, pose) }
+  expect not misplaced(work.floor, foreman.nearest_goal(work, [])).is_empty()
+  while foreman.hint(puzzle, work) is :lay(cell, pose) { expect work.lay(cell, pose) }
   expect passes(work.floor)
 }

@@ -9,6 +9,7 @@ import ./puddles
 import ./puzzle { Puzzle }
 import ./samples { botch }
 import ./sketch
+import ./solver
 
 fn wet_cells(floor: Floor, taped: [Cell]) -> List<Cell> {
   puddles.find(floor).flat_map(puddle => puddle.cells).filter(cell => not taped.has(cell))
@@ -90,9 +91,13 @@ test "hints lift nothing after a mend, even from a foreman who has forgotten it 
   var work = failed, foreman = Foreman()
   if not is_reloaded { foreman.aim_for(mend.goal) }
   for cell in wet + mend.dry { _ = work.lift(cell) }
-  while foreman.hint(work, puzzle.guides_on(work.floor)) is :lay(cell, pose) {
-    expect work.lay(cell, pose)
+
+  // The plan or the hints' own search is enough for this, even without the check behind them.
+  if is_reloaded {
+    goals = [some(work.crate.plan), solver.finish(work, taped)].filter_map(goal => goal)
+    expect goals.any(goal => work.floor.tiles.all((cell, pose) => goal.tiles[cell] == pose))
   }
 
+  while foreman.hint(puzzle, work) is :lay(cell, pose) { expect work.lay(cell, pose) }
   expect passes(work.floor)
 }

@@ -2,7 +2,7 @@
 import ./draft { Draft }
 import ./drainage { passes }
 import ./floor { Floor }
-import ./grid { Corner }
+import ./grid { Cell, Corner }
 import ./relief { unsettled }
 import ./tile { greatest_height }
 import ./work { Work }
@@ -14,11 +14,11 @@ const most_tries = 20_000
 // `laid` has the heights that the player gave the draft's corners.
 type Search { draft: Draft, laid: List<Int>, is_fixed: List<Bool>, tries_left: Int = 0 }
 
-// The floor that's found has each of the `fixed` corners at the height that it has now.
-pub fn finish(work: Work, fixed: [Corner]) -> Floor? {
+// The floor that's found has the `kept` tiles just as they lie now.
+pub fn finish(work: Work, kept: [Cell]) -> Floor? {
   claim if result is some(floor) { passes(floor) }
 
-  var search = Search(work, fixed)
+  var search = Search(work, kept.flat_map(cell => cell.corners()))
   for changes in 0..=most_changes {
     search.tries_left = most_tries
     if search.settle_from(0, changes) {

@@ -14,7 +14,7 @@ pub var doubted: List<Cell> = []
 
 pub fn ask() {
   progress.save_help(game.puzzle)
-  match @foreman.checked_hint(game.puzzle, game.work) {
+  match @foreman.hint(game.puzzle, game.work) {
     :lift(cells) => {
       pouring.mop_up()
       hand.put_back()
