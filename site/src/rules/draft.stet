@@ -1,25 +1,34 @@
-// A floor that a search is laying from a crate, by settling its corners one at a time, in order.
-import ./crate { Crate }
-import ./grid { Corner, Room }
+// A floor that a search is laying again from the crate, by settling its corners one at a time, in
+// order. The searches for hints and for dots both work on one.
+import ./grid { Cell, Corner, Room }
 import ./relief { Relief, Triangle, unsettled }
 import ./tile { Pose, Tile, steepest_rise }
+import ./work { Work }
 
+// `laid` has the heights that the player gave the corners, and `is_fixed` says which have to stay.
 // `closed_by` has the triangles that each corner is the last of.
 pub type Draft {
   pub readonly relief: Relief,
+  pub readonly laid: List<Int>,
+  pub readonly is_fixed: List<Bool>,
   closed_by: List<List<Triangle>>,
   stock: List<Int>,
   spacers: Int,
+  tries_left: Int = 0,
 }
 
-// The order begins with the corners in `first`.
-pub fn Draft.new(crate: Crate, first: [Corner]) -> Draft {
-  corners = search_order(crate.plan.room, first)
-  relief = Relief(crate.plan.room, corners)
+// The drain and the `kept` tiles are fixed. The order begins with the drain and the `first` tiles.
+pub fn Draft.new(work: Work, kept: [Cell], first: [Cell]) -> Draft {
+  (crate, room) = (work.crate, work.floor.room)
+  fixed = drain_and_corners(room, kept)
+  corners = search_order(room, drain_and_corners(room, first))
+  relief = Relief(room, corners)
   var stock = List.filled((steepest_rise + 1).pow(2), 0)
   for tile in crate.shapes() { stock[stock_index(tile)] = crate.count_of(tile) }
 
   Draft {
+    laid: corners.map(corner => work.floor.height_at(corner) else unsettled),
+    is_fixed: corners.map(corner => fixed.has(corner)),
     closed_by: List.filled_by(
       corners.size,
       i => relief.triangles_at[i].filter(triangle => triangle.max() == i),
@@ -28,6 +37,10 @@ pub fn Draft.new(crate: Crate, first: [Corner]) -> Draft {
     stock,
     spacers: crate.spacers(),
   }
+}
+
+fn drain_and_corners(room: Room, cells: [Cell]) -> List<Corner> {
+  cells.flat_map(cell => cell.corners()) + [room.drain]
 }
 
 fn stock_index(tile: Tile) -> Int { tile.second * (steepest_rise + 1) + tile.third }
@@ -45,6 +58,16 @@ fn search_order(room: Room, first: [Corner]) -> List<Corner> {
   }
 
   order
+}
+
+// A try is a visit to one corner.
+pub fn Draft.allow_tries(edit self, tries: Int) { @tries_left = tries }
+
+// Returns false if there are none left.
+pub fn Draft.spend_try(edit self) -> Bool {
+  if @tries_left == 0 { return false }
+  @tries_left -= 1
+  true
 }
 
 pub fn Draft.tiles_left(self, tile: Tile) -> Int { @stock[stock_index(tile)] }

@@ -52,25 +52,21 @@ fn toward(goal: Floor, floor: Floor, wet: [Cell]) -> Mend {
 // `shape` is a position in the search's `shapes`.
 data DryTile { triangle: Triangle, shape: Int }
 
-// `laid` has the heights that the player gave the draft's corners. `lying` counts the dry tiles of
-// each shape that the draft has neither laid nor moved a corner of.
+// `lying` counts the dry tiles of each shape that the draft has neither laid nor moved a corner of.
 type Search {
   draft: Draft,
-  laid: List<Int>,
-  is_fixed: List<Bool>,
   dry_at: List<List<DryTile>>,
   shapes: List<Tile>,
   lying: List<Int>,
   to_beat: Int,
-  tries_left: Int,
   best: Relief? = none,
 }
 
 // A floor that has the `kept` tiles, and moves as few dry ones as can be found, if that's fewer
 // than `to_beat`.
 fn search(work: Work, wet: [Cell], kept: [Cell], to_beat: Int, tries: Int) -> Floor? {
-  fixed = kept.flat_map(cell => cell.corners()) + [work.floor.room.drain]
-  draft = Draft(work.crate, fixed)
+  var draft = Draft(work, kept, kept)
+  draft.allow_tries(tries)
   (corners, shapes) = (copy draft.relief.corners, work.crate.shapes())
   dry = work.floor.tiles.keys().filter(cell => not wet.has(cell)).map(cell => {
     shape = shapes.find(work.floor.tiles[cell].tile) else never
@@ -79,13 +75,10 @@ fn search(work: Work, wet: [Cell], kept: [Cell], to_beat: Int, tries: Int) -> Fl
 
   var state = Search {
     draft,
-    laid: corners.map(corner => work.floor.height_at(corner) else never),
-    is_fixed: corners.map(corner => fixed.has(corner)),
     dry_at: List.filled_by(corners.size, i => dry.filter(tile => tile.triangle.has(i))),
     lying: List.filled_by(shapes.size, i => dry.count(tile => tile.shape == i)),
     shapes,
     to_beat,
-    tries_left: tries,
   }
 
   state.settle_from(0, 0)
@@ -96,24 +89,26 @@ fn search(work: Work, wet: [Cell], kept: [Cell], to_beat: Int, tries: Int) -> Fl
 // far. The heights that are nearest to the player's go first.
 fn Search.settle_from(edit self, corner: Int, moved: Int) {
   if moved + @shortfall() >= @to_beat { return }
-  if corner == @laid.size {
+  if corner == @draft.laid.size {
     @best = @draft.relief
     @to_beat = moved
     return
   }
 
-  if @tries_left == 0 { return }
-  @tries_left -= 1
+  if not @draft.spend_try() { return }
+  laid = @draft.laid[corner]
   in_place = @dry_at[corner].filter(tile => {
-    tile.triangle.all(other => other >= corner or @draft.relief.heights[other] == @laid[other])
+    tile.triangle.all(
+      other => other >= corner or @draft.relief.heights[other] == @draft.laid[other]
+    )
   })
 
   closed = in_place.filter(tile => tile.triangle.max() == corner)
-  @try_height(corner, @laid[corner], closed, moved)
-  if @is_fixed[corner] { return }
+  @try_height(corner, laid, closed, moved)
+  if @draft.is_fixed[corner] { return }
   for step in 1..=greatest_height {
     if moved + in_place.size >= @to_beat { return }
-    for height in [@laid[corner] - step, @laid[corner] + step] {
+    for height in [laid - step, laid + step] {
       if 0 <= height <= greatest_height {
         @try_height(corner, height, in_place, moved + in_place.size)
       }

@@ -11,18 +11,15 @@ import ./work { Work }
 const most_changes = 4
 const most_tries = 20_000
 
-// `laid` has the heights that the player gave the draft's corners.
-type Search { draft: Draft, laid: List<Int>, is_fixed: List<Bool>, tries_left: Int = 0 }
-
 // The floor that's found has the `kept` tiles just as they lie now.
 pub fn finish(work: Work, kept: [Cell]) -> Floor? {
   claim if result is some(floor) { passes(floor) }
 
-  var search = Search(work, kept.flat_map(cell => cell.corners()))
+  var draft = Draft(work, kept, work.floor.tiles.keys())
   for changes in 0..=most_changes {
-    search.tries_left = most_tries
-    if search.settle_from(0, changes) {
-      floor = search.draft.relief.to_floor() else panic("the solver's floor can't be tiled")
+    draft.allow_tries(most_tries)
+    if settle_from(edit draft, 0, changes) {
+      floor = draft.relief.to_floor() else panic("the solver's floor can't be tiled")
       if not passes(floor) { panic("the solver's floor doesn't drain") }
       return floor
     }
@@ -31,29 +28,17 @@ pub fn finish(work: Work, kept: [Cell]) -> Floor? {
   none
 }
 
-fn Search.new(work: Work, fixed: [Corner]) -> Search {
-  drain = work.floor.room.drain
-  draft = Draft(work.crate, work.floor.tiles.keys().flat_map(cell => cell.corners()) + [drain])
-  corners = draft.relief.corners
-  Search {
-    laid: corners.map(corner => work.floor.height_at(corner) else unsettled),
-    is_fixed: corners.map(corner => corner == drain or fixed.has(corner)),
-    draft,
-  }
-}
-
 // Settles this corner and all later ones, and moves up to `changes` that the player had settled.
 // If that can't be done, it leaves them unsettled.
-fn Search.settle_from(edit self, corner: Int, changes: Int) -> Bool {
-  if corner == @laid.size { return true }
-  if @tries_left == 0 { return false }
-  @tries_left -= 1
+fn settle_from(edit draft: Draft, corner: Int, changes: Int) -> Bool {
+  if corner == draft.laid.size { return true }
+  if not draft.spend_try() { return false }
   for height in 0..=greatest_height {
-    is_change = @laid[corner] != unsettled and @laid[corner] != height
-    if is_change and (changes == 0 or @is_fixed[corner]) { continue }
-    if not @draft.settle(corner, height) { continue }
-    if @settle_from(corner + 1, if is_change { changes - 1 } else { changes }) { return true }
-    @draft.unsettle(corner)
+    is_change = draft.laid[corner] != unsettled and draft.laid[corner] != height
+    if is_change and (changes == 0 or draft.is_fixed[corner]) { continue }
+    if not draft.settle(corner, height) { continue }
+    if settle_from(edit draft, corner + 1, changes - Int(is_change)) { return true }
+    draft.unsettle(corner)
   }
 
   false
