@@ -18,12 +18,15 @@ pub fn Crate.spacers(self) -> Int { @plan.spacers() }
 
 // How many there are of each shape that a tile can have, always in the same order.
 pub type Tally = List<Int>
+pub const tally_size = (steepest_rise + 1) * steepest_rise
 
 pub fn Crate.tally(self) -> Tally {
-  List.filled_by((steepest_rise + 1) * steepest_rise, i => {
+  List.filled_by(tally_size, i => {
     @count_of(Tile { second: i / steepest_rise, third: 1 + i % steepest_rise })
   })
 }
+
+pub fn tally_index(tile: Tile) -> Int { tile.second * steepest_rise + tile.third - 1 }
 
 // Two crates have the same tally exactly when they hold the same tiles, whatever their spacers.
 pub proof fn tally_tells_tiles(a: Crate, b: Crate) {

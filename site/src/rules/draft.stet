@@ -2,6 +2,7 @@
 // order. The searches for hints and for dots both work on one.
 import ./grid { Cell, Corner, Room }
 import ./relief { Relief, Triangle, unsettled }
+import ./stock { Stock }
 import ./tile { Pose, Tile, steepest_rise }
 import ./work { Work }
 
@@ -11,21 +12,17 @@ pub type Draft {
   pub readonly relief: Relief,
   pub readonly laid: List<Int>,
   pub readonly is_fixed: List<Bool>,
+  pub readonly stock: Stock,
   closed_by: List<List<Triangle>>,
-  stock: List<Int>,
-  spacers: Int,
   tries_left: Int = 0,
 }
 
 // The drain and the `kept` tiles are fixed. The order begins with the drain and the `first` tiles.
 pub fn Draft.new(work: Work, kept: [Cell], first: [Cell]) -> Draft {
-  (crate, room) = (work.crate, work.floor.room)
+  room = work.floor.room
   fixed = drain_and_corners(room, kept)
   corners = search_order(room, drain_and_corners(room, first))
   relief = Relief(room, corners)
-  var stock = List.filled((steepest_rise + 1).pow(2), 0)
-  for tile in crate.shapes() { stock[stock_index(tile)] = crate.count_of(tile) }
-
   Draft {
     laid: corners.map(corner => work.floor.height_at(corner) else unsettled),
     is_fixed: corners.map(corner => fixed.has(corner)),
@@ -34,16 +31,13 @@ pub fn Draft.new(work: Work, kept: [Cell], first: [Cell]) -> Draft {
       i => relief.triangles_at[i].filter(triangle => triangle.max() == i),
     ),
     relief,
-    stock,
-    spacers: crate.spacers(),
+    stock: Stock(work.crate),
   }
 }
 
 fn drain_and_corners(room: Room, cells: [Cell]) -> List<Corner> {
   cells.flat_map(cell => cell.corners()) + [room.drain]
 }
-
-fn stock_index(tile: Tile) -> Int { tile.second * (steepest_rise + 1) + tile.third }
 
 // The corners with the fewest choices go first. After those that are given, they're the ones that
 // have the most neighbors before them.
@@ -70,18 +64,16 @@ pub fn Draft.spend_try(edit self) -> Bool {
   true
 }
 
-pub fn Draft.tiles_left(self, tile: Tile) -> Int { @stock[stock_index(tile)] }
-
 // Settles the next corner, and lays the tiles that it closes. This returns false, and changes
 // nothing, if the crate can't supply them or they'd trap dye.
 pub fn Draft.settle(edit self, corner: Int, height: Int) -> Bool {
   @relief.heights[corner] = height
   poses = @poses_closed_by(corner)
   if poses.size == @closed_by[corner].size {
-    @add_to_stock(poses, -1)
-    is_in_stock = @spacers >= 0 and poses.all(pose => @tiles_left(pose.tile) >= 0)
+    for pose in poses { @stock.take_out(pose) }
+    is_in_stock = not poses.any(pose => @stock.is_overdrawn_by(pose))
     if is_in_stock and not @relief.traps_dye_near(corner) { return true }
-    @add_to_stock(poses, 1)
+    for pose in poses { @stock.put_back(pose) }
   }
 
   @relief.heights[corner] = unsettled
@@ -90,17 +82,10 @@ pub fn Draft.settle(edit self, corner: Int, height: Int) -> Bool {
 
 // Takes back the latest corner that was settled.
 pub fn Draft.unsettle(edit self, corner: Int) {
-  @add_to_stock(@poses_closed_by(corner), 1)
+  for pose in @poses_closed_by(corner) { @stock.put_back(pose) }
   @relief.heights[corner] = unsettled
 }
 
 fn Draft.poses_closed_by(self, corner: Int) -> List<Pose> {
   @closed_by[corner].filter_map(triangle => @relief.pose_of(triangle))
-}
-
-fn Draft.add_to_stock(edit self, poses: [Pose], count: Int) {
-  for pose in poses {
-    @stock[stock_index(pose.tile)] += count
-    @spacers += count * pose.spacers
-  }
 }

@@ -5,6 +5,7 @@ import ./floor { Floor, has_height }
 import ./grid { Cell, Corner }
 import ./puzzle { Puzzle }
 import ./relief { Relief, Triangle, is_triangle_of, triangle_of, unsettled }
+import ./stock { Stock }
 import ./tile { Pose, Tile, greatest_height }
 import ./work { Work, comes_from, some_use_less }
 
@@ -98,13 +99,7 @@ fn lay_rest(work: Work, relief: Relief) -> Floor {
 }
 
 // What the crate has, and where it has to go. `planned` has each corner's height in the plan.
-type Supply {
-  stock: List<(Tile, Int)>,
-  spacers: Int,
-  cells: List<Cell>,
-  triangles: List<Triangle>,
-  planned: List<Int>,
-}
+type Supply { stock: Stock, cells: List<Cell>, triangles: List<Triangle>, planned: List<Int> }
 
 fn Supply.new(crate: Crate, corners: [Corner]) -> Supply {
   claim every goal: Floor {
@@ -113,8 +108,7 @@ fn Supply.new(crate: Crate, corners: [Corner]) -> Supply {
 
   cells = crate.plan.tiles.keys()
   Supply {
-    stock: crate.shapes().map(tile => (tile, crate.count_of(tile))),
-    spacers: crate.spacers(),
+    stock: Stock(crate),
     triangles: cells.map(cell => triangle_of(cell, corners)),
     cells,
     planned: corners.map(corner => crate.plan.height_at(corner) else never),
@@ -214,7 +208,7 @@ fn lacks_shape(supply: Supply, relief: Relief, triangle: Triangle) -> Bool {
 
   if not relief.is_settled(triangle) { return false }
   pose = relief.settled_pose(triangle) else return true
-  not supply.stock.any(((tile, _)) => tile == pose.tile)
+  supply.stock.count_of(pose.tile) == 0
 }
 
 fn runs_short(supply: Supply, relief: Relief) -> Bool {
@@ -229,6 +223,19 @@ fn runs_short(supply: Supply, relief: Relief) -> Bool {
     settled_are_in_stock(supply, poses, relief.corners, goal)
   }
 
-  poses.sum(pose => Int(pose?.spacers else 0)) > supply.spacers
-    or supply.stock.any(((tile, count)) => poses.count(pose => pose?.tile == tile) > count)
+  var left = copy supply.stock
+  for at, settled in poses {
+    invariant left.spacers
+      == supply.stock.spacers - poses[..at].sum(pose => Int(pose?.spacers else 0))
+    invariant every tile: Tile {
+      left.count_of(tile)
+        == supply.stock.count_of(tile) - poses[..at].count(pose => pose?.tile == tile)
+    }
+
+    pose = settled else continue
+    left.take_out(pose)
+    if left.is_overdrawn_by(pose) { return true }
+  }
+
+  false
 }

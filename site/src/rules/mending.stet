@@ -128,7 +128,7 @@ fn Search.try_height(edit self, corner: Int, height: Int, decided: [DryTile], mo
 // How many more dry tiles are sure to move, since the draft has used them somewhere else.
 fn Search.shortfall(self) -> Int {
   var count = 0
-  for i, tile in @shapes { count += max(0, @lying[i] - @draft.tiles_left(tile)) }
+  for i, tile in @shapes { count += max(0, @lying[i] - @draft.stock.count_of(tile)) }
 
   count
 }

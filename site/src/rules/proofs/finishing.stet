@@ -10,11 +10,8 @@ spec fn is_within_reach(supply: Supply, relief: Relief, goal: Floor) -> Bool {
 spec fn is_enough(supply: Supply, corners: [Corner], goal: Floor) -> Bool {
   opaque
 
-  goal.spacers() <= supply.spacers
-    and (every entry in supply.stock { goal.count_of(entry.0) <= entry.1 })
-    and (every _, pose in goal.tiles {
-      any entry in supply.stock { entry.0 == pose.tile }
-    })
+  goal.spacers() <= supply.stock.spacers
+    and (every tile: Tile { goal.count_of(tile) <= supply.stock.count_of(tile) })
     and supply.triangles.size == supply.cells.size
     and every i, cell in supply.cells {
       goal.room.cells.has(cell)
@@ -24,8 +21,9 @@ spec fn is_enough(supply: Supply, corners: [Corner], goal: Floor) -> Bool {
 }
 
 spec fn is_in_stock(supply: Supply, poses: [Pose?]) -> Bool {
-  poses.sum(pose => Int(pose?.spacers else 0)) <= supply.spacers
-    and every entry in supply.stock { poses.count(pose => pose?.tile == entry.0) <= entry.1 }
+  poses.sum(pose => Int(pose?.spacers else 0)) <= supply.stock.spacers and every tile: Tile {
+    poses.count(pose => pose?.tile == tile) <= supply.stock.count_of(tile)
+  }
 }
 
 proof fn settled_are_in_stock(supply: Supply, poses: [Pose?], corners: [Corner], goal: Floor) {
@@ -34,8 +32,10 @@ proof fn settled_are_in_stock(supply: Supply, poses: [Pose?], corners: [Corner],
   claim is_in_stock(supply, poses)
 
   some_use_less(supply.cells, poses, goal, Tile { second: 0, third: 1 })
-  prove every entry in supply.stock { poses.count(pose => pose?.tile == entry.0) <= entry.1 } by {
-    some_use_less(supply.cells, poses, goal, entry.0)
+  prove every tile: Tile {
+    poses.count(pose => pose?.tile == tile) <= supply.stock.count_of(tile)
+  } by {
+    some_use_less(supply.cells, poses, goal, tile)
   }
 }
 
