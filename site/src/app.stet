@@ -4,8 +4,8 @@ import widgets/tabs
 import widgets/toasts
 import widgets/tooltips
 import ./picture/brush { CanvasLettering, Lettering }
+import ./rules/check_search
 import ./rules/drainage { passes }
-import ./rules/finishing
 import ./rules/foreman { Foreman }
 import ./state/game
 import ./state/hand
@@ -34,7 +34,7 @@ claim before progress.save(news) {
 
 // No hint is given, and no floor is checked, until that has been saved as help.
 claim before Foreman.hint(_, _, _) { progress.save_help called }
-claim before finishing.check(_, _) { progress.save_help called }
+claim before check_search.check(_, _) { progress.save_help called }
 
 // A link only opens once the player has said yes, or it has been found to lose none of their moves.
 claim before game.open_link(link) {

@@ -1,10 +1,10 @@
 // Gives hints, which lead a step at a time to a floor that passes.
-import ./finishing { check }
+import ./check_search { check }
 import ./fitting
 import ./floor { Floor }
 import ./grid { Cell }
+import ./hint_search
 import ./puzzle { Puzzle }
-import ./solver
 import ./tile { Pose }
 import ./work { Work }
 
@@ -63,7 +63,7 @@ fn Foreman.choose_goal(self, puzzle: Puzzle, work: Work) -> Floor {
 
 // Of the floors that the foreman knows or can find, the one that takes the least lifting.
 fn Foreman.nearest_goal(self, work: Work, guides: [Cell]) -> Floor {
-  [@goal, some(work.crate.plan), solver.finish(work, guides)]
+  [@goal, some(work.crate.plan), hint_search.find(work, guides)]
       .filter_map(goal => goal)
       .filter(goal => not misplaced(work.floor, goal).any(cell => guides.has(cell)))
       .min_by(goal => misplaced(work.floor, goal).size)

@@ -1,5 +1,5 @@
 // Check my work, and what it has said about the floor as it is now.
-import ../rules/finishing { check }
+import ../rules/check_search { check }
 import ./game
 import ./hand
 import ./hints

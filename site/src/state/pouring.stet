@@ -1,8 +1,8 @@
 // The jug of dye, the flood test, and what they've shown about the floor as it is now.
+import ../rules/dot_search
 import ../rules/drainage
 import ../rules/dye { Dye }
 import ../rules/grid { Cell }
-import ../rules/mending
 import ../rules/trickle { Place }
 import ../rules/verdict { Stage, judge }
 import ./game
@@ -124,7 +124,7 @@ fn give_verdict() {
     progress.save_pass(game.puzzle)
     sound.chime()
   } else if game.floor.is_covered() {
-    mend = mending.find(game.work, @wet_cells, game.guides)
+    mend = dot_search.find(game.work, @wet_cells, game.guides)
     @dry_cells = mend.dry
     hints.aim_for(mend.goal)
   }

@@ -1,4 +1,5 @@
-// Searches for a way to finish a floor that keeps as much as it can of what the player has laid.
+// The search for Hint. It looks for a floor that passes, and that moves as few as it can of the
+// corners that the player has settled.
 import ./draft { Draft }
 import ./drainage { passes }
 import ./floor { Floor }
@@ -12,15 +13,15 @@ const most_changes = 4
 const most_tries = 20_000
 
 // The floor that's found has the `kept` tiles just as they lie now.
-pub fn finish(work: Work, kept: [Cell]) -> Floor? {
+pub fn find(work: Work, kept: [Cell]) -> Floor? {
   claim if result is some(floor) { passes(floor) }
 
   var draft = Draft(work, kept, work.floor.tiles.keys())
   for changes in 0..=most_changes {
     draft.allow_tries(most_tries)
     if settle_from(edit draft, 0, changes) {
-      floor = draft.relief.to_floor() else panic("the solver's floor can't be tiled")
-      if not passes(floor) { panic("the solver's floor doesn't drain") }
+      floor = draft.relief.to_floor() else panic("the hints' floor can't be tiled")
+      if not passes(floor) { panic("the hints' floor doesn't drain") }
       return floor
     }
   }

@@ -1,4 +1,5 @@
-// Finds the dry tiles that have to come up, with the wet ones, before a failed floor can pass.
+// The search for a flood's dots. It finds the dry tiles that have to come up, with the wet ones,
+// before a failed floor can pass.
 import ./draft { Draft }
 import ./drainage { passes }
 import ./floor { Floor }

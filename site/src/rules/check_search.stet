@@ -1,4 +1,9 @@
-// Decides whether a floor can still be finished, by trying every height for each open corner.
+// The search for Check my work. It decides whether a floor can still be finished, by trying every
+// height for each open corner.
+//
+// The other two searches may miss a floor, so they share a Draft, which has no proofs. This one
+// stands apart because its "no" has to be right, so each way that it gives up is proved to lose no
+// floor. It also chooses each corner as it goes, where a Draft's order is set at the start.
 import ./crate { Crate }
 import ./drainage { passes }
 import ./floor { Floor, has_height }
@@ -9,7 +14,7 @@ import ./stock { Stock }
 import ./tile { Pose, Tile, greatest_height }
 import ./work { Work, comes_from, some_use_less }
 
-part proofs/finishing
+part proofs/check_search
 
 // This keeps a search short enough to wait for. With all the tape in place, it's short anyway.
 const most_tries = 10_000

@@ -3,13 +3,13 @@ import ./examples {
 }
 import ./foreman { Foreman }
 import ./grid { Corner }
+import ./hint_search
 import ./jobs { Job }
 import ./plain_floors
 import ./puddles
 import ./puzzle { Puzzle }
 import ./samples { botch }
 import ./sketch
-import ./solver
 
 fn wet_cells(floor: Floor, taped: [Cell]) -> List<Cell> {
   puddles.find(floor).flat_map(puddle => puddle.cells).filter(cell => not taped.has(cell))
@@ -94,7 +94,7 @@ test "hints lift nothing after a mend, even from a foreman who has forgotten it 
 
   // The plan or the hints' own search is enough for this, even without the check behind them.
   if is_reloaded {
-    goals = [some(work.crate.plan), solver.finish(work, taped)].filter_map(goal => goal)
+    goals = [some(work.crate.plan), hint_search.find(work, taped)].filter_map(goal => goal)
     expect goals.any(goal => work.floor.tiles.all((cell, pose) => goal.tiles[cell] == pose))
   }
 

@@ -1,5 +1,5 @@
-// The definitions and lemmas for finishing.stet.
-part of finishing
+// The definitions and lemmas for check_search.stet.
+part of check_search
 
 // Whether the search could still end at this floor.
 spec fn is_within_reach(supply: Supply, relief: Relief, goal: Floor) -> Bool {
