@@ -10,7 +10,7 @@ import ./rules/foreman { Foreman }
 import ./state/game
 import ./state/hand
 import ./state/pouring
-import ./state/progress
+import ./state/saving
 import ./state/sharing { BrowserCopier, Copier }
 import ./state/sound
 import ./views/bench { CrateOfTiles, DyeControls, HandControls, HelpControls, HistoryControls }
@@ -26,15 +26,15 @@ with Lettering = CanvasLettering {}
 with Copier = BrowserCopier {}
 
 // A pass is only saved for the job and the crate that are open, and while their floor passes.
-claim before progress.save(news) {
+claim before saving.save(news) {
   if news is :passed(crate) {
     crate.job_id == game.job.id and crate.number == game.crate_number and passes(game.floor)
   }
 }
 
 // No hint is given, and no floor is checked, until that has been saved as help.
-claim before Foreman.hint(_, _, _) { progress.save_help called }
-claim before check_search.check(_, _) { progress.save_help called }
+claim before Foreman.hint(_, _, _) { saving.save_help called }
+claim before check_search.check(_, _) { saving.save_help called }
 
 // A link only opens once the player has said yes, or it has been found to lose none of their moves.
 claim before game.open_link(link) {
@@ -42,9 +42,9 @@ claim before game.open_link(link) {
 }
 
 // A link that had help doesn't open until that has been saved for its crate.
-claim before game.open_link(link) { not link.is_helped or progress.save_help(link.puzzle) called }
+claim before game.open_link(link) { not link.is_helped or saving.save_help(link.puzzle) called }
 
-claim never uses Storage.set except [progress.save, sound.toggle, hand.set_matches_spacers]
+claim never uses Storage.set except [saving.save, sound.toggle, hand.set_matches_spacers]
 
 view Page() {
   <main

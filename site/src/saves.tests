@@ -2,8 +2,9 @@
 import json
 import test_tabs { BrowserTab, open_blank_tab }
 import ./rules/jobs { Job }
+import ./rules/progress { Progress }
+import ./rules/saved_floor { SavedFloor }
 import ./rules/sketch
-import ./state/progress { Progress, SavedFloor }
 
 const slot_key = "progress"
 

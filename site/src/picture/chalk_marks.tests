@@ -8,9 +8,9 @@ import ../rules/fitting
 import ../rules/jobs
 import ../rules/puzzle { Puzzle }
 import ../rules/samples { bungle }
+import ../rules/saved_floor { SavedFloor }
 import ../rules/tile { Pose, Tile }
 import ../saves { open_floor }
-import ../state/progress { SavedFloor }
 import ./camera { top_face }
 
 with test_tabs

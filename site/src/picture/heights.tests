@@ -7,8 +7,8 @@ import ../rules/examples { callback, corner_drain, failed_corner_drain, hotel }
 import ../rules/grid { Corner }
 import ../rules/plain_puddles
 import ../rules/samples { botch }
+import ../rules/saved_floor { SavedFloor }
 import ../saves { open_floor, open_sketch }
-import ../state/progress { SavedFloor }
 import ./brush { Lettering }
 import ./camera { Pixel, Point }
 import ./tiles

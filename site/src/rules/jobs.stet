@@ -125,3 +125,9 @@ pub const all: List<Job> = [
 ]
 
 pub fn find(id: Str) -> Job? { all.first_where(job => job.id == id) }
+
+// The first job after this one that hasn't been passed, going round to the start if need be.
+pub fn next_to_pass(after: Job, passed_ids: [Text]) -> Job? {
+  at = all.find(after) else never
+  (all[at + 1..] + all[..at]).first_where(job => not passed_ids.has(job.id))
+}

@@ -4,7 +4,7 @@ import ./game
 import ./hand
 import ./hints
 import ./pouring
-import ./progress
+import ./saving
 
 const longest_freeze = 50ms
 
@@ -20,7 +20,7 @@ pub action ask() {
   restart if running
 
   if not @can_ask { return }
-  progress.save_help(game.puzzle)
+  saving.save_help(game.puzzle)
   hand.put_back()
   hints.dismiss()
   pouring.mop_up()

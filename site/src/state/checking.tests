@@ -4,8 +4,8 @@ import ../player {
   saved_work, stock,
 }
 import ../rules/examples { cloakroom, failed_long_run, locker_room, long_run }
+import ../rules/saved_floor { SavedFloor }
 import ../saves { open_floor, open_sketch }
-import ./progress { SavedFloor }
 
 with test_tabs
 

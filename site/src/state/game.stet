@@ -5,20 +5,21 @@ import ../rules/grid { Cell }
 import ../rules/jobs { Job }
 import ../rules/link { Link }
 import ../rules/puzzle { Puzzle }
+import ../rules/saved_floor { SavedFloor }
 import ../rules/tile { Pose }
 import ../rules/work { Work }
 import ./checking
 import ./hand
 import ./hints
 import ./pouring
-import ./progress { SavedFloor }
+import ./saving
 
-pub var puzzle = progress.saved_puzzle(progress.open_job())
-pub var work = progress.saved_work(@puzzle)
+pub var puzzle = saving.saved_puzzle(saving.open_job())
+pub var work = saving.saved_work(@puzzle)
 pub var history = History<Work>.new(max_steps: 200)
 
 // The job's floor as this tab last loaded or saved it.
-var seen = progress.saved_floor(@puzzle.job)
+var seen = saving.saved_floor(@puzzle.job)
 
 pub live job = @puzzle.job
 pub live crate_number = @puzzle.crate_number
@@ -26,25 +27,25 @@ pub live floor = @work.floor
 pub live guides = @puzzle.guides_on(@work.floor)
 pub live crossed = fitting.crossed_gaps(@work)
 
-live helped_tallies = progress.helped_tallies(@job)
+live helped_tallies = saving.helped_tallies(@job)
 pub live is_helped = @helped_tallies.has(@puzzle.tally())
 
 pub fn open(chosen: Job) {
   if chosen == @job { return }
-  progress.save_open_job(chosen)
+  saving.save_open_job(chosen)
   load(chosen)
 }
 
 task follow_other_tabs {
-  restart on progress.saved_floor(@job)
+  restart on saving.saved_floor(@job)
 
-  if progress.saved_floor(@job) is some(latest) and latest != @seen { load(copy @job) }
+  if saving.saved_floor(@job) is some(latest) and latest != @seen { load(copy @job) }
 }
 
 fn load(chosen: Job) {
-  @seen = progress.saved_floor(chosen)
-  saved = progress.saved_puzzle(chosen)
-  begin(saved, progress.saved_work(saved))
+  @seen = saving.saved_floor(chosen)
+  saved = saving.saved_puzzle(chosen)
+  begin(saved, saving.saved_work(saved))
 }
 
 pub fn open_crate(crate_number: u32) {
@@ -54,13 +55,13 @@ pub fn open_crate(crate_number: u32) {
 }
 
 pub fn new_crate_number() -> u32 {
-  progress.catch_up()
+  saving.catch_up()
   @puzzle.next_crate(@helped_tallies, u32(1 + Random.below(1_000_000)))
 }
 
 pub fn open_link(link: Link) {
-  progress.save_open_job(link.puzzle.job)
-  @seen = progress.saved_floor(link.puzzle.job)
+  saving.save_open_job(link.puzzle.job)
+  @seen = saving.saved_floor(link.puzzle.job)
   begin(link.puzzle, link.work)
   save()
 }
@@ -116,6 +117,6 @@ fn tidy_up() {
 
 fn save() {
   laid = SavedFloor(@work.floor, @puzzle.crate_number)
-  progress.save_floor(@job, @seen, laid)
+  saving.save_floor(@job, @seen, laid)
   @seen = laid
 }

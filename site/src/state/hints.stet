@@ -5,7 +5,7 @@ import ../rules/grid { Cell }
 import ./game
 import ./hand
 import ./pouring
-import ./progress
+import ./saving
 
 var foreman = Foreman()
 
@@ -13,7 +13,7 @@ var foreman = Foreman()
 pub var doubted: List<Cell> = []
 
 pub fn ask() {
-  progress.save_help(game.puzzle)
+  saving.save_help(game.puzzle)
   match @foreman.hint(game.puzzle, game.work) {
     :lift(cells) => {
       pouring.mop_up()

@@ -2,8 +2,8 @@ import test_tabs { css, open_tab, role }
 import ../player { flood_floor, lay_by_hints, report, stock }
 import ../rules/examples { failed_long_run, long_run }
 import ../rules/samples { botch }
+import ../rules/saved_floor { SavedFloor }
 import ../saves { open_floor, open_sketch }
-import ./progress { SavedFloor }
 
 with test_tabs
 

@@ -14,9 +14,9 @@ import ../rules/examples {
 import ../rules/grid { Cell }
 import ../rules/jobs { Job }
 import ../rules/puzzle { Puzzle }
+import ../rules/saved_floor { SavedFloor }
 import ../rules/sketch
 import ../saves { open_sketch, stored_progress }
-import ./progress { Progress, SavedFloor }
 
 with test_tabs
 

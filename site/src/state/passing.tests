@@ -5,7 +5,6 @@ import ../player { click_at, flood_floor, lay_the_last_three, open_job, over, re
 import ../rules/examples { callback, cloakroom, failed_cloakroom, last_three }
 import ../rules/jobs
 import ../saves { open_sketch, stored_progress }
-import ./progress { Progress }
 
 with test_tabs
 

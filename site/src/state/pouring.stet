@@ -8,7 +8,7 @@ import ../rules/verdict { Stage, judge }
 import ./game
 import ./hand
 import ./hints
-import ./progress
+import ./saving
 import ./sound
 
 const seconds_between_drops = 0.02
@@ -121,7 +121,7 @@ fn advance(seconds: F64) {
 fn give_verdict() {
   @stage = :over
   if drainage.passes(game.floor) {
-    progress.save_pass(game.puzzle)
+    saving.save_pass(game.puzzle)
     sound.chime()
   } else if game.floor.is_covered() {
     mend = dot_search.find(game.work, @wet_cells, game.guides)

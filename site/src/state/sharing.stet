@@ -5,7 +5,7 @@ import widgets/dialog
 import widgets/toasts
 import ../rules/link { Link }
 import ./game
-import ./progress
+import ./saving
 
 // A test's browser always agrees to copy, so a refusal is faked through this.
 pub port Copier {
@@ -56,7 +56,7 @@ action open(text: Text) {
     return
   }
 
-  progress.catch_up()
+  saving.catch_up()
   if would_lose_moves(link) {
     detail =
       "Its floor will replace the one that you've begun in {link.puzzle.job.title.lower_ascii()}."
@@ -64,13 +64,13 @@ action open(text: Text) {
   }
 
   // Otherwise a link would be a way to earn a star with hints.
-  if link.is_helped { progress.save_help(link.puzzle) }
+  if link.is_helped { saving.save_help(link.puzzle) }
   game.open_link(link)
 }
 
 // The floor that's showing can differ from the saved one, as when storage has been cleared.
 fn would_lose_moves(link: Link) -> Bool {
-  saved = progress.saved_puzzle(link.puzzle.job)
-  link.replaces_moves(saved, progress.saved_work(saved))
+  saved = saving.saved_puzzle(link.puzzle.job)
+  link.replaces_moves(saved, saving.saved_work(saved))
     or link.replaces_moves(game.puzzle, game.work)
 }

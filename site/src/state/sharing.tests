@@ -10,9 +10,9 @@ import ../player {
 import ../rules/examples { cloakroom, corner_drain, last_three, locker_room, ring }
 import ../rules/jobs { Job }
 import ../rules/puzzle { Puzzle }
+import ../rules/saved_floor { SavedFloor }
 import ../rules/work { Work }
 import ../saves { clear_progress, open_stored, progress_in, store_progress, stored_text }
-import ./progress { Progress, SavedFloor }
 
 with test_tabs
 

@@ -6,11 +6,13 @@ import ../player {
   saved_work, stock,
 }
 import ../rules/examples { cloakroom }
+import ../rules/help { CrateId }
 import ../rules/jobs
+import ../rules/progress { Progress }
 import ../rules/puzzle { Puzzle }
+import ../rules/saved_floor { SavedFloor }
 import ../rules/sketch
 import ../saves { open_progress, open_stored, store_progress, stored_progress }
-import ./progress { CrateId, Progress, SavedFloor }
 
 with test_tabs
 

@@ -1,8 +1,8 @@
 import test_tabs { BoundingBox, css, open_blank_tab, open_tab, role }
 import ../player { are_apart }
 import ../rules/examples { corner_drain, hotel }
+import ../rules/saved_floor { SavedFloor }
 import ../saves { open_floor }
-import ../state/progress { Progress, SavedFloor }
 
 with test_tabs
 

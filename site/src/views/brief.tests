@@ -2,8 +2,8 @@ import test_tabs { open_blank_tab, open_tab, wait }
 import ../player { flood_floor, hold, lay_the_last_three, stock }
 import ../rules/examples { cloakroom }
 import ../rules/puzzle { Puzzle }
+import ../rules/saved_floor { SavedFloor }
 import ../saves { open_floor }
-import ../state/progress { Progress, SavedFloor }
 
 with test_tabs
 

@@ -3,7 +3,7 @@ import icons { Icon }
 import widgets/tabs
 import ../rules/jobs
 import ../state/game
-import ../state/progress
+import ../state/saving
 
 pub view JobTabs() {
   <tabs.Tabs
@@ -14,7 +14,7 @@ pub view JobTabs() {
     on.select={game.open(value)}
   >
     view label(job) {
-      (has_passed, has_star) = (progress.has_passed(job), progress.has_star(job))
+      (has_passed, has_star) = (saving.has_passed(job), saving.has_star(job))
       <span
         class="job"
         class.passed={has_passed}

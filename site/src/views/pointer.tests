@@ -1,8 +1,8 @@
 import test_tabs { css, open_tab, role, wait }
 import ../player { click_at, floor, hold, open_job, over, pixel_of, point_at, report, slot, stock }
 import ../rules/examples { hotel, locker_room }
+import ../rules/saved_floor { SavedFloor }
 import ../saves { progress_in, store_progress }
-import ../state/progress { Progress, SavedFloor }
 
 with test_tabs
 

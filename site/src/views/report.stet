@@ -8,7 +8,7 @@ import ../state/game
 import ../state/hand
 import ../state/hints
 import ../state/pouring
-import ../state/progress
+import ../state/saving
 
 pub view Report() {
   <div id="report" class="report" role="status" tabindex="-1">
@@ -91,8 +91,8 @@ view Findings() {
 }
 
 view Pass() {
-  next_job = progress.next_job(game.job)
-  is_starred = progress.has_star(game.job) and not game.is_helped
+  next_job = saving.next_job(game.job)
+  is_starred = saving.has_star(game.job) and not game.is_helped
 
   <p>
     <strong class="passed">"Every drop found the drain. "</strong>

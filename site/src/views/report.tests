@@ -5,8 +5,8 @@ import ../rules/examples {
   ring,
 }
 import ../rules/jobs { Job }
+import ../rules/progress { Progress }
 import ../saves { open_progress, open_sketch }
-import ../state/progress { Progress }
 
 with test_tabs
 

@@ -2,8 +2,8 @@ import test_tabs { BrowserTab, css, open_blank_tab, role, wait }
 import ../player { are_apart, floor, middle_of, report, slot, tap_at }
 import ../rules/examples { hotel }
 import ../rules/jobs
+import ../rules/saved_floor { SavedFloor }
 import ../saves { open_floor }
-import ../state/progress { Progress, SavedFloor }
 
 with test_tabs
 

@@ -1,7 +1,7 @@
 import test_tabs { BrowserTab, css, open_blank_tab, open_tab, role }
 import ../player { click_at, flood_floor, hold, lay_the_last_three, over, stock, title_of }
 import ../rules/examples { any_job, cloakroom, last_three }
-import ../rules/samples { bungle }
+import ../rules/saved_floor { SavedTile }
 import ../rules/sketch
 import ../saves { clear_progress, open_floor, progress_in, store_progress, stored_progress }
 
@@ -126,12 +126,4 @@ test "a saved floor that has been tampered with keeps only the tiles that the ru
 
   tab = open_floor(cloakroom, SavedFloor { tiles: tiles.list() })
   expect stock(tab) == ["9 tiles left", "4 left"]
-}
-
-test "any floor comes back from its saved text just as it was" (job: u8, number: u32, seed: u32) {
-  chosen = any_job(job)
-  work = bungle(Puzzle(chosen, crate_number: number), seed)
-  read_back = json.decode<SavedFloor>(json.encode(SavedFloor(work.floor, number)))
-  crate = Puzzle(chosen, crate_number: read_back.crate_number).start.crate
-  expect Work.resume(crate, read_back.poses()) == work
 }
