@@ -1,6 +1,6 @@
 // All that's remembered of a player's games, and how each piece of news changes it.
 import json { Json }
-import ./help { CrateId, count_as_one, tallies_of }
+import ./help { CrateId, HelpedTiles, count_as_one }
 import ./saved_floor { SavedFloor }
 
 // `helped` is none in what was saved before there were stars.
@@ -22,7 +22,7 @@ pub type News =
   | passed(CrateId)
 
 // Whether help is saved under this crate's own number.
-spec fn Progress.has_helped(self, crate: CrateId) -> Bool {
+spec fn Progress.lists_as_helped(self, crate: CrateId) -> Bool {
   match @helped {
     some(crates) => crates.has(crate)
     // Nobody knows how those older floors were laid, so they count as helped.
@@ -30,8 +30,12 @@ spec fn Progress.has_helped(self, crate: CrateId) -> Bool {
   }
 }
 
+spec fn Progress.has_had_help(self, crate: CrateId) -> Bool {
+  any other: CrateId { @lists_as_helped(other) and count_as_one(other, crate) }
+}
+
 pub fn Progress.helped_crates(self) -> List<CrateId> {
-  claim every crate: CrateId { result.has(crate) == @has_helped(crate) }
+  claim every crate: CrateId { result.has(crate) == @lists_as_helped(crate) }
 
   @helped else @floors.map((job_id, floor) => CrateId { job_id, number: floor.crate_number })
 }
@@ -42,25 +46,18 @@ pub fn Progress.note(edit self, news: News) {
     @passed.has(id) == ((old @passed).has(id) or (news is :passed(crate) and crate.job_id == id))
   }
 
-  // Only a pass on tiles that have had no help earns a star, and nothing takes a star away.
-  claim every id: Text {
-    @starred.has(id)
-      == ((old @starred).has(id)
-        or (news is :passed(crate) and crate.job_id == id and not any other: CrateId {
-          (old self).has_helped(other) and count_as_one(other, crate)
-        }))
-  }
-
-  // A floor that the hints laid can't be laid again, from another crate, for a star.
-  claim every other: CrateId {
-    if news is :passed(crate) and (old self).has_helped(other) and count_as_one(other, crate) {
-      @starred == old @starred
+  // A pass on tiles that have had no help earns its job a star, and nothing else changes the stars.
+  claim if news is :passed(crate) and not (old self).has_had_help(crate) {
+    every id: Text {
+      @starred.has(id) == ((old @starred).has(id) or id == crate.job_id)
     }
+  } else {
+    @starred == old @starred
   }
 
   // Help stays under its crate's number whatever else is saved, and is never saved under another.
   claim every crate: CrateId {
-    @has_helped(crate) == ((old self).has_helped(crate) or news == :helped(crate))
+    @lists_as_helped(crate) == ((old self).lists_as_helped(crate) or news == :helped(crate))
   }
 
   // A saved floor is only replaced by a tab that has seen it, and such a tab is never refused.
@@ -82,7 +79,7 @@ pub fn Progress.note(edit self, news: News) {
     :passed(crate) => {
       id = crate.job_id
       if not @passed.has(id) { @passed.push(id) }
-      if not @starred.has(id) and not tallies_of(helped, id).has(crate.tally()) {
+      if not @starred.has(id) and not HelpedTiles(helped, id).has(crate.tally()) {
         @starred.push(id)
       }
     }

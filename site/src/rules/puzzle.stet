@@ -7,8 +7,6 @@ import ./kiln
 import ./sketch
 import ./work { Work }
 
-const crates_to_try = 1000
-
 pub type Puzzle {
   pub readonly job: Job,
   pub readonly crate_number: u32,
@@ -38,40 +36,6 @@ pub fn Puzzle.new(job: Job, crate_number: u32 = 0) -> Puzzle {
 }
 
 pub fn Puzzle.tally(self) -> Tally { @start.crate.tally() }
-
-// The number of a crate to swap this one for, out of those that are tried from `first` on.
-pub fn Puzzle.next_crate(self, helped: [Tally], first: u32) -> u32 {
-  claim first <= result < first + crates_to_try
-
-  // It has other tiles than this one, and tiles that have had no help, if any that's tried does.
-  claim every number: u32 {
-    if first <= number < first + crates_to_try and tally_of(@job, number) != @tally() {
-      tally_of(@job, result) != @tally()
-        and (helped.has(tally_of(@job, number)) or not helped.has(tally_of(@job, result)))
-    }
-  }
-
-  own = @tally()
-  var second_best = first
-  for number in first..first + crates_to_try {
-    invariant every tried: u32 {
-      if first <= tried < number and tally_of(@job, tried) != own {
-        helped.has(tally_of(@job, tried)) and tally_of(@job, second_best) != own
-      }
-    }
-
-    tally = tally_of(@job, number)
-    if tally == own { continue }
-    if not helped.has(tally) { return number }
-    second_best = number
-  }
-
-  second_best
-}
-
-fn tally_of(job: Job, crate_number: u32) -> Tally {
-  Puzzle(job, crate_number: crate_number).tally()
-}
 
 pub fn Puzzle.brief(self) -> Text {
   if @crate_number == 0 { return @job.brief }

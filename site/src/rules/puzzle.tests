@@ -31,12 +31,3 @@ test "the callback is mended by laying the tiles under its puddle again" {
   for cell in puddle.cells { expect work.lay(cell, copy work.crate.plan.tiles[cell]) }
   expect passes(work.floor)
 }
-
-test "a new crate skips the open crate's tiles and those that had help, whatever their spacers" {
-  (first, third) = (Puzzle(cloakroom), Puzzle(cloakroom, crate_number: 3))
-
-  // Crates 2 and 1381 have the first crate's tiles, and crate 190 has the third's.
-  expect first.next_crate([], 2) == 3 and first.next_crate([], 1381) == 1382
-  expect first.next_crate([third.tally()], 2) == 4
-  expect first.next_crate([], 190) == 190 and first.next_crate([third.tally()], 190) == 191
-}

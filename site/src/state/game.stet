@@ -2,6 +2,7 @@
 import extra/undo { History }
 import ../rules/fitting
 import ../rules/grid { Cell }
+import ../rules/help { next_crate }
 import ../rules/jobs { Job }
 import ../rules/link { Link }
 import ../rules/puzzle { Puzzle }
@@ -27,8 +28,8 @@ pub live floor = @work.floor
 pub live guides = @puzzle.guides_on(@work.floor)
 pub live crossed = fitting.crossed_gaps(@work)
 
-live helped_tallies = saving.helped_tallies(@job)
-pub live is_helped = @helped_tallies.has(@puzzle.tally())
+live helped_tiles = saving.helped_tiles(@job)
+pub live is_helped = @helped_tiles.has(@puzzle.tally())
 
 pub fn open(chosen: Job) {
   if chosen == @job { return }
@@ -56,7 +57,7 @@ pub fn open_crate(crate_number: u32) {
 
 pub fn new_crate_number() -> u32 {
   saving.catch_up()
-  @puzzle.next_crate(@helped_tallies, u32(1 + Random.below(1_000_000)))
+  next_crate(@puzzle, @helped_tiles, u32(1 + Random.below(1_000_000)))
 }
 
 pub fn open_link(link: Link) {

@@ -1,7 +1,6 @@
 // Keeps the player's progress in the browser, from one visit to the next.
 import storage
-import ../rules/crate { Tally }
-import ../rules/help { CrateId, tallies_of }
+import ../rules/help { CrateId, HelpedTiles }
 import ../rules/jobs { Job }
 import ../rules/progress { News, Progress }
 import ../rules/puzzle { Puzzle }
@@ -29,9 +28,7 @@ pub fn save_pass(puzzle: Puzzle) { save(:passed(CrateId.of(puzzle))) }
 // This changes only when more help is saved, so a move doesn't pack each of those crates again.
 live saved_help = @saved.value.helped_crates()
 
-pub fn helped_tallies(job: Job) -> List<Tally> {
-  tallies_of(@saved_help, job.id).filter_map(tally => tally)
-}
+pub fn helped_tiles(job: Job) -> HelpedTiles { HelpedTiles(@saved_help, job.id) }
 
 pub fn save_help(puzzle: Puzzle) { save(:helped(CrateId.of(puzzle))) }
 
