@@ -21,7 +21,7 @@ fn any_scene(seed: u32) -> Scene {
   is_holding = rng.below(4) > 0
   Scene {
     floor: work.floor,
-    guides: [],
+    taped: [],
     striped: [],
     dotted: [],
     crossed: fitting.crossed_gaps(work),

@@ -16,7 +16,7 @@ import ./water
 // `offer` is a tile that's being held over a gap, and `aim` is the cell that a press would act on.
 pub data Scene {
   floor: Floor,
-  guides: List<Cell>,
+  taped: List<Cell>,
   striped: List<Cell>,
   dotted: List<Cell>,
   crossed: List<Cell>,
@@ -49,7 +49,7 @@ fn draw_tiles(brush: Brush, scene: Scene) {
       tiles.draw_tile(brush, cell, pose)
       if scene.striped.has(cell) { tiles.draw_stripes(brush, cell, pose) }
       if scene.dotted.has(cell) { tiles.draw_dots(brush, cell, pose) }
-      if scene.guides.has(cell) { tiles.draw_tape(brush, cell, pose) }
+      if scene.taped.has(cell) { tiles.draw_tape(brush, cell, pose) }
     } else if scene.offer is some((gap, pose)) and gap == cell {
       tiles.draw_tile(brush, cell, pose)
     } else if scene.aim == cell {

@@ -59,7 +59,7 @@ test "a flood stripes the tiles under the puddle, and not those beside them" {
   expect color_at(tab, dry[2].mix(dry[1], 0.06)) != "#f2703f"
 }
 
-test "a guide tile loses its tape if it's put back another way" {
+test "a taped tile loses its tape if it's put back another way" {
   tab = open_job(ring)
   center = over(6, 0, z: 16.0 / 3.0)
   on_the_tape = center + vec3(0.1, 0.0, 0.0)

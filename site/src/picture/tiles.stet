@@ -71,7 +71,7 @@ fn downhill(face: [Point]) -> Point {
   Point { ..sum, z: 0.0 }
 }
 
-// A strip of masking tape, which marks a guide tile.
+// A strip of masking tape, which says that a tile is right.
 pub fn draw_tape(brush: Brush, cell: Cell, pose: Pose) {
   center = middle(top_face(cell, pose))
   (along, across) = (vec3(0.14, -0.03, 0.0), vec3(0.015, 0.085, 0.0))

@@ -19,7 +19,7 @@ fn wet_cells(floor: Floor, taped: [Cell]) -> List<Cell> {
 fn marked_on(job: Job, laid: Str) -> List<(Int, Int)> {
   puzzle = Puzzle(job)
   work = Work.resume(puzzle.start.crate, sketch.read(laid).tiles.map((cell, pose) => (cell, pose)))
-  taped = puzzle.guides_on(work.floor)
+  taped = puzzle.still_taped(work.floor)
   find(work, wet_cells(work.floor, taped), taped).dry.map(cell => (cell.column, cell.row))
 }
 
@@ -43,18 +43,18 @@ fn fewest_dry(work: Work, wet: [Cell], loose: [Corner]) -> Int? {
 test "with the tape in place, no fewer dry tiles would do" (seed: u32) {
   set_time_limit(5m)
   (puzzle, work) = botch(seed, true)
-  loose = plain_floors.loose_corners(work.floor, puzzle.guides)
+  loose = plain_floors.loose_corners(work.floor, puzzle.taped)
 
   // The model is too slow for the two large floors that have no tape.
   if loose.size > 13 { return }
-  wet = wet_cells(work.floor, puzzle.guides)
-  expect find(work, wet, puzzle.guides).dry.size == fewest_dry(work, wet, loose)
+  wet = wet_cells(work.floor, puzzle.taped)
+  expect find(work, wet, puzzle.taped).dry.size == fewest_dry(work, wet, loose)
 }
 
 test "no dry tile is marked exactly when the wet ones are enough" (seed: u32, keeps_tape: Bool) {
   set_time_limit(5m)
   (puzzle, work) = botch(seed, keeps_tape)
-  taped = puzzle.guides_on(work.floor)
+  taped = puzzle.still_taped(work.floor)
   wet = wet_cells(work.floor, taped)
   dry = work.floor.tiles.keys().filter(cell => not wet.has(cell))
   fewest = fewest_dry(work, wet, plain_floors.loose_corners(work.floor, dry))
@@ -68,12 +68,12 @@ test "however soon the search gives up, it marks enough, and no taped tile" (
 ) {
   set_time_limit(5m)
   (puzzle, failed) = botch(seed, keeps_tape)
-  taped = puzzle.guides_on(failed.floor)
+  taped = puzzle.still_taped(failed.floor)
   wet = wet_cells(failed.floor, taped)
   mend = find(failed, wet, taped, tries: tries)
   var work = failed
   for cell in wet + mend.dry { _ = work.lift(cell) }
-  expect puzzle.guides_on(work.floor) == taped
+  expect puzzle.still_taped(work.floor) == taped
   for cell in work.floor.gaps() { expect work.lay(cell, mend.goal.tiles[cell]) }
   expect passes(work.floor)
 }
@@ -85,7 +85,7 @@ test "hints lift nothing after a mend, even from a foreman who has forgotten it 
 ) {
   set_time_limit(5m)
   (puzzle, failed) = botch(seed, keeps_tape)
-  taped = puzzle.guides_on(failed.floor)
+  taped = puzzle.still_taped(failed.floor)
   wet = wet_cells(failed.floor, taped)
   mend = find(failed, wet, taped)
   var work = failed, foreman = Foreman()

@@ -56,18 +56,18 @@ fn Foreman.choose_goal(self, puzzle: Puzzle, work: Work) -> Floor {
   claim if check(puzzle, work) is :finishable(_) { misplaced(work.floor, result).is_empty() }
 
   if @goal is some(goal) and misplaced(work.floor, goal).is_empty() { return goal }
-  nearest = @nearest_goal(work, puzzle.guides_on(work.floor))
+  nearest = @nearest_goal(work, puzzle.still_taped(work.floor))
   if misplaced(work.floor, nearest).is_empty() { return nearest }
   if check(puzzle, work) is :finishable(goal) { goal } else { nearest }
 }
 
 // Of the floors that the foreman knows or can find, the one that takes the least lifting.
-fn Foreman.nearest_goal(self, work: Work, guides: [Cell]) -> Floor {
-  [@goal, some(work.crate.plan), hint_search.find(work, guides)]
+fn Foreman.nearest_goal(self, work: Work, taped: [Cell]) -> Floor {
+  [@goal, some(work.crate.plan), hint_search.find(work, taped)]
       .filter_map(goal => goal)
-      .filter(goal => not misplaced(work.floor, goal).any(cell => guides.has(cell)))
+      .filter(goal => not misplaced(work.floor, goal).any(cell => taped.has(cell)))
       .min_by(goal => misplaced(work.floor, goal).size)
-    else panic("the guides aren't from the crate's plan")
+    else panic("the taped tiles aren't from the crate's plan")
 }
 
 fn misplaced(floor: Floor, goal: Floor) -> List<Cell> {

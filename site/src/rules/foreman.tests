@@ -9,7 +9,7 @@ test "hints lead from any mess to a pass, with one round of lifting" (job: u8, s
   puzzle = Puzzle(any_job(job), crate_number: seed % 3)
   var work = bungle(puzzle, seed), foreman = Foreman()
   if foreman.hint(puzzle, work) is :lift(cells) {
-    expect not cells.any(cell => puzzle.guides.has(cell))
+    expect not cells.any(cell => puzzle.taped.has(cell))
     for cell in cells { expect work.lift(cell) is not none }
   }
 
@@ -44,7 +44,7 @@ test "hints still lead to a pass when the player ignores some, and lifts taped t
   }
 
   for _ in 0..work.floor.room.cells.size + 1 {
-    taped = puzzle.guides_on(work.floor)
+    taped = puzzle.still_taped(work.floor)
     match foreman.hint(puzzle, work) {
       :lift(cells) => for cell in cells {
         expect work.lift(cell) is not none and not taped.has(cell)

@@ -1,15 +1,15 @@
 // The rooms that there are to tile, and the floors that their first crates are packed from.
 
 // `id` names the job in saved games. `plan` and `opening` are sketches. The first crate starts with
-// the floor in `opening`, if there is one. Any other crate starts with `guides` of its tiles laid,
-// since a large floor is too hard to get right from nothing.
+// the floor in `opening`, if there is one. Any other crate starts with `taped_count` of its tiles
+// laid and taped, since a large floor is too hard to get right from nothing.
 pub data Job {
   key id: Text,
   title: Text,
   brief: Text,
   plan: Text,
   opening: Text? = none,
-  guides: Int = 0,
+  taped_count: Int = 0,
 }
 
 pub const all: List<Job> = [
@@ -31,7 +31,7 @@ pub const all: List<Job> = [
        2 3 1 2
         4 . 2
       """,
-    guides: 4,
+    taped_count: 4,
   },
   Job {
     id: "cloakroom",
@@ -59,7 +59,7 @@ pub const all: List<Job> = [
       3 0 3 1 2
        2 1 2 3
       """,
-    guides: 3,
+    taped_count: 3,
   },
   Job {
     id: "corner",
@@ -81,7 +81,7 @@ pub const all: List<Job> = [
       6 5 3 2 1 0
        6 5 3 3 2
       """,
-    guides: 2,
+    taped_count: 2,
   },
   Job {
     id: "ring",
@@ -94,7 +94,7 @@ pub const all: List<Job> = [
        2 1 2 4
         0 2 4
       """,
-    guides: 3,
+    taped_count: 3,
   },
   Job {
     id: "hotel",
@@ -107,7 +107,7 @@ pub const all: List<Job> = [
        3 2 1 2
         4 3 3
       """,
-    guides: 3,
+    taped_count: 3,
   },
   Job {
     id: "locker_room",
@@ -120,7 +120,7 @@ pub const all: List<Job> = [
        2 1 1 3 4 4
         3 3 2 4 5
       """,
-    guides: 5,
+    taped_count: 5,
   },
 ]
 

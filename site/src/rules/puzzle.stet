@@ -11,10 +11,10 @@ pub type Puzzle {
   pub readonly job: Job,
   pub readonly crate_number: u32,
   pub readonly start: Work,
-  pub readonly guides: List<Cell> = [],
+  pub readonly taped: List<Cell> = [],
 }
-  // The guides are the taped tiles. Each lies just as it does in the crate's plan, which passes.
-  claim every cell in @guides { follows_plan(@start.crate, @start.floor, cell) }
+  // Each taped tile lies just as it does in the crate's plan, which passes.
+  claim every cell in @taped { follows_plan(@start.crate, @start.floor, cell) }
 
 spec fn follows_plan(crate: Crate, floor: Floor, cell: Cell) -> Bool {
   floor.tiles.get(cell) is some(pose) and crate.plan.tiles.get(cell) == pose
@@ -31,37 +31,37 @@ pub fn Puzzle.new(job: Job, crate_number: u32 = 0) -> Puzzle {
     return Puzzle { job, crate_number, start: Work.resume(crate, laid) }
   }
 
-  start = lay_guides(crate, job.guides)
-  Puzzle { job, crate_number, guides: start.floor.tiles.keys(), start }
+  start = lay_taped(crate, job.taped_count)
+  Puzzle { job, crate_number, taped: start.floor.tiles.keys(), start }
 }
 
 pub fn Puzzle.tally(self) -> Tally { @start.crate.tally() }
 
 pub fn Puzzle.brief(self) -> Text {
   if @crate_number == 0 { return @job.brief }
-  about_guides = if @guides.is_empty() { "" } else { " The taped tiles are right." }
-  "A new crate for the same room, with just enough for one floor that drains.{about_guides}"
+  about_tape = if @taped.is_empty() { "" } else { " The taped tiles are right." }
+  "A new crate for the same room, with just enough for one floor that drains.{about_tape}"
 }
 
-// The guide tiles that still lie just as they did at the start.
-pub fn Puzzle.guides_on(self, floor: Floor) -> List<Cell> {
+// The taped tiles that still lie just as they did at the start.
+pub fn Puzzle.still_taped(self, floor: Floor) -> List<Cell> {
   claim every cell: Cell {
-    result.has(cell) == (@guides.has(cell) and follows_plan(@start.crate, floor, cell))
+    result.has(cell) == (@taped.has(cell) and follows_plan(@start.crate, floor, cell))
   }
 
-  @guides.filter(cell => floor.tiles.get(cell) == @start.floor.tiles.get(cell))
+  @taped.filter(cell => floor.tiles.get(cell) == @start.floor.tiles.get(cell))
 }
 
 // Whether the job came with tape, and none of it has been moved.
 pub fn Puzzle.has_all_tape(self, floor: Floor) -> Bool {
   claim result
-    == (@guides.size > 0 and every cell in @guides { follows_plan(@start.crate, floor, cell) })
+    == (@taped.size > 0 and every cell in @taped { follows_plan(@start.crate, floor, cell) })
 
-  not @guides.is_empty() and @guides_on(floor).size == @guides.size
+  not @taped.is_empty() and @still_taped(floor).size == @taped.size
 }
 
-// Each guide goes as far as it can from the drain and from the other guides.
-fn lay_guides(crate: Crate, count: Int) -> Work {
+// Each taped tile goes as far as it can from the drain and from the others.
+fn lay_taped(crate: Crate, count: Int) -> Work {
   claim identical(result.crate, crate)
   claim every cell, pose in result.floor.tiles { crate.plan.tiles.get(cell) == pose }
 

@@ -7,16 +7,16 @@ test "every job has its own id, and starts with something to do" {
   expect jobs.all.all(job => not passes(Puzzle(job).start.floor))
 }
 
-test "guide tiles come from the plan, and don't touch each other" {
+test "taped tiles come from the plan, and don't touch each other" {
   job = each(large_jobs)
   puzzle = Puzzle(job)
-  expect puzzle.guides_on(puzzle.start.crate.plan).size == job.guides
-  expect Set.of(puzzle.guides.flat_map(cell => cell.corners())).size == 3 * job.guides
+  expect puzzle.still_taped(puzzle.start.crate.plan).size == job.taped_count
+  expect Set.of(puzzle.taped.flat_map(cell => cell.corners())).size == 3 * job.taped_count
 }
 
 test "a brief says that the taped tiles are right exactly when there are some" {
   puzzle = Puzzle(each(jobs.all), crate_number: u32(each(0, 1)))
-  expect puzzle.brief().contains("The taped tiles are right") == not puzzle.guides.is_empty()
+  expect puzzle.brief().contains("The taped tiles are right") == not puzzle.taped.is_empty()
 }
 
 test "the first job has three tiles to go" {

@@ -81,7 +81,7 @@ pub fn botch(seed: u32, keeps_tape: Bool) -> (Puzzle, Work) {
   loop {
     puzzle = Puzzle(rng.choice(jobs.all) else never, crate_number: u32(rng.below(20)))
     crate = puzzle.start.crate
-    loose = plain_floors.loose_corners(crate.plan, if keeps_tape { puzzle.guides } else { [] })
+    loose = plain_floors.loose_corners(crate.plan, if keeps_tape { puzzle.taped } else { [] })
     var floor = crate.plan
     for _ in 0..=rng.below(8) {
       ways = plain_floors.find(crate, floor, rng.sample(loose, min(loose.size, 8)))

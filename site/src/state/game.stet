@@ -25,7 +25,7 @@ var seen = saving.saved_floor(@puzzle.job)
 pub live job = @puzzle.job
 pub live crate_number = @puzzle.crate_number
 pub live floor = @work.floor
-pub live guides = @puzzle.guides_on(@work.floor)
+pub live taped = @puzzle.still_taped(@work.floor)
 pub live crossed = fitting.crossed_gaps(@work)
 
 live helped_tiles = saving.helped_tiles(@job)

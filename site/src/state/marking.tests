@@ -108,7 +108,7 @@ test "none of the locker room's taped tiles is marked or lifted" {
   tab = open_sketch(locker_room, failed_locker_room)
   flood_floor(tab)
   (wet, dry) = marks(tab, failed_locker_room)
-  taped = Puzzle(locker_room).guides_on(sketch.read(failed_locker_room))
+  taped = Puzzle(locker_room).still_taped(sketch.read(failed_locker_room))
   expect (wet.size, dry.size, taped.size) == (4, 4, 5)
   expect not taped.any(cell => wet.has(cell) or dry.has(cell))
   tab.click("Lift 8 tiles")

@@ -30,9 +30,9 @@ var pours = 0
 pub live can_pour = not game.floor.tiles.is_empty()
 pub live puddles = @dye?.full_puddles() else []
 
-// The tiles that need another try. A guide tile is never to blame, even if it's wet.
+// The tiles that need another try. A taped tile is never to blame, even if it's wet.
 pub live wet_cells =
-  Set.of(@puddles.flat_map(puddle => puddle.cells)).keys().filter(cell => not game.guides.has(cell))
+  Set.of(@puddles.flat_map(puddle => puddle.cells)).keys().filter(cell => not game.taped.has(cell))
 
 // The dry tiles that have to come up too, once a flood has failed a complete floor.
 pub var dry_cells: List<Cell> = []
@@ -124,7 +124,7 @@ fn give_verdict() {
     saving.save_pass(game.puzzle)
     sound.chime()
   } else if game.floor.is_covered() {
-    mend = dot_search.find(game.work, @wet_cells, game.guides)
+    mend = dot_search.find(game.work, @wet_cells, game.taped)
     @dry_cells = mend.dry
     hints.aim_for(mend.goal)
   }

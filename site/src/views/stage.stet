@@ -16,7 +16,7 @@ var repaints = 0
 
 pub live shown = Scene {
   floor: game.work.floor,
-  guides: game.guides,
+  taped: game.taped,
   striped: pouring.wet_cells + hints.doubted,
   dotted: pouring.dry_cells,
   crossed: game.crossed,
