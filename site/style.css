@@ -239,11 +239,11 @@ button:not(.primary, .ghost, .plain, .danger, [role="tab"]) {
 .toasts { --toasts-inset: 0 auto auto 0; width: max-content; padding: 0.25rem }
 .toast { min-width: 15rem; padding-block: 0.2rem; background: var(--line) }
 
-/* The help */
+/* Dialogs, and How to play */
 
 dialog { background: var(--panel) }
 
-.help {
+.how-to-play {
   --column-width: 15rem;
   width: min(52rem, 100vw - 2rem);
   max-width: none;

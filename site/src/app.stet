@@ -15,7 +15,7 @@ import ./state/sharing { BrowserCopier, Copier }
 import ./state/sound
 import ./views/bench { CrateOfTiles, DyeControls, HandControls, HelpControls, HistoryControls }
 import ./views/brief { Brief }
-import ./views/help { Help }
+import ./views/how_to_play { HowToPlay }
 import ./views/job_tabs { JobTabs }
 import ./views/keyboard
 import ./views/pointer
@@ -28,7 +28,7 @@ with Copier = BrowserCopier {}
 // A pass is only saved for the job and the crate that are open, and while their floor passes.
 claim before saving.save(news) {
   if news is :passed(crate) {
-    crate.job_id == game.job.id and crate.number == game.crate_number and passes(game.floor)
+    crate.job_id == game.job.id and crate.number == game.crate_number and passes(game.work.floor)
   }
 }
 
@@ -67,7 +67,7 @@ view Page() {
       >
         <Icon name={if sound.is_muted { icons.volume_x } else { icons.volume_2 }}/>
       </button>
-      <Help/>
+      <HowToPlay/>
     </header>
     <tabs.Panel id="jobs" class="site">
       <Brief/>

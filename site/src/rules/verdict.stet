@@ -2,14 +2,14 @@
 import ./drainage { passes }
 import ./floor { Floor }
 
-pub type Stage = untried | running | over
+pub type FloodPhase = untried | running | over
 pub type Verdict = untried | running | passed | failed
 
-pub fn judge(floor: Floor, flood: Stage) -> Verdict {
-  claim (result == :passed) == (flood == :over and passes(floor))
-  claim (result == :failed) == (flood == :over and not passes(floor))
+pub fn judge(floor: Floor, phase: FloodPhase) -> Verdict {
+  claim (result == :passed) == (phase == :over and passes(floor))
+  claim (result == :failed) == (phase == :over and not passes(floor))
 
-  match flood {
+  match phase {
     :untried => :untried
     :running => :running
     :over => if passes(floor) { :passed } else { :failed }

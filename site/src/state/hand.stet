@@ -40,7 +40,7 @@ pub live openings = @held.map(pose => fitting.gaps_for(game.work, pose.tile)) el
 
 fn find_choices() -> List<Tile>? {
   cell = try @aim
-  if @held is not none or pouring.holds_jug or not game.floor.is_gap(cell) { return none }
+  if @held is not none or pouring.holds_jug or not game.work.floor.is_gap(cell) { return none }
   fitting.tiles_for(game.work, cell)
 }
 
@@ -110,7 +110,11 @@ pub fn hover(cell: Cell?) {
 }
 
 pub fn note_tap(cell: Cell?) {
-  @tapped = if @held is none and cell is some(gap) and game.floor.is_gap(gap) { gap } else { none }
+  @tapped = if @held is none and cell is some(gap) and game.work.floor.is_gap(gap) {
+    gap
+  } else {
+    none
+  }
 }
 
 pub fn forget_aim() {

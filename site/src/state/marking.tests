@@ -166,7 +166,7 @@ test "the arrow keys read out which kind a marked tile is" {
 test "How to play explains the dots" {
   tab = open_tab("/")
   tab.click("How to play")
-  expect tab.has_text(css(".help"), "puts dots on dry tiles that need to come up")
+  expect tab.has_text(css(".how-to-play"), "puts dots on dry tiles that need to come up")
 }
 
 test "a gutter that reaches the drain fails the floor, and its tiles are striped" {

@@ -4,7 +4,7 @@ import ../rules/drainage
 import ../rules/dye { Dye }
 import ../rules/grid { Cell }
 import ../rules/trickle { Place }
-import ../rules/verdict { Stage, judge }
+import ../rules/verdict { FloodPhase, judge }
 import ./game
 import ./hand
 import ./hints
@@ -16,10 +16,10 @@ const jug_scatter = 0.16
 
 pub var holds_jug = false
 pub var dye: Dye? = none
-var stage = Stage.untried
+var phase = FloodPhase.untried
 
 // This is worked out from the floor as it stands, so a pass can't outlast the floor that earned it.
-pub live flood = judge(game.floor, @stage)
+pub live flood = judge(game.work.floor, @phase)
 
 // Where the jug is being emptied.
 var spout: Place? = none
@@ -27,7 +27,7 @@ var spout: Place? = none
 // Each press of the jug is one pour, however far it's dragged.
 var pours = 0
 
-pub live can_pour = not game.floor.tiles.is_empty()
+pub live can_pour = not game.work.floor.tiles.is_empty()
 pub live puddles = @dye?.full_puddles() else []
 
 // The tiles that need another try. A taped tile is never to blame, even if it's wet.
@@ -82,7 +82,7 @@ pub fn start_flood() {
   var fresh = Dye(game.work.floor)
   fresh.flood()
   @dye = fresh
-  @stage = :running
+  @phase = :running
 }
 
 // What the dye has shown stops being true as soon as a tile is moved.
@@ -90,7 +90,7 @@ pub fn mop_up() {
   put_jug_down()
   @dye = none
   @dry_cells = []
-  @stage = :untried
+  @phase = :untried
 }
 
 task flow {
@@ -119,11 +119,11 @@ fn advance(seconds: F64) {
 }
 
 fn give_verdict() {
-  @stage = :over
-  if drainage.passes(game.floor) {
+  @phase = :over
+  if drainage.passes(game.work.floor) {
     saving.save_pass(game.puzzle)
     sound.chime()
-  } else if game.floor.is_covered() {
+  } else if game.work.floor.is_covered() {
     mend = dot_search.find(game.work, @wet_cells, game.taped)
     @dry_cells = mend.dry
     hints.aim_for(mend.goal)

@@ -381,5 +381,5 @@ test "a link that can't be understood says so when it loads the page, and saves 
 test "How to play mentions links" {
   tab = open_tab("/")
   tab.click("How to play")
-  expect tab.has_text(css(".help"), "press Copy link")
+  expect tab.has_text(css(".how-to-play"), "press Copy link")
 }

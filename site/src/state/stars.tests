@@ -254,6 +254,6 @@ test "How to play explains chalk marks, the check and stars" {
     "can still be finished",
     "a star in place of its tick",
   ] {
-    expect tab.has_text(css(".help"), words)
+    expect tab.has_text(css(".how-to-play"), words)
   }
 }

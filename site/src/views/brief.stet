@@ -9,7 +9,7 @@ pub view Brief() {
   <header class="brief">
     <h2>{game.job.title}</h2>
     <div class="choices">
-      if game.puzzle.crate_number != 0 {
+      if game.crate_number != 0 {
         <button class="ghost small" on.click={swap_crate(:first)}>"First crate"</button>
       }
       <button class="ghost small" on.click={swap_crate(:new)}>

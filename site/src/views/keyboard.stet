@@ -6,7 +6,7 @@ import ../state/game
 import ../state/hand
 import ../state/hints
 import ../state/pouring
-import ./help
+import ./how_to_play
 
 pub type Shortcut =
   | next_tile
@@ -20,7 +20,7 @@ pub type Shortcut =
   | check
   | undo
   | redo
-  | help
+  | how_to_play
 
 // As a constant, this would hold up the proofs in app.stet, which can't check its keys.
 pub live commands: List<Command<Shortcut>> = [
@@ -35,7 +35,7 @@ pub live commands: List<Command<Shortcut>> = [
   Command { id: :check, label: "Check my work", keys: "c" },
   Command { id: :undo, label: "Undo", keys: "mod+z" },
   Command { id: :redo, label: "Redo", keys: "mod+shift+z" },
-  Command { id: :help, label: "How to play", keys: "?" },
+  Command { id: :how_to_play, label: "How to play", keys: "?" },
 ]
 
 var listener = shortcuts.Listener()
@@ -71,7 +71,7 @@ pub fn press(event: KeyEvent) {
     }
     :undo => game.undo()
     :redo => game.redo()
-    :help => help.open()
+    :how_to_play => how_to_play.open()
   }
 }
 

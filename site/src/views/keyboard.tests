@@ -89,7 +89,7 @@ test "a key does nothing while its button is disabled" {
   }
 }
 
-test "shortcuts do nothing while the help is open" {
+test "shortcuts do nothing while How to play is open" {
   tab = open_tab("/")
   for key in "? n".words() { tab.press(key) }
   tab.click("Back to work")

@@ -115,7 +115,7 @@ view Puddles() {
   <p>
     <strong class="failed">"{puddles.size.with_noun("puddle", "puddles")}: "</strong>
     "{describe_puddles(puddles)}. "
-    if pouring.flood != :failed or not game.floor.is_covered() {
+    if pouring.flood != :failed or not game.work.floor.is_covered() {
       "At least one striped tile has to change."
     } else {
       match dry.size {

@@ -1,4 +1,4 @@
-// The rules and the controls.
+// The dialog that gives the rules and the controls.
 import icons { Icon }
 import widgets/dialog
 import widgets/shortcuts
@@ -9,13 +9,17 @@ var is_open = false
 
 pub fn open() { @is_open = true }
 
-pub view Help() {
+pub view HowToPlay() {
   <button class="ghost icon" aria-label="How to play" data-tip="How to play" on.click={open()}>
     <Icon name={icons.circle_question_mark}/>
   </button>
   if @is_open {
-    <dialog.Dialog class="help" aria-labelledby="help-title" on.close={@is_open = false}>
-      <h2 id="help-title" tabindex="-1" autofocus>"How to lay a floor"</h2>
+    <dialog.Dialog
+      class="how-to-play"
+      aria-labelledby="how-to-play-title"
+      on.close={@is_open = false}
+    >
+      <h2 id="how-to-play-title" tabindex="-1" autofocus>"How to lay a floor"</h2>
       <div class="columns">
         <Rules/>
         <shortcuts.Sheet commands={keyboard.commands}/>
