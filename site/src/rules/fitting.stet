@@ -162,15 +162,11 @@ fn can_fill(work: Work, gap: Cell) -> Bool {
   false
 }
 
-pub fn is_stuck(work: Work) -> Bool {
-  for tile in work.crate.shapes().filter(tile => work.tiles_left(tile) > 0) {
-    for gap in work.floor.gaps() {
-      for turns in 0..3 {
-        stack = flush_stack(work.floor, gap, Pose { tile, turns }) else continue
-        if stack <= work.spacers_left() { return false }
-      }
-    }
-  }
+// This takes the crossed gaps, since the page has worked those out already.
+pub fn is_stuck(floor: Floor, crossed: [Cell]) -> Bool { floor.gaps().all(gap => crossed.has(gap)) }
 
-  true
+pub proof fn stuck_means_nothing_can_be_laid(work: Work) {
+  claim is_stuck(work.floor, crossed_gaps(work)) == every cell: Cell {
+    every pose: Pose { work.refusal(cell, pose) is not none }
+  }
 }

@@ -55,7 +55,8 @@ fn accepts_tile_in(take work: Work, cell: Cell) -> Bool {
 
 test "a player is stuck exactly when nothing can be laid" (job: u8, seed: u32) {
   work = bungle(Puzzle(any_job(job), crate_number: seed % 3), seed)
-  expect is_stuck(work) != work.floor.gaps().any(gap => accepts_tile_in(work, gap))
+  expect is_stuck(work.floor, crossed_gaps(work))
+    != work.floor.gaps().any(gap => accepts_tile_in(work, gap))
 }
 
 test "the crossed gaps are those that refuse every tile" (job: u8, seed: u32) {

@@ -29,7 +29,7 @@ pub view Report() {
       </p>
       // On a phone, the usual button is below the crate and out of sight.
       <button class="primary narrow-only" on.click={pouring.start_flood()}>"Flood it"</button>
-    } else if is_stuck(game.work) {
+    } else if is_stuck(game.work.floor, game.crossed) {
       <p>
         "Nothing in the crate fits any gap. Lift some tiles and try another way, or ask for a hint."
       </p>
