@@ -23,9 +23,7 @@ const most_tries = 10_000
 pub type Answer = finishable(Floor) | lost | too_early
 
 pub spec fn finishes(work: Work, goal: Floor) -> Bool {
-  passes(goal)
-    and comes_from(work.crate, goal)
-    and every cell, pose in work.floor.tiles { goal.tiles.get(cell) == pose }
+  passes(goal) and comes_from(work.crate, goal) and work.floor.is_part_of(goal)
 }
 
 pub fn check(puzzle: Puzzle, work: Work) -> Answer {
@@ -65,11 +63,7 @@ fn search(work: Work, take tries: Int?) -> Answer {
 
 fn relief_of(floor: Floor) -> Relief {
   claim every goal: Floor {
-    if passes(goal)
-        and goal.room == floor.room
-        and every cell, pose in floor.tiles { goal.tiles.get(cell) == pose } {
-      result.leads_to(goal)
-    }
+    if passes(goal) and goal.room == floor.room and floor.is_part_of(goal) { result.leads_to(goal) }
   }
 
   var relief = Relief(floor.room, floor.room.distances().keys())
@@ -79,8 +73,7 @@ fn relief_of(floor: Floor) -> Relief {
 
 fn settled_height(floor: Floor, corner: Corner) -> Int {
   claim every goal: Floor {
-    if goal.room == floor.room
-        and every cell, pose in floor.tiles { goal.tiles.get(cell) == pose } {
+    if goal.room == floor.room and floor.is_part_of(goal) {
       result == unsettled or has_height(goal, corner, result)
     }
   }
@@ -94,7 +87,7 @@ fn lay_rest(work: Work, relief: Relief) -> Floor {
   found = relief.to_floor() else panic("the check's floor can't be tiled")
   var done = work
   for gap, pose in found.tiles {
-    invariant every cell, laid in work.floor.tiles { done.floor.tiles.get(cell) == laid }
+    invariant work.floor.is_part_of(done.floor)
 
     _ = done.lay(gap, pose)
   }

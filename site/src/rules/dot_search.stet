@@ -34,7 +34,7 @@ pub fn find(work: Work, wet: [Cell], taped: [Cell], tries: Int = most_tries) -> 
   // The wet tiles get a search of their own, which is far less likely to run out of tries.
   for kept in [work.floor.tiles.keys().filter(cell => not wet.has(cell)) + taped, taped.list()] {
     found = search(work, wet, kept, best.dry.size, tries) else continue
-    goal = Work.resume(copy work.crate, found.tiles.map((cell, pose) => (cell, pose))).floor
+    goal = Work.from_floor(copy work.crate, found).floor
     mend = toward(goal, work.floor, wet)
     if passes(goal) and not mend.dry.any(cell => taped.has(cell)) { best = mend }
   }

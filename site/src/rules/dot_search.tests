@@ -18,7 +18,7 @@ fn wet_cells(floor: Floor, taped: [Cell]) -> List<Cell> {
 // The dry tiles that are marked on a floor from the job's own crate, as a column and a row each.
 fn marked_on(job: Job, laid: Str) -> List<(Int, Int)> {
   puzzle = Puzzle(job)
-  work = Work.resume(puzzle.start.crate, sketch.read(laid).tiles.map((cell, pose) => (cell, pose)))
+  work = Work.from_floor(puzzle.start.crate, sketch.read(laid))
   taped = puzzle.still_taped(work.floor)
   find(work, wet_cells(work.floor, taped), taped).dry.map(cell => (cell.column, cell.row))
 }

@@ -33,6 +33,11 @@ pub spec fn has_height(floor: Floor, corner: Corner, height: Int) -> Bool {
   }
 }
 
+// Whether every tile of this floor lies in just the same way in the whole.
+pub spec fn Floor.is_part_of(self, whole: Floor) -> Bool {
+  every cell, pose in @tiles { whole.tiles.get(cell) == pose }
+}
+
 // A tile has the height `offered` at a corner where the floor or the drain has `needed`.
 pub data Step { corner: Corner, offered: Int, needed: Int }
 

@@ -29,7 +29,7 @@ pub fn Foreman.hint(edit self, puzzle: Puzzle, work: Work) -> Hint {
   claim if check(puzzle, work) is :finishable(_) { result is not :lift(_) }
 
   // While the floor is part of the goal, a hint lifts nothing, and lays only what the goal has.
-  claim if old @goal is some(kept) and is_part_of(work.floor, kept) {
+  claim if old @goal is some(kept) and work.floor.is_part_of(kept) {
     identical(@goal, some(kept)) and match result {
       :lift(_) => false
       :lay(cell, pose) => work.floor.is_gap(cell) and kept.tiles.get(cell) == pose
@@ -45,14 +45,10 @@ pub fn Foreman.hint(edit self, puzzle: Puzzle, work: Work) -> Hint {
   :lay(gap, goal.tiles[gap])
 }
 
-spec fn is_part_of(floor: Floor, goal: Floor) -> Bool {
-  every cell, pose in floor.tiles { goal.tiles.get(cell) == pose }
-}
-
 // The hints' own search can miss a floor that the check finds, so the check is asked before any
 // tile is given up.
 fn Foreman.choose_goal(self, puzzle: Puzzle, work: Work) -> Floor {
-  claim if @goal is some(kept) and is_part_of(work.floor, kept) { identical(result, kept) }
+  claim if @goal is some(kept) and work.floor.is_part_of(kept) { identical(result, kept) }
   claim if check(puzzle, work) is :finishable(_) { misplaced(work.floor, result).is_empty() }
 
   if @goal is some(goal) and misplaced(work.floor, goal).is_empty() { return goal }
@@ -71,7 +67,7 @@ fn Foreman.nearest_goal(self, work: Work, taped: [Cell]) -> Floor {
 }
 
 fn misplaced(floor: Floor, goal: Floor) -> List<Cell> {
-  claim if is_part_of(floor, goal) { result.is_empty() }
+  claim if floor.is_part_of(goal) { result.is_empty() }
 
   floor.tiles.keys().filter(cell => floor.tiles[cell] != goal.tiles[cell])
 }

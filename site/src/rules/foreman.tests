@@ -21,7 +21,7 @@ test "a good floor is left alone, though it isn't the one that the crate was pac
   puzzle = Puzzle(cloakroom)
   crate = puzzle.start.crate
   mirrored = sketch.read(" 2 2 3\n1 0 1 3\n 1 2 2")
-  work = Work.resume(crate, mirrored.tiles.map((cell, pose) => (cell, pose)))
+  work = Work.from_floor(crate, mirrored)
   var foreman = Foreman()
   expect work.floor != crate.plan and foreman.nearest_goal(work, []) == mirrored
   expect foreman.hint(puzzle, work) == :flood

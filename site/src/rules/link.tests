@@ -24,7 +24,7 @@ test "any link is read back just as it was" (job: u8, number: u32, seed: u32, is
 test "a bare, an opening and a complete floor are read back, from the first crate and the last" {
   puzzle = Puzzle(each(jobs.all), crate_number: each(0, u32.max_value()))
   crate = puzzle.start.crate
-  complete = Work.resume(crate, crate.plan.tiles.map((cell, pose) => (cell, pose)))
+  complete = Work.from_floor(crate, crate.plan)
   for work in [Work(crate), puzzle.start, complete] {
     link = Link { puzzle, work, is_helped: false }
     expect Link.read(link.text()) == link

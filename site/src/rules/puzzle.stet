@@ -27,8 +27,7 @@ pub fn Puzzle.new(job: Job, crate_number: u32 = 0) -> Puzzle {
   original = Crate.pack(sketch.read(job.plan)) else panic("the job's plan doesn't drain")
   crate = if crate_number == 0 { original } else { kiln.vary(original, crate_number) }
   if crate_number == 0 and job.opening is some(opening) {
-    laid = sketch.read(opening).tiles.map((cell, pose) => (cell, pose))
-    return Puzzle { job, crate_number, start: Work.resume(crate, laid) }
+    return Puzzle { job, crate_number, start: Work.from_floor(crate, sketch.read(opening)) }
   }
 
   start = lay_taped(crate, job.taped_count)
@@ -63,7 +62,7 @@ pub fn Puzzle.has_all_tape(self, floor: Floor) -> Bool {
 // Each taped tile goes as far as it can from the drain and from the others.
 fn lay_taped(crate: Crate, count: Int) -> Work {
   claim identical(result.crate, crate)
-  claim every cell, pose in result.floor.tiles { crate.plan.tiles.get(cell) == pose }
+  claim result.floor.is_part_of(crate.plan)
 
   var work = Work(crate), taken = [crate.plan.room.drain.at_height(0)].list()
   for _ in 0..count {

@@ -88,9 +88,7 @@ pub fn botch(seed: u32, keeps_tape: Bool) -> (Puzzle, Work) {
       floor = Floor.from_heights(floor.room, rng.choice(ways) else never) else never
     }
 
-    if not passes(floor) {
-      return (puzzle, Work.resume(crate, floor.tiles.map((cell, pose) => (cell, pose))))
-    }
+    if not passes(floor) { return (puzzle, Work.from_floor(crate, floor)) }
   }
 }
 

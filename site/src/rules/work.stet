@@ -121,9 +121,14 @@ pub fn Work.resume(take crate: Crate, laid: [(Cell, Pose)]) -> Work {
   work
 }
 
+// Lays this floor again from the crate, apart from any tiles that the rules refuse.
+pub fn Work.from_floor(take crate: Crate, floor: Floor) -> Work {
+  Work.resume(crate, floor.tiles.map((cell, pose) => (cell, pose)))
+}
+
 // No crate is impossible. Someone who lays its plan, in any order, is never refused, and passes.
 pub proof fn plan_can_be_laid(work: Work, next: Cell) {
-  require every cell, pose in work.floor.tiles { work.crate.plan.tiles.get(cell) == pose }
+  require work.floor.is_part_of(work.crate.plan)
   claim if work.floor.is_gap(next) {
     work.crate.plan.tiles.get(next) is some(pose) and work.refusal(next, pose) is none
   }
@@ -136,7 +141,7 @@ pub proof fn plan_can_be_laid(work: Work, next: Cell) {
 // The same goes for any other floor from the crate that passes.
 pub proof fn goal_can_be_laid(work: Work, goal: Floor, next: Cell) {
   require passes(goal) and comes_from(work.crate, goal)
-  require every cell, pose in work.floor.tiles { goal.tiles.get(cell) == pose }
+  require work.floor.is_part_of(goal)
   claim if work.floor.is_gap(next) {
     goal.tiles.get(next) is some(pose) and work.refusal(next, pose) is none
   }

@@ -21,7 +21,7 @@ test "a floor that has a gap or a dip can't be packed" {
 
 test "laying the plan empties the crate and passes" {
   crate = small_crate()
-  work = Work.resume(crate, crate.plan.tiles.map((cell, pose) => (cell, pose)).reversed())
+  work = Work.resume(crate, (copy crate.plan.tiles).into_list().reversed())
   expect passes(work.floor) and work.spacers_left() == 0
   expect crate.shapes().all(tile => work.tiles_left(tile) == 0)
 }
@@ -45,7 +45,7 @@ test "a tile can take every spacer that's left, but no more" {
 
 test "lifting takes up the one tile, and lifting a gap does nothing" {
   crate = small_crate()
-  var work = Work.resume(crate, crate.plan.tiles.map((cell, pose) => (cell, pose)))
+  var work = Work.from_floor(crate, crate.plan)
   expect work.lift(far_cell)?.heights() == [3, 2, 1]
   expect work.lift(far_cell) is none
   expect work.floor == sketch.read("0 1 .\n 1 2") and work.crate == crate

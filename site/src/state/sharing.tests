@@ -232,7 +232,7 @@ test "a link that's cut short says so, and changes nothing" {
 fn link_to_plan(job: Job, crate_number: u32 = 0, is_helped: Bool = false) -> Text {
   puzzle = Puzzle(job, crate_number: crate_number)
   crate = puzzle.start.crate
-  work = Work.resume(crate, crate.plan.tiles.map((cell, pose) => (cell, pose)))
+  work = Work.from_floor(crate, crate.plan)
   "/#{Link { puzzle, work, is_helped }.text()}"
 }
 

@@ -53,7 +53,7 @@ proof fn floor_is_read_back(work: Work, crate: Crate) {
 
   prove every cell, pose in floor.tiles { found.has((cell, pose)) }
   again = Work.resume(crate, found)
-  prove every cell, pose in again.floor.tiles { floor.tiles.get(cell) == pose }
+  prove again.floor.is_part_of(floor)
 }
 
 // No two poses have the same heights, and none has those of a gap.

@@ -4,7 +4,7 @@ part of work
 // Someone who has laid part of a floor from its crate isn't refused any of the rest.
 proof fn rest_can_be_laid(work: Work, whole: Floor, next: Cell) {
   require comes_from(work.crate, whole) and whole.tiles.has(next) and not work.floor.tiles.has(next)
-  require every cell, pose in work.floor.tiles { whole.tiles.get(cell) == pose }
+  require work.floor.is_part_of(whole)
   claim whole.tiles.get(next) is some(pose) and work.refusal(next, pose) is none
 
   (floor, pose) = (work.floor, whole.tiles[next])
