@@ -1,20 +1,15 @@
 // Finds the tile or the gap that someone means by pointing at the picture.
 import ../rules/grid { Cell }
 import ./camera { Camera, Pixel, top_face }
-import ./chalk_marks { mouth }
+import ./chalk_marks { middle_reach, mouth, outline_reach }
 import ./scene { Scene }
 import ./tiles
 
-// The middle of a mark reaches as far as a cross's arms, which is this share of a tile's side.
-const middle_reach = 0.15
-
-// An outline, with the width of its line, takes up this share of its gap's mouth.
-const outline_reach = 0.8
-
-// Chalk is drawn over everything else, so the middle of a mark comes first.
-pub fn cell_at(scene: Scene, camera: Camera, pixel: Pixel) -> Cell? {
+// The cell that a press here would act on. Chalk is drawn over everything else, so the middle of a
+// mark comes first, and what the camera sees comes last.
+pub fn chosen_cell(scene: Scene, camera: Camera, pixel: Pixel) -> Cell? {
   if mark_near(scene, camera, pixel) is some(marked) { return marked }
-  found = outline_around(scene, camera, pixel) else camera.cell_at(scene.floor, pixel)
+  found = outline_around(scene, camera, pixel) else camera.cell_in_sight(scene.floor, pixel)
 
   // A held tile hides whatever is behind it, just as a laid one does.
   (gap, pose) = scene.offer else return found

@@ -36,10 +36,10 @@ fn small_camera(scene: Scene) -> Camera { Camera.fitting(scene.floor.room, 260.0
 
 // A finger chooses a cell as it lands, which moves the held tile there, and again as it lifts.
 fn pressed(scene: Scene, camera: Camera, pixel: Pixel) -> Cell? {
-  cell = try cell_at(scene, camera, pixel)
+  cell = try chosen_cell(scene, camera, pixel)
   (_, pose) = scene.offer else return cell
   if not scene.floor.is_gap(cell) { return cell }
-  lifted_on = cell_at(Scene { ..scene, offer: (cell, pose) }, camera, pixel)
+  lifted_on = chosen_cell(Scene { ..scene, offer: (cell, pose) }, camera, pixel)
   if lifted_on == cell { cell } else { none }
 }
 
@@ -66,7 +66,7 @@ test "pressing anywhere on an outline chooses its gap, if it's clear of the held
   camera = small_camera(scene)
   held = top_face(held_over, pose)
   for gap in scene.outlined.filter(gap => gap != held_over) {
-    corners = tiles.shrunk(scene.face_to_chalk(gap), 0.68)
+    corners = tiles.shrunk(scene.face_to_chalk(gap), chalk_marks.outline_share)
     for i, corner in corners {
       for pixel in [corner, corner.mix(corners[(i + 1) % 3], 0.5)].map(at => camera.project(at)) {
         if camera.place_in(held_over, held, pixel) is none {

@@ -68,9 +68,10 @@ pub fn Camera.place_at(self, floor: Floor, pixel: Pixel) -> Place? {
   none
 }
 
-// The cell that someone means by pointing here. Raised tiles hide the bottom of a narrow gap, so
-// this follows the line of sight down, and takes the last gap that it passes through.
-pub fn Camera.cell_at(self, floor: Floor, pixel: Pixel) -> Cell? {
+// The tile or the gap that shows at this pixel, going by the laid tiles alone. Raised tiles hide
+// the bottom of a narrow gap, so this follows the line of sight down to the last gap that it
+// passes.
+pub fn Camera.cell_in_sight(self, floor: Floor, pixel: Pixel) -> Cell? {
   if @place_at(floor, pixel) is some(place) { return place.cell }
   var last_gap: Cell? = none, z = F64(greatest_height)
   while z > subfloor_height {

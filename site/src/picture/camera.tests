@@ -19,18 +19,19 @@ test "pointing at a tile finds it, and then finds the gap that it leaves" {
   camera = Camera.fitting(plan.room, 900.0, 500.0)
   for cell, pose in plan.tiles {
     pixel = camera.project(middle(top_face(cell, pose)))
-    expect camera.cell_at(plan, pixel) == cell
+    expect camera.cell_in_sight(plan, pixel) == cell
     var floor = copy plan
     _ = floor.lift(cell)
-    expect camera.cell_at(floor, pixel) == cell and camera.place_at(floor, pixel) is none
+    expect camera.cell_in_sight(floor, pixel) == cell and camera.place_at(floor, pixel) is none
   }
 }
 
 test "on a bare floor, pointing finds the cell that's chalked there" {
   floor = Floor(sketch.read(last_three.plan).room)
   camera = Camera.fitting(floor.room, 900.0, 500.0)
-  expect camera.cell_at(floor, vec2(1.0, 1.0)) is none
+  expect camera.cell_in_sight(floor, vec2(1.0, 1.0)) is none
   for cell in floor.room.cells {
-    expect camera.cell_at(floor, camera.project(middle(level_face(cell, subfloor_height)))) == cell
+    expect camera.cell_in_sight(floor, camera.project(middle(level_face(cell, subfloor_height))))
+      == cell
   }
 }

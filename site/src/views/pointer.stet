@@ -137,7 +137,7 @@ fn locate(event: PointerEvent) -> (Camera, Pixel) {
 
 fn cell_under(event: PointerEvent) -> Cell? {
   (camera, pixel) = locate(event)
-  aiming.cell_at(stage.shown, camera, pixel)
+  aiming.chosen_cell(stage.shown, camera, pixel)
 }
 
 fn place_under(event: PointerEvent) -> Place? {
