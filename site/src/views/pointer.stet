@@ -10,7 +10,7 @@ import ../rules/trickle { Place }
 import ../state/game
 import ../state/hand
 import ../state/pouring
-import ./stage
+import ./shown
 
 // These are in pixels.
 const shortest_drag = 10.0
@@ -137,7 +137,7 @@ fn locate(event: PointerEvent) -> (Camera, Pixel) {
 
 fn cell_under(event: PointerEvent) -> Cell? {
   (camera, pixel) = locate(event)
-  aiming.chosen_cell(stage.shown, camera, pixel)
+  aiming.chosen_cell(shown.floor_scene, camera, pixel)
 }
 
 fn place_under(event: PointerEvent) -> Place? {

@@ -2,7 +2,7 @@
 import browser
 import ../picture/brush { Brush, fresh_pen, keep_painted }
 import ../picture/camera { Camera }
-import ../picture/scene { Scene, draw }
+import ../picture/scene { draw }
 import ../rules/floor { Floor }
 import ../rules/grid { Cell }
 import ../state/game
@@ -11,30 +11,20 @@ import ../state/hints
 import ../state/pouring
 import ./keyboard
 import ./pointer
+import ./shown
 
 var repaints = 0
 
-pub live shown = Scene {
-  floor: game.work.floor,
-  taped: game.taped,
-  striped: pouring.wet_cells + hints.doubted,
-  dotted: pouring.dry_cells,
-  crossed: game.crossed,
-  outlined: hand.openings,
-  offer: hand.offer,
-  aim: hand.aim,
-}
-
 task paint {
-  restart on @shown, pouring.dye, @repaints
+  restart on shown.floor_scene, pouring.dye, @repaints
 
   await next_draw()
   canvas = document.element("canvas#floor")
   pen = fresh_pen(canvas) else return
   box = canvas.get_bounding_client_rect()
   draw(
-    Brush { pen, camera: Camera.fitting(@shown.floor.room, box.width, box.height) },
-    @shown,
+    Brush { pen, camera: Camera.fitting(shown.floor_scene.floor.room, box.width, box.height) },
+    shown.floor_scene,
     pouring.dye,
   )
 }
