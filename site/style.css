@@ -285,7 +285,8 @@ dialog { background: var(--panel) }
   .testing button { height: 2.75rem; padding-inline: 0.4rem; font-size: 0.9rem }
 }
 
-/* One column, for an upright screen, or one that's too narrow to have the bench beside the floor */
+/* One column, for an upright screen, or one that's too narrow to have the bench beside the floor.
+   The bench needs 35rem, and 34.99rem keeps this from overlapping the rules below that start there. */
 @media (max-width: 55.99rem) and (orientation: portrait), (max-width: 34.99rem) {
   .game { height: auto; min-height: 100dvh }
   .masthead [role="tablist"] { order: 1; width: 100%; justify-content: space-between }
@@ -301,7 +302,9 @@ dialog { background: var(--panel) }
   .handling { order: -1 }
 }
 
-/* An upright phone has room for four lines. On a small one the report can grow, which only moves the bench. */
+/* In a narrow window, either way up, the report has room for four lines and can grow past them.
+   This width is about its words, which fit the usual three lines above 34rem, and not about the bench.
+   It has to stay under 35rem, since only in one column can the report grow without moving the floor. */
 @media (max-width: 34rem) {
   .report { height: auto; min-height: 5rem; padding-block: 0.2rem }
 }
