@@ -28,7 +28,7 @@ with Copier = BrowserCopier {}
 // A pass is only saved for the job and the crate that are open, and while their floor passes.
 claim before saving.save(news) {
   if news is :passed(crate) {
-    crate.job_id == game.job.id and crate.number == game.crate_number and passes(game.work.floor)
+    crate.job_id == game.job.id and crate.number == game.crate_number and passes(game.floor)
   }
 }
 

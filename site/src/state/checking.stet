@@ -14,7 +14,7 @@ pub type WayBack = looking | no_way | moves(Int)
 pub var finding: Finding? = none
 
 // A complete floor is for the flood to judge.
-pub live can_ask = not game.work.floor.is_covered()
+pub live can_ask = not game.floor.is_covered()
 
 pub action ask() {
   restart if running

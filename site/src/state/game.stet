@@ -24,7 +24,8 @@ var seen = saving.saved_floor(@puzzle.job)
 
 pub live job = @puzzle.job
 pub live crate_number = @puzzle.crate_number
-pub live taped = @puzzle.still_taped(@work.floor)
+pub live floor = @work.floor
+pub live taped = @puzzle.still_taped(@floor)
 pub live crossed = fitting.crossed_gaps(@work)
 
 live helped_tiles = saving.helped_tiles(@job)
@@ -116,7 +117,7 @@ fn tidy_up() {
 }
 
 fn save() {
-  laid = SavedFloor(@work.floor, @crate_number)
+  laid = SavedFloor(@floor, @crate_number)
   saving.save_floor(@job, @seen, laid)
   @seen = laid
 }

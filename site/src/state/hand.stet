@@ -40,13 +40,13 @@ pub live openings = @held.map(pose => fitting.gaps_for(game.work, pose.tile)) el
 
 fn find_choices() -> List<Tile>? {
   cell = try @aim
-  if @held is not none or pouring.holds_jug or not game.work.floor.is_gap(cell) { return none }
+  if @held is not none or pouring.holds_jug or not game.floor.is_gap(cell) { return none }
   fitting.tiles_for(game.work, cell)
 }
 
 fn find_offer() -> (Cell, Pose)? {
   cells = [@hovered, @cursor].filter_map(cell => cell)
-  (try cells.first_where(cell => game.work.floor.is_gap(cell)), try @held)
+  (try cells.first_where(cell => game.floor.is_gap(cell)), try @held)
 }
 
 pub fn pick(tile: Tile) {
@@ -54,7 +54,7 @@ pub fn pick(tile: Tile) {
   pouring.put_jug_down()
   @held = Pose { tile }
   @tapped = none
-  floor = game.work.floor
+  floor = game.floor
   if not (@cursor is some(cell) and floor.is_gap(cell)) {
     @cursor = fitting.next_gap(floor, @cursor else floor.room.cells[0])
   }
@@ -98,7 +98,7 @@ pub fn set_matches_spacers(is_on: Bool) {
 fn match_spacers() {
   if not @matches_spacers { return }
   (cell, pose) = @offer else return
-  spacers = fitting.flush_stack(game.work.floor, cell, pose) else return
+  spacers = fitting.flush_stack(game.floor, cell, pose) else return
   @held = Pose { ..pose, spacers }
 }
 
@@ -110,11 +110,7 @@ pub fn hover(cell: Cell?) {
 }
 
 pub fn note_tap(cell: Cell?) {
-  @tapped = if @held is none and cell is some(gap) and game.work.floor.is_gap(gap) {
-    gap
-  } else {
-    none
-  }
+  @tapped = if @held is none and cell is some(gap) and game.floor.is_gap(gap) { gap } else { none }
 }
 
 pub fn forget_aim() {
@@ -131,7 +127,7 @@ pub fn move_to(cell: Cell) {
 
 // Shows the cursor at the target, or else where it was last put.
 pub fn show_cursor() -> Cell {
-  cell = copy (@target else @cursor else game.work.floor.room.cells[0])
+  cell = copy (@target else @cursor else game.floor.room.cells[0])
   @is_using_keys = true
   move_to(cell)
   cell
@@ -140,7 +136,7 @@ pub fn show_cursor() -> Cell {
 // Dye can only be poured on a tile, so the cursor goes to the nearest one.
 pub fn aim_jug() {
   from = show_cursor().center()
-  move_to(game.work.floor.tiles.keys().min_by(cell => (cell.center() - from).length()) else return)
+  move_to(game.floor.tiles.keys().min_by(cell => (cell.center() - from).length()) else return)
 }
 
 // Moves the cursor to the next cell along its row, or to the nearest in the next row.
@@ -148,7 +144,7 @@ pub fn step(columns: Int, rows: Int) {
   is_first_step = @target is none and @cursor is none
   from = show_cursor()
   if is_first_step { return }
-  ahead = game.work.floor.room.cells.filter(cell => {
+  ahead = game.floor.room.cells.filter(cell => {
     cell.row == from.row + rows and (columns == 0 or (cell.column - from.column) * columns > 0)
   })
 
@@ -158,7 +154,7 @@ pub fn step(columns: Int, rows: Int) {
 // Picks up the tile that's in this cell, or lays the held one there if it fits.
 pub fn use_on(cell: Cell) {
   move_to(cell)
-  if copy game.work.floor.tiles.get(cell) is some(laid) {
+  if copy game.floor.tiles.get(cell) is some(laid) {
     game.lift([cell])
     @held = laid
   } else if copy @held is some(pose) {

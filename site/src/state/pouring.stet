@@ -19,7 +19,7 @@ pub var dye: Dye? = none
 var phase = FloodPhase.untried
 
 // This is worked out from the floor as it stands, so a pass can't outlast the floor that earned it.
-pub live flood = judge(game.work.floor, @phase)
+pub live flood = judge(game.floor, @phase)
 
 // Where the jug is being emptied.
 var spout: Place? = none
@@ -27,7 +27,7 @@ var spout: Place? = none
 // Each press of the jug is one pour, however far it's dragged.
 var pours = 0
 
-pub live can_pour = not game.work.floor.tiles.is_empty()
+pub live can_pour = not game.floor.tiles.is_empty()
 pub live puddles = @dye?.full_puddles() else []
 
 // The tiles that need another try. A taped tile is never to blame, even if it's wet.
@@ -70,7 +70,7 @@ pub fn pour_at(place: Place?) {
 
 fn drip() {
   place = @spout else return
-  if @dye is none { @dye = Dye(game.work.floor) }
+  if @dye is none { @dye = Dye(game.floor) }
   if edit @dye is some(dye) { dye.drip(place, jug_scatter, pour: @pours) }
 }
 
@@ -79,7 +79,7 @@ pub fn start_flood() {
   hand.put_back()
   hints.dismiss()
   mop_up()
-  var fresh = Dye(game.work.floor)
+  var fresh = Dye(game.floor)
   fresh.flood()
   @dye = fresh
   @phase = :running
@@ -120,10 +120,10 @@ fn advance(seconds: F64) {
 
 fn give_verdict() {
   @phase = :over
-  if drainage.passes(game.work.floor) {
+  if drainage.passes(game.floor) {
     saving.save_pass(game.puzzle)
     sound.chime()
-  } else if game.work.floor.is_covered() {
+  } else if game.floor.is_covered() {
     mend = dot_search.find(game.work, @wet_cells, game.taped)
     @dry_cells = mend.dry
     hints.aim_for(mend.goal)

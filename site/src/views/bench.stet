@@ -15,7 +15,7 @@ pub view CrateOfTiles() {
   <section class="crate" aria-label="Crate">
     <h3>
       "Crate"
-      <span id="tiles-left">"{game.work.floor.gaps().size.with_noun("tile", "tiles")} left"</span>
+      <span id="tiles-left">"{game.floor.gaps().size.with_noun("tile", "tiles")} left"</span>
     </h3>
     <div class="slots">
       for tile in game.work.crate.shapes() key tile.name() { <Slot tile={tile}/> }
@@ -100,7 +100,7 @@ pub view DyeControls() {
       <Icon name={icons.droplet}/>"Pour dye"
     </button>
     <button
-      class.primary={game.work.floor.is_covered() and pouring.flood == :untried}
+      class.primary={game.floor.is_covered() and pouring.flood == :untried}
       disabled={not pouring.can_pour}
       on.click={pouring.start_flood()}
     >

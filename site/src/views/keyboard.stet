@@ -96,7 +96,7 @@ fn act(is_repeat: Bool) {
   if not is_aimed { return }
   if not pouring.holds_jug {
     if not is_repeat { hand.use_on(cell) }
-  } else if game.work.floor.tiles.has(cell) {
+  } else if game.floor.tiles.has(cell) {
     if not is_repeat { pouring.start_pour() }
     pouring.pour_at(Place { cell })
     pouring.pour_at(none)

@@ -28,7 +28,7 @@ pub fn press(event: PointerEvent) {
   if pouring.holds_jug {
     begin(event, :pour)
     pouring.start_pour()
-  } else if cell_under(event) is some(cell) and game.work.floor.tiles.has(cell) {
+  } else if cell_under(event) is some(cell) and game.floor.tiles.has(cell) {
     begin(event, :carry_from_floor)
     hand.use_on(cell)
   } else {
@@ -86,7 +86,7 @@ fn tap(cell: Cell) {
 }
 
 fn drop_on(cell: Cell) {
-  if game.work.floor.is_gap(cell) { hand.use_on(cell) }
+  if game.floor.is_gap(cell) { hand.use_on(cell) }
 }
 
 pub fn interrupt(event: PointerEvent) {
@@ -131,7 +131,7 @@ pub fn turn_wheel(event: PointerEvent) {
 
 fn locate(event: PointerEvent) -> (Camera, Pixel) {
   box = page.rect("#floor") else never
-  camera = Camera.fitting(game.work.floor.room, box.width, box.height)
+  camera = Camera.fitting(game.floor.room, box.width, box.height)
   (camera, vec2(event.client_x - box.x, event.client_y - box.y))
 }
 
@@ -142,5 +142,5 @@ fn cell_under(event: PointerEvent) -> Cell? {
 
 fn place_under(event: PointerEvent) -> Place? {
   (camera, pixel) = locate(event)
-  camera.place_at(game.work.floor, pixel)
+  camera.place_at(game.floor, pixel)
 }

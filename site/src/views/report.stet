@@ -22,14 +22,14 @@ pub view Report() {
       <Findings/>
     } else if checking.finding is some(finding) {
       <Checked finding={finding}/>
-    } else if game.work.floor.is_covered() {
+    } else if game.floor.is_covered() {
       <p>
         <strong>"Not a step anywhere."</strong>
         " But does it drain? Pour some dye, or flood the floor."
       </p>
       // On a phone, the usual button is below the crate and out of sight.
       <button class="primary narrow-only" on.click={pouring.start_flood()}>"Flood it"</button>
-    } else if is_stuck(game.work.floor, game.crossed) {
+    } else if is_stuck(game.floor, game.crossed) {
       <p>
         "Nothing in the crate fits any gap. Lift some tiles and try another way, or ask for a hint."
       </p>
@@ -69,7 +69,7 @@ view Checked(finding: Finding) {
 
 view Findings() {
   ending = pouring.dye?.latest_ending
-  to_go = game.work.floor.gaps().size.with_noun("tile", "tiles")
+  to_go = game.floor.gaps().size.with_noun("tile", "tiles")
 
   if pouring.flood == :running {
     <p>"Flooding the floor…"</p>
@@ -115,7 +115,7 @@ view Puddles() {
   <p>
     <strong class="failed">"{puddles.size.with_noun("puddle", "puddles")}: "</strong>
     "{describe_puddles(puddles)}. "
-    if pouring.flood != :failed or not game.work.floor.is_covered() {
+    if pouring.flood != :failed or not game.floor.is_covered() {
       "At least one striped tile has to change."
     } else {
       match dry.size {

@@ -6,7 +6,7 @@ import ../state/hints
 import ../state/pouring
 
 pub live floor_scene = Scene {
-  floor: game.work.floor,
+  floor: game.floor,
   taped: game.taped,
   striped: pouring.wet_cells + hints.doubted,
   dotted: pouring.dry_cells,

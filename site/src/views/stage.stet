@@ -30,7 +30,7 @@ task paint {
 }
 
 pub view Stage() {
-  floor = game.work.floor
+  floor = game.floor
 
   <canvas
     id="floor"
