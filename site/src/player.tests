@@ -1,5 +1,5 @@
 // Steps and questions that the page tests share.
-import test_tabs { BoundingBox, BrowserTab, TestColor, css, open_blank_tab, open_tab, role, wait }
+import test_tabs { BoundingBox, BrowserTab, TestColor, css, open_tab, role, wait }
 import vectors { vec3 }
 import ./picture/brush { chalk }
 import ./picture/camera { Camera, Pixel, Point }

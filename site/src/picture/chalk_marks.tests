@@ -1,4 +1,4 @@
-import test_tabs { BrowserTab, css, open_tab, role }
+import test_tabs { BrowserTab, css, open_tab }
 import ../player {
   cell_in_row, click_at, color_at, crosses, hold, lay_at, middle_of, open_job, place_of, point_at,
   read_out, report, saved_work, slot, tap_at,

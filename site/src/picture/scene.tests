@@ -1,4 +1,4 @@
-import test_tabs { open_tab, role }
+import test_tabs { open_tab }
 import vectors { vec3 }
 import ../player { brightness_at, click_at, color_at, flood_floor, hold, open_job, over }
 import ../rules/examples { callback, ring }

@@ -4,7 +4,7 @@ import ./fitting
 import ./grid { Cell }
 import ./jobs { Job }
 import ./plain_floors
-import ./samples { botch, bungle }
+import ./samples { botch }
 
 fn word_for(answer: Answer) -> Str {
   match answer {

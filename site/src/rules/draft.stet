@@ -3,7 +3,7 @@
 import ./grid { Cell, Corner, Room }
 import ./relief { Relief, Triangle, unsettled }
 import ./stock { Stock }
-import ./tile { Pose, Tile, steepest_rise }
+import ./tile { Pose }
 import ./work { Work }
 
 // `laid` has the heights that the player gave the corners, and `is_fixed` says which have to stay.

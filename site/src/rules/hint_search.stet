@@ -3,7 +3,7 @@
 import ./draft { Draft }
 import ./drainage { passes }
 import ./floor { Floor }
-import ./grid { Cell, Corner }
+import ./grid { Cell }
 import ./relief { unsettled }
 import ./tile { greatest_height }
 import ./work { Work }

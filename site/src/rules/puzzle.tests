@@ -1,5 +1,5 @@
 import ./drainage { passes }
-import ./examples { callback, cloakroom, large_jobs, last_three }
+import ./examples { callback, large_jobs, last_three }
 import ./puddles
 
 test "every job has its own id, and starts with something to do" {

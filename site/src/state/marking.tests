@@ -1,6 +1,6 @@
 // Which tiles the dye marks, and what the report and its button do with them.
 import json
-import test_tabs { BrowserTab, css, open_tab, role, wait }
+import test_tabs { BrowserTab, css, open_tab, wait }
 import ../picture/camera { top_face }
 import ../picture/tiles
 import ../player {

@@ -1,4 +1,4 @@
-import test_tabs { css, open_tab, role, wait }
+import test_tabs { css, open_tab, wait }
 import ../player {
   click_at, color_at, flood_floor, hold, is_dyed, lay_the_last_three, open_job, over, point_at,
   report, stock,

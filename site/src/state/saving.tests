@@ -1,6 +1,6 @@
-import test_tabs { BrowserTab, css, open_blank_tab, open_tab, role }
+import test_tabs { BrowserTab, css, open_tab, role }
 import ../player { click_at, flood_floor, hold, lay_the_last_three, over, stock, title_of }
-import ../rules/examples { any_job, cloakroom, last_three }
+import ../rules/examples { cloakroom, last_three }
 import ../rules/saved_floor { SavedTile }
 import ../rules/sketch
 import ../saves { clear_progress, open_floor, progress_in, store_progress, stored_progress }

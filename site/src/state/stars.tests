@@ -1,6 +1,6 @@
 // Which passes earn a star.
 import json
-import test_tabs { BrowserTab, css, open_blank_tab, open_tab, role, wait }
+import test_tabs { BrowserTab, css, open_tab, role, wait }
 import ../player {
   flood_floor, hold, lay_at, lay_by_hints, lay_the_last_three, open_job, place_of, report,
   saved_work, stock,

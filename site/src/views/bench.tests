@@ -1,4 +1,4 @@
-import test_tabs { BoundingBox, css, open_blank_tab, open_tab, role }
+import test_tabs { BoundingBox, css, open_tab, role }
 import ../player { are_apart }
 import ../rules/examples { corner_drain, hotel }
 import ../rules/saved_floor { SavedFloor }

@@ -1,4 +1,4 @@
-import test_tabs { open_blank_tab, open_tab, wait }
+import test_tabs { open_tab, wait }
 import ../player { flood_floor, hold, lay_the_last_three, stock }
 import ../rules/examples { cloakroom }
 import ../rules/puzzle { Puzzle }

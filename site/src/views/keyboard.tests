@@ -1,4 +1,4 @@
-import test_tabs { BrowserTab, css, open_tab, role, wait }
+import test_tabs { BrowserTab, open_tab, wait }
 import ../player { floor, open_job, over, point_at, read_out, report, stock }
 import ../rules/examples { cloakroom, ring }
 

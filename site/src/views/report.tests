@@ -1,4 +1,4 @@
-import test_tabs { BoundingBox, BrowserTab, css, open_blank_tab, open_tab, role, wait }
+import test_tabs { BoundingBox, BrowserTab, css, wait }
 import ../player { flood_floor, floor, hold, lay_at, lay_the_last_three, open_job, report, stock }
 import ../rules/examples {
   cloakroom, failed_cloakroom, failed_hotel, failed_locker_room, hotel, last_three, locker_room,
