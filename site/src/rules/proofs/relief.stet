@@ -163,7 +163,6 @@ proof fn corner_is_high_enough(relief: Relief, goal: Floor, corner: Int) {
       drainage.can_fall(relief.corners[corner], relief.heights[corner], relief.room.drain)
     }
   } by {
-    heights_agree(relief, goal, cell, triangle)
     if triangle.find(corner) is some(i) { drainage.is_high_enough(goal, cell, i) }
   }
 }

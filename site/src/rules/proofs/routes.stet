@@ -8,7 +8,6 @@ pub proof fn route_leaves_no_dye(floor: Floor, from: Spot) {
   claim spills(floor, from, from.height, []) and not holds_dye(floor, from)
   decreases max(from.height, 0)
 
-  if is_exit(floor, from) { spilling_spreads(floor, from, from, from.height) }
   prove every next: Spot {
     if 0 <= next.height < from.height
         and share_a_tile(floor, from, next)
@@ -91,12 +90,7 @@ proof fn plan_shows_a_way_out(plan: Floor, floor: Floor, planned: Spot, from: Sp
   claim spills(floor, from, brim, [])
   decreases max(planned.height, 0)
 
-  prove from.height <= brim
-
-  if is_exit(floor, from) {
-    spilling_spreads(floor, from, from, brim)
-    return
-  }
+  if is_exit(floor, from) { return }
 
   if is_drain(plan, planned) {
     drain_is_at_a_corner(plan, planned)

@@ -74,9 +74,7 @@ proof fn half_is_not_needed(floor: Floor, near: Spot, from: Spot, level: Int, ru
       spills(floor, near, level - 1, [])
     }
   } by {
-    if is_exit(floor, from) {
-      spilling_spreads(floor, end, end, level - 1)
-    } else {
+    if not is_exit(floor, from) {
       prove every next: Spot {
         if share_a_tile(floor, from, next) and spills_within(floor, next, level, [], runs - 1) {
           spills(floor, end, level - 1, [])
