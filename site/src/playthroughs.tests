@@ -22,6 +22,18 @@ fn read_out_as(tab: BrowserTab, word: Str) -> List<(Int, Int)> {
   })
 }
 
+test "the first job goes as README.md shows" {
+  tab = open_tab("/")
+  expect tab.name_of(css(".slot:first-child")).starts_with("Tile 0-0-1")
+  for (name, spacers) in [("0-0-1", 3), ("0-2-2", 1), ("0-1-2", 1)] {
+    hold(tab, name, spacers: spacers)
+    tab.click("Lay it")
+  }
+
+  flood_floor(tab)
+  expect report(tab) == "Every drop found the drain. A pass without help earns a star."
+}
+
 test "a new cloakroom crate's dip has two tiles striped and one dotted" {
   set_time_limit(2m)
   tab = open_tab("/#cloakroom-5-0-102101120021012022012210231132-4096875300")
